@@ -1,0 +1,33 @@
+// Parses a line into a request. README.md lists the commands.
+import ./refusal { Refusal }
+import ./terms { Firm, Total }
+
+pub type Request = query(Query) | command(Command)
+
+pub type Query = | limits
+
+pub type Command = | set_limit(other: Firm, limit: Total)
+
+// Returns the token, if the line is a LOGIN.
+pub fn parse_login(line: [u8]) -> Text? {
+  ["LOGIN", token] = (try line.utf8()).words().list() else return none
+  token
+}
+
+// `others` is every firm but the one that sent the line.
+pub fn parse(line: [u8], others: [Firm]) -> Request {
+  text = line.utf8() else fail Refusal.unknown
+  match text.words().list() {
+    ["LIMITS"] => :query(:limits)
+    ["LIMIT", other, limit] => :command(:set_limit(parse_firm(other, others), parse_limit(limit)))
+    else => fail Refusal.unknown
+  }
+}
+
+fn parse_firm(word: Str, others: [Firm]) -> Firm {
+  others.first_where(other => other == word) else fail Refusal.no_firm
+}
+
+fn parse_number(word: Str) -> Int { word.parse_digits(10) else fail Refusal.bad }
+
+fn parse_limit(word: Str) -> Total { Total.of(parse_number(word)) else fail Refusal.bad }

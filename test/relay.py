@@ -1,0 +1,51 @@
+"""Starts the built relay and dials in to it, for the scripts in this folder."""
+import contextlib
+import os
+import socket
+import subprocess
+
+PORT = int(os.environ["PORT"])
+
+
+def token_of(firm):
+    return f"the-secret-token-of-{firm}"
+
+
+@contextlib.contextmanager
+def running(firms):
+    """Runs the relay for these firms, and checks that it shuts down cleanly."""
+    tokens = ",".join(f"{firm}:{token_of(firm)}" for firm in firms)
+    server = subprocess.Popen(
+        [os.environ["PROGRAM"], "--listen", f"127.0.0.1:{PORT}"],
+        env={**os.environ, "TOKENS": tokens},
+        stdout=subprocess.PIPE,
+    )
+    try:
+        assert server.stdout.readline().startswith(b"listening"), "the relay didn't start"
+        yield server
+        server.terminate()
+        assert server.wait(20) == 0, "the relay didn't stop cleanly"
+    finally:
+        server.kill()
+        server.wait()
+
+
+class Dealer:
+    def __init__(self, firm):
+        self.firm = firm
+        self.socket = socket.create_connection(("127.0.0.1", PORT), timeout=60)
+        self.lines = self.socket.makefile("r")
+        assert self.ask(f"LOGIN {token_of(firm)}") == f"OK {firm}"
+
+    def read(self):
+        line = self.lines.readline()
+        assert line, f"the relay hung up on {self.firm}"
+        return line.rstrip("\n")
+
+    def ask(self, request):
+        self.socket.sendall(f"{request}\n".encode())
+        return self.read()
+
+    def listing(self, request):
+        count = int(self.ask(request).split()[1])
+        return [self.read() for _ in range(count)]
