@@ -4,7 +4,18 @@
 pub const max_grams = 1_000_000_000_000  // This is more gold than has ever been mined.
 
 pub type Firm = Text where is_firm_name(it)
+pub type Grams = Int where 1 <= it <= max_grams
 pub type Total = Int where 0 <= it <= max_grams  // A limit, or how much of one is in use.
+
+pub type Side = buy | sell
+
+pub data Interest {
+  serial: Int,  // Its place in the order of arrival. No dealer is told this.
+  firm: Firm,
+  side: Side,
+  grams: Grams,
+  passed_over: Set<Int> = Set(),  // The serials of the interests that it mustn't meet again.
+}
 
 fn is_firm_name(text: Str) -> Bool {
   1 <= text.size <= 32 and text.bytes.all(c => c is 'a'..='z' | '0'..='9' | '-')

@@ -1,0 +1,81 @@
+// Decides who is introduced to whom. It works on a copy of the facts, and changes nothing.
+//
+// Interests take their turns largest first, and oldest first among equals. Each is introduced for
+// its whole amount, to the oldest interest that's at least as large and within reach.
+import ./terms { Firm, Interest }
+
+// The talk is for all of `smaller`.
+pub data Introduction { smaller: Interest, larger: Interest }
+
+// Returns every introduction that can be made. `waiting` is oldest first, and `room` says how many
+// more grams two firms will both trade with each other.
+pub fn introductions(waiting: [Interest], room: fn(Firm, Firm) -> Int) -> List<Introduction> {
+  var book = Book.of(waiting, room)
+  book.introduce_directly()
+  book.made
+}
+
+// The search compares every pair of interests, so it knows firms by number and not by name.
+type Seat = Size
+data Entry { interest: Interest, seat: Seat, is_waiting: Bool = true }
+
+type Book {
+  entries: List<Entry>,
+  rooms: List<List<Int>>,  // The room between two seats is under the higher, and then the lower.
+  made: List<Introduction> = [],
+}
+
+fn Book.of(waiting: [Interest], room: fn(Firm, Firm) -> Int) -> Book {
+  var seats = Map<Firm, Seat>(), entries = List<Entry>()
+  for interest in waiting {
+    entries.push(Entry { interest, seat: seats.get_or_insert(interest.firm, seats.size) })
+  }
+
+  firms = seats.keys()
+  rooms =
+    List.filled_by(firms.size, high => List.filled_by(high, low => room(firms[high], firms[low])))
+  Book { entries, rooms }
+}
+
+// A firm has no room with itself.
+fn Book.room(self, a: Seat, b: Seat) -> Int {
+  if a == b { 0 } else { @rooms[max(a, b)][min(a, b)] }
+}
+
+fn Book.turns(self) -> List<Int> {
+  List.filled_by(@entries.size, at => at).sorted_by(at => -@entries[at].interest.grams)
+}
+
+// Whether `larger` could take all of `smaller`, if the limits allowed.
+fn can_fill(larger: Entry, smaller: Entry) -> Bool {
+  larger.is_waiting
+    and smaller.is_waiting
+    and larger.interest.side != smaller.interest.side
+    and larger.seat != smaller.seat
+    and larger.interest.grams >= smaller.interest.grams
+    and not larger.interest.passed_over.has(smaller.interest.serial)
+    and not smaller.interest.passed_over.has(larger.interest.serial)
+}
+
+fn Book.introduce_directly(edit self) {
+  for turn in @turns() {
+    smaller = @entries[turn]
+    larger = @entries.find_where(entry => {
+      can_fill(entry, smaller) and smaller.interest.grams <= @room(smaller.seat, entry.seat)
+    }) else continue
+
+    @introduce(turn, larger)
+  }
+}
+
+fn Book.introduce(edit self, smaller: Int, larger: Int) {
+  @use_room(@entries[smaller].seat, @entries[larger].seat, @entries[smaller].interest.grams)
+  @entries[smaller].is_waiting = false
+  @entries[larger].is_waiting = false
+  @made.push(Introduction {
+    smaller: @entries[smaller].interest,
+    larger: @entries[larger].interest,
+  })
+}
+
+fn Book.use_room(edit self, a: Seat, b: Seat, grams: Int) { @rooms[max(a, b)][min(a, b)] -= grams }
