@@ -1,17 +1,23 @@
 // Decides who is introduced to whom. It works on a copy of the facts, and changes nothing.
 //
 // Interests take their turns largest first, and oldest first among equals. Each is introduced for
-// its whole amount, to the oldest interest that's at least as large and within reach.
+// its whole amount, to the oldest interest that's at least as large and within reach. Every direct
+// introduction is made before any go-between is tried, so that none loses its room to one.
 import ./terms { Firm, Interest }
 
 // The talk is for all of `smaller`.
-pub data Introduction { smaller: Interest, larger: Interest }
+pub data Introduction { smaller: Interest, larger: Interest, via: Firm? }
 
 // Returns every introduction that can be made. `waiting` is oldest first, and `room` says how many
 // more grams two firms will both trade with each other.
-pub fn introductions(waiting: [Interest], room: fn(Firm, Firm) -> Int) -> List<Introduction> {
-  var book = Book.of(waiting, room)
+pub fn introductions(
+  waiting: [Interest],
+  go_betweens: [Firm],
+  room: fn(Firm, Firm) -> Int,
+) -> List<Introduction> {
+  var book = Book.of(waiting, go_betweens, room)
   book.introduce_directly()
+  book.introduce_through_go_betweens()
   book.made
 }
 
@@ -20,21 +26,26 @@ type Seat = Size
 data Entry { interest: Interest, seat: Seat, is_waiting: Bool = true }
 
 type Book {
+  firms: List<Firm>,  // The name of each seat.
   entries: List<Entry>,
+  go_betweens: List<Seat>,
   rooms: List<List<Int>>,  // The room between two seats is under the higher, and then the lower.
   made: List<Introduction> = [],
 }
 
-fn Book.of(waiting: [Interest], room: fn(Firm, Firm) -> Int) -> Book {
+fn Book.of(waiting: [Interest], willing: [Firm], room: fn(Firm, Firm) -> Int) -> Book {
   var seats = Map<Firm, Seat>(), entries = List<Entry>()
   for interest in waiting {
     entries.push(Entry { interest, seat: seats.get_or_insert(interest.firm, seats.size) })
   }
 
+  var go_betweens = List<Seat>()
+  for firm in willing { go_betweens.push(seats.get_or_insert(firm, seats.size)) }
+
   firms = seats.keys()
   rooms =
     List.filled_by(firms.size, high => List.filled_by(high, low => room(firms[high], firms[low])))
-  Book { entries, rooms }
+  Book { firms, entries, go_betweens, rooms }
 }
 
 // A firm has no room with itself.
@@ -64,17 +75,45 @@ fn Book.introduce_directly(edit self) {
       can_fill(entry, smaller) and smaller.interest.grams <= @room(smaller.seat, entry.seat)
     }) else continue
 
-    @introduce(turn, larger)
+    @introduce(turn, larger, via: none)
   }
 }
 
-fn Book.introduce(edit self, smaller: Int, larger: Int) {
-  @use_room(@entries[smaller].seat, @entries[larger].seat, @entries[smaller].interest.grams)
+fn Book.introduce_through_go_betweens(edit self) {
+  for turn in @turns() {
+    if @find_bridge(@entries[turn]) is some((larger, via)) { @introduce(turn, larger, via) }
+  }
+}
+
+// Returns the counterpart's position, and the go-between that has the most room for the two.
+fn Book.find_bridge(self, smaller: Entry) -> (Size, Seat)? {
+  if not smaller.is_waiting { return none }
+  grams = smaller.interest.grams
+  nearby = @go_betweens.filter(via => grams <= @room(smaller.seat, via))
+  is_in_reach = List.filled_by(@firms.size, seat => nearby.any(via => grams <= @room(via, seat)))
+  larger = try @entries.find_where(entry => is_in_reach[entry.seat] and can_fill(entry, smaller))
+
+  far_seat = @entries[larger].seat
+  widest = nearby.max_by(via => min(@room(smaller.seat, via), @room(via, far_seat)))
+  (larger, widest else panic("a go-between put that seat in reach"))
+}
+
+fn Book.introduce(edit self, smaller: Int, larger: Int, via: Seat?) {
+  (near, far, grams) =
+    (@entries[smaller].seat, @entries[larger].seat, @entries[smaller].interest.grams)
+  if via is some(middle) {
+    @use_room(near, middle, grams)
+    @use_room(middle, far, grams)
+  } else {
+    @use_room(near, far, grams)
+  }
+
   @entries[smaller].is_waiting = false
   @entries[larger].is_waiting = false
   @made.push(Introduction {
     smaller: @entries[smaller].interest,
     larger: @entries[larger].interest,
+    via: via.map(seat => @firms[seat]),
   })
 }
 

@@ -16,9 +16,11 @@ fn room_in(rooms: [Room], a: Firm, b: Firm) -> Int {
 }
 
 // Describes each introduction by its serials, the smaller interest's first.
-fn outcome(waiting: [Interest], rooms: [Room]) -> List<Text> {
-  introductions(waiting, (a, b) => room_in(rooms, a, b))
-    .map(made => "{made.smaller.serial} meets {made.larger.serial}")
+fn outcome(waiting: [Interest], rooms: [Room], go_betweens: [Firm] = []) -> List<Text> {
+  introductions(waiting, go_betweens, (a, b) => room_in(rooms, a, b)).map(made => {
+    meeting = "{made.smaller.serial} meets {made.larger.serial}"
+    if made.via is some(via) { "{meeting} via {via}" } else { meeting }
+  })
 }
 
 test "the smaller interest has to fit the room in full" {
@@ -53,4 +55,38 @@ test "interests that passed each other over don't meet again" {
   var waiting = interests_of([("a", :buy, 5), ("b", :sell, each(4, 5, 6))])
   waiting[1].passed_over.add(0)
   expect outcome(waiting, [("a", "b", 9)]) == []
+}
+
+test "a go-between has to be willing, and have room on both sides" {
+  waiting = interests_of([("a", :buy, 5), ("b", :sell, 5)])
+  expect outcome(waiting, [("a", "v", 5), ("v", "b", 5)], ["v"]) == ["0 meets 1 via v"]
+  expect outcome(waiting, [("a", "v", 5), ("v", "b", 5)], ["a", "b", "w"]) == []
+  expect outcome(waiting, [("a", "v", 4), ("v", "b", 5)], ["v"]) == []
+  expect outcome(waiting, [("a", "v", 5), ("v", "b", 4)], ["v"]) == []
+  expect outcome(waiting, [("a", "v", 5), ("v", "w", 5), ("w", "b", 5)], ["v", "w"]) == []
+}
+
+test "a go-between is used only if the direct room is short of the full amount" {
+  waiting = interests_of([("a", :buy, 5), ("b", :sell, 5)])
+  expect outcome(waiting, [("a", "b", 5), ("a", "v", 9), ("v", "b", 9)], ["v"]) == ["0 meets 1"]
+  expect outcome(waiting, [("a", "b", 4), ("a", "v", 9), ("v", "b", 9)], ["v"])
+    == ["0 meets 1 via v"]
+}
+
+test "a direct talk comes before an older and larger one through a go-between" {
+  waiting = interests_of([("a", :buy, 90), ("b", :sell, 90), ("c", :sell, 10)])
+  expect outcome(waiting, [("a", "c", 10), ("a", "v", 90), ("v", "b", 90)], ["v"]) == ["2 meets 0"]
+}
+
+test "a go-between's talk doesn't take the room that a direct one needs" {
+  waiting = interests_of([("a", :buy, 10), ("v", :sell, 10), ("a", :buy, 90), ("b", :sell, 90)])
+  expect outcome(waiting, [("a", "v", 99), ("v", "b", 90)], ["v"]) == ["0 meets 1"]
+  expect outcome(waiting, [("a", "v", 100), ("v", "b", 90)], ["v"])
+    == ["0 meets 1", "2 meets 3 via v"]
+}
+
+test "the go-between with the most room is chosen" {
+  waiting = interests_of([("a", :buy, 5), ("b", :sell, 5)])
+  rooms: List<Room> = [("a", "v", 99), ("v", "b", 6), ("a", "w", 7), ("w", "b", 7)]
+  expect outcome(waiting, rooms, ["v", "w"]) == ["0 meets 1 via w"]
 }
