@@ -1,0 +1,22 @@
+// An open talk between a buyer and a seller.
+import ./terms { Firm, Grams, Interest, Side }
+
+// Each dealer knows the talk by a number of its own, so the number says nothing about anyone else.
+pub data Party { interest: Interest, talk_number: Int }
+
+pub data Talk { buyer: Party, seller: Party, via: Firm?, grams: Grams }
+  where buyer.interest.firm != seller.interest.firm
+    and via != buyer.interest.firm
+    and via != seller.interest.firm
+
+// Two firms that will deal directly with each other if the talk ends in agreement.
+pub data Leg { buyer: Firm, seller: Firm }
+
+pub fn Talk.legs(self) -> List<Leg> {
+  (buyer, seller) = (@buyer.interest.firm, @seller.interest.firm)
+  via = @via else return [Leg { buyer, seller }]
+  [Leg { buyer, seller: via }, Leg { buyer: via, seller }]
+}
+
+// An interest is in one talk at a time, so the buyer's identifies the talk.
+pub fn Talk.id(self) -> Int { @buyer.interest.serial }
