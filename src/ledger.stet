@@ -1,11 +1,18 @@
-// Each firm's limits, and the open talks that use them. Other modules can change these only through
-// the methods here, so no talk exists without its room.
+// Each firm's limits, and the open talks and agreed deals that use them. Other modules can change
+// these only through the methods here, so no talk or deal exists without its room.
 import server/store
+import ./refusal { Refusal }
 import ./talks { Leg, Talk }
-import ./terms { Firm, Total }
+import ./terms { Firm, Grams, Price, Side, Total }
 
-// How much one firm will trade with another.
-pub data Line { limit: Total = 0 }
+// How much one firm will trade with another, and how much it has. Purchases and sales both count.
+pub data Line { limit: Total = 0, dealt: Total = 0 }
+
+// One firm's record of a deal. It doesn't say whether `other` was a go-between.
+pub data Deal { firm: Firm, other: Firm, side: Side, grams: Grams, price: Price, agreed_at: Moment }
+
+// Each firm's deals count from 1.
+pub data NumberedDeal { number: Int, deal: Deal }
 
 // A firm, and then the firm that its limit is on.
 type Pair = (Firm, Firm)
@@ -13,6 +20,7 @@ type Pair = (Firm, Firm)
 // Talks end with their connections, so a restart starts with no talks and nothing reserved.
 pub type Ledger {
   lines: store.Table<Pair, Line> = store.Table(),
+  deals: store.Table<(Firm, Int), Deal> = store.Table(),
   // A firm is never shown this, since it would tell them who they're talking to.
   reserved: store.Table<Pair, Total, store.Unsaved> = store.Table(),
   pub readonly talks: store.Table<Int, Talk, store.Unsaved> = store.Table(),
@@ -31,7 +39,8 @@ pub fn Ledger.line(self, firm: Firm, other: Firm) -> Line { @lines.get((firm, ot
 pub fn Ledger.room(self, a: Firm, b: Firm) -> Int { min(@unused(a, b), @unused(b, a)) }
 
 fn Ledger.unused(self, firm: Firm, other: Firm) -> Int {
-  @line(firm, other).limit - @reserved_by(firm, other)
+  line = @line(firm, other)
+  line.limit - line.dealt - @reserved_by(firm, other)
 }
 
 fn Ledger.reserved_by(self, firm: Firm, other: Firm) -> Total {
@@ -40,9 +49,10 @@ fn Ledger.reserved_by(self, firm: Firm, other: Firm) -> Total {
 
 // End the talks that wouldn't fit first.
 pub fn Ledger.set_limit(edit self, firm: Firm, other: Firm, limit: Total) {
-  require limit >= @reserved_by(firm, other)
-
-  @lines.put((firm, other), Line { ..@line(firm, other), limit })
+  line = @line(firm, other)
+  if limit < line.dealt { fail Refusal.dealt }
+  if limit < line.dealt + @reserved_by(firm, other) { panic("an open talk needs that room") }
+  @lines.put((firm, other), Line { ..line, limit })
 }
 
 // ## Talks
@@ -62,7 +72,67 @@ pub fn Ledger.close_talk(edit self, id: Int) -> Talk {
   talk
 }
 
+pub fn Ledger.offer(edit self, id: Int, side: Side, price: Price) {
+  var talk = @talks.get(id) else panic("an offer is made in an open talk")
+  match side {
+    :buy => talk.buyer.offer = price
+    :sell => talk.seller.offer = price
+  }
+
+  @talks.put(id, talk)
+}
+
 fn Ledger.change_reserved(edit self, leg: Leg, change: Int) {
   @reserved.put((leg.buyer, leg.seller), @reserved_by(leg.buyer, leg.seller) + change)
   @reserved.put((leg.seller, leg.buyer), @reserved_by(leg.seller, leg.buyer) + change)
+}
+
+// ## Deals
+
+// Turns a talk into deals, and returns each firm's record of them. The dealer names the price, so
+// that an offer which changed while the acceptance was on its way isn't accepted.
+pub fn Ledger.accept(
+  edit self,
+  id: Int,
+  side: Side,
+  price: Price,
+  now: Moment,
+) -> List<NumberedDeal> {
+  talk = @talks.get(id) else panic("an offer is accepted in an open talk")
+  if talk.party(side.opposite()).offer != price { fail Refusal.no_offer }
+
+  _ = @close_talk(id)
+  var recorded = List<NumberedDeal>()
+  for leg in talk.legs() {
+    purchase = Deal {
+      firm: leg.buyer,
+      other: leg.seller,
+      side: :buy,
+      grams: talk.grams,
+      price,
+      agreed_at: now,
+    }
+
+    recorded.push(@record(purchase))
+    recorded.push(@record(Deal { ..purchase, firm: leg.seller, other: leg.buyer, side: :sell }))
+  }
+
+  recorded
+}
+
+fn Ledger.record(edit self, deal: Deal) -> NumberedDeal {
+  line = @line(deal.firm, deal.other)
+  @lines.put((deal.firm, deal.other), Line { ..line, dealt: line.dealt + deal.grams })
+
+  number = @deals.count_under(deal.firm) + 1
+  @deals.insert((deal.firm, number), deal)
+  NumberedDeal { number, deal }
+}
+
+pub fn Ledger.deals_after(self, firm: Firm, number: Int, count: Int) -> List<NumberedDeal> {
+  @deals.all()
+    .under(firm)
+    .after((firm, number))
+    .limit(count)
+    .map(row => NumberedDeal { number: row.key().1, deal: row.value() })
 }

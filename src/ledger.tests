@@ -1,5 +1,5 @@
 import ./talks { Party }
-import ./terms { Grams, Interest }
+import ./terms { Interest }
 
 // Every firm has a limit of 100 on every other, but for a's limit of 70 on b.
 fn new_ledger() -> Ledger {
@@ -46,4 +46,46 @@ test "a talk takes room only between the firms that would deal directly, and giv
 
   for id in [2, 3] { _ = ledger.close_talk(id) }
   expect ledger.rooms() == [70, 100, 100]
+}
+
+fn describe(deals: [NumberedDeal]) -> List<Text> {
+  deals.map(it => "{it.deal.firm} {it.number} {it.deal.side.name} {it.deal.grams} {it.deal.other}")
+}
+
+test "only the other side's latest offer can be accepted" {
+  var ledger = new_ledger()
+  ledger.open_talk(new_talk(1, "a", "b", 30))
+  expect ledger.accept(1, :buy, 80, Moment.epoch()) fails :no_offer
+
+  ledger.offer(1, :sell, 82)
+  ledger.offer(1, :sell, 81)
+  ledger.offer(1, :buy, 80)
+  expect ledger.accept(1, :buy, 80, Moment.epoch()) fails :no_offer
+  expect ledger.accept(1, :buy, 82, Moment.epoch()) fails :no_offer
+  expect describe(ledger.accept(1, :buy, 81, Moment.epoch())) == ["a 1 buy 30 b", "b 1 sell 30 a"]
+  expect ledger.talks.size() == 0
+}
+
+test "a deal keeps its room, and the limit can't go below it" {
+  var ledger = new_ledger()
+  ledger.open_talk(new_talk(1, "a", "b", 30))
+  ledger.offer(1, :buy, 80)
+  _ = ledger.accept(1, :sell, 80, Moment.epoch())
+  expect ledger.rooms() == [40, 100, 100]
+
+  expect ledger.set_limit("b", "a", 29) fails :dealt
+  ledger.set_limit("b", "a", 30)
+  expect ledger.rooms() == [0, 100, 100]
+}
+
+test "a go-between deals with both sides, and they deal only with it" {
+  var ledger = new_ledger()
+  ledger.open_talk(new_talk(1, "a", "b", 25, via: "v"))
+  ledger.offer(1, :buy, 80)
+  expect describe(ledger.accept(1, :sell, 80, Moment.epoch()))
+    == ["a 1 buy 25 v", "v 1 sell 25 a", "v 2 buy 25 b", "b 1 sell 25 v"]
+  expect ledger.rooms() == [70, 75, 75]
+  expect describe(ledger.deals_after("v", 0, 1)) == ["v 1 sell 25 a"]
+  expect describe(ledger.deals_after("v", 1, 9)) == ["v 2 buy 25 b"]
+  expect ledger.deals_after("a", 1, 9).is_empty()
 }

@@ -1,8 +1,9 @@
 // An open talk between a buyer and a seller.
-import ./terms { Firm, Grams, Interest, Side }
+import ./terms { Firm, Grams, Interest, Price, Side }
 
 // Each dealer knows the talk by a number of its own, so the number says nothing about anyone else.
-pub data Party { interest: Interest, talk_number: Int }
+// Its offer stands until it makes another.
+pub data Party { interest: Interest, talk_number: Int, offer: Price? = none }
 
 pub data Talk { buyer: Party, seller: Party, via: Firm?, grams: Grams }
   where buyer.interest.firm != seller.interest.firm
@@ -20,3 +21,7 @@ pub fn Talk.legs(self) -> List<Leg> {
 
 // An interest is in one talk at a time, so the buyer's identifies the talk.
 pub fn Talk.id(self) -> Int { @buyer.interest.serial }
+
+pub fn Talk.party(self, side: Side) -> Party {
+  if side is :buy { @buyer } else { @seller }
+}

@@ -7,7 +7,14 @@ pub type Firm = Text where is_firm_name(it)
 pub type Grams = Int where 1 <= it <= max_grams
 pub type Total = Int where 0 <= it <= max_grams  // A limit, or how much of one is in use.
 
+pub type Money = Decimal(4)
+pub type Price = Money where 0 < it <= 1_000_000_000  // For one gram, in the market's currency.
+
 pub type Side = buy | sell
+
+pub fn Side.opposite(self) -> Side {
+  if self is :buy { :sell } else { :buy }
+}
 
 pub data Interest {
   serial: Int,  // Its place in the order of arrival. No dealer is told this.
