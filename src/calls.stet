@@ -1,10 +1,12 @@
 // Handles one dealer's connection. A command gets its reply only once it's safely on disk.
 import error
 import net
+import uuid
 import server/auth_throttle
 import server/config
 import server/listener
 import server/rules
+import ./desks { Caller }
 import ./market { database }
 import ./refusal { Refusal }
 import ./replies
@@ -32,16 +34,26 @@ pub fn Members.from_env() -> Members {
   Members { tokens, firms }
 }
 
+// However a connection ends, even in a panic, dropping this takes its firm out of the market.
+unique type Call { caller: Caller } cleanup hang_up(caller)
+
+// The firm has dialed in again on another connection.
+data Replaced {}
+
 pub fn handle_connection(edit connection: listener.Connection, members: Members) {
   firm = sign_in(edit connection, members) else return
   connection.idle_timeout = forever  // A dealer may wait all day. TCP keepalive drops a dead line.
-  serve_dealer(
-    edit connection,
-    firm,
-    members.firms.filter(other => other != firm),
-  ) catch error.Error(failure) {
-    Log.line("can't make a change: {failure}")
-    connection.send("* BYE down\n")
+  call = Call { caller: Caller { firm, call: uuid.v4(Random.bytes(16)) } }
+  others = members.firms.filter(other => other != firm)
+  serve_dealer(edit connection, call.caller, others) catch e {
+    match e {
+      listener.EndReason(reason) => fail reason
+      Replaced(_) => connection.send("* BYE replaced\n")
+      error.Error(failure) => {
+        Log.line("can't make a change: {failure}")
+        connection.send("* BYE down\n")
+      }
+    }
   }
 }
 
@@ -63,23 +75,35 @@ fn sign_in(edit connection: listener.Connection, members: Members) -> Firm? {
   none
 }
 
-fn serve_dealer(edit connection: listener.Connection, firm: Firm, others: [Firm]) {
-  connection.send("OK {firm}\n")
+fn serve_dealer(edit connection: listener.Connection, caller: Caller, others: [Firm]) {
+  database.change(rules.no_caller(), (market, _) => market.dial_in(caller))
+  connection.send("OK {caller.firm}\n")
   loop {
+    if not database.state().desks.is_current(caller) { fail Replaced {} }
+    news = database.watch(market => not market.desks.is_current(caller))
     connection.mark_idle()
-    line = connection.read_line(max_line_size)
-    reply = respond(firm, others, line) catch Refusal(reason) { "ERR {reason.name}" }
+    line = connection.read_line_or(max_line_size, news.key, () => news.is_due()) else continue
+    reply = respond(caller, others, line) catch Refusal(reason) { "ERR {reason.name}" }
     connection.send("{reply}\n")
   }
 }
 
-fn respond(firm: Firm, others: [Firm], line: [u8]) -> Text {
+fn respond(caller: Caller, others: [Firm], line: [u8]) -> Text {
   match requests.parse(line, others) {
-    :query(query) => replies.answer(database.state(), firm, others, query)
-    :command(command) => database.change(
-      rules.no_caller(),
-      (market, _) => replies.carry_out(edit market, firm, command),
-    )
+    :query(query) => replies.answer(database.state(), caller.firm, others, query)
+    :command(command) => database.change(rules.no_caller(), (market, _) => {
+      if not market.desks.is_current(caller) { fail Replaced {} }
+      replies.carry_out(edit market, caller.firm, command)
+    })
+  }
+}
+
+fn hang_up(caller: Caller) {
+  database.change(rules.no_caller(), (market, tx) => {
+    tx.allow_when_full()
+    market.hang_up(caller)
+  }) catch e {
+    Log.line("can't end {caller.firm}'s call: {e}")
   }
 }
 

@@ -49,6 +49,18 @@ test "a caller who doesn't sign in is cut off, and the lines after that aren't r
   })
 }
 
+test "a firm's new call replaces its old one" {
+  with_dealers(() => {
+    expect send("second", "LOGIN {token_of("ann")}") == ["OK ann"]
+    reply = write_bytes("ann", "", 1s)
+    expect reply.bytes() == "* BYE replaced\n" and reply.is_closed()
+
+    close("ann")
+    wait(5s)
+    expect send("second", "LIMIT bob 1") == ["OK"]
+  })
+}
+
 test "a silent stranger is cut off, and a silent dealer isn't" {
   with_dealers(() => {
     expect receive("stranger") == []
