@@ -1,4 +1,4 @@
-// Handles one dealer's connection. A command gets its reply only once it's safely on disk.
+// Handles one dealer's connection. Nobody hears of a change until it's safely on disk.
 import error
 import net
 import uuid
@@ -7,7 +7,7 @@ import server/config
 import server/listener
 import server/rules
 import ./desks { Caller }
-import ./market { database }
+import ./market { database, Market }
 import ./refusal { Refusal }
 import ./replies
 import ./requests
@@ -37,8 +37,9 @@ pub fn Members.from_env() -> Members {
 // However a connection ends, even in a panic, dropping this takes its firm out of the market.
 unique type Call { caller: Caller } cleanup hang_up(caller)
 
-// The firm has dialed in again on another connection.
-data Replaced {}
+type CutOff =
+  | replaced  // The firm has dialed in again on another connection.
+  | behind    // It has been reading too slowly, and may have missed notices.
 
 pub fn handle_connection(edit connection: listener.Connection, members: Members) {
   firm = sign_in(edit connection, members) else return
@@ -48,7 +49,7 @@ pub fn handle_connection(edit connection: listener.Connection, members: Members)
   serve_dealer(edit connection, call.caller, others) catch e {
     match e {
       listener.EndReason(reason) => fail reason
-      Replaced(_) => connection.send("* BYE replaced\n")
+      CutOff(reason) => connection.send("* BYE {reason.name}\n")
       error.Error(failure) => {
         Log.line("can't make a change: {failure}")
         connection.send("* BYE down\n")
@@ -79,8 +80,8 @@ fn serve_dealer(edit connection: listener.Connection, caller: Caller, others: [F
   database.change(rules.no_caller(), (market, _) => market.dial_in(caller))
   connection.send("OK {caller.firm}\n")
   loop {
-    if not database.state().desks.is_current(caller) { fail Replaced {} }
-    news = database.watch(market => not market.desks.is_current(caller))
+    send_notices(edit connection, caller)
+    news = database.watch(market => market.desks.has_news(caller))
     connection.mark_idle()
     line = connection.read_line_or(max_line_size, news.key, () => news.is_due()) else continue
     reply = respond(caller, others, line) catch Refusal(reason) { "ERR {reason.name}" }
@@ -91,11 +92,26 @@ fn serve_dealer(edit connection: listener.Connection, caller: Caller, others: [F
 fn respond(caller: Caller, others: [Firm], line: [u8]) -> Text {
   match requests.parse(line, others) {
     :query(query) => replies.answer(database.state(), caller.firm, others, query)
-    :command(command) => database.change(rules.no_caller(), (market, _) => {
-      if not market.desks.is_current(caller) { fail Replaced {} }
-      replies.carry_out(edit market, caller.firm, command)
-    })
+    :command(command) =>
+      change_as(caller, market => replies.carry_out(edit market, caller.firm, command))
   }
+}
+
+fn send_notices(edit connection: listener.Connection, caller: Caller) {
+  if not database.state().desks.has_news(caller) { return }
+  notices = change_as(caller, market => market.take_notices(caller.firm))
+  connection.send(notices.map(notice => "{notice.line()}\n").join(""))
+  if notices.size == desks.max_unsent { fail CutOff.behind }
+}
+
+fn change_as<T: Copy + Owned, E: Copy + Owned>(
+  caller: Caller,
+  apply: pure fn(edit Market) -> T fails E uses nothing,
+) -> T {
+  database.change(rules.no_caller(), (market, _) => {
+    if not market.desks.is_current(caller) { fail CutOff.replaced }
+    apply(edit market)
+  })
 }
 
 fn hang_up(caller: Caller) {

@@ -17,13 +17,22 @@ pub data NumberedDeal { number: Int, deal: Deal }
 // A firm, and then the firm that its limit is on.
 type Pair = (Firm, Firm)
 
+pub data TalkIndexes { dealer: store.Index<Firm> }
+
+pub TalkIndexes is store.Indexes<Int, Talk> {
+  fn add_keys(edit self, _id: Int, talk: Talk) {
+    @dealer.add(talk.buyer.interest.firm)
+    @dealer.add(talk.seller.interest.firm)
+  }
+}
+
 // Talks end with their connections, so a restart starts with no talks and nothing reserved.
 pub type Ledger {
   lines: store.Table<Pair, Line> = store.Table(),
   deals: store.Table<(Firm, Int), Deal> = store.Table(),
   // A firm is never shown this, since it would tell them who they're talking to.
   reserved: store.Table<Pair, Total, store.Unsaved> = store.Table(),
-  pub readonly talks: store.Table<Int, Talk, store.Unsaved> = store.Table(),
+  pub readonly talks: store.Table<Int, Talk, store.Unsaved, TalkIndexes> = store.Table(),
 }
 
 pub Ledger is store.Tables
@@ -56,6 +65,11 @@ pub fn Ledger.set_limit(edit self, firm: Firm, other: Firm, limit: Total) {
 }
 
 // ## Talks
+
+// The talks in which a firm is buying or selling.
+pub fn Ledger.talks_of(self, dealer: Firm) -> List<Talk> {
+  @talks.all_with_key(it => it.dealer, dealer).values()
+}
 
 pub fn Ledger.open_talk(edit self, talk: Talk) {
   require talk.legs().all(leg => talk.grams <= @room(leg.buyer, leg.seller))

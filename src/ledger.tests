@@ -14,8 +14,8 @@ fn new_ledger() -> Ledger {
 }
 
 fn new_talk(id: Int, buyer: Firm, seller: Firm, grams: Grams, via: Firm? = none) -> Talk {
-  buying = Interest { serial: id, firm: buyer, side: :buy, grams }
-  selling = Interest { serial: -id, firm: seller, side: :sell, grams }
+  buying = Interest { serial: id, firm: buyer, number: id, side: :buy, grams }
+  selling = Interest { serial: -id, firm: seller, number: id, side: :sell, grams }
   Talk {
     buyer: Party { interest: buying, talk_number: id },
     seller: Party { interest: selling, talk_number: id },

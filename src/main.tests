@@ -1,5 +1,6 @@
 // These tests run the real main on a simulated network, disk and clock. Each firm has a connection
 // of its own name.
+import tasks
 import server/scenarios { checkpoint, close, power_loss, send_sigterm, start, wait, write_bytes }
 
 with scenarios
@@ -35,6 +36,17 @@ fn sign_in(firm: Str) { expect send(firm, "LOGIN {token_of(firm)}") == ["OK {fir
 fn dial_again(firm: Str) {
   close(firm)
   sign_in(firm)
+}
+
+fn allow(a: Str, b: Str, grams: Int) {
+  expect send(a, "LIMIT {b} {grams}") == ["OK"] and send(b, "LIMIT {a} {grams}") == ["OK"]
+}
+
+// Ann buys 100 grams and Bob sells them. Each one's interest is 1, and its talk is 2.
+fn start_talk() {
+  expect send("ann", "BUY 100") == ["OK 1"]
+  expect send("bob", "SELL 100") == ["OK 1", "* TALK 2 SELL 100 FOR 1"]
+  expect receive("ann") == ["* TALK 2 BUY 100 FOR 1"]
 }
 
 // ## Signing in
@@ -114,10 +126,86 @@ test "a bad request is told why, and the call goes on" {
       ("LIMIT ann 5", "no_firm"),
       ("LIMIT bob -5", "bad"),
       ("LIMIT bob 1.5", "bad"),
+      ("BUY 0", "bad"),
+      ("SELL 1000000000001", "bad"),
+      ("WITHDRAW 1", "no_interest"),
+      ("LEAVE 1", "no_talk"),
       ("LIMIT bob 1000000000001", "bad"),
       ("LIMIT bob 99999999999999999999", "bad"),
     ] {
       expect send("ann", line) == ["ERR {reason}"]
     }
+  })
+}
+
+// ## Introductions
+
+test "dealers meet as soon as both of their limits allow it" {
+  with_dealers(() => {
+    expect send("ann", "LIMIT bob 100") == ["OK"]
+    expect send("ann", "BUY 250") == ["OK 1"]
+    expect send("bob", "SELL 100") == ["OK 1"]
+    expect send("bob", "LIMIT ann 99") == ["OK"]
+    expect send("bob", "LIMIT ann 100") == ["OK", "* TALK 2 SELL 100 FOR 1"]
+    expect receive("ann") == ["* TALK 2 BUY 100 FOR 1"]
+  })
+}
+
+test "however a talk is abandoned, the other side hears the same, and has its room back" {
+  with_dealers(() => {
+    allow("ann", "bob", 100)
+    start_talk()
+    match each("LEAVE 2", "WITHDRAW 1", "hang up", "dial again") {
+      "hang up" => close("bob")
+      "dial again" => expect send("second", "LOGIN {token_of("bob")}") == ["OK bob"]
+      line => expect send("bob", line) == ["OK", "* ENDED 2"]
+    }
+
+    expect receive("ann") == ["* ENDED 2"]
+    expect send("ann", "LEAVE 2") == ["ERR no_talk"]
+    expect send("third", "LOGIN {token_of("bob")}") == ["OK bob"]
+    expect send("third", "SELL 100") == ["OK 1", "* TALK 2 SELL 100 FOR 1"]
+    expect receive("ann") == ["* TALK 3 BUY 100 FOR 1"]
+  })
+}
+
+test "a dealer who leaves a talk meets the next counterpart" {
+  with_dealers(() => {
+    for other in ["bob", "cy"] { allow("ann", other, 100) }
+    start_talk()
+    expect send("cy", "SELL 70") == ["OK 1"]
+    expect send("ann", "LEAVE 2") == ["OK", "* ENDED 2", "* TALK 3 BUY 70 FOR 1"]
+  })
+}
+
+test "a firm's limits look the same during a talk, and lowering any of them ends it" {
+  with_dealers(() => {
+    for other in ["bob", "cy"] { allow("ann", other, 100) }
+    limits = send("ann", "LIMITS")
+    start_talk()
+    expect send("ann", "LIMITS") == limits
+    expect send("ann", "LIMIT {each("bob", "cy")} 0") == ["OK", "* ENDED 2"]
+  })
+}
+
+test "a firm has 20 interests at most, counting those in talks" {
+  with_dealers(() => {
+    allow("ann", "bob", 100)
+    start_talk()
+    for number in 3..22 { expect send("ann", "BUY 1") == ["OK {number}"] }
+    expect send("ann", "BUY 1") == ["ERR many"]
+    expect send("ann", "WITHDRAW 3") == ["OK"]
+    expect send("ann", "BUY 1") == ["OK 22"]
+  })
+}
+
+test "when several dealers answer one interest at once, only one is introduced" {
+  with_dealers(() => {
+    sellers = ["bob", "cy", "dee"]
+    for seller in sellers { allow("ann", seller, 100) }
+    expect send("ann", "BUY 100") == ["OK 1"]
+    heard = simulate(only: [], () => tasks.map(sellers, seller => send(seller, "SELL 100")))
+    expect heard.sorted() == [["OK 1"], ["OK 1"], ["OK 1", "* TALK 2 SELL 100 FOR 1"]]
+    expect receive("ann") == ["* TALK 2 BUY 100 FOR 1"]
   })
 }

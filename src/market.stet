@@ -4,9 +4,29 @@ import server/saved_state
 import server/store
 import ./desks { Caller, Desks }
 import ./ledger { Ledger }
-import ./terms { Firm, Total }
+import ./matching { Introduction }
+import ./notices { Notice }
+import ./refusal { Refusal }
+import ./talks { Party, Talk }
+import ./terms { Firm, Grams, Interest, Side, Total }
 
-pub type Market { pub readonly ledger: Ledger = Ledger(), pub readonly desks: Desks = Desks() }
+const max_interests = 20  // For each firm, counting those that are in talks.
+
+data WaitingIndexes { firm: store.Index<Firm> }
+
+WaitingIndexes is store.Indexes<Int, Interest> {
+  fn add_keys(edit self, _serial: Int, interest: Interest) { @firm.add(interest.firm) }
+}
+
+// An interest is either waiting or inside one talk. Between changes, nothing that's waiting could
+// be introduced, so each method that adds an interest or makes room ends with `introduce_waiting`.
+pub type Market {
+  pub readonly ledger: Ledger = Ledger(),
+  pub readonly desks: Desks = Desks(),
+  waiting: store.Table<Int, Interest, store.Unsaved, WaitingIndexes> = store.Table(),
+  // As a plain field, a counter would be saved, and each step of it would wake every call.
+  counters: store.Table<Text, Int, store.Unsaved> = store.Table(),
+}
 
 pub Market is store.Tables
 
@@ -28,10 +48,98 @@ pub fn Market.hang_up(edit self, caller: Caller) {
   if @desks.is_current(caller) { @end_call(caller.firm) }
 }
 
-fn Market.end_call(edit self, firm: Firm) { @desks.close(firm) }
+fn Market.end_call(edit self, firm: Firm) {
+  for talk in @ledger.talks_of(firm) { @abandon(talk) }
+  for interest in @waiting_of(firm) { @waiting.remove(interest.serial) }
+
+  @desks.close(firm)
+  @introduce_waiting()
+}
+
+pub fn Market.take_notices(edit self, firm: Firm) -> List<Notice> { @desks.take_notices(firm) }
 
 // ## Limits
 
+// Lowering a limit ends all of the firm's own talks. If only those with `other` ended, the firm
+// would learn who they were with.
 pub fn Market.set_limit(edit self, firm: Firm, other: Firm, limit: Total) {
+  if limit < @ledger.line(firm, other).limit {
+    for talk in @ledger.talks_of(firm) { @abandon(talk) }
+  }
+
   @ledger.set_limit(firm, other, limit)
+  @introduce_waiting()
+}
+
+// ## Interests
+
+fn Market.waiting_of(self, firm: Firm) -> List<Interest> {
+  @waiting.all_with_key(it => it.firm, firm).values()
+}
+
+// Returns the interest's number.
+pub fn Market.add_interest(edit self, firm: Firm, side: Side, grams: Grams) -> Int {
+  if @waiting_of(firm).size + @ledger.talks_of(firm).size >= max_interests { fail Refusal.many }
+
+  serial = (@counters.get("serial") else 0) + 1
+  @counters.put("serial", serial)
+  number = @desks.next_number(firm)
+  @waiting.insert(serial, Interest { serial, firm, number, side, grams })
+  @introduce_waiting()
+  number
+}
+
+pub fn Market.withdraw(edit self, firm: Firm, number: Int) {
+  for talk in @ledger.talks_of(firm) {
+    if talk.party_of(firm).interest.number == number { @abandon(talk) }
+  }
+
+  interest = @waiting_of(firm).first_where(it => it.number == number) else fail Refusal.no_interest
+  @waiting.remove(interest.serial)
+  @introduce_waiting()
+}
+
+// ## Talks
+
+fn Market.introduce_waiting(edit self) {
+  introductions = matching.introductions(@waiting.all().values(), [], (a, b) => @ledger.room(a, b))
+  for introduction in introductions { @open_talk(introduction) }
+}
+
+fn Market.open_talk(edit self, introduction: Introduction) {
+  Introduction { smaller, larger, via } = introduction
+  (buying, selling) = if smaller.side is :buy { (smaller, larger) } else { (larger, smaller) }
+  buyer = @bring_to_talk(buying, smaller.grams)
+  seller = @bring_to_talk(selling, smaller.grams)
+  @ledger.open_talk(Talk { buyer, seller, via, grams: smaller.grams })
+}
+
+fn Market.bring_to_talk(edit self, interest: Interest, grams: Grams) -> Party {
+  @waiting.remove(interest.serial)
+  talk_number = @desks.next_number(interest.firm)
+  @desks.tell(interest.firm, :introduced(talk_number, interest.side, grams, interest.number))
+  Party { interest, talk_number }
+}
+
+fn Market.find_talk(self, firm: Firm, number: Int) -> Talk {
+  @ledger.talks_of(firm).first_where(talk => talk.party_of(firm).talk_number == number)
+    else fail Refusal.no_talk
+}
+
+pub fn Market.leave(edit self, firm: Firm, number: Int) {
+  @abandon(@find_talk(firm, number))
+  @introduce_waiting()
+}
+
+// Both interests wait again, but not for each other. The newer one keeps the record of that, so its
+// list is never longer than the market was when it arrived.
+fn Market.abandon(edit self, talk: Talk) {
+  _ = @ledger.close_talk(talk.id())
+  for party in talk.parties() {
+    @waiting.insert(party.interest.serial, party.interest)
+    @desks.tell(party.interest.firm, :ended(party.talk_number))
+  }
+
+  (a, b) = (talk.buyer.interest.serial, talk.seller.interest.serial)
+  _ = @waiting.update(max(a, b), newer => { newer.passed_over.add(min(a, b)) })
 }

@@ -7,7 +7,7 @@ type Room = (Firm, Firm, Int)
 fn interests_of(wishes: [Wish]) -> List<Interest> {
   List.filled_by(wishes.size, serial => {
     (firm, side, grams) = wishes[serial]
-    Interest { serial, firm, side, grams }
+    Interest { serial, firm, number: serial, side, grams }
   })
 }
 

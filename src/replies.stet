@@ -12,6 +12,9 @@ pub fn answer(market: Market, firm: Firm, others: [Firm], query: Query) -> Text 
 pub fn carry_out(edit market: Market, firm: Firm, command: Command) -> Text {
   match command {
     :set_limit(other, limit) => market.set_limit(firm, other, limit)
+    :add_interest(side, grams) => return "OK {market.add_interest(firm, side, grams)}"
+    :withdraw(interest) => market.withdraw(firm, interest)
+    :leave(talk) => market.leave(firm, talk)
   }
 
   "OK"

@@ -1,12 +1,16 @@
 // Parses a line into a request. README.md lists the commands.
 import ./refusal { Refusal }
-import ./terms { Firm, Total }
+import ./terms { Firm, Grams, Side, Total }
 
 pub type Request = query(Query) | command(Command)
 
 pub type Query = | limits
 
-pub type Command = | set_limit(other: Firm, limit: Total)
+pub type Command =
+  | set_limit(other: Firm, limit: Total)
+  | add_interest(side: Side, grams: Grams)
+  | withdraw(interest: Int)
+  | leave(talk: Int)
 
 // Returns the token, if the line is a LOGIN.
 pub fn parse_login(line: [u8]) -> Text? {
@@ -20,6 +24,10 @@ pub fn parse(line: [u8], others: [Firm]) -> Request {
   match text.words().list() {
     ["LIMITS"] => :query(:limits)
     ["LIMIT", other, limit] => :command(:set_limit(parse_firm(other, others), parse_limit(limit)))
+    ["BUY", grams] => :command(:add_interest(:buy, parse_grams(grams)))
+    ["SELL", grams] => :command(:add_interest(:sell, parse_grams(grams)))
+    ["WITHDRAW", interest] => :command(:withdraw(parse_number(interest)))
+    ["LEAVE", talk] => :command(:leave(parse_number(talk)))
     else => fail Refusal.unknown
   }
 }
@@ -31,3 +39,5 @@ fn parse_firm(word: Str, others: [Firm]) -> Firm {
 fn parse_number(word: Str) -> Int { word.parse_digits(10) else fail Refusal.bad }
 
 fn parse_limit(word: Str) -> Total { Total.of(parse_number(word)) else fail Refusal.bad }
+
+fn parse_grams(word: Str) -> Grams { Grams.of(parse_number(word)) else fail Refusal.bad }

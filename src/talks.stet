@@ -25,3 +25,10 @@ pub fn Talk.id(self) -> Int { @buyer.interest.serial }
 pub fn Talk.party(self, side: Side) -> Party {
   if side is :buy { @buyer } else { @seller }
 }
+
+pub fn Talk.parties(self) -> [Party; 2] { [@buyer, @seller] }
+
+// The party of a firm that's buying or selling in this talk.
+pub fn Talk.party_of(self, dealer: Firm) -> Party {
+  if @buyer.interest.firm == dealer { @buyer } else { @seller }
+}

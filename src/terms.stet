@@ -16,9 +16,12 @@ pub fn Side.opposite(self) -> Side {
   if self is :buy { :sell } else { :buy }
 }
 
+pub fn Side.word(self) -> Text { @name.upper_ascii() }
+
 pub data Interest {
   serial: Int,  // Its place in the order of arrival. No dealer is told this.
   firm: Firm,
+  number: Int,  // What its own firm calls it.
   side: Side,
   grams: Grams,
   passed_over: Set<Int> = Set(),  // The serials of the interests that it mustn't meet again.
