@@ -93,24 +93,24 @@ fn respond(caller: Caller, others: [Firm], line: [u8]) -> Text {
   match requests.parse(line, others) {
     :query(query) => replies.answer(database.state(), caller.firm, others, query)
     :command(command) =>
-      change_as(caller, market => replies.carry_out(edit market, caller.firm, command))
+      change_as(caller, (market, now) => replies.carry_out(edit market, caller.firm, command, now))
   }
 }
 
 fn send_notices(edit connection: listener.Connection, caller: Caller) {
   if not database.state().desks.has_news(caller) { return }
-  notices = change_as(caller, market => market.take_notices(caller.firm))
+  notices = change_as(caller, (market, _) => market.take_notices(caller.firm))
   connection.send(notices.map(notice => "{notice.line()}\n").join(""))
   if notices.size == desks.max_unsent { fail CutOff.behind }
 }
 
 fn change_as<T: Copy + Owned, E: Copy + Owned>(
   caller: Caller,
-  apply: pure fn(edit Market) -> T fails E uses nothing,
+  apply: pure fn(edit Market, Moment) -> T fails E uses nothing,
 ) -> T {
-  database.change(rules.no_caller(), (market, _) => {
+  database.change(rules.no_caller(), (market, tx) => {
     if not market.desks.is_current(caller) { fail CutOff.replaced }
-    apply(edit market)
+    apply(edit market, tx.now)
   })
 }
 

@@ -1,7 +1,10 @@
 // These tests run the real main on a simulated network, disk and clock. Each firm has a connection
 // of its own name.
 import tasks
-import server/scenarios { checkpoint, close, power_loss, send_sigterm, start, wait, write_bytes }
+import time
+import server/scenarios {
+  checkpoint, close, power_loss, send_sigterm, set_disk_fault, start, wait, write_bytes,
+}
 
 with scenarios
 
@@ -22,8 +25,12 @@ fn with_dealers(scenario: fn()) {
   })
 }
 
+// A deal's time is shown as TIME.
 fn exchange(connection: Str, text: Str) -> List<Text> {
-  write_bytes(connection, text, 1s).bytes().utf8_lossy().lines().map(line => "{line}")
+  reply = write_bytes(connection, text, 1s).bytes().utf8_lossy()
+  reply.lines().map(line => {
+    line.split(' ').map(word => if time.parse(word) is none { word } else { "TIME" }).join(" ")
+  })
 }
 
 // Sends a line, and returns the lines that arrive within a second.
@@ -107,12 +114,12 @@ test "a shutdown says goodbye, and doesn't wait for an idle dealer" {
 test "a firm sees only its own limits, and they survive a power failure" {
   with_dealers(() => {
     expect send("ann", "LIMIT bob 500") == ["OK"]
-    expect send("bob", "LIMITS") == ["OK 3", "ann 0", "cy 0", "dee 0"]
+    expect send("bob", "LIMITS") == ["OK 3", "ann 0 0", "cy 0 0", "dee 0 0"]
 
     power_loss()
     start([])
     dial_again("ann")
-    expect send("ann", "LIMITS") == ["OK 3", "bob 500", "cy 0", "dee 0"]
+    expect send("ann", "LIMITS") == ["OK 3", "bob 500 0", "cy 0 0", "dee 0 0"]
   })
 }
 
@@ -130,6 +137,14 @@ test "a bad request is told why, and the call goes on" {
       ("SELL 1000000000001", "bad"),
       ("WITHDRAW 1", "no_interest"),
       ("LEAVE 1", "no_talk"),
+      ("OFFER 1 85", "no_talk"),
+      ("ACCEPT 1 85", "no_talk"),
+      ("OFFER 1 0", "bad"),
+      ("OFFER 1 -85", "bad"),
+      ("OFFER 1 85.00001", "bad"),
+      ("OFFER 1 1000000000.0001", "bad"),
+      ("OFFER 1 call-ann", "bad"),
+      ("DEALS x", "bad"),
       ("LIMIT bob 1000000000001", "bad"),
       ("LIMIT bob 99999999999999999999", "bad"),
     ] {
@@ -207,5 +222,100 @@ test "when several dealers answer one interest at once, only one is introduced" 
     heard = simulate(only: [], () => tasks.map(sellers, seller => send(seller, "SELL 100")))
     expect heard.sorted() == [["OK 1"], ["OK 1"], ["OK 1", "* TALK 2 SELL 100 FOR 1"]]
     expect receive("ann") == ["* TALK 2 BUY 100 FOR 1"]
+  })
+}
+
+// ## Haggling and deals
+
+test "dealers haggle without names, and learn them when they agree" {
+  with_dealers(() => {
+    allow("ann", "bob", 150)
+    start_talk()
+    expect send("bob", "OFFER 2 085.500") == ["OK"]
+    expect send("ann", "OFFER 2 85") == ["* OFFER 2 85.5", "OK"]
+    expect send("bob", "OFFER 2 85.2525") == ["* OFFER 2 85", "OK"]
+    expect send("ann", "ACCEPT 2 85.5") == ["* OFFER 2 85.2525", "ERR no_offer"]
+    expect send("ann", "ACCEPT 2 85") == ["ERR no_offer"]
+    expect send("ann", "ACCEPT 2 85.2525") == ["OK", "* DEAL 1 BUY 100 85.2525 bob TIME FROM 2"]
+    expect receive("bob") == ["* DEAL 1 SELL 100 85.2525 ann TIME FROM 2"]
+
+    expect send("ann", "LIMITS") == ["OK 3", "bob 150 100", "cy 0 0", "dee 0 0"]
+    expect send("ann", "LIMIT bob 99") == ["ERR dealt"]
+    expect send("ann", "WITHDRAW 1") == ["ERR no_interest"]
+    expect send("ann", "DEALS") == ["OK 1", "1 BUY 100 85.2525 bob TIME"]
+    expect send("ann", "DEALS 1") == ["OK 0"]
+    expect send("cy", "DEALS") == ["OK 0"]
+  })
+}
+
+test "what's left of an interest meets the next counterpart" {
+  with_dealers(() => {
+    for other in ["bob", "cy"] { allow("ann", other, 500) }
+    expect send("ann", "BUY 250") == ["OK 1"]
+    expect send("bob", "SELL 100\nOFFER 2 85") == ["OK 1", "* TALK 2 SELL 100 FOR 1", "OK"]
+    expect send("cy", "SELL 400") == ["OK 1"]
+    _ = receive("ann")
+    expect send("ann", "ACCEPT 2 85")
+      == ["OK", "* DEAL 1 BUY 100 85 bob TIME FROM 2", "* TALK 3 BUY 150 FOR 1"]
+  })
+}
+
+// Starts a talk in which Bob has offered 85.
+fn start_haggling() {
+  allow("ann", "bob", 150)
+  start_talk()
+  expect send("bob", "OFFER 2 85") == ["OK"]
+  expect receive("ann") == ["* OFFER 2 85"]
+}
+
+test "when one side accepts as the other leaves or accepts, they agree on what happened" {
+  with_dealers(() => {
+    start_haggling()
+    expect send("ann", "OFFER 2 84") == ["OK"]
+    bobs_move = each("LEAVE 2", "ACCEPT 2 84")
+    _ = simulate(
+      only: [],
+      () => tasks.all(() => send("ann", "ACCEPT 2 85"), () => send("bob", bobs_move)),
+    )
+
+    bought = send("ann", "DEALS")
+    expect bought.size <= 2
+    expect send("bob", "DEALS")
+      == bought.map(line => line.replace("BUY", "SELL").replace("bob", "ann"))
+  })
+}
+
+test "a restart ends the open talks and frees their room" {
+  with_dealers(() => {
+    start_haggling()
+    power_loss()
+    start([])
+    for firm in ["ann", "bob"] { dial_again(firm) }
+    start_talk()
+  })
+}
+
+test "with the disk full, no deal is made, no name is told, and a hang-up still ends its talk" {
+  with_dealers(() => {
+    start_haggling()
+    set_disk_fault(:full)
+    expect send("ann", "ACCEPT 2 85") == ["* BYE down"]
+    expect receive("bob") == ["* ENDED 2"]
+    expect send("bob", "DEALS") == ["OK 0"]
+  })
+}
+
+// This runs many times, with a crash, a power loss or a failing disk at each step in turn.
+test "whatever fails, a deal is saved for both firms or neither, and one that was told is kept" {
+  with_dealers(() => {
+    start_haggling()
+    heard = simulate(() => send("ann", "ACCEPT 2 85") + receive("bob"))
+
+    for firm in ["ann", "bob"] { dial_again(firm) }
+    saved = send("ann", "DEALS") + send("bob", "DEALS") + [send("ann", "LIMITS")[1]]
+    was_kept =
+      saved == ["OK 1", "1 BUY 100 85 bob TIME", "OK 1", "1 SELL 100 85 ann TIME", "bob 150 100"]
+    was_told = heard.any(line => line == "OK" or line.starts_with("* DEAL"))
+    expect was_kept or (saved == ["OK 0", "OK 0", "bob 150 0"] and not was_told)
   })
 }

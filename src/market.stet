@@ -8,7 +8,7 @@ import ./matching { Introduction }
 import ./notices { Notice }
 import ./refusal { Refusal }
 import ./talks { Party, Talk }
-import ./terms { Firm, Grams, Interest, Side, Total }
+import ./terms { Firm, Grams, Interest, Price, Side, Total }
 
 const max_interests = 20  // For each firm, counting those that are in talks.
 
@@ -142,4 +142,31 @@ fn Market.abandon(edit self, talk: Talk) {
 
   (a, b) = (talk.buyer.interest.serial, talk.seller.interest.serial)
   _ = @waiting.update(max(a, b), newer => { newer.passed_over.add(min(a, b)) })
+}
+
+// ## Haggling
+
+pub fn Market.offer(edit self, firm: Firm, number: Int, price: Price) {
+  talk = @find_talk(firm, number)
+  side = talk.party_of(firm).interest.side
+  @ledger.offer(talk.id(), side, price)
+
+  listener = talk.party(side.opposite())
+  @desks.tell(listener.interest.firm, :offered(listener.talk_number, price))
+}
+
+// What's left of the larger interest waits again, and keeps its place.
+pub fn Market.accept(edit self, firm: Firm, number: Int, price: Price, now: Moment) {
+  talk = @find_talk(firm, number)
+  for recorded in @ledger.accept(talk.id(), talk.party_of(firm).interest.side, price, now) {
+    owner = recorded.deal.firm
+    @desks.tell(owner, :dealt(recorded, talk.party_of(owner).talk_number))
+  }
+
+  for party in talk.parties() {
+    left = Grams.of(party.interest.grams - talk.grams) else continue
+    @waiting.insert(party.interest.serial, Interest { ..party.interest, grams: left })
+  }
+
+  @introduce_waiting()
 }

@@ -1,20 +1,30 @@
 // Carries out a request, and words its reply.
 import ./market { Market }
+import ./notices
 import ./requests { Command, Query }
 import ./terms { Firm }
 
+const deals_per_page = 1_000
+
 pub fn answer(market: Market, firm: Firm, others: [Firm], query: Query) -> Text {
   match query {
-    :limits => listing(others.map(other => "{other} {market.ledger.line(firm, other).limit}"))
+    :limits => listing(others.map(other => {
+      line = market.ledger.line(firm, other)
+      "{other} {line.limit} {line.dealt}"
+    }))
+    :deals(after) =>
+      listing(market.ledger.deals_after(firm, after, deals_per_page).map(notices.deal_text))
   }
 }
 
-pub fn carry_out(edit market: Market, firm: Firm, command: Command) -> Text {
+pub fn carry_out(edit market: Market, firm: Firm, command: Command, now: Moment) -> Text {
   match command {
     :set_limit(other, limit) => market.set_limit(firm, other, limit)
     :add_interest(side, grams) => return "OK {market.add_interest(firm, side, grams)}"
     :withdraw(interest) => market.withdraw(firm, interest)
     :leave(talk) => market.leave(firm, talk)
+    :offer(talk, price) => market.offer(firm, talk, price)
+    :accept(talk, price) => market.accept(firm, talk, price, now)
   }
 
   "OK"

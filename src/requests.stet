@@ -1,16 +1,18 @@
 // Parses a line into a request. README.md lists the commands.
 import ./refusal { Refusal }
-import ./terms { Firm, Grams, Side, Total }
+import ./terms { Firm, Grams, Money, Price, Side, Total }
 
 pub type Request = query(Query) | command(Command)
 
-pub type Query = | limits
+pub type Query = limits | deals(after: Int)
 
 pub type Command =
   | set_limit(other: Firm, limit: Total)
   | add_interest(side: Side, grams: Grams)
   | withdraw(interest: Int)
   | leave(talk: Int)
+  | offer(talk: Int, price: Price)
+  | accept(talk: Int, price: Price)
 
 // Returns the token, if the line is a LOGIN.
 pub fn parse_login(line: [u8]) -> Text? {
@@ -23,11 +25,15 @@ pub fn parse(line: [u8], others: [Firm]) -> Request {
   text = line.utf8() else fail Refusal.unknown
   match text.words().list() {
     ["LIMITS"] => :query(:limits)
+    ["DEALS"] => :query(:deals(0))
+    ["DEALS", after] => :query(:deals(parse_number(after)))
     ["LIMIT", other, limit] => :command(:set_limit(parse_firm(other, others), parse_limit(limit)))
     ["BUY", grams] => :command(:add_interest(:buy, parse_grams(grams)))
     ["SELL", grams] => :command(:add_interest(:sell, parse_grams(grams)))
     ["WITHDRAW", interest] => :command(:withdraw(parse_number(interest)))
     ["LEAVE", talk] => :command(:leave(parse_number(talk)))
+    ["OFFER", talk, price] => :command(:offer(parse_number(talk), parse_price(price)))
+    ["ACCEPT", talk, price] => :command(:accept(parse_number(talk), parse_price(price)))
     else => fail Refusal.unknown
   }
 }
@@ -41,3 +47,7 @@ fn parse_number(word: Str) -> Int { word.parse_digits(10) else fail Refusal.bad 
 fn parse_limit(word: Str) -> Total { Total.of(parse_number(word)) else fail Refusal.bad }
 
 fn parse_grams(word: Str) -> Grams { Grams.of(parse_number(word)) else fail Refusal.bad }
+
+fn parse_price(word: Str) -> Price {
+  Price.of(Money.read(word) else fail Refusal.bad) else fail Refusal.bad
+}

@@ -22,13 +22,13 @@ pub fn Talk.legs(self) -> List<Leg> {
 // An interest is in one talk at a time, so the buyer's identifies the talk.
 pub fn Talk.id(self) -> Int { @buyer.interest.serial }
 
-pub fn Talk.party(self, side: Side) -> Party {
+pub fn Talk.party(self, side: Side) -> read Party {
   if side is :buy { @buyer } else { @seller }
 }
 
 pub fn Talk.parties(self) -> [Party; 2] { [@buyer, @seller] }
 
 // The party of a firm that's buying or selling in this talk.
-pub fn Talk.party_of(self, dealer: Firm) -> Party {
+pub fn Talk.party_of(self, dealer: Firm) -> read Party {
   if @buyer.interest.firm == dealer { @buyer } else { @seller }
 }

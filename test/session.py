@@ -8,4 +8,4 @@ with running(FIRMS):
     assert Dealer("ann").ask("LIMIT cy 1000") == "OK"
 
 with running(FIRMS):
-    assert Dealer("ann").listing("LIMITS") == ["bob 0", "cy 1000"]
+    assert Dealer("ann").listing("LIMITS") == ["bob 0 0", "cy 1000 0"]
