@@ -11,7 +11,7 @@ pub const max_unsent = 10_000
 // One connection of a firm that has signed in.
 pub data Caller { firm: Firm, call: uuid.Uuid }
 
-data Desk { call: uuid.Uuid, last_number: Int = 0, unsent: Int = 0 }
+data Desk { call: uuid.Uuid, last_number: Int = 0, unsent: Int = 0, is_go_between: Bool = false }
 
 pub type Desks {
   desks: store.Table<Firm, Desk, store.Unsaved> = store.Table(),
@@ -42,6 +42,17 @@ pub fn Desks.next_number(edit self, firm: Firm) -> Int {
   edit desk = @desks.get_to_edit(firm) else panic("a firm in the market is on the line")
   desk.last_number += 1
   desk.last_number
+}
+
+// ## Go-betweens
+
+pub fn Desks.set_go_between(edit self, firm: Firm, is_willing: Bool) {
+  edit desk = @desks.get_to_edit(firm) else panic("a firm in the market is on the line")
+  desk.is_go_between = is_willing
+}
+
+pub fn Desks.go_betweens(self) -> List<Firm> {
+  @desks.all().filter_map(row => if row.value().is_go_between { row.key() } else { none })
 }
 
 // ## Notices

@@ -17,12 +17,13 @@ pub data NumberedDeal { number: Int, deal: Deal }
 // A firm, and then the firm that its limit is on.
 type Pair = (Firm, Firm)
 
-pub data TalkIndexes { dealer: store.Index<Firm> }
+pub data TalkIndexes { dealer: store.Index<Firm>, via: store.Index<Firm> }
 
 pub TalkIndexes is store.Indexes<Int, Talk> {
   fn add_keys(edit self, _id: Int, talk: Talk) {
     @dealer.add(talk.buyer.interest.firm)
     @dealer.add(talk.seller.interest.firm)
+    if talk.via is some(via) { @via.add(via) }
   }
 }
 
@@ -69,6 +70,10 @@ pub fn Ledger.set_limit(edit self, firm: Firm, other: Firm, limit: Total) {
 // The talks in which a firm is buying or selling.
 pub fn Ledger.talks_of(self, dealer: Firm) -> List<Talk> {
   @talks.all_with_key(it => it.dealer, dealer).values()
+}
+
+pub fn Ledger.talks_through(self, go_between: Firm) -> List<Talk> {
+  @talks.all_with_key(it => it.via, go_between).values()
 }
 
 pub fn Ledger.open_talk(edit self, talk: Talk) {

@@ -319,3 +319,53 @@ test "whatever fails, a deal is saved for both firms or neither, and one that wa
     expect was_kept or (saved == ["OK 0", "OK 0", "bob 150 0"] and not was_told)
   })
 }
+
+// ## Going between
+
+fn stand_between(via: Str) {
+  for dealer in ["ann", "bob"] { allow(dealer, via, 100) }
+  expect send(via, "BETWEEN ON") == ["OK"]
+}
+
+test "each side deals with the go-between, and hears what it would in a direct talk" {
+  with_dealers(() => {
+    stand_between("cy")
+    start_talk()
+    expect send("bob", "OFFER 2 85") == ["OK"]
+    expect receive("cy") == []
+    expect send("ann", "ACCEPT 2 85")
+      == ["* OFFER 2 85", "OK", "* DEAL 1 BUY 100 85 cy TIME FROM 2"]
+    expect receive("bob") == ["* DEAL 1 SELL 100 85 cy TIME FROM 2"]
+    expect receive("cy") == ["* DEAL 1 SELL 100 85 ann TIME", "* DEAL 2 BUY 100 85 bob TIME"]
+    expect send("cy", "LIMITS") == ["OK 3", "ann 100 100", "bob 100 100", "dee 0 0"]
+  })
+}
+
+test "a firm with room on both sides doesn't stand between until it says so" {
+  with_dealers(() => {
+    for dealer in ["ann", "bob"] { allow(dealer, "cy", 100) }
+    expect send("ann", "BUY 100") == ["OK 1"] and send("bob", "SELL 100") == ["OK 1"]
+    expect receive("ann") == []
+    expect send("cy", "BETWEEN ON") == ["OK"]
+    expect receive("ann") == ["* TALK 2 BUY 100 FOR 1"]
+  })
+}
+
+test "when a go-between steps out, the talk ends and the dealers meet through another" {
+  with_dealers(() => {
+    stand_between("cy")
+    start_talk()
+    stand_between("dee")
+    expect send("bob", "OFFER 2 85") == ["OK"]
+    expect send("cy", "LIMIT dee 5\nLIMIT dee 0") == ["OK", "OK"]
+    expect receive("ann") == ["* OFFER 2 85"]
+
+    match each("BETWEEN OFF", "LIMIT ann 99", "LIMIT bob 0", "hang up") {
+      "hang up" => close("cy")
+      line => expect send("cy", line) == ["OK"]
+    }
+
+    expect receive("ann") == ["* ENDED 2", "* TALK 3 BUY 100 FOR 1"]
+    expect send("ann", "ACCEPT 2 85\nACCEPT 3 85") == ["ERR no_talk", "ERR no_offer"]
+  })
+}

@@ -50,6 +50,7 @@ pub fn Market.hang_up(edit self, caller: Caller) {
 
 fn Market.end_call(edit self, firm: Firm) {
   for talk in @ledger.talks_of(firm) { @abandon(talk) }
+  for talk in @ledger.talks_through(firm) { @break_off(talk) }
   for interest in @waiting_of(firm) { @waiting.remove(interest.serial) }
 
   @desks.close(firm)
@@ -61,13 +62,26 @@ pub fn Market.take_notices(edit self, firm: Firm) -> List<Notice> { @desks.take_
 // ## Limits
 
 // Lowering a limit ends all of the firm's own talks. If only those with `other` ended, the firm
-// would learn who they were with.
+// would learn who they were with. It can't see the talks that it stands between, so of those, only
+// the ones with `other` end.
 pub fn Market.set_limit(edit self, firm: Firm, other: Firm, limit: Total) {
   if limit < @ledger.line(firm, other).limit {
     for talk in @ledger.talks_of(firm) { @abandon(talk) }
+    for talk in @ledger.talks_through(firm) {
+      if talk.has_dealer(other) { @break_off(talk) }
+    }
   }
 
   @ledger.set_limit(firm, other, limit)
+  @introduce_waiting()
+}
+
+pub fn Market.set_go_between(edit self, firm: Firm, is_willing: Bool) {
+  @desks.set_go_between(firm, is_willing)
+  if not is_willing {
+    for talk in @ledger.talks_through(firm) { @break_off(talk) }
+  }
+
   @introduce_waiting()
 }
 
@@ -102,7 +116,11 @@ pub fn Market.withdraw(edit self, firm: Firm, number: Int) {
 // ## Talks
 
 fn Market.introduce_waiting(edit self) {
-  introductions = matching.introductions(@waiting.all().values(), [], (a, b) => @ledger.room(a, b))
+  introductions = matching.introductions(
+    @waiting.all().values(),
+    @desks.go_betweens(),
+    (a, b) => @ledger.room(a, b),
+  )
   for introduction in introductions { @open_talk(introduction) }
 }
 
@@ -131,17 +149,21 @@ pub fn Market.leave(edit self, firm: Firm, number: Int) {
   @introduce_waiting()
 }
 
-// Both interests wait again, but not for each other. The newer one keeps the record of that, so its
-// list is never longer than the market was when it arrived.
+// Ends a talk, and keeps its two interests from meeting again. The newer one has the record of
+// that, so its list is never longer than the market was when it arrived.
 fn Market.abandon(edit self, talk: Talk) {
+  @break_off(talk)
+  (a, b) = (talk.buyer.interest.serial, talk.seller.interest.serial)
+  _ = @waiting.update(max(a, b), newer => { newer.passed_over.add(min(a, b)) })
+}
+
+// Ends a talk that neither dealer gave up on. Both interests wait again, and may meet another way.
+fn Market.break_off(edit self, talk: Talk) {
   _ = @ledger.close_talk(talk.id())
   for party in talk.parties() {
     @waiting.insert(party.interest.serial, party.interest)
     @desks.tell(party.interest.firm, :ended(party.talk_number))
   }
-
-  (a, b) = (talk.buyer.interest.serial, talk.seller.interest.serial)
-  _ = @waiting.update(max(a, b), newer => { newer.passed_over.add(min(a, b)) })
 }
 
 // ## Haggling
@@ -160,7 +182,8 @@ pub fn Market.accept(edit self, firm: Firm, number: Int, price: Price, now: Mome
   talk = @find_talk(firm, number)
   for recorded in @ledger.accept(talk.id(), talk.party_of(firm).interest.side, price, now) {
     owner = recorded.deal.firm
-    @desks.tell(owner, :dealt(recorded, talk.party_of(owner).talk_number))
+    talk_number = if talk.has_dealer(owner) { talk.party_of(owner).talk_number } else { none }
+    @desks.tell(owner, :dealt(recorded, talk_number))
   }
 
   for party in talk.parties() {

@@ -7,14 +7,15 @@ pub type Notice =
   | introduced(talk: Int, side: Side, grams: Grams, interest: Int)
   | offered(talk: Int, price: Price)
   | ended(talk: Int)
-  | dealt(deal: NumberedDeal, talk: Int)
+  | dealt(deal: NumberedDeal, talk: Int?)  // A go-between had no part in the talk.
 
 pub fn Notice.line(self) -> Text {
   match self {
     :introduced(talk, side, grams, interest) => "* TALK {talk} {side.word()} {grams} FOR {interest}"
     :offered(talk, price) => "* OFFER {talk} {price_text(price)}"
     :ended(talk) => "* ENDED {talk}"
-    :dealt(deal, talk) => "* DEAL {deal_text(deal)} FROM {talk}"
+    :dealt(deal, some(talk)) => "* DEAL {deal_text(deal)} FROM {talk}"
+    :dealt(deal, none) => "* DEAL {deal_text(deal)}"
   }
 }
 

@@ -20,6 +20,7 @@ pub fn answer(market: Market, firm: Firm, others: [Firm], query: Query) -> Text 
 pub fn carry_out(edit market: Market, firm: Firm, command: Command, now: Moment) -> Text {
   match command {
     :set_limit(other, limit) => market.set_limit(firm, other, limit)
+    :set_go_between(is_willing) => market.set_go_between(firm, is_willing)
     :add_interest(side, grams) => return "OK {market.add_interest(firm, side, grams)}"
     :withdraw(interest) => market.withdraw(firm, interest)
     :leave(talk) => market.leave(firm, talk)

@@ -8,6 +8,7 @@ pub type Query = limits | deals(after: Int)
 
 pub type Command =
   | set_limit(other: Firm, limit: Total)
+  | set_go_between(is_willing: Bool)
   | add_interest(side: Side, grams: Grams)
   | withdraw(interest: Int)
   | leave(talk: Int)
@@ -28,6 +29,8 @@ pub fn parse(line: [u8], others: [Firm]) -> Request {
     ["DEALS"] => :query(:deals(0))
     ["DEALS", after] => :query(:deals(parse_number(after)))
     ["LIMIT", other, limit] => :command(:set_limit(parse_firm(other, others), parse_limit(limit)))
+    ["BETWEEN", "ON"] => :command(:set_go_between(true))
+    ["BETWEEN", "OFF"] => :command(:set_go_between(false))
     ["BUY", grams] => :command(:add_interest(:buy, parse_grams(grams)))
     ["SELL", grams] => :command(:add_interest(:sell, parse_grams(grams)))
     ["WITHDRAW", interest] => :command(:withdraw(parse_number(interest)))

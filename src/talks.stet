@@ -32,3 +32,7 @@ pub fn Talk.parties(self) -> [Party; 2] { [@buyer, @seller] }
 pub fn Talk.party_of(self, dealer: Firm) -> read Party {
   if @buyer.interest.firm == dealer { @buyer } else { @seller }
 }
+
+pub fn Talk.has_dealer(self, firm: Firm) -> Bool {
+  @buyer.interest.firm == firm or @seller.interest.firm == firm
+}
