@@ -106,7 +106,7 @@ fn send_notices(edit connection: listener.Connection, caller: Caller) {
 
 fn change_as<T: Copy + Owned, E: Copy + Owned>(
   caller: Caller,
-  apply: pure fn(edit Market, Moment) -> T fails E uses nothing,
+  apply: fn(edit Market, Moment) -> T fails E,
 ) -> T {
   database.change(rules.no_caller(), (market, tx) => {
     if not market.desks.is_current(caller) { fail CutOff.replaced }

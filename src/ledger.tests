@@ -21,6 +21,7 @@ fn new_talk(id: Int, buyer: Firm, seller: Firm, grams: Grams, via: Firm? = none)
     seller: Party { interest: selling, talk_number: id },
     via,
     grams,
+    deadline: MonotonicTime.distant_future(),
   }
 }
 

@@ -9,6 +9,7 @@ import server/listener
 import server/saved_state
 import ./calls { Members }
 import ./market { database }
+import ./timer
 
 data Options is cli.Cli {
   listen: net.Address,  // where dealers connect
@@ -23,6 +24,7 @@ fn run_listener(address: net.Address, members: Members) {
     port => Console.line("listening on {address.line_with_port(port)}"),
     connection => calls.handle_connection(edit connection, members),
     calls.send_goodbye,
+    background: timer.run,
   )
   if not has_listened { tasks.quit(1) }
 }

@@ -3,7 +3,7 @@
 import tasks
 import time
 import server/scenarios {
-  checkpoint, close, power_loss, send_sigterm, set_disk_fault, start, wait, write_bytes,
+  checkpoint, close, move_clock, power_loss, send_sigterm, set_disk_fault, start, wait, write_bytes,
 }
 
 with scenarios
@@ -282,6 +282,21 @@ test "when one side accepts as the other leaves or accepts, they agree on what h
     expect bought.size <= 2
     expect send("bob", "DEALS")
       == bought.map(line => line.replace("BUY", "SELL").replace("bob", "ann"))
+  })
+}
+
+test "a talk ends after five minutes, whatever is offered and wherever the date is set" {
+  with_dealers(() => {
+    start_haggling()
+    move_clock(each(-1h, 1h))
+    wait(290s)
+    expect send("bob", "OFFER 2 86") == ["OK"]
+    expect receive("ann") == ["* OFFER 2 86"]
+
+    wait(10s)
+    expect receive("bob") == ["* ENDED 2"]
+    expect send("ann", "ACCEPT 2 86") == ["* ENDED 2", "ERR no_talk"]
+    expect send("bob", "SELL 100") == ["OK 3", "* TALK 4 SELL 100 FOR 3"]
   })
 }
 

@@ -11,6 +11,7 @@ import ./talks { Party, Talk }
 import ./terms { Firm, Grams, Interest, Price, Side, Total }
 
 const max_interests = 20  // For each firm, counting those that are in talks.
+const time_to_talk = 5m
 
 data WaitingIndexes { firm: store.Index<Firm> }
 
@@ -129,7 +130,8 @@ fn Market.open_talk(edit self, introduction: Introduction) {
   (buying, selling) = if smaller.side is :buy { (smaller, larger) } else { (larger, smaller) }
   buyer = @bring_to_talk(buying, smaller.grams)
   seller = @bring_to_talk(selling, smaller.grams)
-  @ledger.open_talk(Talk { buyer, seller, via, grams: smaller.grams })
+  deadline = Clock.monotonic() + time_to_talk
+  @ledger.open_talk(Talk { buyer, seller, via, grams: smaller.grams, deadline })
 }
 
 fn Market.bring_to_talk(edit self, interest: Interest, grams: Grams) -> Party {
@@ -146,6 +148,16 @@ fn Market.find_talk(self, firm: Firm, number: Int) -> Talk {
 
 pub fn Market.leave(edit self, firm: Firm, number: Int) {
   @abandon(@find_talk(firm, number))
+  @introduce_waiting()
+}
+
+pub fn Market.overdue_talks(self, now: MonotonicTime) -> List<Talk> {
+  @ledger.talks.all()
+    .filter_map(row => if row.value().deadline <= now { row.value() } else { none })
+}
+
+pub fn Market.end_overdue_talks(edit self, now: MonotonicTime) {
+  for talk in @overdue_talks(now) { @abandon(talk) }
   @introduce_waiting()
 }
 

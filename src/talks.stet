@@ -5,7 +5,7 @@ import ./terms { Firm, Grams, Interest, Price, Side }
 // Its offer stands until it makes another.
 pub data Party { interest: Interest, talk_number: Int, offer: Price? = none }
 
-pub data Talk { buyer: Party, seller: Party, via: Firm?, grams: Grams }
+pub data Talk { buyer: Party, seller: Party, via: Firm?, grams: Grams, deadline: MonotonicTime }
   where buyer.interest.firm != seller.interest.firm
     and via != buyer.interest.firm
     and via != seller.interest.firm
