@@ -4,6 +4,7 @@ import tasks
 import time
 import server/scenarios {
   checkpoint, close, move_clock, power_loss, send_sigterm, set_disk_fault, start, wait, write_bytes,
+  write_bytes_until,
 }
 
 with scenarios
@@ -297,6 +298,19 @@ test "a talk ends after five minutes, whatever is offered and wherever the date 
     expect receive("bob") == ["* ENDED 2"]
     expect send("ann", "ACCEPT 2 86") == ["* ENDED 2", "ERR no_talk"]
     expect send("bob", "SELL 100") == ["OK 3", "* TALK 4 SELL 100 FOR 3"]
+  })
+}
+
+test "a dealer who stops reading is cut off, and doesn't hold up the other side" {
+  set_time_limit(120s)
+  with_dealers(() => {
+    start_haggling()
+    offers = "OFFER 2 999999999.9999\n".repeat(1_000)
+    for _ in 0..14 { expect exchange("bob", offers) == List.filled(1_000, "OK") }
+
+    heard = write_bytes_until("ann", "", 10s, reply => reply.is_closed())
+    expect heard.bytes().ends_with("* OFFER 2 999999999.9999\n* BYE behind\n")
+    expect receive("bob") == ["* ENDED 2"]
   })
 }
 

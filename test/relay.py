@@ -22,7 +22,7 @@ def running(firms):
     )
     try:
         assert server.stdout.readline().startswith(b"listening"), "the relay didn't start"
-        yield server
+        yield
         server.terminate()
         assert server.wait(20) == 0, "the relay didn't stop cleanly"
     finally:
@@ -34,6 +34,7 @@ class Dealer:
     def __init__(self, firm):
         self.firm = firm
         self.socket = socket.create_connection(("127.0.0.1", PORT), timeout=60)
+        self.notices = []
         self.lines = self.socket.makefile("r")
         assert self.ask(f"LOGIN {token_of(firm)}") == f"OK {firm}"
 
@@ -42,9 +43,21 @@ class Dealer:
         assert line, f"the relay hung up on {self.firm}"
         return line.rstrip("\n")
 
+    def reply(self):
+        """Returns the next reply, and keeps the notices that come before it."""
+        while (line := self.read()).startswith("* "):
+            self.notices.append(line)
+        return line
+
+    def notice(self):
+        return self.notices.pop(0) if self.notices else self.read()
+
+    def send(self, requests):
+        self.socket.sendall("".join(f"{request}\n" for request in requests).encode())
+
     def ask(self, request):
-        self.socket.sendall(f"{request}\n".encode())
-        return self.read()
+        self.send([request])
+        return self.reply()
 
     def listing(self, request):
         count = int(self.ask(request).split()[1])
