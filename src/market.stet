@@ -37,6 +37,8 @@ pub Market is saved_state.Stored {
 
 pub const database = saved_state.Database<Market>.new()
 
+pub fn Market.new() -> Market { Market {} }
+
 // ## Calls
 
 // A firm has one call at a time. The newest wins, so that a dead line can't lock a firm out.

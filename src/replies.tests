@@ -1,0 +1,297 @@
+// Plays random sessions against the market and against a slow model, which is written from SPEC.md
+// and NOTES.md and calls none of the market's code. Every firm has to hear the same from both, so a
+// name or a number that leaks into any line fails the test too.
+import sim
+import uuid
+import ./desks { Caller }
+
+const firms: List<Firm> = ["a", "b", "c", "d"]
+
+// ## The model
+
+data Wish { age: Int, firm: Text, number: Int, word: Text, grams: Int }
+data End { wish: Wish, talk: Int, offer: Int? = none }
+data Meeting { ends: List<End>, via: Text?, grams: Int }  // The buyer's end is first.
+data Trade { firm: Text, other: Text, grams: Int }
+data Option { small: Wish, large: Wish, via: Text?, room: Int }
+
+type Model {
+  limits: Map<(Text, Text), Int> = Map(),
+  trades: List<Trade> = [],
+  willing: Set<Text> = Set(),
+  wishes: List<Wish> = [],
+  meetings: List<Meeting> = [],
+  parted: Set<(Int, Int)> = Set(),
+  numbers: Map<Text, Int> = Map(),
+  age: Int = 0,
+  heard: List<Text> = [],
+}
+
+// Each of these firms buys from the next.
+fn Meeting.chain(self) -> List<Text> {
+  var chain = @ends.map(end => end.wish.firm)
+  if @via is some(via) { chain.insert(1, via) }
+  chain
+}
+
+fn Meeting.links(self, firm: Str, other: Str) -> Bool {
+  chain = @chain()
+  chain.find(firm) is some(i) and chain.find(other) is some(j) and (i - j).abs() == 1
+}
+
+fn Meeting.has_end(self, firm: Str) -> Bool { @ends.any(end => end.wish.firm == firm) }
+
+fn Model.limit(self, firm: Text, other: Text) -> Int { @limits.get((firm, other)) else 0 }
+
+fn Model.dealt(self, firm: Str, other: Str) -> Int {
+  @trades.filter(it => it.firm == firm and it.other == other).sum(it => it.grams)
+}
+
+fn Model.room(self, a: Text, b: Text) -> Int {
+  in_talks = @meetings.filter(it => it.links(a, b)).sum(it => it.grams)
+  min(@limit(a, b), @limit(b, a)) - @dealt(a, b) - in_talks
+}
+
+fn Model.next_number(edit self, firm: Text) -> Int {
+  @numbers.increment(firm)
+  @numbers[firm]
+}
+
+fn Model.best_option(self) -> Option? {
+  var options = List<Option>()
+  for small in @wishes {
+    for large in @wishes {
+      if small.firm == large.firm or small.word == large.word or small.grams > large.grams {
+        continue
+      }
+
+      if @parted.has((small.age, large.age)) or @parted.has((large.age, small.age)) { continue }
+      options.push(Option { small, large, via: none, room: @room(small.firm, large.firm) })
+      for via in firms.filter(it => @willing.has(it) and it != small.firm and it != large.firm) {
+        room = min(@room(small.firm, via), @room(via, large.firm))
+        options.push(Option { small, large, via, room })
+      }
+    }
+  }
+
+  options
+    .filter(it => it.room >= it.small.grams)
+    .min_by(it => (it.via is not none, -it.small.grams, it.small.age, it.large.age, -it.room))
+}
+
+fn Model.introduce_all(edit self) {
+  while @best_option() is some(Option { small, large, via, .. }) {
+    var ends = List<End>()
+    for wish in [small, large].sorted_by(it => it.word[..]) {
+      @wishes.retain(it => it.age != wish.age)
+      talk = @next_number(wish.firm)
+      @heard.push("{wish.firm}: * TALK {talk} {wish.word} {small.grams} FOR {wish.number}")
+      ends.push(End { wish, talk })
+    }
+
+    @meetings.push(Meeting { ends, via, grams: small.grams })
+  }
+}
+
+fn Model.end_meetings(edit self, for_good: Bool, ends: fn(Meeting) -> Bool) {
+  for meeting in @meetings.filter(ends) {
+    if for_good {
+      @parted.add((meeting.ends[0].wish.age, meeting.ends[1].wish.age))
+    }
+
+    for end in meeting.ends {
+      @wishes.push(end.wish)
+      @heard.push("{end.wish.firm}: * ENDED {end.talk}")
+    }
+  }
+
+  @meetings.retain(it => not ends(it))
+}
+
+fn Model.redial(edit self, firm: Text) {
+  @end_meetings(for_good: true, it => it.has_end(firm))
+  @end_meetings(for_good: false, it => it.via == firm)
+  @wishes.retain(it => it.firm != firm)
+  @heard.retain(line => not line.starts_with("{firm}:"))
+  @willing.swap_remove(firm)
+  @numbers[firm] = 0
+}
+
+fn Model.agree(edit self, meeting: Meeting, price: Int) {
+  chain = meeting.chain()
+  for i in 1..chain.size {
+    for (firm, word, other) in [(chain[i - 1], "BUY", chain[i]), (chain[i], "SELL", chain[i - 1])] {
+      @trades.push(Trade { firm, other, grams: meeting.grams })
+      number = @trades.count(it => it.firm == firm)
+      source = meeting.ends.filter(it => it.wish.firm == firm).map(it => " FROM {it.talk}").join("")
+      deal = "{number} {word} {meeting.grams} {price} {other} {Moment.epoch()}"
+      @heard.push("{firm}: * DEAL {deal}{source}")
+    }
+  }
+
+  for end in meeting.ends.filter(it => it.wish.grams > meeting.grams) {
+    @wishes.push(Wish { ..end.wish, grams: end.wish.grams - meeting.grams })
+  }
+}
+
+fn Model.haggle(edit self, firm: Text, verb: Str, talk: Int, price: Int) -> Text {
+  at = @meetings.find_where(it => it.ends.any(end => end.wish.firm == firm and end.talk == talk))
+    else return "ERR no_talk"
+  meeting = copy @meetings[at]
+  mine = if meeting.ends[0].wish.firm == firm { 0 } else { 1 }
+  theirs = meeting.ends[1 - mine]
+  match verb {
+    "LEAVE" => @end_meetings(for_good: true, it => it == meeting)
+    "OFFER" => {
+      @meetings[at].ends[mine].offer = price
+      @heard.push("{theirs.wish.firm}: * OFFER {theirs.talk} {price}")
+    }
+    else => {
+      if theirs.offer != price { return "ERR no_offer" }
+      @agree(@meetings.remove(at), price)
+    }
+  }
+
+  "OK"
+}
+
+fn Model.set_limit(edit self, firm: Text, other: Text, limit: Int) -> Text {
+  if firm == other { return "ERR no_firm" }
+  if limit < @dealt(firm, other) { return "ERR dealt" }
+  if limit < @limit(firm, other) {
+    @end_meetings(for_good: true, it => it.has_end(firm))
+    @end_meetings(for_good: false, it => it.links(firm, other))
+  }
+
+  @limits[(firm, other)] = limit
+  "OK"
+}
+
+fn Model.withdraw(edit self, firm: Text, number: Int) -> Text {
+  @end_meetings(
+    for_good: true,
+    it => it.ends.any(end => end.wish.firm == firm and end.wish.number == number),
+  )
+  at = @wishes.find_where(it => it.firm == firm and it.number == number)
+    else return "ERR no_interest"
+  _ = @wishes.remove(at)
+  "OK"
+}
+
+fn Model.respond(edit self, firm: Text, line: Str) -> Text {
+  match line.words().list() {
+    ["LIMITS"] => {
+      others = firms.filter(it => it != firm)
+      "OK 3" + others.map(it => "\n{it} {@limit(firm, it)} {@dealt(firm, it)}").join("")
+    }
+    ["LIMIT", other, limit] => @set_limit(firm, other, int(limit))
+    ["BETWEEN", "ON"] => {
+      @willing.add(firm)
+      "OK"
+    }
+    ["BETWEEN", "OFF"] => {
+      @willing.swap_remove(firm)
+      @end_meetings(for_good: false, it => it.via == firm)
+      "OK"
+    }
+    ["WITHDRAW", number] => @withdraw(firm, int(number))
+    ["LEAVE", talk] => @haggle(firm, "LEAVE", int(talk), 0)
+    [verb, talk, price] => @haggle(firm, verb, int(talk), int(price))
+    [word, grams] => {
+      if @wishes.count(it => it.firm == firm) + @meetings.count(it => it.has_end(firm)) == 20 {
+        return "ERR many"
+      }
+
+      @age += 1
+      number = @next_number(firm)
+      @wishes.push(Wish { age: @age, firm, number, word, grams: int(grams) })
+      "OK {number}"
+    }
+    else => panic("the test made that line")
+  }
+}
+
+fn int(word: Str) -> Int { word.to_int() else panic("the test made that number") }
+
+// ## The market
+
+// Handles a line as calls.stet does, but without a disk. A refused command's draft is discarded.
+fn respond(edit market: Market, firm: Firm, line: Str) -> Text {
+  others = firms.filter(other => other != firm)
+  var draft = copy market
+  reply = {
+    match requests.parse(line, others) {
+      :query(query) => answer(draft, firm, others, query)
+      :command(command) => carry_out(edit draft, firm, command, Moment.epoch())
+    }
+  } catch reason {
+    return "ERR {reason.name}"
+  }
+
+  market = draft
+  reply
+}
+
+fn dial_in(edit market: Market, firm: Firm) {
+  market.dial_in(Caller { firm, call: uuid.v4(Random.bytes(16)) })
+}
+
+fn take_all_notices(edit market: Market) -> List<Text> {
+  firms.flat_map(firm => market.take_notices(firm).map(notice => "{firm}: {notice.line()}"))
+}
+
+// ## The sessions
+
+// Most of the numbers are those of the firm's open talks, so that deals are common.
+fn random_line(model: Model, firm: Firm) -> Text {
+  mine = model.meetings.flat_map(it => it.ends.filter(end => end.wish.firm == firm))
+  talk = mine.get(Sim.below(mine.size + 1))?.talk else Sim.below(9)
+  match Sim.below(20) {
+    0..=2 => "LIMIT {sim.one_of(firms)} {Sim.below(30)}"
+    3..=4 => "BUY {1 + Sim.below(6)}"
+    5..=6 => "SELL {1 + Sim.below(6)}"
+    7..=8 => "BETWEEN {sim.one_of(["ON", "ON", "ON", "OFF"])}"
+    9 => "WITHDRAW {Sim.below(9)}"
+    10 => "LEAVE {talk}"
+    11 => "LIMITS"
+    12..=15 => "OFFER {talk} {1 + Sim.below(2)}"
+    else => "ACCEPT {talk} {1 + Sim.below(2)}"
+  }
+}
+
+fn opening_lines() -> List<(Firm, Text)> {
+  firms.flat_map(firm => firms.map(other => (firm, "LIMIT {other} {sim.one_of([2, 8, 20, 20])}")))
+}
+
+test "every firm hears exactly what the model says it should" {
+  set_time_limit(120s)
+  simulate(only: [], () => {
+    var market = Market.new(), model = Model {}
+    for firm in firms { dial_in(edit market, firm) }
+    for (firm, line) in opening_lines() {
+      expect respond(edit market, firm, line) == model.respond(firm, line)
+    }
+
+    for _ in 0..300 {
+      firm = sim.one_of(firms)
+      match Sim.below(80) {
+        0 => {
+          dial_in(edit market, firm)
+          model.redial(firm)
+        }
+        1 => {
+          market.end_overdue_talks(Clock.monotonic() + 5m)
+          model.end_meetings(for_good: true, _ => true)
+        }
+        else => {
+          line = random_line(model, firm)
+          expect respond(edit market, firm, line) == model.respond(firm, line)
+        }
+      }
+
+      model.introduce_all()
+      expect take_all_notices(edit market).sorted() == replace(edit model.heard, []).sorted()
+      expect firms.all(a => firms.all(b => model.room(a, b) >= 0))
+    }
+  })
+}
