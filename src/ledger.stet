@@ -40,6 +40,30 @@ pub Ledger is store.Tables
 
 pub fn Ledger.new() -> Ledger { Ledger {} }
 
+// ## The rule
+
+spec fn Ledger.grams_in_talks(self, firm: Firm, other: Firm) -> Int {
+  @talks.sum(talk => if talk.links(firm, other) { talk.grams } else { 0 })
+}
+
+spec fn Ledger.grams_in_deals(self, firm: Firm, other: Firm) -> Int {
+  @deals.sum(deal => if deal.firm == firm and deal.other == other { deal.grams } else { 0 })
+}
+
+spec fn Ledger.limit(self, firm: Firm, other: Firm) -> Int {
+  @lines.row((firm, other))?.limit else 0
+}
+
+// Open talks and agreed deals never exceed a limit, and the running totals count exactly those. So
+// a talk that has gone holds no room.
+pub spec fn Ledger.is_sound(self) -> Bool {
+  every firm: Firm, other: Firm {
+    @grams_in_talks(firm, other) + @grams_in_deals(firm, other) <= @limit(firm, other)
+      and (@reserved.row((firm, other)) else 0) == @grams_in_talks(firm, other)
+      and (@lines.row((firm, other))?.dealt else 0) == @grams_in_deals(firm, other)
+  }
+}
+
 // ## Limits
 
 // A firm won't trade with another until it has set a limit.
@@ -59,6 +83,10 @@ fn Ledger.reserved_by(self, firm: Firm, other: Firm) -> Total {
 
 // End the talks that wouldn't fit first.
 pub fn Ledger.set_limit(edit self, firm: Firm, other: Firm, limit: Total) {
+  claim if old @is_sound() { @is_sound() }
+  claim if succeeds { @limit(firm, other) == limit }
+  claim @lines.differs_only_at(old @lines, (firm, other))
+
   line = @line(firm, other)
   if limit < line.dealt { fail Refusal.dealt }
   if limit < line.dealt + @reserved_by(firm, other) { panic("an open talk needs that room") }
@@ -77,21 +105,30 @@ pub fn Ledger.talks_through(self, go_between: Firm) -> List<Talk> {
 }
 
 pub fn Ledger.open_talk(edit self, talk: Talk) {
-  require talk.legs().all(leg => talk.grams <= @room(leg.buyer, leg.seller))
+  claim if old @is_sound() { @is_sound() }
 
   @talks.insert(talk.id(), talk)
-  for leg in talk.legs() { @change_reserved(leg, talk.grams) }
+  talk.for_each_leg(leg => {
+    if talk.grams > @room(leg.buyer, leg.seller) {
+      panic("a talk is opened only where there's room")
+    }
+
+    @change_reserved(leg, talk.grams)
+  })
 }
 
 pub fn Ledger.close_talk(edit self, id: Int) -> Talk {
+  claim if old @is_sound() { @is_sound() }
+
   talk = @talks.get(id) else panic("only an open talk is closed")
   @talks.remove(id)
-  for leg in talk.legs() { @change_reserved(leg, -talk.grams) }
-
+  talk.for_each_leg(leg => @change_reserved(leg, -talk.grams))
   talk
 }
 
 pub fn Ledger.offer(edit self, id: Int, side: Side, price: Price) {
+  claim if old @is_sound() { @is_sound() }
+
   var talk = @talks.get(id) else panic("an offer is made in an open talk")
   match side {
     :buy => talk.buyer.offer = price
@@ -108,6 +145,16 @@ fn Ledger.change_reserved(edit self, leg: Leg, change: Int) {
 
 // ## Deals
 
+spec fn Ledger.net_grams(self, firm: Firm) -> Int {
+  @deals.sum(deal => if deal.firm != firm {
+    0
+  } else if deal.side is :buy {
+    deal.grams
+  } else {
+    -deal.grams
+  })
+}
+
 // Turns a talk into deals, and returns each firm's record of them. The dealer names the price, so
 // that an offer which changed while the acceptance was on its way isn't accepted.
 pub fn Ledger.accept(
@@ -117,12 +164,42 @@ pub fn Ledger.accept(
   price: Price,
   now: Moment,
 ) -> List<NumberedDeal> {
+  claim if old @is_sound() { @is_sound() }
+
+  // It succeeds exactly when the other side's offer stands at that price.
+  claim (old @talks).row(id) is some(was)
+    and succeeds == (price == if side is :buy { was.seller.offer } else { was.buyer.offer })
+
+  // Every new deal is at that price, for the talk's amount, between two firms that it links.
+  claim if succeeds and (old @talks).row(id) is some(was) {
+    every it in result {
+      @deals.row((it.deal.firm, it.number)) == it.deal
+        and it.deal.price == price
+        and it.deal.grams == was.grams
+        and was.links(it.deal.firm, it.deal.other)
+    }
+  }
+
+  // The buyer gains the gold and the seller gives it up. Any other firm sells what it buys.
+  claim if succeeds and (old @talks).row(id) is some(was) {
+    every firm: Firm {
+      @net_grams(firm) - old @net_grams(firm)
+        == if firm == was.buyer.interest.firm {
+          was.grams
+        } else if firm == was.seller.interest.firm {
+          -was.grams
+        } else {
+          0
+        }
+    }
+  }
+
   talk = @talks.get(id) else panic("an offer is accepted in an open talk")
   if talk.party(side.opposite()).offer != price { fail Refusal.no_offer }
 
   _ = @close_talk(id)
   var recorded = List<NumberedDeal>()
-  for leg in talk.legs() {
+  talk.for_each_leg(leg => {
     purchase = Deal {
       firm: leg.buyer,
       other: leg.seller,
@@ -134,7 +211,7 @@ pub fn Ledger.accept(
 
     recorded.push(@record(purchase))
     recorded.push(@record(Deal { ..purchase, firm: leg.seller, other: leg.buyer, side: :sell }))
-  }
+  })
 
   recorded
 }

@@ -32,8 +32,13 @@ pub type Market {
 pub Market is store.Tables
 
 pub Market is saved_state.Stored {
-  fn rules(_before: Market, _after: Market, edit _tx: saved_state.Tx) {}
+  fn rules(before: Market, after: Market, edit _tx: saved_state.Tx) {
+    // No change, now or added later, can take a firm past a limit.
+    proved require if before.ledger.is_sound() { after.ledger.is_sound() }
+  }
 }
+
+pub proof fn a_new_market_is_sound() { claim Market {}.ledger.is_sound() }
 
 pub const database = saved_state.Database<Market>.new()
 

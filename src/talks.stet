@@ -13,10 +13,11 @@ pub data Talk { buyer: Party, seller: Party, via: Firm?, grams: Grams, deadline:
 // Two firms that will deal directly with each other if the talk ends in agreement.
 pub data Leg { buyer: Firm, seller: Firm }
 
-pub fn Talk.legs(self) -> List<Leg> {
+pub fn Talk.for_each_leg(self, visit: fn(Leg)) {
   (buyer, seller) = (@buyer.interest.firm, @seller.interest.firm)
-  via = @via else return [Leg { buyer, seller }]
-  [Leg { buyer, seller: via }, Leg { buyer: via, seller }]
+  via = @via else return visit(Leg { buyer, seller })
+  visit(Leg { buyer, seller: via })
+  visit(Leg { buyer: via, seller })
 }
 
 // An interest is in one talk at a time, so the buyer's identifies the talk.
@@ -35,4 +36,13 @@ pub fn Talk.party_of(self, dealer: Firm) -> read Party {
 
 pub fn Talk.has_dealer(self, firm: Firm) -> Bool {
   @buyer.interest.firm == firm or @seller.interest.firm == firm
+}
+
+// Whether the talk would have these two firms deal directly with each other.
+pub spec fn Talk.links(self, a: Firm, b: Firm) -> Bool {
+  if @via is some(via) {
+    (a == via and @has_dealer(b)) or (b == via and @has_dealer(a))
+  } else {
+    a != b and @has_dealer(a) and @has_dealer(b)
+  }
 }
