@@ -54,6 +54,8 @@ fn Book.room(self, a: Seat, b: Seat) -> Int {
 }
 
 fn Book.turns(self) -> List<Int> {
+  claim every at in 0..@entries.size { result.has(at) }
+
   List.filled_by(@entries.size, at => at).sorted_by(at => -@entries[at].interest.grams)
 }
 
@@ -69,7 +71,15 @@ fn can_fill(larger: Entry, smaller: Entry) -> Bool {
 }
 
 fn Book.introduce_directly(edit self) {
-  for turn in @turns() {
+  claim not @has_direct_match()
+
+  turns = @turns()
+  for done, turn in turns {
+    invariant @entries.size == old @entries.size
+    invariant every k in 0..done {
+      every j in 0..@entries.size { not @is_direct_match(turns[k], j) }
+    }
+
     smaller = @entries[turn]
     larger = @entries.find_where(entry => {
       can_fill(entry, smaller) and smaller.interest.grams <= @room(smaller.seat, entry.seat)
@@ -80,7 +90,16 @@ fn Book.introduce_directly(edit self) {
 }
 
 fn Book.introduce_through_go_betweens(edit self) {
-  for turn in @turns() {
+  proved require not @has_direct_match()
+  claim not @has_direct_match() and not @has_bridged_match()
+
+  turns = @turns()
+  for done, turn in turns {
+    invariant @entries.size == old @entries.size and not @has_direct_match()
+    invariant every k in 0..done {
+      every j in 0..@entries.size { not @is_bridged_match(turns[k], j) }
+    }
+
     if @find_bridge(@entries[turn]) is some((larger, via)) { @introduce(turn, larger, via) }
   }
 }
@@ -99,6 +118,9 @@ fn Book.find_bridge(self, smaller: Entry) -> (Size, Seat)? {
 }
 
 fn Book.introduce(edit self, smaller: Int, larger: Int, via: Seat?) {
+  // A go-between is one of the willing firms, and is used only when nobody could meet directly.
+  proved require if via is some(middle) { @go_betweens.has(middle) and not @has_direct_match() }
+
   (near, far, grams) =
     (@entries[smaller].seat, @entries[larger].seat, @entries[smaller].interest.grams)
   if via is some(middle) {
@@ -118,3 +140,48 @@ fn Book.introduce(edit self, smaller: Int, larger: Int, via: Seat?) {
 }
 
 fn Book.use_room(edit self, a: Seat, b: Seat, grams: Int) { @rooms[max(a, b)][min(a, b)] -= grams }
+
+// ## What the claims mean by a match
+
+spec fn Book.has_room(self, a: Seat, b: Seat, grams: Int) -> Bool {
+  a != b
+    and @rooms.get(max(a, b)) is some(row)
+    and row.get(min(a, b)) is some(room)
+    and grams <= room
+}
+
+// Two waiting interests of different firms, one to buy and one to sell, that haven't passed each
+// other over. The first is the one that would be filled in full.
+spec fn suit(a: Entry, b: Entry) -> Bool {
+  a.is_waiting
+    and b.is_waiting
+    and a.seat != b.seat
+    and (a.interest.side is :buy) == (b.interest.side is :sell)
+    and a.interest.grams <= b.interest.grams
+    and not (a.interest.passed_over.has(b.interest.serial)
+      or b.interest.passed_over.has(a.interest.serial))
+}
+
+spec fn Book.is_direct_match(self, i: Int, j: Int) -> Bool {
+  @entries.get(i) is some(a)
+    and @entries.get(j) is some(b)
+    and suit(a, b)
+    and @has_room(a.seat, b.seat, a.interest.grams)
+}
+
+spec fn Book.is_bridged_match(self, i: Int, j: Int) -> Bool {
+  @entries.get(i) is some(a)
+    and @entries.get(j) is some(b)
+    and suit(a, b)
+    and any via in @go_betweens {
+      @has_room(a.seat, via, a.interest.grams) and @has_room(via, b.seat, a.interest.grams)
+    }
+}
+
+spec fn Book.has_direct_match(self) -> Bool {
+  any i: Int, j: Int { @is_direct_match(i, j) }
+}
+
+spec fn Book.has_bridged_match(self) -> Bool {
+  any i: Int, j: Int { @is_bridged_match(i, j) }
+}
