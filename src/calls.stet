@@ -1,6 +1,7 @@
 // Handles one dealer's connection. Nobody hears of a change until it's safely on disk.
 import error
 import net
+import tls
 import uuid
 import server/auth_throttle
 import server/config
@@ -41,7 +42,15 @@ type CutOff =
   | replaced  // The firm has dialed in again on another connection.
   | behind    // It has been reading too slowly, and may have missed notices.
 
-pub fn handle_connection(edit connection: listener.Connection, members: Members) {
+pub fn handle_connection(
+  edit connection: listener.Connection,
+  identity: tls.Identity?,
+  members: Members,
+) {
+  if identity is some(ours) {
+    connection.start_tls(socket => Tls.accept(socket, ours, [], none) is :secured)
+  }
+
   firm = sign_in(edit connection, members) else return
   connection.idle_timeout = forever  // A dealer may wait all day. TCP keepalive drops a dead line.
   call = Call { caller: Caller { firm, call: uuid.v4(Random.bytes(16)) } }

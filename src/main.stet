@@ -1,10 +1,12 @@
-// TOKENS=firm:token,... relay --listen HOST:PORT [--data DIR]
+// TOKENS=firm:token,... relay --listen HOST:PORT [--data DIR] [--cert FILE --key FILE]
 //
 // A broker's relay, which introduces gold dealers within their limits. README.md has the protocol.
 import cli
 import net
 import system
 import tasks
+import tls
+import server/config
 import server/listener
 import server/saved_state
 import ./calls { Members }
@@ -14,15 +16,25 @@ import ./timer
 data Options is cli.Cli {
   listen: net.Address,  // where dealers connect
   data: cli.File?,      // the folder that holds the limits and deals (data by default)
+  cert: cli.File?,      // a TLS certificate, with its chain
+  key: cli.File?,       // its private key
 }
 
-fn run_listener(address: net.Address, members: Members) {
+fn load_identity(options: Options) -> tls.Identity? {
+  match (options.cert, options.key) {
+    (some(cert), some(key)) => config.load_identity(cert.path(), key.path())
+    (none, none) => none
+    else => fail cli.invalid("relay", "--cert and --key go together")
+  }
+}
+
+fn run_listener(address: net.Address, identity: tls.Identity?, members: Members) {
   has_listened = listener.serve(
     address.host,
     address.port,
     calls.options,
     port => Console.line("listening on {address.line_with_port(port)}"),
-    connection => calls.handle_connection(edit connection, members),
+    connection => calls.handle_connection(edit connection, identity, members),
     calls.send_goodbye,
     background: timer.run,
   )
@@ -35,8 +47,9 @@ fn main() {
   system.private_file_modes()  // so that this machine's other users can't read the limits
   options = cli.read<Options>("relay")
   members = Members.from_env()
+  identity = load_identity(options)
   data: Path = options.data?.path() else "data"
   with saved_state.Store = database.open_in(data, saved_state.Options {}) {
-    database.upkeep().run(() => run_listener(options.listen, members))
+    database.upkeep().run(() => run_listener(options.listen, identity, members))
   }
 }

@@ -96,6 +96,13 @@ test "the relay doesn't start with a malformed name" {
   })
 }
 
+test "the relay doesn't start in the clear when it's given half of a TLS identity" {
+  scenarios.run(main, autostart: false, settings: ["TOKENS=ann:{token_of("ann")}"], () => {
+    flag = each("--cert", "--key")
+    expect scenarios.run_command("--listen 127.0.0.1:8090 {flag} a.pem").exit_code == 2
+  })
+}
+
 test "a line that's too long ends the call" {
   with_dealers(() => { expect send("ann", "x".repeat(600)) == ["* BYE too_long"] })
 }

@@ -12,11 +12,11 @@ def token_of(firm):
 
 
 @contextlib.contextmanager
-def running(firms):
+def running(firms, *flags):
     """Runs the relay for these firms, and checks that it shuts down cleanly."""
     tokens = ",".join(f"{firm}:{token_of(firm)}" for firm in firms)
     server = subprocess.Popen(
-        [os.environ["PROGRAM"], "--listen", f"127.0.0.1:{PORT}"],
+        [os.environ["PROGRAM"], "--listen", f"127.0.0.1:{PORT}", *flags],
         env={**os.environ, "TOKENS": tokens},
         stdout=subprocess.PIPE,
     )
@@ -31,9 +31,11 @@ def running(firms):
 
 
 class Dealer:
-    def __init__(self, firm):
+    def __init__(self, firm, tls=None):
         self.firm = firm
         self.socket = socket.create_connection(("127.0.0.1", PORT), timeout=60)
+        if tls:
+            self.socket = tls.wrap_socket(self.socket, server_hostname="localhost")
         self.notices = []
         self.lines = self.socket.makefile("r")
         assert self.ask(f"LOGIN {token_of(firm)}") == f"OK {firm}"
