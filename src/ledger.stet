@@ -155,6 +155,13 @@ spec fn Ledger.net_grams(self, firm: Firm) -> Int {
   })
 }
 
+spec fn Ledger.deals_unlike(self, talk: Talk, price: Price) -> Int {
+  @deals.sum(deal => {
+    is_like = deal.price == price and deal.grams == talk.grams and talk.links(deal.firm, deal.other)
+    if is_like { 0 } else { 1 }
+  })
+}
+
 // Turns a talk into deals, and returns each firm's record of them. The dealer names the price, so
 // that an offer which changed while the acceptance was on its way isn't accepted.
 pub fn Ledger.accept(
@@ -170,7 +177,8 @@ pub fn Ledger.accept(
   claim (old @talks).row(id) is some(was)
     and succeeds == (price == if side is :buy { was.seller.offer } else { was.buyer.offer })
 
-  // Every new deal is at that price, for the talk's amount, between two firms that it links.
+  // Each deal that's returned is saved, and is at that price, for the talk's amount, between two
+  // firms that it links.
   claim if succeeds and (old @talks).row(id) is some(was) {
     every it in result {
       @deals.row((it.deal.firm, it.number)) == it.deal
@@ -178,6 +186,11 @@ pub fn Ledger.accept(
         and it.deal.grams == was.grams
         and was.links(it.deal.firm, it.deal.other)
     }
+  }
+
+  // No deal is saved on any other terms.
+  claim if (old @talks).row(id) is some(was) {
+    @deals_unlike(was, price) == old @deals_unlike(was, price)
   }
 
   // The buyer gains the gold and the seller gives it up. Any other firm sells what it buys.
