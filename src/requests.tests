@@ -1,0 +1,19 @@
+fn price_in(word: Str) -> Price? {
+  :command(:offer(_, price)) =
+    (parse("OFFER 1 {word}", []) catch _ { return none }) else return none
+  price
+}
+
+test "a price is exact, and within its range" {
+  expect price_in("0.0001") == 0.0001 and price_in("1000000000") == 1_000_000_000
+  expect price_in("85.250000") == 85.25
+  for word in ["0", "0.00009", "85.25001", "85,25", "NaN", "1e99", "9".repeat(40)[..]] {
+    expect price_in(word) is none
+  }
+}
+
+test "any line is either read or refused as malformed" (rest: List<u8>) {
+  line = concat([each("", "LOGIN ", "LIMIT ", "LIMIT bob ", "BUY ", "DEALS ", "OFFER 1 "), rest])
+  _ = parse_login(line)
+  _ = parse(line, ["bob"]) catch reason { expect reason is :unknown | :bad | :no_firm }
+}
