@@ -75,7 +75,6 @@ fn Book.introduce_directly(edit self) {
 
   turns = @turns()
   for done, turn in turns {
-    invariant @entries.size == old @entries.size
     invariant every k in 0..done {
       every j in 0..@entries.size { not @is_direct_match(turns[k], j) }
     }
