@@ -52,5 +52,7 @@ fn parse_limit(word: Str) -> Total { Total.of(parse_number(word)) else fail Refu
 fn parse_grams(word: Str) -> Grams { Grams.of(parse_number(word)) else fail Refusal.bad }
 
 fn parse_price(word: Str) -> Price {
+  // Money.read takes exponents too, which would turn a slip such as 85e2 into a price.
+  if not word.bytes.all(c => c is '0'..='9' | '.') { fail Refusal.bad }
   Price.of(Money.read(word) else fail Refusal.bad) else fail Refusal.bad
 }

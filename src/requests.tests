@@ -7,7 +7,17 @@ fn price_in(word: Str) -> Price? {
 test "a price is exact, and within its range" {
   expect price_in("0.0001") == 0.0001 and price_in("1000000000") == 1_000_000_000
   expect price_in("85.250000") == 85.25
-  for word in ["0", "0.00009", "85.25001", "85,25", "NaN", "1e99", "9".repeat(40)[..]] {
+  for word in [
+    "0",
+    "0.00009",
+    "85.25001",
+    "85,25",
+    "NaN",
+    "85e2",
+    "+85",
+    "8.5.1",
+    "9".repeat(40)[..],
+  ] {
     expect price_in(word) is none
   }
 }
