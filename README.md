@@ -64,8 +64,8 @@ Hanging up withdraws your interests and ends your talks. Notices aren't kept for
 
 ## What's proved
 
-- **Limits.** No change can take a firm's open talks and agreed deals with another past its limit, and the room that's reserved is exactly that of the open talks. This rests partly on a check at run time: the ledger tests the room whenever a talk opens or a limit is set, and saves nothing if it's short.
-- **Direct first.** The search uses a go-between only when no two waiting interests could meet directly for the full amount, and only one from its list of willing firms. It leaves no possible introduction unmade. Giving it the right interests, room and list, and opening the talks that it chooses, are only tested.
+- **Limits.** No change can take a firm's open talks and agreed deals with another past its limit, and the room that's reserved is exactly that of the open talks. This rests partly on a check at run time: the ledger tests the room whenever a talk opens or a limit is set, and saves nothing if it's short. That a restart frees the talks' room is only tested.
+- **Direct first.** The search uses a go-between only when no two waiting interests could meet directly for the full amount, and only one from its list of willing firms. It leaves no two waiting who could meet. Interests that have already walked away from each other don't count. Giving the search the right interests, room and list, and turning its choices into talks, are only tested.
 - **Deals.** An acceptance succeeds exactly when it names the price on record as the other side's offer. The deals that it saves are at that price, for the talk's amount, and between firms that are next to each other in the talk. The buyer gains what the seller gives up, and a go-between sells what it buys. Recording each offer for the right side is only tested.
 
 The proofs take the store's word for how its tables work.

@@ -18,6 +18,9 @@ pub fn introductions(
   var book = Book.of(waiting, go_betweens, room)
   book.introduce_directly()
   book.introduce_through_go_betweens()
+
+  // The search leaves nobody waiting who could be introduced.
+  prove not book.has_direct_match() and not book.has_bridged_match()
   book.made
 }
 

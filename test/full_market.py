@@ -1,5 +1,5 @@
 #!/usr/bin/env python3
-"""Fills the market in the way that makes matching slowest, and then lets everyone deal at once.
+"""Fills the market in a way that makes matching slow, and then lets everyone deal at once.
 
 Every firm is a willing go-between and has all the interests it may. The buyers trade only with each
 other, and so do the sellers, so each search tries everything and finds nothing. Then one firm opens
