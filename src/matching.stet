@@ -16,11 +16,7 @@ pub fn introductions(
   room: fn(Firm, Firm) -> Int,
 ) -> List<Introduction> {
   var book = Book.of(waiting, go_betweens, room)
-  book.introduce_directly()
-  book.introduce_through_go_betweens()
-
-  // The search leaves nobody waiting who could be introduced.
-  prove not book.has_direct_match() and not book.has_bridged_match()
+  book.introduce_all()
   book.made
 }
 
@@ -71,6 +67,14 @@ fn can_fill(larger: Entry, smaller: Entry) -> Bool {
     and larger.interest.grams >= smaller.interest.grams
     and not larger.interest.passed_over.has(smaller.interest.serial)
     and not smaller.interest.passed_over.has(larger.interest.serial)
+}
+
+fn Book.introduce_all(edit self) {
+  // Nobody is left waiting who could be introduced.
+  claim not @has_direct_match() and not @has_bridged_match()
+
+  @introduce_directly()
+  @introduce_through_go_betweens()
 }
 
 fn Book.introduce_directly(edit self) {
