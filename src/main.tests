@@ -405,3 +405,31 @@ test "when a go-between steps out, the talk ends and the dealers meet through an
     expect send("ann", "ACCEPT 2 85\nACCEPT 3 85") == ["ERR no_talk", "ERR no_offer"]
   })
 }
+
+// ## Secrecy
+
+test "talks that end together don't show by their order which had a go-between" {
+  with_dealers(() => {
+    stand_between("cy")
+    for i, seller in [each("bob", "cy"), each("bob", "cy")] {
+      expect send("ann", "BUY 10") == ["OK {2 * i + 1}"]
+      _ = send(seller, "SELL 10")
+      expect receive("ann") == ["* TALK {2 * i + 2} BUY 10 FOR {2 * i + 1}"]
+    }
+
+    close("cy")
+    expect receive("ann") == ["* ENDED 2", "* ENDED 4"]
+  })
+}
+
+test "talks that end together don't show by their order whose interest is older" {
+  with_dealers(() => {
+    for buyer in ["bob", "cy"] { allow("ann", buyer, 100) }
+    bids = [("bob", "BUY 10"), ("cy", "BUY 20")]
+    first = each(0, 1)
+    for (buyer, line) in [bids[first], bids[1 - first]] { expect send(buyer, line) == ["OK 1"] }
+    expect send("ann", "SELL 20") == ["OK 1", "* TALK 2 SELL 20 FOR 1"]
+    expect send("ann", "SELL 10") == ["OK 3", "* TALK 4 SELL 10 FOR 3"]
+    expect send("ann", "LIMIT bob 0") == ["OK", "* ENDED 2", "* ENDED 4", "* TALK 5 SELL 10 FOR 3"]
+  })
+}

@@ -57,8 +57,7 @@ pub fn Market.hang_up(edit self, caller: Caller) {
 }
 
 fn Market.end_call(edit self, firm: Firm) {
-  for talk in @ledger.talks_of(firm) { @abandon(talk) }
-  for talk in @ledger.talks_through(firm) { @break_off(talk) }
+  @end_talks(@ledger.talks_of(firm) + @ledger.talks_through(firm), ended_by: firm)
   for interest in @waiting_of(firm) { @waiting.remove(interest.serial) }
 
   @desks.close(firm)
@@ -74,10 +73,8 @@ pub fn Market.take_notices(edit self, firm: Firm) -> List<Notice> { @desks.take_
 // the ones with `other` end.
 pub fn Market.set_limit(edit self, firm: Firm, other: Firm, limit: Total) {
   if limit < @ledger.line(firm, other).limit {
-    for talk in @ledger.talks_of(firm) { @abandon(talk) }
-    for talk in @ledger.talks_through(firm) {
-      if talk.has_dealer(other) { @break_off(talk) }
-    }
+    with_other = @ledger.talks_through(firm).filter(talk => talk.has_dealer(other))
+    @end_talks(@ledger.talks_of(firm) + with_other, ended_by: firm)
   }
 
   @ledger.set_limit(firm, other, limit)
@@ -86,10 +83,7 @@ pub fn Market.set_limit(edit self, firm: Firm, other: Firm, limit: Total) {
 
 pub fn Market.set_go_between(edit self, firm: Firm, is_willing: Bool) {
   @desks.set_go_between(firm, is_willing)
-  if not is_willing {
-    for talk in @ledger.talks_through(firm) { @break_off(talk) }
-  }
-
+  if not is_willing { @end_talks(@ledger.talks_through(firm), ended_by: firm) }
   @introduce_waiting()
 }
 
@@ -112,9 +106,8 @@ pub fn Market.add_interest(edit self, firm: Firm, side: Side, grams: Grams) -> I
 }
 
 pub fn Market.withdraw(edit self, firm: Firm, number: Int) {
-  for talk in @ledger.talks_of(firm) {
-    if talk.party_of(firm).interest.number == number { @abandon(talk) }
-  }
+  its_talks = @ledger.talks_of(firm).filter(talk => talk.party_of(firm).interest.number == number)
+  @end_talks(its_talks, ended_by: firm)
 
   interest = @waiting_of(firm).first_where(it => it.number == number) else fail Refusal.no_interest
   @waiting.remove(interest.serial)
@@ -154,7 +147,7 @@ fn Market.find_talk(self, firm: Firm, number: Int) -> Talk {
 }
 
 pub fn Market.leave(edit self, firm: Firm, number: Int) {
-  @abandon(@find_talk(firm, number))
+  @end_talks([@find_talk(firm, number)], ended_by: firm)
   @introduce_waiting()
 }
 
@@ -164,25 +157,31 @@ pub fn Market.overdue_talks(self, now: MonotonicTime) -> List<Talk> {
 }
 
 pub fn Market.end_overdue_talks(edit self, now: MonotonicTime) {
-  for talk in @overdue_talks(now) { @abandon(talk) }
+  @end_talks(@overdue_talks(now), ended_by: none)
   @introduce_waiting()
 }
 
-// Ends a talk, and keeps its two interests from meeting again. The newer one has the record of
-// that, so its list is never longer than the market was when it arrived.
-fn Market.abandon(edit self, talk: Talk) {
-  @break_off(talk)
-  (a, b) = (talk.buyer.interest.serial, talk.seller.interest.serial)
-  _ = @waiting.update(max(a, b), newer => { newer.passed_over.add(min(a, b)) })
-}
+// Each dealer is told in the order of its own talk numbers. The order of `talks` could show which
+// of them had a go-between, or whose interest is older.
+fn Market.end_talks(edit self, talks: [Talk], ended_by: Firm?) {
+  for talk in talks { @end_talk(talk.id(), ended_by) }
 
-// Ends a talk that neither dealer gave up on. Both interests wait again, and may meet another way.
-fn Market.break_off(edit self, talk: Talk) {
-  _ = @ledger.close_talk(talk.id())
-  for party in talk.parties() {
-    @waiting.insert(party.interest.serial, party.interest)
+  for party in talks.flat_map(talk => talk.parties()).sorted_by(it => it.talk_number) {
     @desks.tell(party.interest.firm, :ended(party.talk_number))
   }
+}
+
+// Both interests wait again, and can meet again only if it was their go-between who ended the talk.
+// The newer one has the record of that, so its list is never longer than the market was when it
+// arrived.
+fn Market.end_talk(edit self, id: Int, ended_by: Firm?) {
+  talk = @ledger.close_talk(id)
+  (a, b) = (talk.buyer.interest, talk.seller.interest)
+  older = if a.serial < b.serial { a } else { b }
+  var newer = if a.serial < b.serial { b } else { a }
+  if talk.via is none or talk.via != ended_by { newer.passed_over.add(older.serial) }
+  @waiting.insert(older.serial, older)
+  @waiting.insert(newer.serial, newer)
 }
 
 // ## Haggling

@@ -24,7 +24,8 @@ type Model {
   parted: Set<(Int, Int)> = Set(),
   numbers: Map<Text, Int> = Map(),
   age: Int = 0,
-  heard: List<Text> = [],
+  ended: List<End> = [],  // Their firms have yet to be told.
+  heard: Map<Text, List<Text>> = Map(),
 }
 
 // Each of these firms buys from the next.
@@ -51,6 +52,10 @@ fn Model.room(self, a: Text, b: Text) -> Int {
   in_talks = @meetings.filter(it => it.links(a, b)).sum(it => it.grams)
   min(@limit(a, b), @limit(b, a)) - @dealt(a, b) - in_talks
 }
+
+fn Model.tell(edit self, firm: Text, line: Text) { @heard.get_or_insert(firm, []).push(line) }
+
+fn Model.take_heard(edit self, firm: Text) -> List<Text> { @heard.swap_remove(firm) else [] }
 
 fn Model.next_number(edit self, firm: Text) -> Int {
   @numbers.increment(firm)
@@ -79,13 +84,18 @@ fn Model.best_option(self) -> Option? {
     .min_by(it => (it.via is not none, -it.small.grams, it.small.age, it.large.age, -it.room))
 }
 
-fn Model.introduce_all(edit self) {
+// This follows every step.
+fn Model.settle(edit self) {
+  for end in replace(edit @ended, []).sorted_by(it => it.talk) {
+    @tell(end.wish.firm, "* ENDED {end.talk}")
+  }
+
   while @best_option() is some(Option { small, large, via, .. }) {
     var ends = List<End>()
     for wish in [small, large].sorted_by(it => it.word[..]) {
       @wishes.retain(it => it.age != wish.age)
       talk = @next_number(wish.firm)
-      @heard.push("{wish.firm}: * TALK {talk} {wish.word} {small.grams} FOR {wish.number}")
+      @tell(wish.firm, "* TALK {talk} {wish.word} {small.grams} FOR {wish.number}")
       ends.push(End { wish, talk })
     }
 
@@ -101,7 +111,7 @@ fn Model.end_meetings(edit self, for_good: Bool, ends: fn(Meeting) -> Bool) {
 
     for end in meeting.ends {
       @wishes.push(end.wish)
-      @heard.push("{end.wish.firm}: * ENDED {end.talk}")
+      @ended.push(end)
     }
   }
 
@@ -112,7 +122,7 @@ fn Model.redial(edit self, firm: Text) {
   @end_meetings(for_good: true, it => it.has_end(firm))
   @end_meetings(for_good: false, it => it.via == firm)
   @wishes.retain(it => it.firm != firm)
-  @heard.retain(line => not line.starts_with("{firm}:"))
+  @ended.retain(it => it.wish.firm != firm)
   @willing.swap_remove(firm)
   @numbers[firm] = 0
 }
@@ -125,7 +135,7 @@ fn Model.agree(edit self, meeting: Meeting, price: Int) {
       number = @trades.count(it => it.firm == firm)
       source = meeting.ends.filter(it => it.wish.firm == firm).map(it => " FROM {it.talk}").join("")
       deal = "{number} {word} {meeting.grams} {price} {other} {Moment.epoch()}"
-      @heard.push("{firm}: * DEAL {deal}{source}")
+      @tell(firm, "* DEAL {deal}{source}")
     }
   }
 
@@ -144,7 +154,7 @@ fn Model.haggle(edit self, firm: Text, verb: Str, talk: Int, price: Int) -> Text
     "LEAVE" => @end_meetings(for_good: true, it => it == meeting)
     "OFFER" => {
       @meetings[at].ends[mine].offer = price
-      @heard.push("{theirs.wish.firm}: * OFFER {theirs.talk} {price}")
+      @tell(theirs.wish.firm, "* OFFER {theirs.talk} {price}")
     }
     else => {
       if theirs.offer != price { return "ERR no_offer" }
@@ -236,8 +246,8 @@ fn dial_in(edit market: Market, firm: Firm) {
   market.dial_in(Caller { firm, call: uuid.v4(Random.bytes(16)) })
 }
 
-fn take_all_notices(edit market: Market) -> List<Text> {
-  firms.flat_map(firm => market.take_notices(firm).map(notice => "{firm}: {notice.line()}"))
+fn take_lines(edit market: Market, firm: Firm) -> List<Text> {
+  market.take_notices(firm).map(notice => notice.line())
 }
 
 // ## The sessions
@@ -263,7 +273,7 @@ fn opening_lines() -> List<(Firm, Text)> {
   firms.flat_map(firm => firms.map(other => (firm, "LIMIT {other} {sim.one_of([2, 8, 20, 20])}")))
 }
 
-test "every firm hears exactly what the model says it should" {
+test "every firm hears exactly what the model says it should, in the same order" {
   set_time_limit(120s)
   simulate(only: [], () => {
     var market = Market.new(), model = Model {}
@@ -289,8 +299,11 @@ test "every firm hears exactly what the model says it should" {
         }
       }
 
-      model.introduce_all()
-      expect take_all_notices(edit market).sorted() == replace(edit model.heard, []).sorted()
+      model.settle()
+      for hearer in firms {
+        expect take_lines(edit market, hearer) == model.take_heard(hearer)
+      }
+
       expect firms.all(a => firms.all(b => model.room(a, b) >= 0))
     }
   })

@@ -27,7 +27,7 @@ pub fn Talk.party(self, side: Side) -> read Party {
   if side is :buy { @buyer } else { @seller }
 }
 
-pub fn Talk.parties(self) -> [Party; 2] { [@buyer, @seller] }
+pub fn Talk.parties(self) -> List<Party> { [@buyer, @seller] }
 
 // The party of a firm that's buying or selling in this talk.
 pub fn Talk.party_of(self, dealer: Firm) -> read Party {
