@@ -24,7 +24,7 @@
 - Two interests don't meet again, by any route, once a dealer has ended their talk or it has run out of time. If their go-between ended it, they may.
 - A go-between ends the talks that it stands in by hanging up or by `BETWEEN OFF`. By lowering its limit on a firm, it ends those with that firm.
 - A dealer isn't told why a talk ended, whether it had a go-between, or how much room its talks hold with any one firm.
-- When several talks end at once, a dealer hears of them in the order of its own talk numbers.
+- When several talks end at once, a dealer hears of them in the order of its own talk numbers. When several start at once, they're numbered and told in the order of its own interests.
 - A firm has one call at a time, and a new one replaces the old. The numbers of interests and talks start again with each call, and a firm's deal numbers never do.
 - A restart ends every call, and so every interest and talk.
 - A caller is cut off for 30 seconds of silence before signing in, a line of over 512 bytes, or falling 10,000 notices behind.

@@ -433,3 +433,14 @@ test "talks that end together don't show by their order whose interest is older"
     expect send("ann", "LIMIT bob 0") == ["OK", "* ENDED 2", "* ENDED 4", "* TALK 5 SELL 10 FOR 3"]
   })
 }
+
+test "talks that start together don't show by their order which has a go-between" {
+  with_dealers(() => {
+    allow("bob", "cy", 100)
+    expect send("cy", "LIMIT ann 100\nBETWEEN ON") == ["OK", "OK"]
+    expect send("ann", "BUY 10\nBUY 20") == ["OK 1", "OK 2"]
+    for grams in [10, 20] { _ = send(each("bob", "cy"), "SELL {grams}") }
+
+    expect send("ann", "LIMIT cy 100") == ["OK", "* TALK 3 BUY 10 FOR 1", "* TALK 4 BUY 20 FOR 2"]
+  })
+}

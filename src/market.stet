@@ -122,23 +122,38 @@ fn Market.introduce_waiting(edit self) {
     @desks.go_betweens(),
     (a, b) => @ledger.room(a, b),
   )
-  for introduction in introductions { @open_talk(introduction) }
+  numbers = @announce(introductions)
+  deadline = Clock.monotonic() + time_to_talk
+  for introduction in introductions { @open_talk(introduction, numbers, deadline) }
 }
 
-fn Market.open_talk(edit self, introduction: Introduction) {
+// Tells each dealer of its new talks, and returns their numbers under its interests' serials. It
+// goes by the age of the dealer's own interests, since the search's order has direct talks first.
+fn Market.announce(edit self, introductions: [Introduction]) -> Map<Int, Int> {
+  introduced = introductions.flat_map(it => [(it.smaller, it.grams()), (it.larger, it.grams())])
+  var numbers = Map<Int, Int>()
+  for (interest, grams) in introduced.sorted_by(((it, _)) => it.serial) {
+    number = @desks.next_number(interest.firm)
+    @desks.tell(interest.firm, :introduced(number, interest.side, grams, interest.number))
+    numbers[interest.serial] = number
+  }
+
+  numbers
+}
+
+fn Market.open_talk(
+  edit self,
+  introduction: Introduction,
+  numbers: Map<Int, Int>,
+  deadline: MonotonicTime,
+) {
   Introduction { smaller, larger, via } = introduction
   (buying, selling) = if smaller.side is :buy { (smaller, larger) } else { (larger, smaller) }
-  buyer = @bring_to_talk(buying, smaller.grams)
-  seller = @bring_to_talk(selling, smaller.grams)
-  deadline = Clock.monotonic() + time_to_talk
-  @ledger.open_talk(Talk { buyer, seller, via, grams: smaller.grams, deadline })
-}
-
-fn Market.bring_to_talk(edit self, interest: Interest, grams: Grams) -> Party {
-  @waiting.remove(interest.serial)
-  talk_number = @desks.next_number(interest.firm)
-  @desks.tell(interest.firm, :introduced(talk_number, interest.side, grams, interest.number))
-  Party { interest, talk_number }
+  @waiting.remove(buying.serial)
+  @waiting.remove(selling.serial)
+  buyer = Party { interest: buying, talk_number: numbers[buying.serial] }
+  seller = Party { interest: selling, talk_number: numbers[selling.serial] }
+  @ledger.open_talk(Talk { buyer, seller, via, grams: introduction.grams(), deadline })
 }
 
 fn Market.find_talk(self, firm: Firm, number: Int) -> Talk {

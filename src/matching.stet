@@ -3,10 +3,12 @@
 // Interests take their turns largest first, and oldest first among equals. Each is introduced for
 // its whole amount, to the oldest interest that's at least as large and within reach. Every direct
 // introduction is made before any go-between is tried, so that none loses its room to one.
-import ./terms { Firm, Interest }
+import ./terms { Firm, Grams, Interest }
 
-// The talk is for all of `smaller`.
 pub data Introduction { smaller: Interest, larger: Interest, via: Firm? }
+
+// The talk is for all of the smaller interest.
+pub fn Introduction.grams(self) -> Grams { @smaller.grams }
 
 // Returns every introduction that can be made. `waiting` is oldest first, and `room` says how many
 // more grams two firms will both trade with each other.

@@ -1,4 +1,4 @@
-import ./terms { Grams, Side }
+import ./terms { Side }
 
 type Wish = (Firm, Side, Grams)
 type Room = (Firm, Firm, Int)

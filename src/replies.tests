@@ -10,8 +10,8 @@ const firms: List<Firm> = ["a", "b", "c", "d"]
 // ## The model
 
 data Wish { age: Int, firm: Text, number: Int, word: Text, grams: Int }
-data End { wish: Wish, talk: Int, offer: Int? = none }
-data Meeting { ends: List<End>, via: Text?, grams: Int }  // The buyer's end is first.
+data End { wish: Wish, talk: Int = 0, offer: Int? = none }  // Talk 0 is unannounced.
+data Meeting { ends: List<End>, via: Text?, grams: Int }    // The buyer's end is first.
 data Trade { firm: Text, other: Text, grams: Int }
 data Option { small: Wish, large: Wish, via: Text?, room: Int }
 
@@ -91,15 +91,21 @@ fn Model.settle(edit self) {
   }
 
   while @best_option() is some(Option { small, large, via, .. }) {
-    var ends = List<End>()
-    for wish in [small, large].sorted_by(it => it.word[..]) {
-      @wishes.retain(it => it.age != wish.age)
-      talk = @next_number(wish.firm)
-      @tell(wish.firm, "* TALK {talk} {wish.word} {small.grams} FOR {wish.number}")
-      ends.push(End { wish, talk })
-    }
-
+    @wishes.retain(it => it.age != small.age and it.age != large.age)
+    ends = [small, large].sorted_by(it => it.word[..]).map(wish => End { wish })
     @meetings.push(Meeting { ends, via, grams: small.grams })
+  }
+
+  @announce_meetings()
+}
+
+fn Model.announce_meetings(edit self) {
+  unannounced = @meetings.flat_map(it => it.ends.filter(end => end.talk == 0).map(end => end.wish))
+  for wish in unannounced.sorted_by(it => it.number) {
+    talk = @next_number(wish.firm)
+    at = @meetings.find_where(it => it.ends.has(End { wish })) else panic("it was just found")
+    @meetings[at].ends[if wish.word == "BUY" { 0 } else { 1 }].talk = talk
+    @tell(wish.firm, "* TALK {talk} {wish.word} {@meetings[at].grams} FOR {wish.number}")
   }
 }
 
