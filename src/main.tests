@@ -444,3 +444,65 @@ test "talks that start together don't show by their order which has a go-between
     expect send("ann", "LIMIT cy 100") == ["OK", "* TALK 3 BUY 10 FOR 1", "* TALK 4 BUY 20 FOR 2"]
   })
 }
+
+// Who sells to Ann, and who stands between them.
+const routes: List<(Text, Text?)> = [
+  ("bob", none),
+  ("cy", none),
+  ("bob", "cy"),
+  ("cy", "bob"),
+  ("bob", "dee"),
+]
+
+// Opens a talk by this route that takes all of Ann's room, and returns what she hears as one of the
+// dealers makes a move.
+fn heard_by_route(seller: Str, via: Str?, mover: Str, move: Str) -> List<Text> {
+  var heard = List<Text>()
+  with_dealers(() => {
+    for other in ["bob", "cy", "dee"] { heard += send("ann", "LIMIT {other} 100") }
+    _ = send(via else seller, "LIMIT ann 100")
+    if via is some(middle) {
+      allow(seller, middle, 100)
+      _ = send(middle, "BETWEEN ON")
+    }
+
+    heard += send("ann", "BUY 100")
+    expect send(seller, "SELL 100\nOFFER 2 85") == ["OK 1", "* TALK 2 SELL 100 FOR 1", "OK"]
+    heard += send("ann", "OFFER 2 84")
+    match (mover, move) {
+      ("ann", _) => heard += send("ann", move)
+      (_, "hang up") => close(seller)
+      (_, "go quiet") => wait(5m)
+      else => _ = send(seller, move)
+    }
+
+    heard += receive("ann")
+  })
+
+  // A deal may name the firm next to her, and no other.
+  heard.map(line => if line.starts_with("* DEAL") {
+    line.replace(via else seller, "X")
+  } else {
+    line
+  })
+}
+
+test "whatever a dealer tries, it hears the same by every route" {
+  set_time_limit(120s)
+  (mover, move) = each(
+    ("ann", "LIMITS\nDEALS\nBUY 100\nSELL 100\nBETWEEN ON\nBETWEEN OFF"),
+    ("ann", "LIMIT bob 101\nLIMIT cy 101\nLIMIT dee 101"),
+    ("ann", "LIMIT bob 99\nLIMITS"),
+    ("ann", "LIMIT cy 0\nLIMITS"),
+    ("ann", "OFFER 1 1\nOFFER 3 1\nLEAVE 1\nWITHDRAW 2\nACCEPT 2 84\nACCEPT 2 85"),
+    ("ann", "LEAVE 2\nLIMITS\nDEALS"),
+    ("ann", "WITHDRAW 1"),
+    ("seller", "ACCEPT 2 84"),
+    ("seller", "LEAVE 2"),
+    ("seller", "LIMIT ann 5\nLIMIT ann 0"),
+    ("seller", "hang up"),
+    ("seller", "go quiet"),
+  )
+  heard = routes.map(((seller, via)) => heard_by_route(seller, via, mover, move))
+  for by_route in heard { expect by_route == heard[0] }
+}

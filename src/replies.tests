@@ -2,8 +2,7 @@
 // and NOTES.md and calls none of the market's code. Every firm has to hear the same from both, so a
 // name or a number that leaks into any line fails the test too.
 import sim
-import uuid
-import ./desks { Caller }
+import ./helpers { dial_in, respond, take_lines }
 
 const firms: List<Firm> = ["a", "b", "c", "d"]
 
@@ -229,33 +228,6 @@ fn Model.respond(edit self, firm: Text, line: Str) -> Text {
 
 fn int(word: Str) -> Int { word.to_int() else panic("the test made that number") }
 
-// ## The market
-
-// Handles a line as calls.stet does, but without a disk. A refused command's draft is discarded.
-fn respond(edit market: Market, firm: Firm, line: Str) -> Text {
-  others = firms.filter(other => other != firm)
-  var draft = copy market
-  reply = {
-    match requests.parse(line, others) {
-      :query(query) => answer(draft, firm, others, query)
-      :command(command) => carry_out(edit draft, firm, command, Moment.epoch())
-    }
-  } catch reason {
-    return "ERR {reason.name}"
-  }
-
-  market = draft
-  reply
-}
-
-fn dial_in(edit market: Market, firm: Firm) {
-  market.dial_in(Caller { firm, call: uuid.v4(Random.bytes(16)) })
-}
-
-fn take_lines(edit market: Market, firm: Firm) -> List<Text> {
-  market.take_notices(firm).map(notice => notice.line())
-}
-
 // ## The sessions
 
 // Most of the numbers are those of the firm's open talks, so that deals are common.
@@ -285,7 +257,7 @@ test "every firm hears exactly what the model says it should, in the same order"
     var market = Market.new(), model = Model {}
     for firm in firms { dial_in(edit market, firm) }
     for (firm, line) in opening_lines() {
-      expect respond(edit market, firm, line) == model.respond(firm, line)
+      expect respond(edit market, firms, firm, line) == model.respond(firm, line)
     }
 
     for _ in 0..300 {
@@ -301,7 +273,7 @@ test "every firm hears exactly what the model says it should, in the same order"
         }
         else => {
           line = random_line(model, firm)
-          expect respond(edit market, firm, line) == model.respond(firm, line)
+          expect respond(edit market, firms, firm, line) == model.respond(firm, line)
         }
       }
 

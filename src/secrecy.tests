@@ -1,0 +1,156 @@
+// Plays the same random session in two worlds, which differ only in what Ann mustn't learn, and
+// compares all that she hears. No model says what that should be, so none can share a leak.
+import sim
+import ./helpers { dial_in, respond, take_lines }
+import ./market { Market }
+import ./terms { Firm }
+
+const others: List<Firm> = ["b", "c", "d", "e", "f", "g"]
+const firms: List<Firm> = ["ann", "b", "c", "d", "e", "f", "g"]
+
+// No session uses this much room. A firm that runs short with one other can guess who that is
+// (NOTES.md), so main.tests tries tight limits one talk at a time.
+const ample = 10_000
+
+type Role = ann | seller | buyer
+
+// A firm that trades with Ann, either directly or through a go-between of its own.
+data Route { firm: Firm, via: Firm? }
+
+fn Route.neighbor(self) -> Firm { @via else @firm }
+
+type World {
+  market: Market = Market.new(),
+  seller: Route,
+  buyer: Route,
+  bystanders: (Firm, Firm),  // They deal only with each other.
+  // The total of the deals that Ann has been told of with each firm.
+  dealt: Map<Text, Int> = Map(),
+}
+
+fn random_world() -> World {
+  var cast = copy others
+  for i in 0..cast.size { cast.swap(i, i + Sim.below(cast.size - i)) }
+  var world = World {
+    seller: Route { firm: cast[0], via: if Sim.below(2) == 0 { cast[1] } else { none } },
+    buyer: Route { firm: cast[2], via: if Sim.below(2) == 0 { cast[3] } else { none } },
+    bystanders: (cast[4], cast[5]),
+  }
+
+  for firm in firms { dial_in(edit world.market, firm) }
+  for other in others { world.must("ann", "LIMIT {other} {ample}") }
+  for route in [copy world.seller, copy world.buyer] { world.open(route) }
+  world.allow(cast[4], cast[5])
+  world.allow(cast[5], cast[4])
+  world
+}
+
+fn World.must(edit self, firm: Firm, line: Str) {
+  expect respond(edit @market, firms, firm, line).starts_with("OK")
+}
+
+fn World.allow(edit self, firm: Firm, other: Firm) {
+  @must(firm, "LIMIT {other} {ample + Sim.below(ample)}")
+}
+
+fn World.open(edit self, route: Route) {
+  @allow(route.neighbor(), "ann")
+  via = route.via else return
+  @allow(route.firm, via)
+  @allow(via, route.firm)
+  @must(via, "BETWEEN ON")
+}
+
+fn World.firm(self, role: Role) -> Firm {
+  match role {
+    :ann => "ann"
+    :seller => @seller.firm
+    :buyer => @buyer.firm
+  }
+}
+
+// This moves anything that the relay counts across firms.
+fn World.let_bystanders_deal(edit self) {
+  (buyer, seller) = copy @bystanders
+  for firm in [buyer, seller] { dial_in(edit @market, firm) }
+  @must(buyer, "BUY 3")
+  @must(seller, "SELL 3")
+  @must(seller, "OFFER 2 9")
+  @must(buyer, "ACCEPT 2 9")
+}
+
+// Takes out of a line what Ann is meant to learn from a deal. It has to name the firm next to her,
+// and LIMITS may add up the deals that she's been told of.
+fn World.without_deals(edit self, line: Str) -> Text {
+  match line.words().list() {
+    ["*", "DEAL", _, side, grams, _, name, ..] => {
+      @dealt.get_or_insert(name, 0) += int(grams)
+      @without_name(line, side, name)
+    }
+    [_, side, _, _, name, _] if side is "BUY" | "SELL" => @without_name(line, side, name)
+    [name, limit, dealt] if name != "*" => "{name} {limit} {int(dealt) - (@dealt.get(name) else 0)}"
+    else => line
+  }
+}
+
+fn World.without_name(self, line: Str, side: Str, name: Str) -> Text {
+  expect name == if side == "BUY" { @seller.neighbor() } else { @buyer.neighbor() }
+  line.replace(" {name} ", " NEIGHBOR ")
+}
+
+fn int(word: Str) -> Int { word.to_int() else panic("the relay wrote a number there") }
+
+type Step = say(Role, Text) | dial_again(Role) | time_out
+
+// Returns all that Ann hears.
+fn World.play(edit self, step: Step) -> List<Text> {
+  var heard = List<Text>()
+  match step {
+    :say(role, line) => {
+      reply = respond(edit @market, firms, @firm(role), line)
+      if role is :ann { heard = reply.lines().map(it => it) }
+    }
+    :dial_again(role) => dial_in(edit @market, @firm(role))
+    :time_out => @market.end_overdue_talks(Clock.monotonic() + 5m)
+  }
+
+  (heard + take_lines(edit @market, "ann")).map(line => @without_deals(line))
+}
+
+// Most of the numbers are those of the firm's open talks, so that deals are common.
+fn random_step(world: World) -> Step {
+  role = sim.one_of([Role.ann, :ann, :seller, :buyer])
+  firm = world.firm(role)
+  numbers = world.market.ledger.talks_of(firm).map(it => it.party_of(firm).talk_number)
+  talk = numbers.get(Sim.below(numbers.size + 1)) else Sim.below(9)
+  side = match role {
+    :ann => sim.one_of(["BUY", "SELL"])
+    :seller => "SELL"
+    :buyer => "BUY"
+  }
+
+  match Sim.below(40) {
+    0 => :dial_again(role)
+    1 => :time_out
+    2..=4 if role is :ann => :say(role, "LIMIT {sim.one_of(others)} {ample + Sim.below(9)}")
+    5 => :say(role, "BETWEEN OFF")
+    6..=7 => :say(role, sim.one_of(["LIMITS", "DEALS"]))
+    8..=9 => :say(role, "WITHDRAW {Sim.below(9)}")
+    10..=12 => :say(role, "LEAVE {talk}")
+    13..=20 => :say(role, "OFFER {talk} {1 + Sim.below(2)}")
+    21..=28 => :say(role, "ACCEPT {talk} {1 + Sim.below(2)}")
+    else => :say(role, "{side} {1 + Sim.below(6)}")
+  }
+}
+
+test "a dealer hears the same whoever is on the other side, and whoever stands between" {
+  set_time_limit(120s)
+  simulate(only: [], () => {
+    var quiet = random_world(), busy = random_world()
+    for _ in 0..80 {
+      if Sim.below(20) == 0 { busy.let_bystanders_deal() }
+      step = random_step(quiet)
+      expect quiet.play(step) == busy.play(step)
+    }
+  })
+}
