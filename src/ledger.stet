@@ -50,7 +50,7 @@ spec fn Ledger.grams_in_deals(self, firm: Firm, other: Firm) -> Int {
   @deals.sum(deal => if deal.firm == firm and deal.other == other { deal.grams } else { 0 })
 }
 
-spec fn Ledger.limit(self, firm: Firm, other: Firm) -> Int {
+pub spec fn Ledger.limit(self, firm: Firm, other: Firm) -> Int {
   @lines.row((firm, other))?.limit else 0
 }
 
@@ -62,6 +62,15 @@ pub spec fn Ledger.is_sound(self) -> Bool {
       and (@reserved.row((firm, other)) else 0) == @grams_in_talks(firm, other)
       and (@lines.row((firm, other))?.dealt else 0) == @grams_in_deals(firm, other)
   }
+}
+
+pub spec fn Ledger.has_limits_of(self, was: Ledger) -> Bool {
+  every firm: Firm, other: Firm { @limit(firm, other) == was.limit(firm, other) }
+}
+
+// Whether this change has left every earlier deal as it was.
+pub fn Ledger.keeps_deals_of(self, was: Ledger) -> Bool {
+  @deals.all_old_rows(was.deals, _ => false)
 }
 
 // ## Limits
@@ -172,6 +181,7 @@ pub fn Ledger.accept(
   now: Moment,
 ) -> List<NumberedDeal> {
   claim if old @is_sound() { @is_sound() }
+  claim @has_limits_of(old self)
 
   // It succeeds exactly when the other side's offer stands at that price.
   claim (old @talks).row(id) is some(was)

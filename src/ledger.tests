@@ -90,3 +90,24 @@ test "a go-between deals with both sides, and they deal only with it" {
   expect describe(ledger.deals_after("v", 1, 9)) == ["v 2 buy 25 b"]
   expect ledger.deals_after("a", 1, 9).is_empty()
 }
+
+test "the rule about deals allows a new one, and refuses to change or remove an old one" {
+  var ledger = new_ledger()
+  for id in [1, 2] {
+    ledger.open_talk(new_talk(id, "a", "b", 30))
+    ledger.offer(id, :buy, 80)
+  }
+
+  _ = ledger.accept(1, :sell, 80, Moment.epoch())
+  before = copy ledger
+  _ = ledger.accept(2, :sell, 80, Moment.epoch())
+  expect ledger.keeps_deals_of(before)
+
+  if each(true, false) {
+    ledger.deals.remove(("b", 1))
+  } else {
+    _ = ledger.deals.update(("a", 1), deal => deal.price = 81)
+  }
+
+  expect not ledger.keeps_deals_of(before)
+}

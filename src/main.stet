@@ -10,8 +10,14 @@ import server/config
 import server/listener
 import server/saved_state
 import ./calls { Members }
+import ./ledger { Ledger }
 import ./market { database }
 import ./timer
+
+// A limit is only ever set on a connection that has signed in as the firm that owns it.
+claim before Ledger.set_limit(_, owner, _, _) inside calls.handle_connection {
+  calls.sign_in returned some(owner)
+}
 
 data Options is cli.Cli {
   listen: net.Address,  // where dealers connect

@@ -32,7 +32,13 @@ pub type Market {
 pub Market is store.Tables
 
 pub Market is saved_state.Stored {
-  fn rules(before: Market, after: Market, edit _tx: saved_state.Tx) {
+  fn rules(before: Market, after: Market, edit tx: saved_state.Tx) {
+    kept_deals = tx.keeps_rule(
+      "a deal is never changed or removed",
+      after.ledger.keeps_deals_of(before.ledger),
+    )
+    proved require kept_deals
+
     // No change, now or added later, can take a firm past a limit.
     proved require if before.ledger.is_sound() { after.ledger.is_sound() }
   }
@@ -48,11 +54,15 @@ pub fn Market.new() -> Market { Market {} }
 
 // A firm has one call at a time. The newest wins, so that a dead line can't lock a firm out.
 pub fn Market.dial_in(edit self, caller: Caller) {
+  claim @ledger.has_limits_of(old @ledger)
+
   @end_call(caller.firm)
   @desks.open(caller)
 }
 
 pub fn Market.hang_up(edit self, caller: Caller) {
+  claim @ledger.has_limits_of(old @ledger)
+
   if @desks.is_current(caller) { @end_call(caller.firm) }
 }
 
@@ -172,6 +182,8 @@ pub fn Market.overdue_talks(self, now: MonotonicTime) -> List<Talk> {
 }
 
 pub fn Market.end_overdue_talks(edit self, now: MonotonicTime) {
+  claim @ledger.has_limits_of(old @ledger)
+
   @end_talks(@overdue_talks(now), ended_by: none)
   @introduce_waiting()
 }

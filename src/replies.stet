@@ -18,6 +18,18 @@ pub fn answer(market: Market, firm: Firm, others: [Firm], query: Query) -> Text 
 }
 
 pub fn carry_out(edit market: Market, firm: Firm, command: Command, now: Moment) -> Text {
+  // A command changes no limit but the one that it names, which is its sender's own.
+  claim if succeeds {
+    every owner: Firm, other: Firm {
+      market.ledger.limit(owner, other)
+        == if command is :set_limit(named, limit) and owner == firm and other == named {
+          limit
+        } else {
+          (old market).ledger.limit(owner, other)
+        }
+    }
+  }
+
   match command {
     :set_limit(other, limit) => market.set_limit(firm, other, limit)
     :set_go_between(is_willing) => market.set_go_between(firm, is_willing)
