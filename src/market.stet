@@ -4,7 +4,8 @@ import server/saved_state
 import server/store
 import ./desks { Caller, Desks }
 import ./ledger { Ledger }
-import ./matching { Introduction }
+import ./introductions { Introduction }
+import ./matching
 import ./notices { Notice }
 import ./refusal { Refusal }
 import ./talks { Party, Talk }
@@ -127,20 +128,20 @@ pub fn Market.withdraw(edit self, firm: Firm, number: Int) {
 // ## Talks
 
 fn Market.introduce_waiting(edit self) {
-  introductions = matching.introductions(
-    @waiting.all().values(),
-    @desks.go_betweens(),
-    (a, b) => @ledger.room(a, b),
-  )
-  numbers = @announce(introductions)
+  claim if old @ledger.is_sound() { @ledger.is_sound() }
+  claim @ledger.has_limits_of(old @ledger)
+
+  made =
+    matching.search(@waiting.all().values(), @desks.go_betweens(), (a, b) => @ledger.room(a, b))
+  numbers = @announce(made)
   deadline = Clock.monotonic() + time_to_talk
-  for introduction in introductions { @open_talk(introduction, numbers, deadline) }
+  for introduction in made { @open_talk(introduction, numbers, deadline) }
 }
 
 // Tells each dealer of its new talks, and returns their numbers under its interests' serials. It
 // goes by the age of the dealer's own interests, since the search's order has direct talks first.
-fn Market.announce(edit self, introductions: [Introduction]) -> Map<Int, Int> {
-  introduced = introductions.flat_map(it => [(it.smaller, it.grams()), (it.larger, it.grams())])
+fn Market.announce(edit self, made: [Introduction]) -> Map<Int, Int> {
+  introduced = made.flat_map(it => [(it.smaller, it.grams()), (it.larger, it.grams())])
   var numbers = Map<Int, Int>()
   for (interest, grams) in introduced.sorted_by(((it, _)) => it.serial) {
     number = @desks.next_number(interest.firm)
@@ -182,6 +183,7 @@ pub fn Market.overdue_talks(self, now: MonotonicTime) -> List<Talk> {
 }
 
 pub fn Market.end_overdue_talks(edit self, now: MonotonicTime) {
+  claim if old @ledger.is_sound() { @ledger.is_sound() }
   claim @ledger.has_limits_of(old @ledger)
 
   @end_talks(@overdue_talks(now), ended_by: none)

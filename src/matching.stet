@@ -3,22 +3,39 @@
 // Interests take their turns largest first, and oldest first among equals. Each is introduced for
 // its whole amount, to the oldest interest that's at least as large and within reach. Every direct
 // introduction is made before any go-between is tried, so that none loses its room to one.
-import ./terms { Firm, Grams, Interest }
+part matching_proofs
 
-pub data Introduction { smaller: Interest, larger: Interest, via: Firm? }
-
-// The talk is for all of the smaller interest.
-pub fn Introduction.grams(self) -> Grams { @smaller.grams }
+import ./introductions {
+  are_fair, can_meet, has_distinct_serials, fits, has_match, Introduction, is_taken, room_taken,
+}
+import ./terms { Firm, Interest }
 
 // Returns every introduction that can be made. `waiting` is oldest first, and `room` says how many
 // more grams two firms will both trade with each other.
-pub fn introductions(
+pub fn search(
   waiting: [Interest],
   go_betweens: [Firm],
-  room: fn(Firm, Firm) -> Int,
+  room: pure fn(Firm, Firm) -> Int,
 ) -> List<Introduction> {
+  proved require every a: Firm, b: Firm { room(a, b) == room(b, a) }
+
+  // Each one is fair, given the facts and the introductions before it.
+  claim if has_distinct_serials(waiting) { are_fair(result, waiting, go_betweens, room) }
+
+  // Nobody is left waiting who could be introduced.
+  claim if has_distinct_serials(waiting) {
+    not has_match(result, waiting, room, none)
+      and every via in go_betweens { not has_match(result, waiting, room, via) }
+  }
+
   var book = Book.of(waiting, go_betweens, room)
   book.introduce_all()
+  prove if book.is_faithful() {
+    not book.has_true_match(none) and every via in go_betweens { not book.has_true_match(via) }
+  } by {
+    book.misses_no_match()
+  }
+
   book.made
 }
 
@@ -32,21 +49,44 @@ type Book {
   go_betweens: List<Seat>,
   rooms: List<List<Int>>,  // The room between two seats is under the higher, and then the lower.
   made: List<Introduction> = [],
+  given: ProofOnly<Given>,  // The facts as they were before anything was made.
 }
 
-fn Book.of(waiting: [Interest], willing: [Firm], room: fn(Firm, Firm) -> Int) -> Book {
+fn Book.of(waiting: [Interest], willing: [Firm], room: pure fn(Firm, Firm) -> Int) -> Book {
+  proved require every a: Firm, b: Firm { room(a, b) == room(b, a) }
+  claim result.is_well_formed() and result.made.is_empty()
+  claim if has_distinct_serials(waiting) { result.is_faithful() }
+  claim identical(result.given.waiting, waiting) and result.given.go_betweens == willing
+  claim every a in result.firms {
+    every b in result.firms { a == b or result.given.room(a, b) == room(a, b) }
+  }
+
   var seats = Map<Firm, Seat>(), entries = List<Entry>()
-  for interest in waiting {
+  for done, interest in waiting {
+    invariant numbers_its_keys(seats) and entries.size == done
+    invariant every i, entry in entries {
+      identical(entry.interest, waiting[i])
+        and entry.is_waiting
+        and seats.get(entry.interest.firm) == entry.seat
+    }
+
     entries.push(Entry { interest, seat: seats.get_or_insert(interest.firm, seats.size) })
   }
 
   var go_betweens = List<Seat>()
-  for firm in willing { go_betweens.push(seats.get_or_insert(firm, seats.size)) }
+  for done, firm in willing {
+    invariant numbers_its_keys(seats) and go_betweens.size == done
+    invariant every entry in entries { seats.get(entry.interest.firm) == entry.seat }
+    invariant every i, seat in go_betweens { seats.get(willing[i]) == seat }
+
+    go_betweens.push(seats.get_or_insert(firm, seats.size))
+  }
 
   firms = seats.keys()
   rooms =
     List.filled_by(firms.size, high => List.filled_by(high, low => room(firms[high], firms[low])))
-  Book { firms, entries, go_betweens, rooms }
+  spec given = Given { waiting, go_betweens: willing, firms, rooms }
+  Book { firms, entries, go_betweens, rooms, given: proof_only(given) }
 }
 
 // A firm has no room with itself.
@@ -72,6 +112,10 @@ fn can_fill(larger: Entry, smaller: Entry) -> Bool {
 }
 
 fn Book.introduce_all(edit self) {
+  proved require @is_well_formed()
+  claim @is_well_formed() and identical(@given, old @given)
+  claim if old @is_faithful() { @is_faithful() }
+
   // Nobody is left waiting who could be introduced.
   claim not @has_direct_match() and not @has_bridged_match()
 
@@ -80,10 +124,15 @@ fn Book.introduce_all(edit self) {
 }
 
 fn Book.introduce_directly(edit self) {
+  proved require @is_well_formed()
+  claim @is_well_formed() and identical(@given, old @given)
+  claim if old @is_faithful() { @is_faithful() }
   claim not @has_direct_match()
 
   turns = @turns()
   for done, turn in turns {
+    invariant @is_well_formed() and identical(@given, old @given)
+    invariant if old @is_faithful() { @is_faithful() }
     invariant every k in 0..done {
       every j in 0..@entries.size { not @is_direct_match(turns[k], j) }
     }
@@ -98,11 +147,15 @@ fn Book.introduce_directly(edit self) {
 }
 
 fn Book.introduce_through_go_betweens(edit self) {
-  proved require not @has_direct_match()
+  proved require @is_well_formed() and not @has_direct_match()
+  claim @is_well_formed() and identical(@given, old @given)
+  claim if old @is_faithful() { @is_faithful() }
   claim not @has_direct_match() and not @has_bridged_match()
 
   turns = @turns()
   for done, turn in turns {
+    invariant @is_well_formed() and identical(@given, old @given)
+    invariant if old @is_faithful() { @is_faithful() }
     invariant @entries.size == old @entries.size and not @has_direct_match()
     invariant every k in 0..done {
       every j in 0..@entries.size { not @is_bridged_match(turns[k], j) }
@@ -128,7 +181,11 @@ fn Book.find_bridge(self, smaller: Entry) -> (Size, Seat)? {
 fn Book.introduce(edit self, smaller: Int, larger: Int, via: Seat?) {
   // A go-between is one of the willing firms, and is used only when nobody could meet directly.
   proved require if via is some(middle) { @go_betweens.has(middle) and not @has_direct_match() }
+  proved require @is_well_formed() and @is_match(smaller, larger, via)
+  claim @is_well_formed() and identical(@given, old @given)
+  claim if old @is_faithful() { @is_faithful() }
 
+  spec was = self
   (near, far, grams) =
     (@entries[smaller].seat, @entries[larger].seat, @entries[smaller].interest.grams)
   if via is some(middle) {
@@ -145,6 +202,15 @@ fn Book.introduce(edit self, smaller: Int, larger: Int, via: Seat?) {
     larger: @entries[larger].interest,
     via: via.map(seat => @firms[seat]),
   })
+
+  spec given = was.given
+  spec next = @made[@made.size - 1]
+  prove if was.is_faithful() {
+    next.may_follow(was.made, given.waiting, given.go_betweens, (a, b) => given.room(a, b))
+  } by {
+    was.matches_agree(smaller, larger, via)
+    was.misses_no_match()
+  }
 }
 
 fn Book.use_room(edit self, a: Seat, b: Seat, grams: Int) { @rooms[max(a, b)][min(a, b)] -= grams }
@@ -158,16 +224,19 @@ spec fn Book.has_room(self, a: Seat, b: Seat, grams: Int) -> Bool {
     and grams <= room
 }
 
-// Two waiting interests of different firms, one to buy and one to sell, that haven't passed each
-// other over. The first is the one that would be filled in full.
 spec fn suit(a: Entry, b: Entry) -> Bool {
-  a.is_waiting
-    and b.is_waiting
-    and a.seat != b.seat
-    and (a.interest.side is :buy) == (b.interest.side is :sell)
-    and a.interest.grams <= b.interest.grams
-    and not (a.interest.passed_over.has(b.interest.serial)
-      or b.interest.passed_over.has(a.interest.serial))
+  a.is_waiting and b.is_waiting and introductions.suit(a.interest, b.interest)
+}
+
+spec fn Book.is_match(self, i: Int, j: Int, via: Seat?) -> Bool {
+  @entries.get(i) is some(a)
+    and @entries.get(j) is some(b)
+    and suit(a, b)
+    and if via is some(middle) {
+      @has_room(a.seat, middle, a.interest.grams) and @has_room(middle, b.seat, a.interest.grams)
+    } else {
+      @has_room(a.seat, b.seat, a.interest.grams)
+    }
 }
 
 spec fn Book.is_direct_match(self, i: Int, j: Int) -> Bool {

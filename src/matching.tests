@@ -1,4 +1,4 @@
-import ./terms { Side }
+import ./terms { Grams, Side }
 
 type Wish = (Firm, Side, Grams)
 type Room = (Firm, Firm, Int)
@@ -17,7 +17,7 @@ fn room_in(rooms: [Room], a: Firm, b: Firm) -> Int {
 
 // Describes each introduction by its serials, the smaller interest's first.
 fn outcome(waiting: [Interest], rooms: [Room], go_betweens: [Firm] = []) -> List<Text> {
-  introductions(waiting, go_betweens, (a, b) => room_in(rooms, a, b)).map(made => {
+  search(waiting, go_betweens, (a, b) => room_in(rooms, a, b)).map(made => {
     meeting = "{made.smaller.serial} meets {made.larger.serial}"
     if made.via is some(via) { "{meeting} via {via}" } else { meeting }
   })
