@@ -22,6 +22,19 @@ pub Desks is store.Tables
 
 pub fn Desks.new() -> Desks { Desks {} }
 
+pub spec fn Desks.is_on_line(self, firm: Firm) -> Bool { @desks.row(firm) is not none }
+
+// Whether the firm is on the line, and has said during this call that it will stand between others.
+pub spec fn Desks.is_willing(self, firm: Firm) -> Bool {
+  @desks.row(firm) is some(desk) and desk.is_go_between
+}
+
+pub spec fn Desks.has_calls_of(self, was: Desks) -> Bool {
+  every firm: Firm {
+    @is_on_line(firm) == was.is_on_line(firm) and @is_willing(firm) == was.is_willing(firm)
+  }
+}
+
 pub fn Desks.open(edit self, caller: Caller) {
   @desks.insert(caller.firm, Desk { call: caller.call })
 }
@@ -39,29 +52,38 @@ pub fn Desks.is_current(self, caller: Caller) -> Bool {
 
 // Returns the number for a firm's next interest or talk.
 pub fn Desks.next_number(edit self, firm: Firm) -> Int {
-  edit desk = @desks.get_to_edit(firm) else panic("a firm in the market is on the line")
-  desk.last_number += 1
-  desk.last_number
+  claim @has_calls_of(old self)
+
+  desk = @desk(firm)
+  @desks.put(firm, Desk { ..desk, last_number: desk.last_number + 1 })
+  desk.last_number + 1
+}
+
+fn Desks.desk(self, firm: Firm) -> Desk {
+  @desks.get(firm) else panic("a firm in the market is on the line")
 }
 
 // ## Go-betweens
 
 pub fn Desks.set_go_between(edit self, firm: Firm, is_willing: Bool) {
-  edit desk = @desks.get_to_edit(firm) else panic("a firm in the market is on the line")
-  desk.is_go_between = is_willing
+  @desks.put(firm, Desk { ..@desk(firm), is_go_between: is_willing })
 }
 
 pub fn Desks.go_betweens(self) -> List<Firm> {
+  claim every firm: Firm { result.has(firm) == @is_willing(firm) }
+
   @desks.all().filter_map(row => if row.value().is_go_between { row.key() } else { none })
 }
 
 // ## Notices
 
 pub fn Desks.tell(edit self, firm: Firm, notice: Notice) {
-  edit desk = @desks.get_to_edit(firm) else panic("a firm in the market is on the line")
+  claim @has_calls_of(old self)
+
+  desk = @desk(firm)
   if desk.unsent == max_unsent { return }
   @notices.insert((firm, desk.unsent), notice)
-  desk.unsent += 1
+  @desks.put(firm, Desk { ..desk, unsent: desk.unsent + 1 })
 }
 
 // Whether the caller has notices waiting, or has been replaced.
@@ -71,7 +93,8 @@ pub fn Desks.has_news(self, caller: Caller) -> Bool {
 }
 
 pub fn Desks.take_notices(edit self, firm: Firm) -> List<Notice> {
-  edit desk = @desks.get_to_edit(firm) else panic("only a firm on the line has notices")
-  desk.unsent = 0
+  claim @has_calls_of(old self)
+
+  @desks.put(firm, Desk { ..@desk(firm), unsent: 0 })
   @notices.remove_range(:under(firm)).map(((_, notice)) => notice)
 }

@@ -40,6 +40,8 @@ pub Ledger is store.Tables
 
 pub fn Ledger.new() -> Ledger { Ledger {} }
 
+pub spec fn Ledger.saved_part(self) -> Ledger { Ledger { lines: @lines, deals: @deals } }
+
 // ## The rule
 
 spec fn Ledger.grams_in_talks(self, firm: Firm, other: Firm) -> Int {
@@ -54,6 +56,18 @@ pub spec fn Ledger.limit(self, firm: Firm, other: Firm) -> Int {
   @lines.row((firm, other))?.limit else 0
 }
 
+// The room between two firms, worked out from their limits, talks and deals themselves.
+pub spec fn Ledger.true_room(self, a: Firm, b: Firm) -> Int {
+  min(
+    @limit(a, b) - @grams_in_talks(a, b) - @grams_in_deals(a, b),
+    @limit(b, a) - @grams_in_talks(b, a) - @grams_in_deals(b, a),
+  )
+}
+
+pub spec fn Ledger.has_room(self, a: Firm, b: Firm, grams: Int) -> Bool {
+  a != b and grams <= @true_room(a, b)
+}
+
 // Open talks and agreed deals never exceed a limit, and the running totals count exactly those. So
 // a talk that has gone holds no room.
 pub spec fn Ledger.is_sound(self) -> Bool {
@@ -64,8 +78,20 @@ pub spec fn Ledger.is_sound(self) -> Bool {
   }
 }
 
+// It has the same limits and deals.
+pub spec fn Ledger.has_records_of(self, was: Ledger) -> Bool {
+  identical(@lines, was.lines) and identical(@deals, was.deals)
+}
+
 pub spec fn Ledger.has_limits_of(self, was: Ledger) -> Bool {
   every firm: Firm, other: Firm { @limit(firm, other) == was.limit(firm, other) }
+}
+
+// It has every deal that `was` had, earlier in the same change.
+pub spec fn Ledger.extends(self, was: Ledger) -> Bool {
+  @deals.has_same_origin(was.deals) and every key: (Firm, Int) {
+    if was.deals.row(key) is some(deal) { identical(@deals.row(key), some(deal)) }
+  }
 }
 
 // Whether this change has left every earlier deal as it was.
@@ -79,7 +105,11 @@ pub fn Ledger.keeps_deals_of(self, was: Ledger) -> Bool {
 pub fn Ledger.line(self, firm: Firm, other: Firm) -> Line { @lines.get((firm, other)) else Line {} }
 
 // How many more grams two firms will both trade with each other.
-pub fn Ledger.room(self, a: Firm, b: Firm) -> Int { min(@unused(a, b), @unused(b, a)) }
+pub fn Ledger.room(self, a: Firm, b: Firm) -> Int {
+  claim if @is_sound() { result == @true_room(a, b) }
+
+  min(@unused(a, b), @unused(b, a))
+}
 
 fn Ledger.unused(self, firm: Firm, other: Firm) -> Int {
   line = @line(firm, other)
@@ -104,17 +134,45 @@ pub fn Ledger.set_limit(edit self, firm: Firm, other: Firm, limit: Total) {
 
 // ## Talks
 
+// Whether these are all of the open talks that pass the test, and no others.
+pub spec fn Ledger.lists(self, talks: [Talk], test: pure fn(Talk) -> Bool) -> Bool {
+  (every talk in talks {
+    test(talk) and any id: Int { @talks.row(id) is some(row) and identical(row, talk) }
+  })
+    and every id: Int {
+      if @talks.row(id) is some(row) and test(row) {
+        any talk in talks { identical(talk, row) }
+      }
+    }
+}
+
+pub spec fn Ledger.involves(self, firm: Firm) -> Bool {
+  any id: Int {
+    @talks.row(id) is some(talk) and (talk.has_dealer(firm) or talk.via == firm)
+  }
+}
+
 // The talks in which a firm is buying or selling.
 pub fn Ledger.talks_of(self, dealer: Firm) -> List<Talk> {
+  claim @lists(result, talk => talk.has_dealer(dealer))
+
   @talks.all_with_key(it => it.dealer, dealer).values()
 }
 
 pub fn Ledger.talks_through(self, go_between: Firm) -> List<Talk> {
+  claim @lists(result, talk => talk.via == go_between)
+
   @talks.all_with_key(it => it.via, go_between).values()
 }
 
 pub fn Ledger.open_talk(edit self, talk: Talk) {
   claim if old @is_sound() { @is_sound() }
+  claim @has_records_of(old self)
+  claim identical(@talks.row(talk.id()), some(talk)) and (old @talks).row(talk.id()) is none
+  claim @talks.differs_only_at(old @talks, talk.id())
+  claim every a: Firm, b: Firm {
+    @true_room(a, b) == old @true_room(a, b) - if talk.links(a, b) { talk.grams } else { 0 }
+  }
 
   @talks.insert(talk.id(), talk)
   talk.for_each_leg(leg => {
@@ -128,6 +186,9 @@ pub fn Ledger.open_talk(edit self, talk: Talk) {
 
 pub fn Ledger.close_talk(edit self, id: Int) -> Talk {
   claim if old @is_sound() { @is_sound() }
+  claim @has_records_of(old self)
+  claim identical((old @talks).row(id), some(result)) and @talks.row(id) is none
+  claim @talks.differs_only_at(old @talks, id)
 
   talk = @talks.get(id) else panic("only an open talk is closed")
   @talks.remove(id)
@@ -181,7 +242,12 @@ pub fn Ledger.accept(
   now: Moment,
 ) -> List<NumberedDeal> {
   claim if old @is_sound() { @is_sound() }
-  claim @has_limits_of(old self)
+  claim @has_limits_of(old self) and @extends(old self)
+  claim if succeeds {
+    @talks.row(id) is none and @talks.differs_only_at(old @talks, id)
+  }
+
+  claim if fails { identical(self, old self) }
 
   // It succeeds exactly when the other side's offer stands at that price.
   claim (old @talks).row(id) is some(was)

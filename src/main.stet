@@ -11,13 +11,16 @@ import server/listener
 import server/saved_state
 import ./calls { Members }
 import ./ledger { Ledger }
-import ./market { database }
+import ./market { database, Market }
 import ./timer
 
 // A limit is only ever set on a connection that has signed in as the firm that owns it.
 claim before Ledger.set_limit(_, owner, _, _) inside calls.handle_connection {
   calls.sign_in returned some(owner)
 }
+
+// Talks open in one place, which proves that a direct one comes first.
+claim never uses Ledger.open_talk except [Market.introduce_waiting]
 
 data Options is cli.Cli {
   listen: net.Address,  // where dealers connect

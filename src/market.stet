@@ -1,10 +1,12 @@
 // All of the relay's state, and what a dealer can do to it. Each change edits a draft, which is
 // discarded if the change is refused.
+part market_rules
+
 import server/saved_state
 import server/store
 import ./desks { Caller, Desks }
 import ./ledger { Ledger }
-import ./introductions { Introduction }
+import ./introductions { Introduction, is_taken, room_taken }
 import ./matching
 import ./notices { Notice }
 import ./refusal { Refusal }
@@ -20,8 +22,8 @@ WaitingIndexes is store.Indexes<Int, Interest> {
   fn add_keys(edit self, _serial: Int, interest: Interest) { @firm.add(interest.firm) }
 }
 
-// An interest is either waiting or inside one talk. Between changes, nothing that's waiting could
-// be introduced, so each method that adds an interest or makes room ends with `introduce_waiting`.
+// market_rules.stet says what's true between changes. Nothing that's waiting then could be
+// introduced, so each method that adds an interest or makes room ends with `introduce_waiting`.
 pub type Market {
   pub readonly ledger: Ledger = Ledger(),
   pub readonly desks: Desks = Desks(),
@@ -40,12 +42,23 @@ pub Market is saved_state.Stored {
     )
     proved require kept_deals
 
-    // No change, now or added later, can take a firm past a limit.
-    proved require if before.ledger.is_sound() { after.ledger.is_sound() }
+    // No change, now or added later, can take a firm past a limit, leave a talk with a go-between
+    // that has stepped out, or leave two interests waiting that could meet.
+    proved require if before.is_valid() and before.is_settled() {
+      after.is_valid() and after.is_settled()
+    }
   }
 }
 
-pub proof fn a_new_market_is_sound() { claim Market {}.ledger.is_sound() }
+pub proof fn a_new_market_is_valid() { claim Market {}.is_valid() and Market {}.is_settled() }
+
+// A restart keeps only the limits and deals.
+pub proof fn a_restarted_market_is_valid(was: Market) {
+  require was.is_valid()
+
+  spec restarted = Market { ledger: was.ledger.saved_part() }
+  claim restarted.is_valid() and restarted.is_settled()
+}
 
 pub const database = saved_state.Database<Market>.new()
 
@@ -55,23 +68,38 @@ pub fn Market.new() -> Market { Market {} }
 
 // A firm has one call at a time. The newest wins, so that a dead line can't lock a firm out.
 pub fn Market.dial_in(edit self, caller: Caller) {
-  claim @ledger.has_limits_of(old @ledger)
+  claim every firm: Firm {
+    @desks.is_willing(firm) == (firm != caller.firm and (old @desks).is_willing(firm))
+  }
+
+  claim if old @is_valid() { @is_valid() and @is_settled() }
+  claim @ledger.has_records_of(old @ledger)
 
   @end_call(caller.firm)
   @desks.open(caller)
 }
 
 pub fn Market.hang_up(edit self, caller: Caller) {
-  claim @ledger.has_limits_of(old @ledger)
+  claim every firm: Firm {
+    if @desks.is_willing(firm) { (old @desks).is_willing(firm) }
+  }
+
+  claim if old @is_valid() and old @is_settled() { @is_valid() and @is_settled() }
+  claim @ledger.has_records_of(old @ledger)
 
   if @desks.is_current(caller) { @end_call(caller.firm) }
 }
 
 fn Market.end_call(edit self, firm: Firm) {
-  @end_talks(@ledger.talks_of(firm) + @ledger.talks_through(firm), ended_by: firm)
-  for interest in @waiting_of(firm) { @waiting.remove(interest.serial) }
+  claim if old @is_valid() { @is_valid() and @is_settled() }
+  claim @ledger.has_records_of(old @ledger)
+  claim not @desks.is_on_line(firm)
 
+  @end_talks(@ledger.talks_of(firm) + @ledger.talks_through(firm), ended_by: firm)
+  prove if old @is_valid() { not @ledger.involves(firm) }
+  @remove_waiting(firm)
   @desks.close(firm)
+  prove if old @is_valid() { @is_valid() }
   @introduce_waiting()
 }
 
@@ -83,6 +111,15 @@ pub fn Market.take_notices(edit self, firm: Firm) -> List<Notice> { @desks.take_
 // would learn who they were with. It can't see the talks that it stands between, so of those, only
 // the ones with `other` end.
 pub fn Market.set_limit(edit self, firm: Firm, other: Firm, limit: Total) {
+  claim if old @is_valid() and succeeds { @is_valid() and @is_settled() }
+  claim @ledger.extends(old @ledger)
+  claim if succeeds {
+    every a: Firm, b: Firm {
+      @ledger.limit(a, b)
+        == if a == firm and b == other { limit } else { (old @ledger).limit(a, b) }
+    }
+  }
+
   if limit < @ledger.line(firm, other).limit {
     with_other = @ledger.talks_through(firm).filter(talk => talk.has_dealer(other))
     @end_talks(@ledger.talks_of(firm) + with_other, ended_by: firm)
@@ -93,19 +130,60 @@ pub fn Market.set_limit(edit self, firm: Firm, other: Firm, limit: Total) {
 }
 
 pub fn Market.set_go_between(edit self, firm: Firm, is_willing: Bool) {
-  @desks.set_go_between(firm, is_willing)
+  claim if old @is_valid() { @is_valid() and @is_settled() }
+  claim @ledger.has_records_of(old @ledger)
+
   if not is_willing { @end_talks(@ledger.talks_through(firm), ended_by: firm) }
+  prove if old @is_valid() and not is_willing {
+    every id: Int { @ledger.talks.row(id)?.via != firm }
+  }
+
+  @desks.set_go_between(firm, is_willing)
+  prove if old @is_valid() { @is_valid() }
   @introduce_waiting()
 }
 
 // ## Interests
 
+// The oldest is first.
+fn Market.all_waiting(self) -> List<Interest> {
+  claim if @has_valid_waiting() { introductions.has_distinct_serials(result) }
+
+  spec entries = @waiting.entries()
+  all = @waiting.all().values()
+  prove all.size == entries.size
+  prove every i in 0..all.size { identical(@waiting.row(entries[i].0), some(all[i])) }
+  all
+}
+
 fn Market.waiting_of(self, firm: Firm) -> List<Interest> {
   @waiting.all_with_key(it => it.firm, firm).values()
 }
 
+fn Market.remove_waiting(edit self, firm: Firm) {
+  claim if old @is_valid() {
+    @is_valid() and every serial: Int { @waiting.row(serial)?.firm != firm }
+  }
+
+  interests = @waiting_of(firm)
+  for done, interest in interests {
+    invariant every serial: Int {
+      if interests[..done].any(it => it.serial == serial) {
+        @waiting.row(serial) is none
+      } else {
+        identical(@waiting.row(serial), (old @waiting).row(serial))
+      }
+    }
+
+    @waiting.remove(interest.serial)
+  }
+}
+
 // Returns the interest's number.
 pub fn Market.add_interest(edit self, firm: Firm, side: Side, grams: Grams) -> Int {
+  claim if old @is_valid() and succeeds { @is_valid() and @is_settled() }
+  claim @ledger.has_records_of(old @ledger)
+
   if @waiting_of(firm).size + @ledger.talks_of(firm).size >= max_interests { fail Refusal.many }
 
   serial = (@counters.get("serial") else 0) + 1
@@ -117,6 +195,9 @@ pub fn Market.add_interest(edit self, firm: Firm, side: Side, grams: Grams) -> I
 }
 
 pub fn Market.withdraw(edit self, firm: Firm, number: Int) {
+  claim if old @is_valid() and succeeds { @is_valid() and @is_settled() }
+  claim @ledger.has_records_of(old @ledger)
+
   its_talks = @ledger.talks_of(firm).filter(talk => talk.party_of(firm).interest.number == number)
   @end_talks(its_talks, ended_by: firm)
 
@@ -128,19 +209,45 @@ pub fn Market.withdraw(edit self, firm: Firm, number: Int) {
 // ## Talks
 
 fn Market.introduce_waiting(edit self) {
-  claim if old @ledger.is_sound() { @ledger.is_sound() }
-  claim @ledger.has_limits_of(old @ledger)
+  claim if old @is_valid() { @is_valid() and @is_settled() }
+  claim @ledger.has_records_of(old @ledger)
+  claim @desks.has_calls_of(old @desks)
+  claim before Market.open_talk(market, next, _, _) {
+    if old @is_valid() { market.is_valid() and market.may_open(next) }
+  }
 
-  made =
-    matching.search(@waiting.all().values(), @desks.go_betweens(), (a, b) => @ledger.room(a, b))
+  spec was = self
+  (waiting, willing) = (@all_waiting(), @desks.go_betweens())
+  made = matching.search(waiting, willing, (a, b) => @ledger.room(a, b))
+  prove if was.is_valid() {
+    was.gave(waiting, willing) and introductions.has_distinct_serials(waiting)
+  }
+
+  prove if was.is_valid() {
+    introductions.are_fair(made, waiting, willing, (a, b) => was.ledger.true_room(a, b))
+  }
+
   numbers = @announce(made)
   deadline = Clock.monotonic() + time_to_talk
-  for introduction in made { @open_talk(introduction, numbers, deadline) }
+  for done, introduction in made {
+    invariant @ledger.has_records_of(was.ledger)
+    invariant if was.is_valid() { @is_valid() and @follows(was, made[..done]) }
+
+    prove if was.is_valid() { @may_open(introduction) } by {
+      @matches_agree(was, made[..done], waiting, willing)
+    }
+
+    @open_talk(introduction, numbers, deadline)
+  }
+
+  prove if was.is_valid() { @is_settled() } by { @matches_agree(was, made, waiting, willing) }
 }
 
 // Tells each dealer of its new talks, and returns their numbers under its interests' serials. It
 // goes by the age of the dealer's own interests, since the search's order has direct talks first.
 fn Market.announce(edit self, made: [Introduction]) -> Map<Int, Int> {
+  claim @desks.has_calls_of(old @desks)
+
   introduced = made.flat_map(it => [(it.smaller, it.grams()), (it.larger, it.grams())])
   var numbers = Map<Int, Int>()
   for (interest, grams) in introduced.sorted_by(((it, _)) => it.serial) {
@@ -158,6 +265,22 @@ fn Market.open_talk(
   numbers: Map<Int, Int>,
   deadline: MonotonicTime,
 ) {
+  claim if old @is_valid() and old @may_open(introduction) { @is_valid() }
+  claim @ledger.has_records_of(old @ledger)
+  claim every serial: Int {
+    if serial == introduction.smaller.serial or serial == introduction.larger.serial {
+      @waiting.row(serial) is none
+    } else {
+      identical(@waiting.row(serial), (old @waiting).row(serial))
+    }
+  }
+
+  claim every a: Firm, b: Firm {
+    @ledger.true_room(a, b)
+      == (old @ledger).true_room(a, b)
+        - if introduction.links(a, b) { introduction.grams() } else { 0 }
+  }
+
   Introduction { smaller, larger, via } = introduction
   (buying, selling) = if smaller.side is :buy { (smaller, larger) } else { (larger, smaller) }
   @waiting.remove(buying.serial)
@@ -173,6 +296,9 @@ fn Market.find_talk(self, firm: Firm, number: Int) -> Talk {
 }
 
 pub fn Market.leave(edit self, firm: Firm, number: Int) {
+  claim if old @is_valid() and succeeds { @is_valid() and @is_settled() }
+  claim @ledger.has_records_of(old @ledger)
+
   @end_talks([@find_talk(firm, number)], ended_by: firm)
   @introduce_waiting()
 }
@@ -183,8 +309,9 @@ pub fn Market.overdue_talks(self, now: MonotonicTime) -> List<Talk> {
 }
 
 pub fn Market.end_overdue_talks(edit self, now: MonotonicTime) {
-  claim if old @ledger.is_sound() { @ledger.is_sound() }
-  claim @ledger.has_limits_of(old @ledger)
+  claim @desks.has_calls_of(old @desks)
+  claim if old @is_valid() { @is_valid() and @is_settled() }
+  claim @ledger.has_records_of(old @ledger)
 
   @end_talks(@overdue_talks(now), ended_by: none)
   @introduce_waiting()
@@ -193,6 +320,17 @@ pub fn Market.end_overdue_talks(edit self, now: MonotonicTime) {
 // Each dealer is told in the order of its own talk numbers. The order of `talks` could show which
 // of them had a go-between, or whose interest is older.
 fn Market.end_talks(edit self, talks: [Talk], ended_by: Firm?) {
+  claim if old @is_valid() { @is_valid() }
+  claim @ledger.has_records_of(old @ledger)
+  claim @desks.has_calls_of(old @desks)
+  claim every id: Int {
+    if talks.any(talk => talk.id() == id) {
+      @ledger.talks.row(id) is none
+    } else {
+      identical(@ledger.talks.row(id), (old @ledger).talks.row(id))
+    }
+  }
+
   for talk in talks { @end_talk(talk.id(), ended_by) }
 
   for party in talks.flat_map(talk => talk.parties()).sorted_by(it => it.talk_number) {
@@ -204,6 +342,10 @@ fn Market.end_talks(edit self, talks: [Talk], ended_by: Firm?) {
 // The newer one has the record of that, so its list is never longer than the market was when it
 // arrived.
 fn Market.end_talk(edit self, id: Int, ended_by: Firm?) {
+  claim if old @is_valid() { @is_valid() }
+  claim @ledger.has_records_of(old @ledger)
+  claim @ledger.talks.row(id) is none and @ledger.talks.differs_only_at((old @ledger).talks, id)
+
   talk = @ledger.close_talk(id)
   (a, b) = (talk.buyer.interest, talk.seller.interest)
   older = if a.serial < b.serial { a } else { b }
@@ -216,6 +358,9 @@ fn Market.end_talk(edit self, id: Int, ended_by: Firm?) {
 // ## Haggling
 
 pub fn Market.offer(edit self, firm: Firm, number: Int, price: Price) {
+  claim if old @is_valid() and old @is_settled() { @is_valid() and @is_settled() }
+  claim @ledger.has_records_of(old @ledger)
+
   talk = @find_talk(firm, number)
   side = talk.party_of(firm).interest.side
   @ledger.offer(talk.id(), side, price)
@@ -224,19 +369,29 @@ pub fn Market.offer(edit self, firm: Firm, number: Int, price: Price) {
   @desks.tell(listener.interest.firm, :offered(listener.talk_number, price))
 }
 
-// What's left of the larger interest waits again, and keeps its place.
 pub fn Market.accept(edit self, firm: Firm, number: Int, price: Price, now: Moment) {
+  claim if old @is_valid() and succeeds { @is_valid() and @is_settled() }
+  claim @ledger.has_limits_of(old @ledger) and @ledger.extends(old @ledger)
+
   talk = @find_talk(firm, number)
-  for recorded in @ledger.accept(talk.id(), talk.party_of(firm).interest.side, price, now) {
+  deals = @ledger.accept(talk.id(), talk.party_of(firm).interest.side, price, now)
+  for recorded in deals {
+    invariant @desks.has_calls_of(old @desks)
+
     owner = recorded.deal.firm
     talk_number = if talk.has_dealer(owner) { talk.party_of(owner).talk_number } else { none }
     @desks.tell(owner, :dealt(recorded, talk_number))
   }
 
-  for party in talk.parties() {
-    left = Grams.of(party.interest.grams - talk.grams) else continue
-    @waiting.insert(party.interest.serial, Interest { ..party.interest, grams: left })
-  }
-
+  prove if old @is_valid() { @is_valid() }
+  @wait_with_rest(talk.buyer.interest, talk.grams)
+  @wait_with_rest(talk.seller.interest, talk.grams)
+  prove if old @is_valid() { @is_valid() }
   @introduce_waiting()
+}
+
+// What's left of the larger interest waits again, and keeps its place.
+fn Market.wait_with_rest(edit self, interest: Interest, dealt: Grams) {
+  rest = Grams.of(interest.grams - dealt) else return
+  @waiting.insert(interest.serial, Interest { ..interest, grams: rest })
 }

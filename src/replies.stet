@@ -18,6 +18,24 @@ pub fn answer(market: Market, firm: Firm, others: [Firm], query: Query) -> Text 
 }
 
 pub fn carry_out(edit market: Market, firm: Firm, command: Command, now: Moment) -> Text {
+  claim if succeeds and (old market).is_valid() and (old market).is_settled() {
+    market.is_valid() and market.is_settled()
+  }
+
+  claim market.ledger.extends((old market).ledger)
+
+  // A firm becomes willing to stand between others only by saying so itself.
+  claim if succeeds {
+    every other: Firm {
+      market.desks.is_willing(other)
+        == if command is :set_go_between(is_willing) and other == firm {
+          is_willing
+        } else {
+          (old market).desks.is_willing(other)
+        }
+    }
+  }
+
   // A command changes no limit but the one that it names, which is its sender's own.
   claim if succeeds {
     every owner: Firm, other: Firm {

@@ -1,0 +1,134 @@
+// What's true of the market between changes, and the terms that its methods' claims use.
+part of market
+
+pub spec fn Market.is_valid(self) -> Bool {
+  opaque
+  @ledger.is_sound() and @has_valid_talks() and @has_valid_waiting() and @has_each_interest_once()
+}
+
+// A talk's dealers are on the line, and so is any go-between, who is willing now.
+spec fn Market.has_valid_talks(self) -> Bool {
+  every id: Int {
+    if @ledger.talks.row(id) is some(talk) {
+      talk.buyer.interest.serial == id
+        and talk.buyer.interest.side is :buy
+        and talk.seller.interest.side is :sell
+        and @has_admitted(talk.buyer.interest)
+        and @has_admitted(talk.seller.interest)
+        and if talk.via is some(via) { @desks.is_willing(via) }
+    }
+  }
+}
+
+spec fn Market.has_valid_waiting(self) -> Bool {
+  every serial: Int {
+    if @waiting.row(serial) is some(interest) {
+      interest.serial == serial and @has_admitted(interest)
+    }
+  }
+}
+
+spec fn Market.has_admitted(self, interest: Interest) -> Bool {
+  @desks.is_on_line(interest.firm) and interest.serial <= (@counters.row("serial") else 0)
+}
+
+// An interest is either waiting, or in one talk.
+spec fn Market.has_each_interest_once(self) -> Bool {
+  every id: Int {
+    if @ledger.talks.row(id) is some(talk) {
+      serial = talk.seller.interest.serial
+      @waiting.row(id) is none
+        and @waiting.row(serial) is none
+        and @ledger.talks.row(serial) is none
+        and every other: Int {
+          if @ledger.talks.row(other) is some(it) and other != id {
+            it.seller.interest.serial != serial
+          }
+        }
+    }
+  }
+}
+
+// ## Matches
+
+spec fn Market.is_waiting(self, interest: Interest) -> Bool {
+  @waiting.row(interest.serial) is some(row) and identical(row, interest)
+}
+
+// Whether two interests could meet now for all of the first, directly or through this firm.
+spec fn Market.can_meet(self, a: Interest, b: Interest, via: Firm?) -> Bool {
+  introductions.suit(a, b)
+    and if via is some(middle) {
+      @desks.is_willing(middle)
+        and @ledger.has_room(a.firm, middle, a.grams)
+        and @ledger.has_room(middle, b.firm, a.grams)
+    } else {
+      @ledger.has_room(a.firm, b.firm, a.grams)
+    }
+}
+
+spec fn Market.has_match(self, via: Firm?) -> Bool {
+  any i: Int, j: Int {
+    @waiting.row(i) is some(a) and @waiting.row(j) is some(b) and @can_meet(a, b, via)
+  }
+}
+
+// No two waiting interests could meet, by any route.
+pub spec fn Market.is_settled(self) -> Bool {
+  opaque
+  not @has_match(none) and every via: Firm { not @has_match(via) }
+}
+
+// A go-between is used only when nobody who is waiting could meet directly.
+spec fn Market.may_open(self, next: Introduction) -> Bool {
+  @is_waiting(next.smaller)
+    and @is_waiting(next.larger)
+    and @can_meet(next.smaller, next.larger, next.via)
+    and (next.via is none or not @has_match(none))
+}
+
+// Whether this is the market `was` once these introductions have been made.
+spec fn Market.follows(self, was: Market, made: [Introduction]) -> Bool {
+  @desks.has_calls_of(was.desks)
+    and (every serial: Int {
+      if is_taken(made, serial) {
+        @waiting.row(serial) is none
+      } else {
+        identical(@waiting.row(serial), was.waiting.row(serial))
+      }
+    })
+    and every a: Firm, b: Firm {
+      @ledger.true_room(a, b) == was.ledger.true_room(a, b) - room_taken(made, a, b)
+    }
+}
+
+// Whether the search was given every waiting interest and every willing firm, and no others.
+spec fn Market.gave(self, waiting: [Interest], willing: [Firm]) -> Bool {
+  (every interest in waiting { @is_waiting(interest) })
+    and (every serial: Int {
+      if @waiting.row(serial) is some(row) {
+        any interest in waiting { identical(interest, row) }
+      }
+    })
+    and every firm: Firm { willing.has(firm) == @desks.is_willing(firm) }
+}
+
+proof fn Market.matches_agree(
+  self,
+  was: Market,
+  made: [Introduction],
+  waiting: [Interest],
+  willing: [Firm],
+) {
+  require was.is_valid(), was.gave(waiting, willing), @follows(was, made)
+  claim if @has_match(none) {
+    introductions.has_match(made, waiting, (a, b) => was.ledger.true_room(a, b), none)
+  }
+
+  claim every via: Firm {
+    if @has_match(via) {
+      willing.has(via)
+        and introductions.has_match(made, waiting, (a, b) => was.ledger.true_room(a, b), via)
+    }
+  }
+}
