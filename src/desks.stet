@@ -29,6 +29,12 @@ pub spec fn Desks.is_willing(self, firm: Firm) -> Bool {
   @desks.row(firm) is some(desk) and desk.is_go_between
 }
 
+pub spec fn Desks.last_number(self, firm: Firm) -> Int { @desks.row(firm)?.last_number else 0 }
+
+pub spec fn Desks.has_numbers_of(self, was: Desks) -> Bool {
+  every firm: Firm { @last_number(firm) == was.last_number(firm) }
+}
+
 pub spec fn Desks.has_calls_of(self, was: Desks) -> Bool {
   every firm: Firm {
     @is_on_line(firm) == was.is_on_line(firm) and @is_willing(firm) == was.is_willing(firm)
@@ -53,6 +59,10 @@ pub fn Desks.is_current(self, caller: Caller) -> Bool {
 // Returns the number for a firm's next interest or talk.
 pub fn Desks.next_number(edit self, firm: Firm) -> Int {
   claim @has_calls_of(old self)
+  claim result == old @last_number(firm) + 1
+  claim every it: Firm {
+    @last_number(it) == if it == firm { result } else { old @last_number(it) }
+  }
 
   desk = @desk(firm)
   @desks.put(firm, Desk { ..desk, last_number: desk.last_number + 1 })
@@ -78,7 +88,7 @@ pub fn Desks.go_betweens(self) -> List<Firm> {
 // ## Notices
 
 pub fn Desks.tell(edit self, firm: Firm, notice: Notice) {
-  claim @has_calls_of(old self)
+  claim @has_calls_of(old self) and @has_numbers_of(old self)
 
   desk = @desk(firm)
   if desk.unsent == max_unsent { return }
@@ -93,7 +103,7 @@ pub fn Desks.has_news(self, caller: Caller) -> Bool {
 }
 
 pub fn Desks.take_notices(edit self, firm: Firm) -> List<Notice> {
-  claim @has_calls_of(old self)
+  claim @has_calls_of(old self) and @has_numbers_of(old self)
 
   @desks.put(firm, Desk { ..@desk(firm), unsent: 0 })
   @notices.remove_range(:under(firm)).map(((_, notice)) => notice)

@@ -147,9 +147,7 @@ pub spec fn Ledger.lists(self, talks: [Talk], test: pure fn(Talk) -> Bool) -> Bo
 }
 
 pub spec fn Ledger.involves(self, firm: Firm) -> Bool {
-  any id: Int {
-    @talks.row(id) is some(talk) and (talk.has_dealer(firm) or talk.via == firm)
-  }
+  any id: Int { @talks.row(id) is some(talk) and talk.involves(firm) }
 }
 
 // The talks in which a firm is buying or selling.
@@ -198,6 +196,10 @@ pub fn Ledger.close_talk(edit self, id: Int) -> Talk {
 
 pub fn Ledger.offer(edit self, id: Int, side: Side, price: Price) {
   claim if old @is_sound() { @is_sound() }
+  claim every a: Firm, b: Firm { @true_room(a, b) == old @true_room(a, b) }
+  claim @talks.differs_only_at(old @talks, id)
+  claim (old @talks).row(id) is some(was)
+    and identical(@talks.row(id), some(was.with_offer_by(was.party(side).interest.firm, price)))
 
   var talk = @talks.get(id) else panic("an offer is made in an open talk")
   match side {
@@ -232,6 +234,21 @@ spec fn Ledger.deals_unlike(self, talk: Talk, price: Price) -> Int {
   })
 }
 
+// No deal has been saved since `was` on any other terms than these. The buyer has gained the gold,
+// the seller has given it up, and any other firm has sold what it bought.
+pub spec fn Ledger.has_dealt(self, was: Ledger, talk: Talk, price: Price) -> Bool {
+  @deals_unlike(talk, price) == was.deals_unlike(talk, price) and every firm: Firm {
+    @net_grams(firm) - was.net_grams(firm)
+      == if firm == talk.buyer.interest.firm {
+        talk.grams
+      } else if firm == talk.seller.interest.firm {
+        -talk.grams
+      } else {
+        0
+      }
+  }
+}
+
 // Turns a talk into deals, and returns each firm's record of them. The dealer names the price, so
 // that an offer which changed while the acceptance was on its way isn't accepted.
 pub fn Ledger.accept(
@@ -264,24 +281,7 @@ pub fn Ledger.accept(
     }
   }
 
-  // No deal is saved on any other terms.
-  claim if (old @talks).row(id) is some(was) {
-    @deals_unlike(was, price) == old @deals_unlike(was, price)
-  }
-
-  // The buyer gains the gold and the seller gives it up. Any other firm sells what it buys.
-  claim if succeeds and (old @talks).row(id) is some(was) {
-    every firm: Firm {
-      @net_grams(firm) - old @net_grams(firm)
-        == if firm == was.buyer.interest.firm {
-          was.grams
-        } else if firm == was.seller.interest.firm {
-          -was.grams
-        } else {
-          0
-        }
-    }
-  }
+  claim if succeeds and (old @talks).row(id) is some(talk) { @has_dealt(old self, talk, price) }
 
   talk = @talks.get(id) else panic("an offer is accepted in an open talk")
   if talk.party(side.opposite()).offer != price { fail Refusal.no_offer }

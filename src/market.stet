@@ -68,6 +68,10 @@ pub fn Market.new() -> Market { Market {} }
 
 // A firm has one call at a time. The newest wins, so that a dead line can't lock a firm out.
 pub fn Market.dial_in(edit self, caller: Caller) {
+  claim if old @is_valid() {
+    @has_ended(old self, talk => talk.involves(caller.firm)) and not @ledger.involves(caller.firm)
+  }
+
   claim every firm: Firm {
     @desks.is_willing(firm) == (firm != caller.firm and (old @desks).is_willing(firm))
   }
@@ -80,6 +84,13 @@ pub fn Market.dial_in(edit self, caller: Caller) {
 }
 
 pub fn Market.hang_up(edit self, caller: Caller) {
+  // It ends every talk that the firm has any part in, unless the firm has since dialed in again.
+  claim if not (old @desks).is_current(caller) {
+    identical(self, old self)
+  } else if old @is_valid() {
+    @has_ended(old self, talk => talk.involves(caller.firm)) and not @ledger.involves(caller.firm)
+  }
+
   claim every firm: Firm {
     if @desks.is_willing(firm) { (old @desks).is_willing(firm) }
   }
@@ -91,6 +102,10 @@ pub fn Market.hang_up(edit self, caller: Caller) {
 }
 
 fn Market.end_call(edit self, firm: Firm) {
+  claim if old @is_valid() {
+    @has_ended(old self, talk => talk.involves(firm)) and not @ledger.involves(firm)
+  }
+
   claim if old @is_valid() { @is_valid() and @is_settled() }
   claim @ledger.has_records_of(old @ledger)
   claim not @desks.is_on_line(firm)
@@ -111,6 +126,11 @@ pub fn Market.take_notices(edit self, firm: Firm) -> List<Notice> { @desks.take_
 // would learn who they were with. It can't see the talks that it stands between, so of those, only
 // the ones with `other` end.
 pub fn Market.set_limit(edit self, firm: Firm, other: Firm, limit: Total) {
+  claim if old @is_valid() and succeeds {
+    is_lower = limit < (old @ledger).limit(firm, other)
+    @has_ended(old self, talk => is_lower and (talk.has_dealer(firm) or talk.links(firm, other)))
+  }
+
   claim if old @is_valid() and succeeds { @is_valid() and @is_settled() }
   claim @ledger.extends(old @ledger)
   claim if succeeds {
@@ -130,6 +150,10 @@ pub fn Market.set_limit(edit self, firm: Firm, other: Firm, limit: Total) {
 }
 
 pub fn Market.set_go_between(edit self, firm: Firm, is_willing: Bool) {
+  claim if old @is_valid() {
+    @has_ended(old self, talk => not is_willing and talk.via == firm)
+  }
+
   claim if old @is_valid() { @is_valid() and @is_settled() }
   claim @ledger.has_records_of(old @ledger)
 
@@ -157,6 +181,16 @@ fn Market.all_waiting(self) -> List<Interest> {
 }
 
 fn Market.waiting_of(self, firm: Firm) -> List<Interest> {
+  claim every interest in result {
+    interest.firm == firm and any serial: Int { identical(@waiting.row(serial), some(interest)) }
+  }
+
+  claim every serial: Int {
+    if @waiting.row(serial) is some(row) and row.firm == firm {
+      any it in result { identical(it, row) }
+    }
+  }
+
   @waiting.all_with_key(it => it.firm, firm).values()
 }
 
@@ -181,6 +215,7 @@ fn Market.remove_waiting(edit self, firm: Firm) {
 
 // Returns the interest's number.
 pub fn Market.add_interest(edit self, firm: Firm, side: Side, grams: Grams) -> Int {
+  claim if old @is_valid() and succeeds { @has_ended(old self, _ => false) }
   claim if old @is_valid() and succeeds { @is_valid() and @is_settled() }
   claim @ledger.has_records_of(old @ledger)
 
@@ -195,11 +230,22 @@ pub fn Market.add_interest(edit self, firm: Firm, side: Side, grams: Grams) -> I
 }
 
 pub fn Market.withdraw(edit self, firm: Firm, number: Int) {
+  claim if old @is_valid()
+      and (any id: Int {
+        (old @ledger).talks.row(id) is some(talk) and talk.is_for(firm, number)
+      }) {
+    succeeds
+  }
+
+  claim if old @is_valid() and succeeds { @has_ended(old self, talk => talk.is_for(firm, number)) }
   claim if old @is_valid() and succeeds { @is_valid() and @is_settled() }
   claim @ledger.has_records_of(old @ledger)
 
   its_talks = @ledger.talks_of(firm).filter(talk => talk.party_of(firm).interest.number == number)
   @end_talks(its_talks, ended_by: firm)
+  prove if old @is_valid() {
+    every talk in its_talks { @has_waiting(talk.party_of(firm).interest) }
+  }
 
   interest = @waiting_of(firm).first_where(it => it.number == number) else fail Refusal.no_interest
   @waiting.remove(interest.serial)
@@ -212,6 +258,7 @@ fn Market.introduce_waiting(edit self) {
   claim if old @is_valid() { @is_valid() and @is_settled() }
   claim @ledger.has_records_of(old @ledger)
   claim @desks.has_calls_of(old @desks)
+  claim if old @is_valid() { @has_ended(old self, _ => false) }
   claim before Market.open_talk(market, next, _, _) {
     if old @is_valid() { market.is_valid() and market.may_open(next) }
   }
@@ -232,9 +279,15 @@ fn Market.introduce_waiting(edit self) {
   for done, introduction in made {
     invariant @ledger.has_records_of(was.ledger)
     invariant if was.is_valid() { @is_valid() and @follows(was, made[..done]) }
+    invariant if was.is_valid() { @has_opened(was, numbers) }
 
     prove if was.is_valid() { @may_open(introduction) } by {
       @matches_agree(was, made[..done], waiting, willing)
+    }
+
+    prove if was.is_valid() {
+      @has_free_number(introduction.smaller, numbers)
+        and @has_free_number(introduction.larger, numbers)
     }
 
     @open_talk(introduction, numbers, deadline)
@@ -246,11 +299,29 @@ fn Market.introduce_waiting(edit self) {
 // Tells each dealer of its new talks, and returns their numbers under its interests' serials. It
 // goes by the age of the dealer's own interests, since the search's order has direct talks first.
 fn Market.announce(edit self, made: [Introduction]) -> Map<Int, Int> {
-  claim @desks.has_calls_of(old @desks)
+  spec are_waiting = every it in made {
+    (old self).is_waiting(it.smaller) and (old self).is_waiting(it.larger)
+  }
 
-  introduced = made.flat_map(it => [(it.smaller, it.grams()), (it.larger, it.grams())])
+  claim @desks.has_calls_of(old @desks)
+  claim if are_waiting { @gave_out(old self, result) }
+  claim every it in made {
+    result.has(it.smaller.serial) and result.has(it.larger.serial)
+  }
+
+  introduced = made
+    .flat_map(it => [(it.smaller, it.grams()), (it.larger, it.grams())])
+    .sorted_by(((it, _)) => it.serial)
+  prove if are_waiting {
+    every it in introduced { @is_waiting(it.0) }
+  }
+
   var numbers = Map<Int, Int>()
-  for (interest, grams) in introduced.sorted_by(((it, _)) => it.serial) {
+  for done, (interest, grams) in introduced {
+    invariant @desks.has_calls_of(old @desks)
+    invariant if are_waiting { @gave_out(old self, numbers) }
+    invariant every i in 0..done { numbers.has(introduced[i].0.serial) }
+
     number = @desks.next_number(interest.firm)
     @desks.tell(interest.firm, :introduced(number, interest.side, grams, interest.number))
     numbers[interest.serial] = number
@@ -265,7 +336,22 @@ fn Market.open_talk(
   numbers: Map<Int, Int>,
   deadline: MonotonicTime,
 ) {
-  claim if old @is_valid() and old @may_open(introduction) { @is_valid() }
+  claim if old @is_valid()
+      and old @may_open(introduction)
+      and old @has_free_number(introduction.smaller, numbers)
+      and old @has_free_number(introduction.larger, numbers) {
+    @is_valid()
+  }
+
+  claim any id: Int {
+    (old @ledger).talks.row(id) is none
+      and @ledger.talks.differs_only_at((old @ledger).talks, id)
+      and @ledger.talks.row(id) is some(talk)
+      and if old @may_open(introduction) {
+        old @has_numbered(talk.buyer, numbers) and old @has_numbered(talk.seller, numbers)
+      }
+  }
+
   claim @ledger.has_records_of(old @ledger)
   claim every serial: Int {
     if serial == introduction.smaller.serial or serial == introduction.larger.serial {
@@ -291,11 +377,22 @@ fn Market.open_talk(
 }
 
 fn Market.find_talk(self, firm: Firm, number: Int) -> Talk {
+  claim succeeds == @has_talk(firm, number)
+  claim if succeeds {
+    result.is_known_as(firm, number)
+      and any id: Int { identical(@ledger.talks.row(id), some(result)) }
+  }
+
   @ledger.talks_of(firm).first_where(talk => talk.party_of(firm).talk_number == number)
     else fail Refusal.no_talk
 }
 
 pub fn Market.leave(edit self, firm: Firm, number: Int) {
+  claim succeeds == old @has_talk(firm, number)
+  claim if old @is_valid() and succeeds {
+    @has_ended(old self, talk => talk.is_known_as(firm, number)) and not @has_talk(firm, number)
+  }
+
   claim if old @is_valid() and succeeds { @is_valid() and @is_settled() }
   claim @ledger.has_records_of(old @ledger)
 
@@ -304,11 +401,18 @@ pub fn Market.leave(edit self, firm: Firm, number: Int) {
 }
 
 pub fn Market.overdue_talks(self, now: MonotonicTime) -> List<Talk> {
-  @ledger.talks.all()
-    .filter_map(row => if row.value().deadline <= now { row.value() } else { none })
+  claim @ledger.lists(result, talk => talk.deadline <= now)
+
+  talks = @ledger.talks.all().values()
+  spec entries = @ledger.talks.entries()
+  prove talks.size == entries.size
+  prove every i in 0..talks.size { identical(@ledger.talks.row(entries[i].0), some(talks[i])) }
+  prove @ledger.lists(talks, _ => true)
+  talks.filter(talk => talk.deadline <= now)
 }
 
 pub fn Market.end_overdue_talks(edit self, now: MonotonicTime) {
+  claim if old @is_valid() { @has_ended(old self, talk => talk.deadline <= now) }
   claim @desks.has_calls_of(old @desks)
   claim if old @is_valid() { @is_valid() and @is_settled() }
   claim @ledger.has_records_of(old @ledger)
@@ -320,9 +424,15 @@ pub fn Market.end_overdue_talks(edit self, now: MonotonicTime) {
 // Each dealer is told in the order of its own talk numbers. The order of `talks` could show which
 // of them had a go-between, or whose interest is older.
 fn Market.end_talks(edit self, talks: [Talk], ended_by: Firm?) {
+  claim every ended in talks {
+    if (old @ledger).talks.row(ended.id()) is some(talk) {
+      @has_waiting(talk.buyer.interest) and @has_waiting(talk.seller.interest)
+    }
+  }
+
   claim if old @is_valid() { @is_valid() }
   claim @ledger.has_records_of(old @ledger)
-  claim @desks.has_calls_of(old @desks)
+  claim @desks.has_calls_of(old @desks) and @desks.has_numbers_of(old @desks)
   claim every id: Int {
     if talks.any(talk => talk.id() == id) {
       @ledger.talks.row(id) is none
@@ -345,6 +455,15 @@ fn Market.end_talk(edit self, id: Int, ended_by: Firm?) {
   claim if old @is_valid() { @is_valid() }
   claim @ledger.has_records_of(old @ledger)
   claim @ledger.talks.row(id) is none and @ledger.talks.differs_only_at((old @ledger).talks, id)
+  claim if (old @ledger).talks.row(id) is some(talk) {
+    @has_waiting(talk.buyer.interest) and @has_waiting(talk.seller.interest)
+  }
+
+  claim every serial: Int {
+    if (old @waiting).row(serial) is some(interest) {
+      identical(@waiting.row(serial), some(interest))
+    }
+  }
 
   talk = @ledger.close_talk(id)
   (a, b) = (talk.buyer.interest, talk.seller.interest)
@@ -358,6 +477,19 @@ fn Market.end_talk(edit self, id: Int, ended_by: Firm?) {
 // ## Haggling
 
 pub fn Market.offer(edit self, firm: Firm, number: Int, price: Price) {
+  claim succeeds == old @has_talk(firm, number)
+
+  // The offer is recorded as this firm's, in that talk, and nothing else changes in any talk.
+  claim if old @is_valid() and succeeds {
+    every id: Int {
+      if (old @ledger).talks.row(id) is some(talk) and talk.is_known_as(firm, number) {
+        identical(@ledger.talks.row(id), some(talk.with_offer_by(firm, price)))
+      } else {
+        identical(@ledger.talks.row(id), (old @ledger).talks.row(id))
+      }
+    }
+  }
+
   claim if old @is_valid() and old @is_settled() { @is_valid() and @is_settled() }
   claim @ledger.has_records_of(old @ledger)
 
@@ -370,6 +502,22 @@ pub fn Market.offer(edit self, firm: Firm, number: Int, price: Price) {
 }
 
 pub fn Market.accept(edit self, firm: Firm, number: Int, price: Price, now: Moment) {
+  // It succeeds exactly when the other dealer's offer stands at that price, and turns that talk
+  // into deals at that price.
+  claim if succeeds { old @has_talk(firm, number) }
+  claim if old @is_valid() {
+    every id: Int {
+      if (old @ledger).talks.row(id) is some(talk) and talk.is_known_as(firm, number) {
+        succeeds == (talk.offer_to(firm) == price)
+          and if succeeds { @ledger.has_dealt(old @ledger, talk, price) }
+      }
+    }
+  }
+
+  claim if old @is_valid() and succeeds {
+    @has_ended(old self, talk => talk.is_known_as(firm, number))
+  }
+
   claim if old @is_valid() and succeeds { @is_valid() and @is_settled() }
   claim @ledger.has_limits_of(old @ledger) and @ledger.extends(old @ledger)
 

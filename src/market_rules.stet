@@ -3,7 +3,11 @@ part of market
 
 pub spec fn Market.is_valid(self) -> Bool {
   opaque
-  @ledger.is_sound() and @has_valid_talks() and @has_valid_waiting() and @has_each_interest_once()
+  @ledger.is_sound()
+    and @has_valid_talks()
+    and @has_valid_waiting()
+    and @has_each_interest_once()
+    and @has_valid_talk_numbers()
 }
 
 // A talk's dealers are on the line, and so is any go-between, who is willing now.
@@ -49,10 +53,58 @@ spec fn Market.has_each_interest_once(self) -> Bool {
   }
 }
 
+// A firm's number for a talk has been given out, and stands for that talk alone.
+spec fn Market.has_valid_talk_numbers(self) -> Bool {
+  every id: Int {
+    if @ledger.talks.row(id) is some(talk) {
+      @owns_number(id, talk.buyer) and @owns_number(id, talk.seller)
+    }
+  }
+}
+
+spec fn Market.owns_number(self, id: Int, party: Party) -> Bool {
+  party.talk_number <= @desks.last_number(party.interest.firm) and every other: Int {
+    if @ledger.talks.row(other) is some(it) and other != id {
+      not it.is_known_as(party.interest.firm, party.talk_number)
+    }
+  }
+}
+
+// ## Talks that end
+
+pub spec fn Market.has_talk(self, firm: Firm, number: Int) -> Bool {
+  any id: Int {
+    @ledger.talks.row(id) is some(talk) and talk.is_known_as(firm, number)
+  }
+}
+
+// Of the talks in `was`, those that pass the test have gone, and the rest are as they were. Any
+// other talk is new.
+spec fn Market.has_ended(self, was: Market, test: pure fn(Talk) -> Bool) -> Bool {
+  every id: Int {
+    if was.ledger.talks.row(id) is some(talk) and not test(talk) {
+      identical(@ledger.talks.row(id), some(talk))
+    } else if @ledger.talks.row(id) is some(talk) {
+      was.is_new(talk.buyer) and was.is_new(talk.seller)
+    }
+  }
+}
+
+// It has made no offer, and its number for the talk hasn't been given out yet.
+spec fn Market.is_new(self, party: Party) -> Bool {
+  party.offer is none and party.talk_number > @desks.last_number(party.interest.firm)
+}
+
 // ## Matches
 
 spec fn Market.is_waiting(self, interest: Interest) -> Bool {
   @waiting.row(interest.serial) is some(row) and identical(row, interest)
+}
+
+// Like `is_waiting`, but it may have passed over more.
+spec fn Market.has_waiting(self, interest: Interest) -> Bool {
+  @waiting.row(interest.serial) is some(row)
+    and (row.firm, row.number, row.grams) == (interest.firm, interest.number, interest.grams)
 }
 
 // Whether two interests could meet now for all of the first, directly or through this firm.
@@ -100,6 +152,41 @@ spec fn Market.follows(self, was: Market, made: [Introduction]) -> Bool {
     and every a: Firm, b: Firm {
       @ledger.true_room(a, b) == was.ledger.true_room(a, b) - room_taken(made, a, b)
     }
+}
+
+// Each of these numbers was given out since `was`, to the firm of one waiting interest.
+spec fn Market.gave_out(self, was: Market, numbers: Map<Int, Int>) -> Bool {
+  (every firm: Firm { was.desks.last_number(firm) <= @desks.last_number(firm) })
+    and every serial, number in numbers {
+      was.waiting.row(serial) is some(interest)
+        and was.desks.last_number(interest.firm) < number <= @desks.last_number(interest.firm)
+        and every other, its_number in numbers {
+          other == serial or its_number != number or was.waiting.row(other)?.firm != interest.firm
+        }
+    }
+}
+
+// The talks are those of `was`, and new ones with these numbers.
+spec fn Market.has_opened(self, was: Market, numbers: Map<Int, Int>) -> Bool {
+  every id: Int {
+    if was.ledger.talks.row(id) is some(talk) {
+      identical(@ledger.talks.row(id), some(talk))
+    } else if @ledger.talks.row(id) is some(talk) {
+      was.has_numbered(talk.buyer, numbers) and was.has_numbered(talk.seller, numbers)
+    }
+  }
+}
+
+spec fn Market.has_numbered(self, party: Party, numbers: Map<Int, Int>) -> Bool {
+  party.offer is none
+    and @waiting.row(party.interest.serial)?.firm == party.interest.firm
+    and numbers.get(party.interest.serial) == party.talk_number
+}
+
+spec fn Market.has_free_number(self, interest: Interest, numbers: Map<Int, Int>) -> Bool {
+  numbers.get(interest.serial) is some(number)
+    and number <= @desks.last_number(interest.firm)
+    and not @has_talk(interest.firm, number)
 }
 
 // Whether the search was given every waiting interest and every willing firm, and no others.

@@ -38,6 +38,32 @@ pub fn Talk.has_dealer(self, firm: Firm) -> Bool {
   @buyer.interest.firm == firm or @seller.interest.firm == firm
 }
 
+pub spec fn Talk.involves(self, firm: Firm) -> Bool { @has_dealer(firm) or @via == firm }
+
+// Whether this dealer is in the talk, and knows it by this number.
+pub spec fn Talk.is_known_as(self, dealer: Firm, number: Int) -> Bool {
+  (@buyer.interest.firm == dealer and @buyer.talk_number == number)
+    or (@seller.interest.firm == dealer and @seller.talk_number == number)
+}
+
+// Whether it's for the interest that this dealer knows by this number.
+pub spec fn Talk.is_for(self, dealer: Firm, number: Int) -> Bool {
+  (@buyer.interest.firm == dealer and @buyer.interest.number == number)
+    or (@seller.interest.firm == dealer and @seller.interest.number == number)
+}
+
+pub spec fn Talk.with_offer_by(self, dealer: Firm, price: Price) -> Talk {
+  if @buyer.interest.firm == dealer {
+    Talk { ..self, buyer: Party { ..@buyer, offer: price } }
+  } else {
+    Talk { ..self, seller: Party { ..@seller, offer: price } }
+  }
+}
+
+pub spec fn Talk.offer_to(self, dealer: Firm) -> Price? {
+  if @buyer.interest.firm == dealer { @seller.offer } else { @buyer.offer }
+}
+
 // Whether the talk would have these two firms deal directly with each other.
 pub spec fn Talk.links(self, a: Firm, b: Firm) -> Bool {
   if @via is some(via) {
