@@ -2,6 +2,7 @@
 // is saved, since a restart ends every call.
 import uuid
 import server/store
+import ./bugs
 import ./notices { Notice }
 import ./terms { Firm }
 
@@ -21,6 +22,13 @@ pub type Desks {
 pub Desks is store.Tables
 
 pub fn Desks.new() -> Desks { Desks {} }
+
+// A firm's notices are numbered below its count of them.
+pub spec fn Desks.is_valid(self) -> Bool {
+  every firm: Firm, at: Int {
+    if @notices.row((firm, at)) is not none { @desks.row(firm) is some(desk) and at < desk.unsent }
+  }
+}
 
 pub spec fn Desks.is_on_line(self, firm: Firm) -> Bool { @desks.row(firm) is not none }
 
@@ -42,10 +50,18 @@ pub spec fn Desks.has_calls_of(self, was: Desks) -> Bool {
 }
 
 pub fn Desks.open(edit self, caller: Caller) {
-  @desks.insert(caller.firm, Desk { call: caller.call })
+  if @desks.has(caller.firm) { bugs.found("a firm has one call at a time") }
+  @desks.put(caller.firm, Desk { call: caller.call })
 }
 
 pub fn Desks.close(edit self, firm: Firm) {
+  claim bugs.found never called
+  claim if old @is_valid() { @is_valid() }
+  claim @desks.row(firm) is none
+  claim every other: Firm {
+    other == firm or @desks.row(other) == (old @desks).row(other)
+  }
+
   if not @desks.has(firm) { return }
   _ = @take_notices(firm)
   @desks.remove(firm)
@@ -58,6 +74,8 @@ pub fn Desks.is_current(self, caller: Caller) -> Bool {
 
 // Returns the number for a firm's next interest or talk.
 pub fn Desks.next_number(edit self, firm: Firm) -> Int {
+  claim if old @is_valid() { @is_valid() }
+  claim if old @is_on_line(firm) { bugs.found never called }
   claim @has_calls_of(old self)
   claim result == old @last_number(firm) + 1
   claim every it: Firm {
@@ -65,12 +83,13 @@ pub fn Desks.next_number(edit self, firm: Firm) -> Int {
   }
 
   desk = @desk(firm)
-  @desks.put(firm, Desk { ..desk, last_number: desk.last_number + 1 })
-  desk.last_number + 1
+  number = bugs.next(desk.last_number)
+  @desks.put(firm, Desk { ..desk, last_number: number })
+  number
 }
 
 fn Desks.desk(self, firm: Firm) -> Desk {
-  @desks.get(firm) else panic("a firm in the market is on the line")
+  @desks.get(firm) else bugs.found("a firm in the market is on the line")
 }
 
 // ## Go-betweens
@@ -88,11 +107,14 @@ pub fn Desks.go_betweens(self) -> List<Firm> {
 // ## Notices
 
 pub fn Desks.tell(edit self, firm: Firm, notice: Notice) {
+  claim if old @is_valid() { @is_valid() }
+  claim if old @is_valid() and old @is_on_line(firm) { bugs.found never called }
   claim @has_calls_of(old self) and @has_numbers_of(old self)
 
   desk = @desk(firm)
-  if desk.unsent == max_unsent { return }
-  @notices.insert((firm, desk.unsent), notice)
+  if desk.unsent >= max_unsent { return }
+  if @notices.has((firm, desk.unsent)) { bugs.found("no notice is overwritten") }
+  @notices.put((firm, desk.unsent), notice)
   @desks.put(firm, Desk { ..desk, unsent: desk.unsent + 1 })
 }
 
@@ -103,6 +125,10 @@ pub fn Desks.has_news(self, caller: Caller) -> Bool {
 }
 
 pub fn Desks.take_notices(edit self, firm: Firm) -> List<Notice> {
+  claim @desks.differs_only_at(old @desks, firm)
+  claim every at: Int { @notices.row((firm, at)) is none }
+  claim if old @is_valid() { @is_valid() }
+  claim if old @is_on_line(firm) { bugs.found never called }
   claim @has_calls_of(old self) and @has_numbers_of(old self)
 
   @desks.put(firm, Desk { ..@desk(firm), unsent: 0 })

@@ -1,8 +1,11 @@
 // Each firm's limits, and the open talks and agreed deals that use them. Other modules can change
 // these only through the methods here, so no talk or deal exists without its room.
+part ledger_proofs
+
 import server/store
+import ./bugs
 import ./refusal { Refusal }
-import ./talks { Leg, Talk }
+import ./talks { are_distinct, Leg, Talk }
 import ./terms { Firm, Grams, Price, Side, Total }
 
 // How much one firm will trade with another, and how much it has. Purchases and sales both count.
@@ -122,13 +125,19 @@ fn Ledger.reserved_by(self, firm: Firm, other: Firm) -> Total {
 
 // End the talks that wouldn't fit first.
 pub fn Ledger.set_limit(edit self, firm: Firm, other: Firm, limit: Total) {
+  claim if old @is_sound()
+      and (limit >= old @limit(firm, other) or not old @has_link(firm, other)) {
+    bugs.found never called
+  }
+
   claim if old @is_sound() { @is_sound() }
   claim if succeeds { @limit(firm, other) == limit }
   claim @lines.differs_only_at(old @lines, (firm, other))
 
+  proof @talks_add_up(firm, other)
   line = @line(firm, other)
   if limit < line.dealt { fail Refusal.dealt }
-  if limit < line.dealt + @reserved_by(firm, other) { panic("an open talk needs that room") }
+  if limit < line.dealt + @reserved_by(firm, other) { bugs.found("an open talk needs that room") }
   @lines.put((firm, other), Line { ..line, limit })
 }
 
@@ -146,6 +155,22 @@ pub spec fn Ledger.lists(self, talks: [Talk], test: pure fn(Talk) -> Bool) -> Bo
     }
 }
 
+pub spec fn Ledger.keys_talks_by_id(self) -> Bool {
+  every id: Int {
+    if @talks.row(id) is some(talk) { talk.id() == id }
+  }
+}
+
+pub spec fn Ledger.has_link(self, a: Firm, b: Firm) -> Bool {
+  any id: Int { @talks.row(id) is some(talk) and talk.links(a, b) }
+}
+
+pub spec fn Ledger.has_room_for(self, talk: Talk) -> Bool {
+  every a: Firm, b: Firm {
+    if talk.links(a, b) { @has_room(a, b, talk.grams) }
+  }
+}
+
 pub spec fn Ledger.involves(self, firm: Firm) -> Bool {
   any id: Int { @talks.row(id) is some(talk) and talk.involves(firm) }
 }
@@ -153,17 +178,33 @@ pub spec fn Ledger.involves(self, firm: Firm) -> Bool {
 // The talks in which a firm is buying or selling.
 pub fn Ledger.talks_of(self, dealer: Firm) -> List<Talk> {
   claim @lists(result, talk => talk.has_dealer(dealer))
+  claim if @keys_talks_by_id() { are_distinct(result) }
 
-  @talks.all_with_key(it => it.dealer, dealer).values()
+  @talks_at(@talks.all_with_key(it => it.dealer, dealer).keys())
 }
 
 pub fn Ledger.talks_through(self, go_between: Firm) -> List<Talk> {
   claim @lists(result, talk => talk.via == go_between)
+  claim if @keys_talks_by_id() { are_distinct(result) }
 
-  @talks.all_with_key(it => it.via, go_between).values()
+  @talks_at(@talks.all_with_key(it => it.via, go_between).keys())
 }
 
+fn Ledger.talks_at(self, ids: [Int]) -> List<Talk> {
+  claim if every id in ids { @talks.row(id) is not none } { bugs.found never called }
+  claim result.size == ids.size
+  claim every i, id in ids { identical(@talks.row(id), some(result[i])) }
+
+  ids.map(id => @talk(id))
+}
+
+fn Ledger.talk(self, id: Int) -> Talk { @talks.get(id) else bugs.found("that talk is open") }
+
 pub fn Ledger.open_talk(edit self, talk: Talk) {
+  claim if old @is_sound() and (old @talks).row(talk.id()) is none and old @has_room_for(talk) {
+    bugs.found never called
+  }
+
   claim if old @is_sound() { @is_sound() }
   claim @has_records_of(old self)
   claim identical(@talks.row(talk.id()), some(talk)) and (old @talks).row(talk.id()) is none
@@ -172,10 +213,11 @@ pub fn Ledger.open_talk(edit self, talk: Talk) {
     @true_room(a, b) == old @true_room(a, b) - if talk.links(a, b) { talk.grams } else { 0 }
   }
 
-  @talks.insert(talk.id(), talk)
+  if @talks.has(talk.id()) { bugs.found("an interest is in one talk at a time") }
+  @talks.put(talk.id(), talk)
   talk.for_each_leg(leg => {
     if talk.grams > @room(leg.buyer, leg.seller) {
-      panic("a talk is opened only where there's room")
+      bugs.found("a talk is opened only where there's room")
     }
 
     @change_reserved(leg, talk.grams)
@@ -183,25 +225,33 @@ pub fn Ledger.open_talk(edit self, talk: Talk) {
 }
 
 pub fn Ledger.close_talk(edit self, id: Int) -> Talk {
+  claim if old @is_sound() and (old @talks).row(id) is not none { bugs.found never called }
   claim if old @is_sound() { @is_sound() }
   claim @has_records_of(old self)
   claim identical((old @talks).row(id), some(result)) and @talks.row(id) is none
   claim @talks.differs_only_at(old @talks, id)
 
-  talk = @talks.get(id) else panic("only an open talk is closed")
+  talk = @talk(id)
+  prove every a: Firm, b: Firm {
+    if talk.links(a, b) { @grams_in_talks(a, b) >= talk.grams }
+  } by {
+    @talks_add_up(a, b)
+  }
+
   @talks.remove(id)
   talk.for_each_leg(leg => @change_reserved(leg, -talk.grams))
   talk
 }
 
 pub fn Ledger.offer(edit self, id: Int, side: Side, price: Price) {
+  claim if (old @talks).row(id) is not none { bugs.found never called }
   claim if old @is_sound() { @is_sound() }
   claim every a: Firm, b: Firm { @true_room(a, b) == old @true_room(a, b) }
   claim @talks.differs_only_at(old @talks, id)
   claim (old @talks).row(id) is some(was)
     and identical(@talks.row(id), some(was.with_offer_by(was.party(side).interest.firm, price)))
 
-  var talk = @talks.get(id) else panic("an offer is made in an open talk")
+  var talk = @talk(id)
   match side {
     :buy => talk.buyer.offer = price
     :sell => talk.seller.offer = price
@@ -211,11 +261,22 @@ pub fn Ledger.offer(edit self, id: Int, side: Side, price: Price) {
 }
 
 fn Ledger.change_reserved(edit self, leg: Leg, change: Int) {
-  @reserved.put((leg.buyer, leg.seller), @reserved_by(leg.buyer, leg.seller) + change)
-  @reserved.put((leg.seller, leg.buyer), @reserved_by(leg.seller, leg.buyer) + change)
+  Leg { buyer, seller } = leg
+  @reserved.put((buyer, seller), total_of(@reserved_by(buyer, seller) + change))
+  @reserved.put((seller, buyer), total_of(@reserved_by(seller, buyer) + change))
+}
+
+fn total_of(grams: Int) -> Total {
+  Total.of(grams) else bugs.found("what's in use is within its limit")
 }
 
 // ## Deals
+
+pub spec fn Ledger.has_valid_deal_numbers(self) -> Bool {
+  every firm: Firm, number: Int {
+    if @deals.row((firm, number)) is not none { number <= @deals.count_in(:under(firm)) }
+  }
+}
 
 spec fn Ledger.net_grams(self, firm: Firm) -> Int {
   @deals.sum(deal => if deal.firm != firm {
@@ -258,6 +319,11 @@ pub fn Ledger.accept(
   price: Price,
   now: Moment,
 ) -> List<NumberedDeal> {
+  claim if old @is_sound() and old @has_valid_deal_numbers() and (old @talks).row(id) is not none {
+    bugs.found never called
+  }
+
+  claim if old @has_valid_deal_numbers() { @has_valid_deal_numbers() }
   claim if old @is_sound() { @is_sound() }
   claim @has_limits_of(old self) and @extends(old self)
   claim if succeeds {
@@ -283,10 +349,11 @@ pub fn Ledger.accept(
 
   claim if succeeds and (old @talks).row(id) is some(talk) { @has_dealt(old self, talk, price) }
 
-  talk = @talks.get(id) else panic("an offer is accepted in an open talk")
+  talk = @talk(id)
   if talk.party(side.opposite()).offer != price { fail Refusal.no_offer }
 
   _ = @close_talk(id)
+  prove if old @is_sound() { @has_room_for(talk) }
   var recorded = List<NumberedDeal>()
   talk.for_each_leg(leg => {
     purchase = Deal {
@@ -307,10 +374,11 @@ pub fn Ledger.accept(
 
 fn Ledger.record(edit self, deal: Deal) -> NumberedDeal {
   line = @line(deal.firm, deal.other)
-  @lines.put((deal.firm, deal.other), Line { ..line, dealt: line.dealt + deal.grams })
+  @lines.put((deal.firm, deal.other), Line { ..line, dealt: total_of(line.dealt + deal.grams) })
 
   number = @deals.count_under(deal.firm) + 1
-  @deals.insert((deal.firm, number), deal)
+  if @deals.has((deal.firm, number)) { bugs.found("a firm's deals count from 1") }
+  @deals.put((deal.firm, number), deal)
   NumberedDeal { number, deal }
 }
 

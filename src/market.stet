@@ -4,13 +4,14 @@ part market_rules
 
 import server/saved_state
 import server/store
+import ./bugs
 import ./desks { Caller, Desks }
 import ./ledger { Ledger }
 import ./introductions { Introduction, is_taken, room_taken }
 import ./matching
 import ./notices { Notice }
 import ./refusal { Refusal }
-import ./talks { Party, Talk }
+import ./talks { are_distinct, filter_keeps_distinct, Party, Talk }
 import ./terms { Firm, Grams, Interest, Price, Side, Total }
 
 const max_interests = 20  // For each firm, counting those that are in talks.
@@ -68,6 +69,7 @@ pub fn Market.new() -> Market { Market {} }
 
 // A firm has one call at a time. The newest wins, so that a dead line can't lock a firm out.
 pub fn Market.dial_in(edit self, caller: Caller) {
+  claim if old @is_valid() { bugs.found never called }
   claim if old @is_valid() {
     @has_ended(old self, talk => talk.involves(caller.firm)) and not @ledger.involves(caller.firm)
   }
@@ -84,6 +86,8 @@ pub fn Market.dial_in(edit self, caller: Caller) {
 }
 
 pub fn Market.hang_up(edit self, caller: Caller) {
+  claim if old @is_valid() { bugs.found never called }
+
   // It ends every talk that the firm has any part in, unless the firm has since dialed in again.
   claim if not (old @desks).is_current(caller) {
     identical(self, old self)
@@ -102,6 +106,7 @@ pub fn Market.hang_up(edit self, caller: Caller) {
 }
 
 fn Market.end_call(edit self, firm: Firm) {
+  claim if old @is_valid() { bugs.found never called }
   claim if old @is_valid() {
     @has_ended(old self, talk => talk.involves(firm)) and not @ledger.involves(firm)
   }
@@ -110,7 +115,9 @@ fn Market.end_call(edit self, firm: Firm) {
   claim @ledger.has_records_of(old @ledger)
   claim not @desks.is_on_line(firm)
 
-  @end_talks(@ledger.talks_of(firm) + @ledger.talks_through(firm), ended_by: firm)
+  talks = @ledger.talks_of(firm) + @ledger.talks_through(firm)
+  prove if @is_valid() { @can_end(talks) }
+  @end_talks(talks, ended_by: firm)
   prove if old @is_valid() { not @ledger.involves(firm) }
   @remove_waiting(firm)
   @desks.close(firm)
@@ -126,6 +133,7 @@ pub fn Market.take_notices(edit self, firm: Firm) -> List<Notice> { @desks.take_
 // would learn who they were with. It can't see the talks that it stands between, so of those, only
 // the ones with `other` end.
 pub fn Market.set_limit(edit self, firm: Firm, other: Firm, limit: Total) {
+  claim if old @is_valid() { bugs.found never called }
   claim if old @is_valid() and succeeds {
     is_lower = limit < (old @ledger).limit(firm, other)
     @has_ended(old self, talk => is_lower and (talk.has_dealer(firm) or talk.links(firm, other)))
@@ -141,8 +149,16 @@ pub fn Market.set_limit(edit self, firm: Firm, other: Firm, limit: Total) {
   }
 
   if limit < @ledger.line(firm, other).limit {
-    with_other = @ledger.talks_through(firm).filter(talk => talk.has_dealer(other))
-    @end_talks(@ledger.talks_of(firm) + with_other, ended_by: firm)
+    through = @ledger.talks_through(firm)
+    with_other = through.filter(talk => talk.has_dealer(other))
+    prove if @is_valid() { @can_end(with_other) } by {
+      filter_keeps_distinct(through, talk => talk.has_dealer(other))
+    }
+
+    talks = @ledger.talks_of(firm) + with_other
+    prove if @is_valid() { @can_end(talks) }
+    @end_talks(talks, ended_by: firm)
+    prove if old @is_valid() { not @ledger.has_link(firm, other) }
   }
 
   @ledger.set_limit(firm, other, limit)
@@ -150,6 +166,7 @@ pub fn Market.set_limit(edit self, firm: Firm, other: Firm, limit: Total) {
 }
 
 pub fn Market.set_go_between(edit self, firm: Firm, is_willing: Bool) {
+  claim if old @is_valid() and (old @desks).is_on_line(firm) { bugs.found never called }
   claim if old @is_valid() {
     @has_ended(old self, talk => not is_willing and talk.via == firm)
   }
@@ -194,6 +211,17 @@ fn Market.waiting_of(self, firm: Firm) -> List<Interest> {
   @waiting.all_with_key(it => it.firm, firm).values()
 }
 
+fn Market.wait(edit self, take interest: Interest) {
+  claim if (old @waiting).row(interest.serial) is none { bugs.found never called }
+  claim if old @is_valid() and old @can_wait(interest) { @is_valid() }
+  claim (old @waiting).row(interest.serial) is none
+    and identical(@waiting.row(interest.serial), some(interest))
+  claim @waiting.differs_only_at(old @waiting, interest.serial)
+
+  if @waiting.has(interest.serial) { bugs.found("an interest waits in one place") }
+  @waiting.put(interest.serial, interest)
+}
+
 fn Market.remove_waiting(edit self, firm: Firm) {
   claim if old @is_valid() {
     @is_valid() and every serial: Int { @waiting.row(serial)?.firm != firm }
@@ -215,21 +243,23 @@ fn Market.remove_waiting(edit self, firm: Firm) {
 
 // Returns the interest's number.
 pub fn Market.add_interest(edit self, firm: Firm, side: Side, grams: Grams) -> Int {
+  claim if old @is_valid() and (old @desks).is_on_line(firm) { bugs.found never called }
   claim if old @is_valid() and succeeds { @has_ended(old self, _ => false) }
   claim if old @is_valid() and succeeds { @is_valid() and @is_settled() }
   claim @ledger.has_records_of(old @ledger)
 
   if @waiting_of(firm).size + @ledger.talks_of(firm).size >= max_interests { fail Refusal.many }
 
-  serial = (@counters.get("serial") else 0) + 1
+  serial = bugs.next(@counters.get("serial") else 0)
   @counters.put("serial", serial)
   number = @desks.next_number(firm)
-  @waiting.insert(serial, Interest { serial, firm, number, side, grams })
+  @wait(Interest { serial, firm, number, side, grams })
   @introduce_waiting()
   number
 }
 
 pub fn Market.withdraw(edit self, firm: Firm, number: Int) {
+  claim if old @is_valid() { bugs.found never called }
   claim if old @is_valid()
       and (any id: Int {
         (old @ledger).talks.row(id) is some(talk) and talk.is_for(firm, number)
@@ -241,20 +271,31 @@ pub fn Market.withdraw(edit self, firm: Firm, number: Int) {
   claim if old @is_valid() and succeeds { @is_valid() and @is_settled() }
   claim @ledger.has_records_of(old @ledger)
 
-  its_talks = @ledger.talks_of(firm).filter(talk => talk.party_of(firm).interest.number == number)
+  talks = @ledger.talks_of(firm)
+  its_talks = talks.filter(talk => talk.party_of(firm).interest.number == number)
+  prove if @is_valid() { @can_end(its_talks) } by {
+    filter_keeps_distinct(talks, talk => talk.party_of(firm).interest.number == number)
+  }
+
   @end_talks(its_talks, ended_by: firm)
+  prove if old @is_valid() {
+    @is_valid() and @has_ended(old self, talk => talk.is_for(firm, number))
+  }
+
   prove if old @is_valid() {
     every talk in its_talks { @has_waiting(talk.party_of(firm).interest) }
   }
 
   interest = @waiting_of(firm).first_where(it => it.number == number) else fail Refusal.no_interest
   @waiting.remove(interest.serial)
+  prove if old @is_valid() { @is_valid() }
   @introduce_waiting()
 }
 
 // ## Talks
 
 fn Market.introduce_waiting(edit self) {
+  claim if old @is_valid() { bugs.found never called }
   claim if old @is_valid() { @is_valid() and @is_settled() }
   claim @ledger.has_records_of(old @ledger)
   claim @desks.has_calls_of(old @desks)
@@ -279,7 +320,7 @@ fn Market.introduce_waiting(edit self) {
   for done, introduction in made {
     invariant @ledger.has_records_of(was.ledger)
     invariant if was.is_valid() { @is_valid() and @follows(was, made[..done]) }
-    invariant if was.is_valid() { @has_opened(was, numbers) }
+    invariant if was.is_valid() { @has_opened(was, numbers) and @gave_out(was, numbers) }
 
     prove if was.is_valid() { @may_open(introduction) } by {
       @matches_agree(was, made[..done], waiting, willing)
@@ -288,6 +329,9 @@ fn Market.introduce_waiting(edit self) {
     prove if was.is_valid() {
       @has_free_number(introduction.smaller, numbers)
         and @has_free_number(introduction.larger, numbers)
+    } by {
+      @number_is_free(was, numbers, introduction.smaller)
+      @number_is_free(was, numbers, introduction.larger)
     }
 
     @open_talk(introduction, numbers, deadline)
@@ -305,6 +349,8 @@ fn Market.announce(edit self, made: [Introduction]) -> Map<Int, Int> {
 
   claim @desks.has_calls_of(old @desks)
   claim if are_waiting { @gave_out(old self, result) }
+  claim if (old @desks).is_valid() { @desks.is_valid() }
+  claim if old @is_valid() and are_waiting { bugs.found never called }
   claim every it in made {
     result.has(it.smaller.serial) and result.has(it.larger.serial)
   }
@@ -319,6 +365,7 @@ fn Market.announce(edit self, made: [Introduction]) -> Map<Int, Int> {
   var numbers = Map<Int, Int>()
   for done, (interest, grams) in introduced {
     invariant @desks.has_calls_of(old @desks)
+    invariant if (old @desks).is_valid() { @desks.is_valid() }
     invariant if are_waiting { @gave_out(old self, numbers) }
     invariant every i in 0..done { numbers.has(introduced[i].0.serial) }
 
@@ -336,6 +383,9 @@ fn Market.open_talk(
   numbers: Map<Int, Int>,
   deadline: MonotonicTime,
 ) {
+  proved require numbers.has(introduction.smaller.serial)
+    and numbers.has(introduction.larger.serial)
+  claim if old @is_valid() and old @may_open(introduction) { bugs.found never called }
   claim if old @is_valid()
       and old @may_open(introduction)
       and old @has_free_number(introduction.smaller, numbers)
@@ -388,6 +438,7 @@ fn Market.find_talk(self, firm: Firm, number: Int) -> Talk {
 }
 
 pub fn Market.leave(edit self, firm: Firm, number: Int) {
+  claim if old @is_valid() { bugs.found never called }
   claim succeeds == old @has_talk(firm, number)
   claim if old @is_valid() and succeeds {
     @has_ended(old self, talk => talk.is_known_as(firm, number)) and not @has_talk(firm, number)
@@ -402,6 +453,7 @@ pub fn Market.leave(edit self, firm: Firm, number: Int) {
 
 pub fn Market.overdue_talks(self, now: MonotonicTime) -> List<Talk> {
   claim @ledger.lists(result, talk => talk.deadline <= now)
+  claim if @ledger.keys_talks_by_id() { are_distinct(result) }
 
   talks = @ledger.talks.all().values()
   spec entries = @ledger.talks.entries()
@@ -412,6 +464,7 @@ pub fn Market.overdue_talks(self, now: MonotonicTime) -> List<Talk> {
 }
 
 pub fn Market.end_overdue_talks(edit self, now: MonotonicTime) {
+  claim if old @is_valid() { bugs.found never called }
   claim if old @is_valid() { @has_ended(old self, talk => talk.deadline <= now) }
   claim @desks.has_calls_of(old @desks)
   claim if old @is_valid() { @is_valid() and @is_settled() }
@@ -424,6 +477,7 @@ pub fn Market.end_overdue_talks(edit self, now: MonotonicTime) {
 // Each dealer is told in the order of its own talk numbers. The order of `talks` could show which
 // of them had a go-between, or whose interest is older.
 fn Market.end_talks(edit self, talks: [Talk], ended_by: Firm?) {
+  claim if old @is_valid() and old @can_end(talks) { bugs.found never called }
   claim every ended in talks {
     if (old @ledger).talks.row(ended.id()) is some(talk) {
       @has_waiting(talk.buyer.interest) and @has_waiting(talk.seller.interest)
@@ -441,9 +495,31 @@ fn Market.end_talks(edit self, talks: [Talk], ended_by: Firm?) {
     }
   }
 
-  for talk in talks { @end_talk(talk.id(), ended_by) }
+  for done, talk in talks {
+    invariant every id: Int {
+      if talks[..done].any(it => it.id() == id) {
+        @ledger.talks.row(id) is none
+      } else {
+        identical(@ledger.talks.row(id), (old @ledger).talks.row(id))
+      }
+    }
 
-  for party in talks.flat_map(talk => talk.parties()).sorted_by(it => it.talk_number) {
+    invariant if old @is_valid() { @is_valid() }
+
+    prove if old @can_end(talks) { @ledger.talks.row(talk.id()) is not none }
+    @end_talk(talk.id(), ended_by)
+  }
+
+  parties = talks.flat_map(talk => talk.parties()).sorted_by(it => it.talk_number)
+  prove if old @is_valid() and old @can_end(talks) {
+    every party in parties { @desks.is_on_line(party.interest.firm) }
+  }
+
+  spec ended = self
+  for party in parties {
+    invariant @desks.has_calls_of(ended.desks) and @desks.has_numbers_of(ended.desks)
+    invariant if ended.desks.is_valid() { @desks.is_valid() }
+
     @desks.tell(party.interest.firm, :ended(party.talk_number))
   }
 }
@@ -452,6 +528,7 @@ fn Market.end_talks(edit self, talks: [Talk], ended_by: Firm?) {
 // The newer one has the record of that, so its list is never longer than the market was when it
 // arrived.
 fn Market.end_talk(edit self, id: Int, ended_by: Firm?) {
+  claim if old @is_valid() and (old @ledger).talks.row(id) is not none { bugs.found never called }
   claim if old @is_valid() { @is_valid() }
   claim @ledger.has_records_of(old @ledger)
   claim @ledger.talks.row(id) is none and @ledger.talks.differs_only_at((old @ledger).talks, id)
@@ -470,13 +547,14 @@ fn Market.end_talk(edit self, id: Int, ended_by: Firm?) {
   older = if a.serial < b.serial { a } else { b }
   var newer = if a.serial < b.serial { b } else { a }
   if talk.via is none or talk.via != ended_by { newer.passed_over.add(older.serial) }
-  @waiting.insert(older.serial, older)
-  @waiting.insert(newer.serial, newer)
+  @wait(older)
+  @wait(newer)
 }
 
 // ## Haggling
 
 pub fn Market.offer(edit self, firm: Firm, number: Int, price: Price) {
+  claim if old @is_valid() { bugs.found never called }
   claim succeeds == old @has_talk(firm, number)
 
   // The offer is recorded as this firm's, in that talk, and nothing else changes in any talk.
@@ -502,6 +580,8 @@ pub fn Market.offer(edit self, firm: Firm, number: Int, price: Price) {
 }
 
 pub fn Market.accept(edit self, firm: Firm, number: Int, price: Price, now: Moment) {
+  claim if old @is_valid() { bugs.found never called }
+
   // It succeeds exactly when the other dealer's offer stands at that price, and turns that talk
   // into deals at that price.
   claim if succeeds { old @has_talk(firm, number) }
@@ -524,22 +604,25 @@ pub fn Market.accept(edit self, firm: Firm, number: Int, price: Price, now: Mome
   talk = @find_talk(firm, number)
   deals = @ledger.accept(talk.id(), talk.party_of(firm).interest.side, price, now)
   for recorded in deals {
-    invariant @desks.has_calls_of(old @desks)
+    invariant @desks.has_calls_of(old @desks) and @desks.has_numbers_of(old @desks)
+    invariant if (old @desks).is_valid() { @desks.is_valid() }
 
     owner = recorded.deal.firm
     talk_number = if talk.has_dealer(owner) { talk.party_of(owner).talk_number } else { none }
     @desks.tell(owner, :dealt(recorded, talk_number))
   }
 
-  prove if old @is_valid() { @is_valid() }
+  prove if old @is_valid() {
+    @is_valid() and @can_wait(talk.buyer.interest) and @can_wait(talk.seller.interest)
+  }
+
   @wait_with_rest(talk.buyer.interest, talk.grams)
   @wait_with_rest(talk.seller.interest, talk.grams)
-  prove if old @is_valid() { @is_valid() }
   @introduce_waiting()
 }
 
 // What's left of the larger interest waits again, and keeps its place.
 fn Market.wait_with_rest(edit self, interest: Interest, dealt: Grams) {
   rest = Grams.of(interest.grams - dealt) else return
-  @waiting.insert(interest.serial, Interest { ..interest, grams: rest })
+  @wait(Interest { ..interest, grams: rest })
 }

@@ -4,6 +4,8 @@ part of market
 pub spec fn Market.is_valid(self) -> Bool {
   opaque
   @ledger.is_sound()
+    and @ledger.has_valid_deal_numbers()
+    and @desks.is_valid()
     and @has_valid_talks()
     and @has_valid_waiting()
     and @has_each_interest_once()
@@ -53,6 +55,15 @@ spec fn Market.has_each_interest_once(self) -> Bool {
   }
 }
 
+// It has been admitted, and is neither waiting nor in a talk.
+spec fn Market.can_wait(self, interest: Interest) -> Bool {
+  @has_admitted(interest) and @waiting.row(interest.serial) is none and every id: Int {
+    if @ledger.talks.row(id) is some(talk) {
+      interest.serial != id and interest.serial != talk.seller.interest.serial
+    }
+  }
+}
+
 // A firm's number for a talk has been given out, and stands for that talk alone.
 spec fn Market.has_valid_talk_numbers(self) -> Bool {
   every id: Int {
@@ -93,6 +104,12 @@ spec fn Market.has_ended(self, was: Market, test: pure fn(Talk) -> Bool) -> Bool
 // It has made no offer, and its number for the talk hasn't been given out yet.
 spec fn Market.is_new(self, party: Party) -> Bool {
   party.offer is none and party.talk_number > @desks.last_number(party.interest.firm)
+}
+
+// They're open, and none is listed twice.
+spec fn Market.can_end(self, talks: [Talk]) -> Bool {
+  are_distinct(talks)
+    and every talk in talks { identical(@ledger.talks.row(talk.id()), some(talk)) }
 }
 
 // ## Matches
@@ -218,4 +235,10 @@ proof fn Market.matches_agree(
         and introductions.has_match(made, waiting, (a, b) => was.ledger.true_room(a, b), via)
     }
   }
+}
+
+proof fn Market.number_is_free(self, was: Market, numbers: Map<Int, Int>, interest: Interest) {
+  require was.is_valid(), @is_valid(), @gave_out(was, numbers), @has_opened(was, numbers)
+  require was.is_waiting(interest), @is_waiting(interest), numbers.has(interest.serial)
+  claim @has_free_number(interest, numbers)
 }

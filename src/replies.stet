@@ -1,4 +1,5 @@
 // Carries out a request, and words its reply.
+import ./bugs
 import ./market { Market }
 import ./notices
 import ./requests { Command, Query }
@@ -18,6 +19,10 @@ pub fn answer(market: Market, firm: Firm, others: [Firm], query: Query) -> Text 
 }
 
 pub fn carry_out(edit market: Market, firm: Firm, command: Command, now: Moment) -> Text {
+  claim if (old market).is_valid() and (old market).desks.is_on_line(firm) {
+    bugs.found never called
+  }
+
   claim if succeeds and (old market).is_valid() and (old market).is_settled() {
     market.is_valid() and market.is_settled()
   }

@@ -72,3 +72,15 @@ pub spec fn Talk.links(self, a: Firm, b: Firm) -> Bool {
     a != b and @has_dealer(a) and @has_dealer(b)
   }
 }
+
+pub spec fn are_distinct(talks: [Talk]) -> Bool {
+  every i, talk in talks {
+    every j in 0..i { talks[j].id() != talk.id() }
+  }
+}
+
+pub proof fn filter_keeps_distinct(talks: [Talk], test: pure fn(Talk) -> Bool) {
+  claim if are_distinct(talks) { are_distinct(talks.filter(test)) }
+
+  if talks.size > 0 { filter_keeps_distinct(talks[..talks.size - 1], test) }
+}
