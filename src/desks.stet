@@ -69,6 +69,8 @@ pub fn Desks.close(edit self, firm: Firm) {
 
 // This is false once the firm has dialed in again on another connection.
 pub fn Desks.is_current(self, caller: Caller) -> Bool {
+  claim if result { @is_on_line(caller.firm) }
+
   @desks.get(caller.firm)?.call == caller.call
 }
 
@@ -101,7 +103,7 @@ pub fn Desks.set_go_between(edit self, firm: Firm, is_willing: Bool) {
 pub fn Desks.go_betweens(self) -> List<Firm> {
   claim every firm: Firm { result.has(firm) == @is_willing(firm) }
 
-  @desks.all().filter_map(row => if row.value().is_go_between { row.key() } else { none })
+  @desks.all().to_list().filter_map(((firm, desk)) => if desk.is_go_between { firm } else { none })
 }
 
 // ## Notices

@@ -3,6 +3,7 @@
 import ./terms { Firm, Grams, Interest }
 
 pub data Introduction { smaller: Interest, larger: Interest, via: Firm? }
+  where smaller.firm != larger.firm and via != smaller.firm and via != larger.firm
 
 // The talk is for all of the smaller interest.
 pub fn Introduction.grams(self) -> Grams { @smaller.grams }

@@ -12,6 +12,7 @@ import server/saved_state
 import ./calls { Members }
 import ./ledger { Ledger }
 import ./market { database, Market }
+import ./panics
 import ./timer
 
 // A limit is only ever set on a connection that has signed in as the firm that owns it.

@@ -125,7 +125,12 @@ fn Market.end_call(edit self, firm: Firm) {
   @introduce_waiting()
 }
 
-pub fn Market.take_notices(edit self, firm: Firm) -> List<Notice> { @desks.take_notices(firm) }
+pub fn Market.take_notices(edit self, firm: Firm) -> List<Notice> {
+  claim if (old @desks).is_on_line(firm) { bugs.found never called }
+  claim @desks.has_calls_of(old @desks)
+
+  @desks.take_notices(firm)
+}
 
 // ## Limits
 

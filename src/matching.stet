@@ -5,6 +5,7 @@
 // introduction is made before any go-between is tried, so that none loses its room to one.
 part matching_proofs
 
+import ./bugs
 import ./introductions {
   are_fair, can_meet, has_distinct_serials, fits, has_match, Introduction, is_taken, room_taken,
 }
@@ -167,6 +168,19 @@ fn Book.introduce_through_go_betweens(edit self) {
 
 // Returns the counterpart's position, and the go-between that has the most room for the two.
 fn Book.find_bridge(self, smaller: Entry) -> (Size, Seat)? {
+  proved require @is_well_formed() and @firms.get(smaller.seat) == smaller.interest.firm
+  claim bugs.found never called
+  claim never panics except [bugs.found]
+  claim if result is some((larger, via)) {
+    @go_betweens.has(via)
+      and @entries.get(larger) is some(entry)
+      and @is_bridge(smaller, entry, via)
+  } else {
+    every entry in @entries {
+      every via in @go_betweens { not @is_bridge(smaller, entry, via) }
+    }
+  }
+
   if not smaller.is_waiting { return none }
   grams = smaller.interest.grams
   nearby = @go_betweens.filter(via => grams <= @room(smaller.seat, via))
@@ -175,7 +189,7 @@ fn Book.find_bridge(self, smaller: Entry) -> (Size, Seat)? {
 
   far_seat = @entries[larger].seat
   widest = nearby.max_by(via => min(@room(smaller.seat, via), @room(via, far_seat)))
-  (larger, widest else panic("a go-between put that seat in reach"))
+  (larger, widest else bugs.found("a go-between put that seat in reach"))
 }
 
 fn Book.introduce(edit self, smaller: Int, larger: Int, via: Seat?) {
@@ -184,6 +198,14 @@ fn Book.introduce(edit self, smaller: Int, larger: Int, via: Seat?) {
   proved require @is_well_formed() and @is_match(smaller, larger, via)
   claim @is_well_formed() and identical(@given, old @given)
   claim if old @is_faithful() { @is_faithful() }
+  claim never panics
+
+  // It makes no new match, and uses up the smaller interest.
+  claim not @entries[smaller].is_waiting
+  claim every i: Int, j: Int {
+    (if @is_direct_match(i, j) { old @is_direct_match(i, j) })
+      and if @is_bridged_match(i, j) { old @is_bridged_match(i, j) }
+  }
 
   spec was = self
   (near, far, grams) =
@@ -226,6 +248,12 @@ spec fn Book.has_room(self, a: Seat, b: Seat, grams: Int) -> Bool {
 
 spec fn suit(a: Entry, b: Entry) -> Bool {
   a.is_waiting and b.is_waiting and introductions.suit(a.interest, b.interest)
+}
+
+spec fn Book.is_bridge(self, a: Entry, b: Entry, via: Seat) -> Bool {
+  suit(a, b)
+    and @has_room(a.seat, via, a.interest.grams)
+    and @has_room(via, b.seat, a.interest.grams)
 }
 
 spec fn Book.is_match(self, i: Int, j: Int, via: Seat?) -> Bool {
