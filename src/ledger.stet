@@ -383,6 +383,8 @@ fn Ledger.record(edit self, deal: Deal) -> NumberedDeal {
 }
 
 pub fn Ledger.deals_after(self, firm: Firm, number: Int, count: Int) -> List<NumberedDeal> {
+  claim every it in result { @deals.row((firm, it.number)) == it.deal }
+
   @deals.all()
     .under(firm)
     .after((firm, number))

@@ -10,15 +10,41 @@ import server/config
 import server/listener
 import server/saved_state
 import ./calls { Members }
+import ./desks { Desks }
 import ./ledger { Ledger }
 import ./market { database, Market }
 import ./panics
+import ./replies
+import ./secrecy
 import ./timer
+
+// A connection speaks and listens only for the firm that it has signed in as.
+claim before replies.carry_out(_, firm, _, _) inside calls.handle_connection {
+  calls.sign_in returned some(firm)
+}
+
+claim before replies.answer(_, firm, _, _) inside calls.handle_connection {
+  calls.sign_in returned some(firm)
+}
+
+claim before Market.take_notices(_, firm) inside calls.handle_connection {
+  calls.sign_in returned some(firm)
+}
 
 // A limit is only ever set on a connection that has signed in as the firm that owns it.
 claim before Ledger.set_limit(_, owner, _, _) inside calls.handle_connection {
   calls.sign_in returned some(owner)
 }
+
+// Only a deal's notice can hold a name. A firm is told of none but its own, once that's agreed.
+claim before Desks.tell(_, firm, notice) inside replies.carry_out,
+  Market.dial_in,
+  Market.hang_up,
+  Market.end_overdue_talks {
+    if notice is :dealt(told, _) {
+      told.deal.firm == firm and any Ledger.accept returned deals { deals.has(told) }
+    }
+  }
 
 // Talks open in one place, which proves that a direct one comes first.
 claim never uses Ledger.open_talk except [Market.introduce_waiting]

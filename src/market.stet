@@ -138,6 +138,7 @@ pub fn Market.take_notices(edit self, firm: Firm) -> List<Notice> {
 // would learn who they were with. It can't see the talks that it stands between, so of those, only
 // the ones with `other` end.
 pub fn Market.set_limit(edit self, firm: Firm, other: Firm, limit: Total) {
+  claim if limit < (old @ledger).line(firm, other).dealt { fails Refusal.dealt } else { succeeds }
   claim if old @is_valid() { bugs.found never called }
   claim if old @is_valid() and succeeds {
     is_lower = limit < (old @ledger).limit(firm, other)
@@ -246,14 +247,24 @@ fn Market.remove_waiting(edit self, firm: Firm) {
   }
 }
 
+pub fn Market.count_interests(self, firm: Firm) -> Int {
+  @waiting_of(firm).size + @ledger.talks_of(firm).size
+}
+
 // Returns the interest's number.
 pub fn Market.add_interest(edit self, firm: Firm, side: Side, grams: Grams) -> Int {
+  claim if old @count_interests(firm) >= max_interests {
+    fails Refusal.many
+  } else {
+    succeeds and result == (old @desks).last_number(firm) + 1
+  }
+
   claim if old @is_valid() and (old @desks).is_on_line(firm) { bugs.found never called }
   claim if old @is_valid() and succeeds { @has_ended(old self, _ => false) }
   claim if old @is_valid() and succeeds { @is_valid() and @is_settled() }
   claim @ledger.has_records_of(old @ledger)
 
-  if @waiting_of(firm).size + @ledger.talks_of(firm).size >= max_interests { fail Refusal.many }
+  if @count_interests(firm) >= max_interests { fail Refusal.many }
 
   serial = bugs.next(@counters.get("serial") else 0)
   @counters.put("serial", serial)
@@ -265,11 +276,8 @@ pub fn Market.add_interest(edit self, firm: Firm, side: Side, grams: Grams) -> I
 
 pub fn Market.withdraw(edit self, firm: Firm, number: Int) {
   claim if old @is_valid() { bugs.found never called }
-  claim if old @is_valid()
-      and (any id: Int {
-        (old @ledger).talks.row(id) is some(talk) and talk.is_for(firm, number)
-      }) {
-    succeeds
+  claim if old @is_valid() {
+    if old @has_interest(firm, number) { succeeds } else { fails Refusal.no_interest }
   }
 
   claim if old @is_valid() and succeeds { @has_ended(old self, talk => talk.is_for(firm, number)) }
@@ -432,7 +440,7 @@ fn Market.open_talk(
 }
 
 fn Market.find_talk(self, firm: Firm, number: Int) -> Talk {
-  claim succeeds == @has_talk(firm, number)
+  claim if @has_talk(firm, number) { succeeds } else { fails Refusal.no_talk }
   claim if succeeds {
     result.is_known_as(firm, number)
       and any id: Int { identical(@ledger.talks.row(id), some(result)) }
@@ -444,7 +452,7 @@ fn Market.find_talk(self, firm: Firm, number: Int) -> Talk {
 
 pub fn Market.leave(edit self, firm: Firm, number: Int) {
   claim if old @is_valid() { bugs.found never called }
-  claim succeeds == old @has_talk(firm, number)
+  claim if old @has_talk(firm, number) { succeeds } else { fails Refusal.no_talk }
   claim if old @is_valid() and succeeds {
     @has_ended(old self, talk => talk.is_known_as(firm, number)) and not @has_talk(firm, number)
   }
@@ -482,6 +490,13 @@ pub fn Market.end_overdue_talks(edit self, now: MonotonicTime) {
 // Each dealer is told in the order of its own talk numbers. The order of `talks` could show which
 // of them had a go-between, or whose interest is older.
 fn Market.end_talks(edit self, talks: [Talk], ended_by: Firm?) {
+  claim every serial: Int {
+    if (old @waiting).row(serial) is some(interest) {
+      identical(@waiting.row(serial), some(interest))
+    }
+  }
+
+  claim if talks.is_empty() { identical(@waiting, old @waiting) }
   claim if old @is_valid() and old @can_end(talks) { bugs.found never called }
   claim every ended in talks {
     if (old @ledger).talks.row(ended.id()) is some(talk) {
@@ -560,7 +575,7 @@ fn Market.end_talk(edit self, id: Int, ended_by: Firm?) {
 
 pub fn Market.offer(edit self, firm: Firm, number: Int, price: Price) {
   claim if old @is_valid() { bugs.found never called }
-  claim succeeds == old @has_talk(firm, number)
+  claim if old @has_talk(firm, number) { succeeds } else { fails Refusal.no_talk }
 
   // The offer is recorded as this firm's, in that talk, and nothing else changes in any talk.
   claim if old @is_valid() and succeeds {
@@ -589,12 +604,16 @@ pub fn Market.accept(edit self, firm: Firm, number: Int, price: Price, now: Mome
 
   // It succeeds exactly when the other dealer's offer stands at that price, and turns that talk
   // into deals at that price.
-  claim if succeeds { old @has_talk(firm, number) }
+  claim if not old @has_talk(firm, number) {
+    fails Refusal.no_talk
+  } else if old @is_valid() {
+    if old @has_offer(firm, number, price) { succeeds } else { fails Refusal.no_offer }
+  }
+
   claim if old @is_valid() {
     every id: Int {
       if (old @ledger).talks.row(id) is some(talk) and talk.is_known_as(firm, number) {
-        succeeds == (talk.offer_to(firm) == price)
-          and if succeeds { @ledger.has_dealt(old @ledger, talk, price) }
+        if succeeds { @ledger.has_dealt(old @ledger, talk, price) }
       }
     }
   }

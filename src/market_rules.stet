@@ -81,13 +81,30 @@ spec fn Market.owns_number(self, id: Int, party: Party) -> Bool {
   }
 }
 
-// ## Talks that end
+// ## What a firm knows
 
 pub spec fn Market.has_talk(self, firm: Firm, number: Int) -> Bool {
   any id: Int {
     @ledger.talks.row(id) is some(talk) and talk.is_known_as(firm, number)
   }
 }
+
+pub spec fn Market.has_offer(self, firm: Firm, number: Int, price: Price) -> Bool {
+  any id: Int {
+    @ledger.talks.row(id) is some(talk)
+      and talk.is_known_as(firm, number)
+      and talk.offer_to(firm) == price
+  }
+}
+
+pub spec fn Market.has_interest(self, firm: Firm, number: Int) -> Bool {
+  any id: Int {
+    (@ledger.talks.row(id) is some(talk) and talk.is_for(firm, number))
+      or (@waiting.row(id) is some(it) and it.firm == firm and it.number == number)
+  }
+}
+
+// ## Talks that end
 
 // Of the talks in `was`, those that pass the test have gone, and the rest are as they were. Any
 // other talk is new.
