@@ -131,6 +131,18 @@ test "a firm sees only its own limits, and they survive a power failure" {
   })
 }
 
+test "whatever fails, a limit that was confirmed is kept, and no other limit changes" {
+  with_dealers(() => {
+    allow("ann", "bob", 500)
+    heard = simulate(() => send("ann", "LIMIT bob 200"))
+
+    for firm in ["ann", "bob"] { dial_again(firm) }
+    saved = send("ann", "LIMITS")[1]
+    expect saved == "bob 200 0" or (saved == "bob 500 0" and not heard.has("OK"))
+    expect send("bob", "LIMITS")[1] == "ann 500 0"
+  })
+}
+
 test "a bad request is told why, and the call goes on" {
   with_dealers(() => {
     for (line, reason) in [
@@ -403,6 +415,43 @@ test "when a go-between steps out, the talk ends and the dealers meet through an
 
     expect receive("ann") == ["* ENDED 2", "* TALK 3 BUY 100 FOR 1"]
     expect send("ann", "ACCEPT 2 85\nACCEPT 3 85") == ["ERR no_talk", "ERR no_offer"]
+  })
+}
+
+test "whatever fails, a go-between has both of its deals or neither" {
+  with_dealers(() => {
+    stand_between("cy")
+    start_talk()
+    expect send("bob", "OFFER 2 85") == ["OK"]
+    heard = simulate(() => send("ann", "ACCEPT 2 85") + receive("bob") + receive("cy"))
+
+    parties = ["ann", "bob", "cy"]
+    for firm in parties { dial_again(firm) }
+    counts = parties.map(firm => send(firm, "DEALS")[0])
+    was_told = heard.any(line => line == "OK" or line.starts_with("* DEAL"))
+    expect counts == ["OK 1", "OK 1", "OK 2"]
+      or (counts == ["OK 0", "OK 0", "OK 0"] and not was_told)
+  })
+}
+
+test "when a go-between steps out as a dealer accepts, all three agree on what happened" {
+  with_dealers(() => {
+    stand_between("cy")
+    start_talk()
+    expect send("bob", "OFFER 2 85") == ["OK"]
+    expect receive("ann") == ["* OFFER 2 85"]
+    move = each("BETWEEN OFF", "LIMIT ann 0")
+    (anns, cys) = simulate(
+      only: [],
+      () => tasks.all(() => send("ann", "ACCEPT 2 85"), () => send("cy", "{move}\nDEALS")),
+    )
+
+    if anns.has("OK") {
+      expect cys.has("OK 2") and receive("bob") == ["* DEAL 1 SELL 100 85 cy TIME FROM 2"]
+    } else {
+      expect anns.sorted() == ["* ENDED 2", "ERR no_talk"] and cys == ["OK", "OK 0"]
+      expect receive("bob") == ["* ENDED 2"]
+    }
   })
 }
 
