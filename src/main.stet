@@ -47,7 +47,12 @@ claim before Desks.tell(_, firm, notice) inside replies.carry_out,
   }
 
 // Talks open in one place, which proves that a direct one comes first.
-claim never uses Ledger.open_talk except [Market.introduce_waiting]
+claim never uses Ledger.open_talk except [Market.open_talk]
+claim never uses Market.open_talk except [Market.introduce_waiting]
+
+// Offers and deals are made only by the two methods that prove whose they are.
+claim never uses Ledger.offer except [Market.offer]
+claim never uses Ledger.accept except [Market.accept]
 
 data Options is cli.Cli {
   listen: net.Address,  // where dealers connect

@@ -1,13 +1,16 @@
 // All of the relay's state, and what a dealer can do to it. Each change edits a draft, which is
 // discarded if the change is refused.
+//
+// A proof starts from any rows at all, so most claims here are about a market that `is_valid`. A
+// new one is, and `rules` proves that every change keeps it so.
 part market_rules
 
 import server/saved_state
 import server/store
 import ./bugs
 import ./desks { Caller, Desks }
-import ./ledger { Ledger }
 import ./introductions { Introduction, is_taken, room_taken }
+import ./ledger { Ledger }
 import ./matching
 import ./notices { Notice }
 import ./refusal { Refusal }
@@ -69,16 +72,17 @@ pub fn Market.new() -> Market { Market {} }
 
 // A firm has one call at a time. The newest wins, so that a dead line can't lock a firm out.
 pub fn Market.dial_in(edit self, caller: Caller) {
-  claim if old @is_valid() { bugs.found never called }
   claim if old @is_valid() {
     @has_ended(old self, talk => talk.involves(caller.firm)) and not @ledger.involves(caller.firm)
   }
 
+  // A call starts with its firm unwilling to stand between others.
   claim every firm: Firm {
     @desks.is_willing(firm) == (firm != caller.firm and (old @desks).is_willing(firm))
   }
 
   claim if old @is_valid() { @is_valid() and @is_settled() }
+  claim if old @is_valid() { bugs.found never called }
   claim @ledger.has_records_of(old @ledger)
 
   @end_call(caller.firm)
@@ -86,8 +90,6 @@ pub fn Market.dial_in(edit self, caller: Caller) {
 }
 
 pub fn Market.hang_up(edit self, caller: Caller) {
-  claim if old @is_valid() { bugs.found never called }
-
   // It ends every talk that the firm has any part in, unless the firm has since dialed in again.
   claim if not (old @desks).is_current(caller) {
     identical(self, old self)
@@ -100,18 +102,19 @@ pub fn Market.hang_up(edit self, caller: Caller) {
   }
 
   claim if old @is_valid() and old @is_settled() { @is_valid() and @is_settled() }
+  claim if old @is_valid() { bugs.found never called }
   claim @ledger.has_records_of(old @ledger)
 
   if @desks.is_current(caller) { @end_call(caller.firm) }
 }
 
 fn Market.end_call(edit self, firm: Firm) {
-  claim if old @is_valid() { bugs.found never called }
   claim if old @is_valid() {
     @has_ended(old self, talk => talk.involves(firm)) and not @ledger.involves(firm)
   }
 
   claim if old @is_valid() { @is_valid() and @is_settled() }
+  claim if old @is_valid() { bugs.found never called }
   claim @ledger.has_records_of(old @ledger)
   claim not @desks.is_on_line(firm)
 
@@ -139,13 +142,13 @@ pub fn Market.take_notices(edit self, firm: Firm) -> List<Notice> {
 // the ones with `other` end.
 pub fn Market.set_limit(edit self, firm: Firm, other: Firm, limit: Total) {
   claim if limit < (old @ledger).line(firm, other).dealt { fails Refusal.dealt } else { succeeds }
-  claim if old @is_valid() { bugs.found never called }
   claim if old @is_valid() and succeeds {
     is_lower = limit < (old @ledger).limit(firm, other)
     @has_ended(old self, talk => is_lower and (talk.has_dealer(firm) or talk.links(firm, other)))
   }
 
   claim if old @is_valid() and succeeds { @is_valid() and @is_settled() }
+  claim if old @is_valid() { bugs.found never called }
   claim @ledger.extends(old @ledger)
   claim if succeeds {
     every a: Firm, b: Firm {
@@ -172,12 +175,12 @@ pub fn Market.set_limit(edit self, firm: Firm, other: Firm, limit: Total) {
 }
 
 pub fn Market.set_go_between(edit self, firm: Firm, is_willing: Bool) {
-  claim if old @is_valid() and (old @desks).is_on_line(firm) { bugs.found never called }
   claim if old @is_valid() {
     @has_ended(old self, talk => not is_willing and talk.via == firm)
   }
 
   claim if old @is_valid() { @is_valid() and @is_settled() }
+  claim if old @is_valid() and (old @desks).is_on_line(firm) { bugs.found never called }
   claim @ledger.has_records_of(old @ledger)
 
   if not is_willing { @end_talks(@ledger.talks_through(firm), ended_by: firm) }
@@ -259,9 +262,9 @@ pub fn Market.add_interest(edit self, firm: Firm, side: Side, grams: Grams) -> I
     succeeds and result == (old @desks).last_number(firm) + 1
   }
 
-  claim if old @is_valid() and (old @desks).is_on_line(firm) { bugs.found never called }
   claim if old @is_valid() and succeeds { @has_ended(old self, _ => false) }
   claim if old @is_valid() and succeeds { @is_valid() and @is_settled() }
+  claim if old @is_valid() and (old @desks).is_on_line(firm) { bugs.found never called }
   claim @ledger.has_records_of(old @ledger)
 
   if @count_interests(firm) >= max_interests { fail Refusal.many }
@@ -275,13 +278,13 @@ pub fn Market.add_interest(edit self, firm: Firm, side: Side, grams: Grams) -> I
 }
 
 pub fn Market.withdraw(edit self, firm: Firm, number: Int) {
-  claim if old @is_valid() { bugs.found never called }
   claim if old @is_valid() {
     if old @has_interest(firm, number) { succeeds } else { fails Refusal.no_interest }
   }
 
   claim if old @is_valid() and succeeds { @has_ended(old self, talk => talk.is_for(firm, number)) }
   claim if old @is_valid() and succeeds { @is_valid() and @is_settled() }
+  claim if old @is_valid() { bugs.found never called }
   claim @ledger.has_records_of(old @ledger)
 
   talks = @ledger.talks_of(firm)
@@ -308,14 +311,17 @@ pub fn Market.withdraw(edit self, firm: Firm, number: Int) {
 // ## Talks
 
 fn Market.introduce_waiting(edit self) {
-  claim if old @is_valid() { bugs.found never called }
-  claim if old @is_valid() { @is_valid() and @is_settled() }
-  claim @ledger.has_records_of(old @ledger)
-  claim @desks.has_calls_of(old @desks)
-  claim if old @is_valid() { @has_ended(old self, _ => false) }
+  // As each talk opens, it has its room. If it has a go-between, that firm is willing, and no two
+  // waiting interests could meet directly.
   claim before Market.open_talk(market, next, _, _) {
     if old @is_valid() { market.is_valid() and market.may_open(next) }
   }
+
+  claim if old @is_valid() { @is_valid() and @is_settled() }
+  claim if old @is_valid() { bugs.found never called }
+  claim @ledger.has_records_of(old @ledger)
+  claim @desks.has_calls_of(old @desks)
+  claim if old @is_valid() { @has_ended(old self, _ => false) }
 
   spec was = self
   (waiting, willing) = (@all_waiting(), @desks.go_betweens())
@@ -451,13 +457,13 @@ fn Market.find_talk(self, firm: Firm, number: Int) -> Talk {
 }
 
 pub fn Market.leave(edit self, firm: Firm, number: Int) {
-  claim if old @is_valid() { bugs.found never called }
   claim if old @has_talk(firm, number) { succeeds } else { fails Refusal.no_talk }
   claim if old @is_valid() and succeeds {
     @has_ended(old self, talk => talk.is_known_as(firm, number)) and not @has_talk(firm, number)
   }
 
   claim if old @is_valid() and succeeds { @is_valid() and @is_settled() }
+  claim if old @is_valid() { bugs.found never called }
   claim @ledger.has_records_of(old @ledger)
 
   @end_talks([@find_talk(firm, number)], ended_by: firm)
@@ -477,10 +483,10 @@ pub fn Market.overdue_talks(self, now: MonotonicTime) -> List<Talk> {
 }
 
 pub fn Market.end_overdue_talks(edit self, now: MonotonicTime) {
-  claim if old @is_valid() { bugs.found never called }
   claim if old @is_valid() { @has_ended(old self, talk => talk.deadline <= now) }
   claim @desks.has_calls_of(old @desks)
   claim if old @is_valid() { @is_valid() and @is_settled() }
+  claim if old @is_valid() { bugs.found never called }
   claim @ledger.has_records_of(old @ledger)
 
   @end_talks(@overdue_talks(now), ended_by: none)
@@ -497,7 +503,6 @@ fn Market.end_talks(edit self, talks: [Talk], ended_by: Firm?) {
   }
 
   claim if talks.is_empty() { identical(@waiting, old @waiting) }
-  claim if old @is_valid() and old @can_end(talks) { bugs.found never called }
   claim every ended in talks {
     if (old @ledger).talks.row(ended.id()) is some(talk) {
       @has_waiting(talk.buyer.interest) and @has_waiting(talk.seller.interest)
@@ -505,6 +510,7 @@ fn Market.end_talks(edit self, talks: [Talk], ended_by: Firm?) {
   }
 
   claim if old @is_valid() { @is_valid() }
+  claim if old @is_valid() and old @can_end(talks) { bugs.found never called }
   claim @ledger.has_records_of(old @ledger)
   claim @desks.has_calls_of(old @desks) and @desks.has_numbers_of(old @desks)
   claim every id: Int {
@@ -548,8 +554,8 @@ fn Market.end_talks(edit self, talks: [Talk], ended_by: Firm?) {
 // The newer one has the record of that, so its list is never longer than the market was when it
 // arrived.
 fn Market.end_talk(edit self, id: Int, ended_by: Firm?) {
-  claim if old @is_valid() and (old @ledger).talks.row(id) is not none { bugs.found never called }
   claim if old @is_valid() { @is_valid() }
+  claim if old @is_valid() and (old @ledger).talks.row(id) is not none { bugs.found never called }
   claim @ledger.has_records_of(old @ledger)
   claim @ledger.talks.row(id) is none and @ledger.talks.differs_only_at((old @ledger).talks, id)
   claim if (old @ledger).talks.row(id) is some(talk) {
@@ -574,7 +580,6 @@ fn Market.end_talk(edit self, id: Int, ended_by: Firm?) {
 // ## Haggling
 
 pub fn Market.offer(edit self, firm: Firm, number: Int, price: Price) {
-  claim if old @is_valid() { bugs.found never called }
   claim if old @has_talk(firm, number) { succeeds } else { fails Refusal.no_talk }
 
   // The offer is recorded as this firm's, in that talk, and nothing else changes in any talk.
@@ -589,6 +594,7 @@ pub fn Market.offer(edit self, firm: Firm, number: Int, price: Price) {
   }
 
   claim if old @is_valid() and old @is_settled() { @is_valid() and @is_settled() }
+  claim if old @is_valid() { bugs.found never called }
   claim @ledger.has_records_of(old @ledger)
 
   talk = @find_talk(firm, number)
@@ -600,8 +606,6 @@ pub fn Market.offer(edit self, firm: Firm, number: Int, price: Price) {
 }
 
 pub fn Market.accept(edit self, firm: Firm, number: Int, price: Price, now: Moment) {
-  claim if old @is_valid() { bugs.found never called }
-
   // It succeeds exactly when the other dealer's offer stands at that price, and turns that talk
   // into deals at that price.
   claim if not old @has_talk(firm, number) {
@@ -610,10 +614,10 @@ pub fn Market.accept(edit self, firm: Firm, number: Int, price: Price, now: Mome
     if old @has_offer(firm, number, price) { succeeds } else { fails Refusal.no_offer }
   }
 
-  claim if old @is_valid() {
+  claim if old @is_valid() and succeeds {
     every id: Int {
       if (old @ledger).talks.row(id) is some(talk) and talk.is_known_as(firm, number) {
-        if succeeds { @ledger.has_dealt(old @ledger, talk, price) }
+        @ledger.has_dealt(old @ledger, talk, price)
       }
     }
   }
@@ -623,6 +627,7 @@ pub fn Market.accept(edit self, firm: Firm, number: Int, price: Price, now: Mome
   }
 
   claim if old @is_valid() and succeeds { @is_valid() and @is_settled() }
+  claim if old @is_valid() { bugs.found never called }
   claim @ledger.has_limits_of(old @ledger) and @ledger.extends(old @ledger)
 
   talk = @find_talk(firm, number)

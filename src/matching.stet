@@ -7,7 +7,7 @@ part matching_proofs
 
 import ./bugs
 import ./introductions {
-  are_fair, can_meet, has_distinct_serials, fits, has_match, Introduction, is_taken, room_taken,
+  are_fair, can_meet, fits, has_distinct_serials, has_match, Introduction, is_taken, room_taken,
 }
 import ./terms { Firm, Interest }
 

@@ -3,7 +3,7 @@
 import ./market { Market }
 import ./refusal { Refusal }
 import ./replies
-import ./requests { Command, Query }
+import ./requests { Command }
 import ./terms { Firm, Price }
 
 // The two markets agree on the firm's own limits, interests and talk numbers, and on the offers
