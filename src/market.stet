@@ -236,18 +236,7 @@ fn Market.remove_waiting(edit self, firm: Firm) {
     @is_valid() and every serial: Int { @waiting.row(serial)?.firm != firm }
   }
 
-  interests = @waiting_of(firm)
-  for done, interest in interests {
-    invariant every serial: Int {
-      if interests[..done].any(it => it.serial == serial) {
-        @waiting.row(serial) is none
-      } else {
-        identical(@waiting.row(serial), (old @waiting).row(serial))
-      }
-    }
-
-    @waiting.remove(interest.serial)
-  }
+  for interest in @waiting_of(firm) { @waiting.remove(interest.serial) }
 }
 
 pub fn Market.count_interests(self, firm: Firm) -> Int {
@@ -342,7 +331,7 @@ fn Market.introduce_waiting(edit self) {
     invariant if was.is_valid() { @has_opened(was, numbers) and @gave_out(was, numbers) }
 
     prove if was.is_valid() { @may_open(introduction) } by {
-      @matches_agree(was, made[..done], waiting, willing)
+      @fair_may_open(was, made[..done], introduction, waiting, willing)
     }
 
     prove if was.is_valid() {
@@ -532,7 +521,6 @@ fn Market.end_talks(edit self, talks: [Talk], ended_by: Firm?) {
 
     invariant if old @is_valid() { @is_valid() }
 
-    prove if old @can_end(talks) { @ledger.talks.row(talk.id()) is not none }
     @end_talk(talk.id(), ended_by)
   }
 

@@ -254,6 +254,22 @@ proof fn Market.matches_agree(
   }
 }
 
+// What's fair by the facts that the search was given is fair in the market as it is now.
+proof fn Market.fair_may_open(
+  self,
+  was: Market,
+  made: [Introduction],
+  next: Introduction,
+  waiting: [Interest],
+  willing: [Firm],
+) {
+  require was.is_valid(), was.gave(waiting, willing), @follows(was, made)
+  require next.may_follow(made, waiting, willing, (a, b) => was.ledger.true_room(a, b))
+  claim @may_open(next)
+
+  @matches_agree(was, made, waiting, willing)
+}
+
 proof fn Market.number_is_free(self, was: Market, numbers: Map<Int, Int>, interest: Interest) {
   require was.is_valid(), @is_valid(), @gave_out(was, numbers), @has_opened(was, numbers)
   require was.is_waiting(interest), @is_waiting(interest), numbers.has(interest.serial)

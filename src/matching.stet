@@ -133,7 +133,6 @@ fn Book.introduce_directly(edit self) {
   turns = @turns()
   for done, turn in turns {
     invariant @is_well_formed() and identical(@given, old @given)
-    invariant if old @is_faithful() { @is_faithful() }
     invariant every k in 0..done {
       every j in 0..@entries.size { not @is_direct_match(turns[k], j) }
     }

@@ -64,6 +64,7 @@ proof fn Book.rooms_agree(self, i: Seat, j: Seat, grams: Int) {
   claim @has_room(i, j, grams)
     == fits(@made, (a, b) => given.room(a, b), @firms[i], @firms[j], grams)
 
+  // The copy keeps each pair once, which is enough since a talk takes room both ways.
   prove room_taken(@made, @firms[i], @firms[j]) == room_taken(@made, @firms[j], @firms[i])
 }
 
@@ -81,6 +82,8 @@ proof fn Book.matches_agree(self, i: Int, j: Int, via: Seat?) {
   )
 
   (near, far, grams) = (@entries[i].seat, @entries[j].seat, @entries[i].interest.grams)
+
+  // They can only differ in the room on a leg.
   if via is some(middle) {
     @rooms_agree(near, middle, grams)
     @rooms_agree(middle, far, grams)
@@ -107,6 +110,7 @@ proof fn Book.misses_no_match(self) {
     @matches_agree(i, j, none)
   }
 
+  // The same goes for each go-between.
   prove every k in 0..given.go_betweens.size {
     every i in 0..given.waiting.size {
       every j in 0..given.waiting.size {
