@@ -4,7 +4,7 @@
 - **Does a deal ever stop counting?** SPEC.md has no settlement, so an agreed deal counts against both firms' limits for good, and a purchase doesn't offset a sale. A firm makes more room by raising its limit.
 - **What is "the full amount" when the two interests differ?** It's taken to be the smaller one. A talk is never trimmed to fit a limit, since its size would give that limit away. So a small direct talk comes before a larger one through a go-between.
 - **What if a firm lowers a limit during a talk?** Refusing, or ending only the talks that no longer fit, would tell the firm who it was talking to. So every talk in which it's buying or selling ends. A limit can't go below what's already been dealt.
-- **How much may a firm infer?** It's never told a name, but it knows its own limits. If it has room with only one firm, or a talk starts just as it raises a limit, it can guess who it would deal with directly. By trying different amounts, it can also estimate that firm's limit on it. Nothing prevents either.
+- **How much may a firm infer?** It's never told a name, but it knows its own limits. If it has room with only one firm, or a talk starts just as it raises a limit, it can guess who it would deal with directly. By trying different amounts, it can also estimate that firm's limit on it. And since direct talks come first, a dealer whose large interest meets a small counterpart, and a larger one straight afterward, can guess that the second has a go-between. Nothing prevents any of this.
 - **Is a go-between paid, or asked each time?** Neither. Both of its deals are at the same price, and it hears nothing until they're made.
 
 ## Rules that must always hold
