@@ -130,7 +130,7 @@ fn Market.end_call(edit self, firm: Firm) {
 
 pub fn Market.take_notices(edit self, firm: Firm) -> List<Notice> {
   claim if (old @desks).is_on_line(firm) { bugs.found never called }
-  claim @desks.has_calls_of(old @desks)
+  claim @desks.has_calls_of(old @desks) and identical(@ledger, old @ledger)
 
   @desks.take_notices(firm)
 }

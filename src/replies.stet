@@ -1,5 +1,6 @@
 // Carries out a request, and words its reply.
 import ./bugs
+import ./ledger { Ledger }
 import ./market { Market }
 import ./notices
 import ./requests { Command, Query }
@@ -8,6 +9,8 @@ import ./terms { Firm }
 const deals_per_page = 1_000
 
 pub fn answer(market: Market, firm: Firm, others: [Firm], query: Query) -> Text {
+  claim before Ledger.deals_after(_, owner, _, _) { owner == firm }
+
   match query {
     :limits => listing(others.map(other => {
       line = market.ledger.line(firm, other)
@@ -28,6 +31,19 @@ pub fn carry_out(edit market: Market, firm: Firm, command: Command, now: Moment)
   }
 
   claim market.ledger.extends((old market).ledger)
+
+  // A command that's confirmed was carried out for its sender, by the method that proves its rule.
+  claim if succeeds {
+    match command {
+      :set_limit(other, limit) => Market.set_limit(_, firm, other, limit) returned _
+      :set_go_between(is_willing) => Market.set_go_between(_, firm, is_willing) returned _
+      :add_interest(side, grams) => Market.add_interest(_, firm, side, grams) returned _
+      :withdraw(interest) => Market.withdraw(_, firm, interest) returned _
+      :leave(talk) => Market.leave(_, firm, talk) returned _
+      :offer(talk, price) => Market.offer(_, firm, talk, price) returned _
+      :accept(talk, price) => Market.accept(_, firm, talk, price, now) returned _
+    }
+  }
 
   // A firm becomes willing to stand between others only by saying so itself.
   claim if succeeds {
