@@ -166,6 +166,9 @@ pub fn Market.set_limit(edit self, firm: Firm, other: Firm, limit: Total) {
 
     talks = @ledger.talks_of(firm) + with_other
     prove if @is_valid() { @can_end(talks) }
+
+    // These include every talk that holds room between the two firms.
+    prove @ledger.lists(talks, talk => talk.has_dealer(firm) or talk.links(firm, other))
     @end_talks(talks, ended_by: firm)
     prove if old @is_valid() { not @ledger.has_link(firm, other) }
   }
