@@ -64,3 +64,7 @@ class Dealer:
     def listing(self, request):
         count = int(self.ask(request).split()[1])
         return [self.read() for _ in range(count)]
+
+    def hang_up(self):
+        self.lines.close()
+        self.socket.close()

@@ -1,0 +1,39 @@
+#!/usr/bin/env python3
+"""Once the relay's memory is full, a dealer can still sign in, check its book and get out."""
+import os
+import threading
+from concurrent.futures import ThreadPoolExecutor
+
+from relay import Dealer, running
+
+os.environ["STET_MEMORY"] = "32M"
+FILLERS = [f"{i}-".ljust(32, "x") for i in range(1000)]
+is_full = threading.Event()
+
+
+def set_limits(firm):
+    """Sets a limit on every other filler, unless the relay has no room for one."""
+    if is_full.is_set():
+        return
+    dealer = Dealer(firm)
+    others = [other for other in FILLERS if other != firm]
+    dealer.send(f"LIMIT {other} 5" for other in others)
+    for _ in others:
+        if (line := dealer.read()) != "OK":
+            assert line == "* BYE down", line
+            is_full.set()
+            break
+    dealer.hang_up()
+
+
+with running(["ann", "bob"] + FILLERS):
+    ann, bob = Dealer("ann"), Dealer("bob")
+    assert ann.ask("LIMIT bob 5") == bob.ask("LIMIT ann 5") == "OK"
+    with ThreadPoolExecutor(16) as pool:
+        list(pool.map(set_limits, FILLERS))
+    assert is_full.is_set()
+
+    latecomers = [Dealer(firm) for firm in FILLERS[-20:]]
+    assert all(dealer.listing("DEALS") == [] for dealer in latecomers)
+    assert ann.ask("LIMIT bob 0") == "OK"
+    assert "bob 0 0" in Dealer("ann").listing("LIMITS")
