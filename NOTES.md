@@ -26,6 +26,7 @@
 - A dealer isn't told why a talk ended, whether it had a go-between, or how much room its talks hold with any one firm.
 - When several talks end at once, a dealer hears of them in the order of its own talk numbers. When several start at once, they're numbered and told in the order of its own interests.
 - A firm has one call at a time, and a new one replaces the old. The numbers of interests and talks start again with each call, and a firm's deal numbers never do.
+- When the disk or memory is full, a request that would add data ends the call with `BYE down`. Dealers can still sign in, and list their limits and deals.
 - A restart ends every call, and so every interest and talk.
 - A caller is cut off for 30 seconds of silence before signing in, a line of over 512 bytes, or falling 10,000 notices behind.
 - Limits and deals belong to a firm's name, so they're still there if the name is removed from TOKENS and later put back.

@@ -86,7 +86,11 @@ fn sign_in(edit connection: listener.Connection, members: Members) -> Firm? {
 }
 
 fn serve_dealer(edit connection: listener.Connection, caller: Caller, others: [Firm]) {
-  database.change(rules.no_caller(), (market, _) => market.dial_in(caller))
+  database.change(rules.no_caller(), (market, tx) => {
+    tx.allow_when_full()  // A dealer who was cut off has to be able to check its deals.
+    market.dial_in(caller)
+  })
+
   connection.send("OK {caller.firm}\n")
   loop {
     send_notices(edit connection, caller)
