@@ -69,6 +69,13 @@ test "a caller who doesn't sign in is cut off, and the lines after that aren't r
   })
 }
 
+test "a token may be a phrase" {
+  phrase = "a long  phrase with spaces in it"
+  scenarios.run(main, settings: ["--listen", "127.0.0.1:8090", "TOKENS=ann:{phrase}"], () => {
+    expect send("ann", "LOGIN {phrase}") == ["OK ann"]
+  })
+}
+
 test "a firm's new call replaces its old one" {
   with_dealers(() => {
     expect send("second", "LOGIN {token_of("ann")}") == ["OK ann"]
