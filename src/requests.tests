@@ -27,3 +27,10 @@ test "any line is either read or refused as malformed" (rest: List<u8>) {
   _ = parse_login(line)
   _ = parse(line, ["bob"]) catch reason { expect reason is :unknown | :bad | :no_firm }
 }
+
+// TOKENS refuses a token that's empty or has whitespace around it, and takes any other.
+test "a LOGIN carries any token as it is" (parts: List<Text>) {
+  token = parts.join(each("", " ", "\t "))
+  if token.is_empty() or token != token.trim() { return }
+  expect parse_login("LOGIN {token}") == token
+}
