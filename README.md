@@ -8,7 +8,7 @@ A broker's relay for gold dealers. Each firm sets a private limit on every other
     export TOKENS=ann:ann-secret-0123456789,bob:bob-secret-0123456789,cy:cy-secret-0123456789
     tmp/main --listen 127.0.0.1:7000 --data data
 
-TOKENS lists the firms. A name is 1 to 32 of `a-z`, `0-9` and `-`, and a real token should be 16 random bytes or more. Limits and deals are saved in the data folder. On a network, add `--cert FILE --key FILE` to speak TLS.
+TOKENS lists the firms. A name is 1 to 32 of `a-z`, `0-9` and `-`, and a real token should be 16 random bytes or more, and has to fit on a line of 512 bytes. Limits and deals are saved in the data folder. On a network, add `--cert FILE --key FILE` to speak TLS.
 
 Dealers send lines of text over TCP. Here Ann and Bob have no limits on each other, so Cy stands between them. The plain `OK` replies are left out.
 
@@ -39,7 +39,7 @@ Each request gets `OK …` or `ERR word`, and src/refusal.stet explains the word
 
 | Request | What it does |
 |-|-|
-| `LOGIN token` | Signs in. Any other first line gets `ERR login`, or `ERR later` after too many wrong tokens, and ends the call. |
+| `LOGIN token` | Signs in. The token is the rest of the line. Any other first line gets `ERR login`, or `ERR later` after too many wrong tokens, and ends the call. |
 | `LIMIT firm grams` | Sets your limit on a firm, which starts at 0. **Lowering any limit ends all of your talks.** |
 | `LIMITS` | Lists `firm limit dealt` for every other firm. |
 | `BETWEEN ON`, `BETWEEN OFF` | Says whether you'll stand between others during this call. |

@@ -15,10 +15,11 @@ pub type Command =
   | offer(talk: Int, price: Price)
   | accept(talk: Int, price: Price)
 
-// Returns the token, if the line is a LOGIN.
+// Returns the token, if the line is a LOGIN. It's the rest of the line, since it may hold spaces.
 pub fn parse_login(line: [u8]) -> Text? {
-  ["LOGIN", token] = (try line.utf8()).words().list() else return none
-  token
+  text = try line.utf8()
+  ["LOGIN", _, ..] = text.words().list() else return none
+  text.trim().trim_prefix("LOGIN").trim()
 }
 
 // `others` is every firm but the one that sent the line.
