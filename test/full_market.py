@@ -3,7 +3,7 @@
 
 Every firm is a willing go-between and has all the interests it may. The buyers trade only with each
 other, and so do the sellers, so each search tries everything and finds nothing. Then one firm opens
-its limits to both camps. Set CAMP_SIZE to time a larger market.
+its limits to both camps. Set CAMP_SIZE to time a market of another size.
 """
 import os
 import time
@@ -11,7 +11,7 @@ from concurrent.futures import ThreadPoolExecutor
 
 from relay import Dealer, running
 
-CAMP_SIZE = int(os.environ.get("CAMP_SIZE", 26))
+CAMP_SIZE = int(os.environ.get("CAMP_SIZE", 100))
 INTERESTS = 20
 GRAMS = 10**12 // INTERESTS
 BUYERS = [f"buyer-{i}".ljust(32, "x") for i in range(CAMP_SIZE)]
