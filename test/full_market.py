@@ -7,9 +7,8 @@ its limits to both camps. Set CAMP_SIZE to time a market of another size.
 """
 import os
 import time
-from concurrent.futures import ThreadPoolExecutor
 
-from relay import Dealer, running
+from relay import Dealer, everyone, run_all, running
 
 CAMP_SIZE = int(os.environ.get("CAMP_SIZE", 100))
 INTERESTS = 20
@@ -22,17 +21,6 @@ def timed(what, action):
     began = time.monotonic()
     action()
     print(f"{what}: {(time.monotonic() - began) * 1000:.0f} ms", flush=True)
-
-
-def everyone(dealers, action):
-    with ThreadPoolExecutor(len(dealers)) as pool:
-        list(pool.map(action, dealers))
-
-
-def run_all(dealer, requests):
-    dealer.send(requests)
-    for request in requests:
-        assert dealer.reply().startswith("OK"), request
 
 
 def set_limits(dealer):

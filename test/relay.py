@@ -3,6 +3,7 @@ import contextlib
 import os
 import socket
 import subprocess
+from concurrent.futures import ThreadPoolExecutor
 
 PORT = int(os.environ["PORT"])
 
@@ -22,12 +23,23 @@ def running(firms, *flags):
     )
     try:
         assert server.stdout.readline().startswith(b"listening"), "the relay didn't start"
-        yield
+        yield server
         server.terminate()
         assert server.wait(20) == 0, "the relay didn't stop cleanly"
     finally:
         server.kill()
         server.wait()
+
+
+def everyone(dealers, action):
+    with ThreadPoolExecutor(len(dealers)) as pool:
+        list(pool.map(action, dealers))
+
+
+def run_all(dealer, requests):
+    dealer.send(requests)
+    for request in requests:
+        assert dealer.reply().startswith("OK"), request
 
 
 class Dealer:
