@@ -111,7 +111,8 @@ pub fn Ledger.line(self, firm: Firm, other: Firm) -> Line { @lines.get((firm, ot
 pub fn Ledger.room(self, a: Firm, b: Firm) -> Int {
   claim if @is_sound() { result == @true_room(a, b) }
 
-  min(@unused(a, b), @unused(b, a))
+  if @line(a, b).limit == 0 { return 0 }  // This saves three lookups for each pair of strangers.
+  max(0, min(@unused(a, b), @unused(b, a)))
 }
 
 fn Ledger.unused(self, firm: Firm, other: Firm) -> Int {

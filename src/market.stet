@@ -14,7 +14,8 @@ import ./ledger { Ledger }
 import ./matching
 import ./notices { Notice }
 import ./refusal { Refusal }
-import ./talks { are_distinct, filter_keeps_distinct, Party, Talk }
+import ./shortlist
+import ./talks { are_distinct, filter_keeps_distinct, firms_in, Party, Talk }
 import ./terms { Firm, Grams, Interest, Price, Side, Total }
 
 const max_interests = 20  // For each firm, counting those that are in talks.
@@ -27,7 +28,8 @@ WaitingIndexes is store.Indexes<Int, Interest> {
 }
 
 // market_rules.stet says what's true between changes. Nothing that's waiting then could be
-// introduced, so each method that adds an interest or makes room ends with `introduce_waiting`.
+// introduced, so each method that adds an interest or makes room ends with `introduce_waiting`, and
+// tells it which dealers that could help.
 pub type Market {
   pub readonly ledger: Ledger = Ledger(),
   pub readonly desks: Desks = Desks(),
@@ -125,7 +127,7 @@ fn Market.end_call(edit self, firm: Firm) {
   @remove_waiting(firm)
   @desks.close(firm)
   prove if old @is_valid() { @is_valid() }
-  @introduce_waiting()
+  @introduce_waiting(firms_in(talks))
 }
 
 pub fn Market.take_notices(edit self, firm: Firm) -> List<Notice> {
@@ -157,6 +159,7 @@ pub fn Market.set_limit(edit self, firm: Firm, other: Firm, limit: Total) {
     }
   }
 
+  var dealers = Set.of([firm, other])
   if limit < @ledger.line(firm, other).limit {
     through = @ledger.talks_through(firm)
     with_other = through.filter(talk => talk.has_dealer(other))
@@ -171,10 +174,11 @@ pub fn Market.set_limit(edit self, firm: Firm, other: Firm, limit: Total) {
     prove @ledger.lists(talks, talk => talk.has_dealer(firm) or talk.links(firm, other))
     @end_talks(talks, ended_by: firm)
     prove if old @is_valid() { not @ledger.has_link(firm, other) }
+    dealers = firms_in(talks)
   }
 
   @ledger.set_limit(firm, other, limit)
-  @introduce_waiting()
+  @introduce_waiting(dealers)
 }
 
 pub fn Market.set_go_between(edit self, firm: Firm, is_willing: Bool) {
@@ -186,14 +190,21 @@ pub fn Market.set_go_between(edit self, firm: Firm, is_willing: Bool) {
   claim if old @is_valid() and (old @desks).is_on_line(firm) { bugs.found never called }
   claim @ledger.has_records_of(old @ledger)
 
-  if not is_willing { @end_talks(@ledger.talks_through(firm), ended_by: firm) }
+  talks = @ledger.talks_through(firm)
+  dealers = if is_willing { @neighbors_of(firm) } else { firms_in(talks) }
+  if not is_willing { @end_talks(talks, ended_by: firm) }
   prove if old @is_valid() and not is_willing {
     every id: Int { @ledger.talks.row(id)?.via != firm }
   }
 
   @desks.set_go_between(firm, is_willing)
   prove if old @is_valid() { @is_valid() }
-  @introduce_waiting()
+  @introduce_waiting(dealers)
+}
+
+// The firms with a waiting interest that would fit in their room with this one.
+fn Market.neighbors_of(self, firm: Firm) -> Set<Firm> {
+  Set.of(@all_waiting().filter(it => it.grams <= @ledger.room(it.firm, firm)).map(it => it.firm))
 }
 
 // ## Interests
@@ -265,7 +276,7 @@ pub fn Market.add_interest(edit self, firm: Firm, side: Side, grams: Grams) -> I
   @counters.put("serial", serial)
   number = @desks.next_number(firm)
   @wait(Interest { serial, firm, number, side, grams })
-  @introduce_waiting()
+  @introduce_waiting(Set.of([firm]))
   number
 }
 
@@ -297,12 +308,13 @@ pub fn Market.withdraw(edit self, firm: Firm, number: Int) {
   interest = @waiting_of(firm).first_where(it => it.number == number) else fail Refusal.no_interest
   @waiting.remove(interest.serial)
   prove if old @is_valid() { @is_valid() }
-  @introduce_waiting()
+  @introduce_waiting(firms_in(its_talks))
 }
 
 // ## Talks
 
-fn Market.introduce_waiting(edit self) {
+// Any two waiting interests that could meet have to include one of these dealers'.
+fn Market.introduce_waiting(edit self, dealers: Set<Firm>) {
   // As each talk opens, it has its room. If it has a go-between, that firm is willing, and no two
   // waiting interests could meet directly.
   claim before Market.open_talk(market, next, _, _) {
@@ -316,7 +328,8 @@ fn Market.introduce_waiting(edit self) {
   claim if old @is_valid() { @has_ended(old self, _ => false) }
 
   spec was = self
-  (waiting, willing) = (@all_waiting(), @desks.go_betweens())
+  willing = @desks.go_betweens()
+  waiting = shortlist.around(dealers, @all_waiting(), willing, (a, b) => @ledger.room(a, b))
   made = matching.search(waiting, willing, (a, b) => @ledger.room(a, b))
   prove if was.is_valid() {
     was.gave(waiting, willing) and introductions.has_distinct_serials(waiting)
@@ -458,8 +471,9 @@ pub fn Market.leave(edit self, firm: Firm, number: Int) {
   claim if old @is_valid() { bugs.found never called }
   claim @ledger.has_records_of(old @ledger)
 
-  @end_talks([@find_talk(firm, number)], ended_by: firm)
-  @introduce_waiting()
+  talks = [@find_talk(firm, number)]
+  @end_talks(talks, ended_by: firm)
+  @introduce_waiting(firms_in(talks))
 }
 
 pub fn Market.overdue_talks(self, now: MonotonicTime) -> List<Talk> {
@@ -481,8 +495,9 @@ pub fn Market.end_overdue_talks(edit self, now: MonotonicTime) {
   claim if old @is_valid() { bugs.found never called }
   claim @ledger.has_records_of(old @ledger)
 
-  @end_talks(@overdue_talks(now), ended_by: none)
-  @introduce_waiting()
+  talks = @overdue_talks(now)
+  @end_talks(talks, ended_by: none)
+  @introduce_waiting(firms_in(talks))
 }
 
 // Each dealer is told in the order of its own talk numbers. The order of `talks` could show which
@@ -638,7 +653,7 @@ pub fn Market.accept(edit self, firm: Firm, number: Int, price: Price, now: Mome
 
   @wait_with_rest(talk.buyer.interest, talk.grams)
   @wait_with_rest(talk.seller.interest, talk.grams)
-  @introduce_waiting()
+  @introduce_waiting(firms_in([talk]))
 }
 
 // What's left of the larger interest waits again, and keeps its place.

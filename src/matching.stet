@@ -9,7 +9,7 @@ import ./bugs
 import ./introductions {
   are_fair, can_meet, fits, has_distinct_serials, has_match, Introduction, is_taken, room_taken,
 }
-import ./terms { Firm, Interest }
+import ./terms { Firm, Interest, Side }
 
 // Returns every introduction that can be made. `waiting` is oldest first, and `room` says how many
 // more grams two firms will both trade with each other.
@@ -47,6 +47,8 @@ data Entry { interest: Interest, seat: Seat, is_waiting: Bool = true }
 type Book {
   firms: List<Firm>,  // The name of each seat.
   entries: List<Entry>,
+  buys: List<Size>,  // The positions of the entries on each side, oldest first.
+  sells: List<Size>,
   go_betweens: List<Seat>,
   rooms: List<List<Int>>,  // The room between two seats is under the higher, and then the lower.
   made: List<Introduction> = [],
@@ -74,6 +76,7 @@ fn Book.of(waiting: [Interest], willing: [Firm], room: pure fn(Firm, Firm) -> In
     entries.push(Entry { interest, seat: seats.get_or_insert(interest.firm, seats.size) })
   }
 
+  dealers = seats.size  // Any later seat is only a go-between, and two of those never deal.
   var go_betweens = List<Seat>()
   for done, firm in willing {
     invariant numbers_its_keys(seats) and go_betweens.size == done
@@ -84,10 +87,23 @@ fn Book.of(waiting: [Interest], willing: [Firm], room: pure fn(Firm, Firm) -> In
   }
 
   firms = seats.keys()
-  rooms =
-    List.filled_by(firms.size, high => List.filled_by(high, low => room(firms[high], firms[low])))
+  rooms = List.filled_by(firms.size, high => {
+    List.filled_by(high, low => if low < dealers { room(firms[high], firms[low]) } else { 0 })
+  })
+
   spec given = Given { waiting, go_betweens: willing, firms, rooms }
-  Book { firms, entries, go_betweens, rooms, given: proof_only(given) }
+  (buys, sells) = (positions_of(waiting, :buy), positions_of(waiting, :sell))
+  Book { firms, entries, buys, sells, go_betweens, rooms, given: proof_only(given) }
+}
+
+fn positions_of(waiting: [Interest], side: Side) -> List<Size> {
+  List<Size>.filled_by(waiting.size, at => at).filter(at => waiting[at].side == side)
+}
+
+// The position of the oldest entry that could take all of `smaller`, and is in reach.
+fn Book.find_larger(self, smaller: Entry, is_in_reach: pure fn(Seat) -> Bool) -> Size? {
+  others = if smaller.interest.side is :buy { @sells[..] } else { @buys[..] }
+  others.first_where(at => is_in_reach(@entries[at].seat) and can_fill(@entries[at], smaller))
 }
 
 // A firm has no room with itself.
@@ -138,9 +154,8 @@ fn Book.introduce_directly(edit self) {
     }
 
     smaller = @entries[turn]
-    larger = @entries.find_where(entry => {
-      can_fill(entry, smaller) and smaller.interest.grams <= @room(smaller.seat, entry.seat)
-    }) else continue
+    larger = @find_larger(smaller, seat => smaller.interest.grams <= @room(smaller.seat, seat))
+      else continue
 
     @introduce(turn, larger, via: none)
   }
@@ -180,11 +195,11 @@ fn Book.find_bridge(self, smaller: Entry) -> (Size, Seat)? {
     }
   }
 
-  if not smaller.is_waiting { return none }
+  if @find_larger(smaller, _ => true) is none { return none }
   grams = smaller.interest.grams
   nearby = @go_betweens.filter(via => grams <= @room(smaller.seat, via))
   is_in_reach = List.filled_by(@firms.size, seat => nearby.any(via => grams <= @room(via, seat)))
-  larger = try @entries.find_where(entry => is_in_reach[entry.seat] and can_fill(entry, smaller))
+  larger = try @find_larger(smaller, seat => is_in_reach[seat])
 
   far_seat = @entries[larger].seat
   widest = nearby.max_by(via => min(@room(smaller.seat, via), @room(via, far_seat)))

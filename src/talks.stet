@@ -73,6 +73,16 @@ pub spec fn Talk.links(self, a: Firm, b: Firm) -> Bool {
   }
 }
 
+// Every firm that buys, sells or stands between in any of these.
+pub fn firms_in(talks: [Talk]) -> Set<Firm> {
+  var firms = Set<Firm>()
+  for talk in talks {
+    talk.for_each_leg(leg => firms.extend([leg.buyer, leg.seller]))
+  }
+
+  firms
+}
+
 pub spec fn are_distinct(talks: [Talk]) -> Bool {
   every i, talk in talks {
     every j in 0..i { talks[j].id() != talk.id() }
