@@ -134,6 +134,10 @@ pub fn Ledger.set_limit(edit self, firm: Firm, other: Firm, limit: Total) {
   claim if old @is_sound() { @is_sound() }
   claim if succeeds { @limit(firm, other) == limit }
   claim @lines.differs_only_at(old @lines, (firm, other))
+  claim every a: Firm, b: Firm {
+    @true_room(a, b) <= old @true_room(a, b)
+      or (limit > old @limit(firm, other) and ((a, b) == (firm, other) or (b, a) == (firm, other)))
+  }
 
   proof @talks_add_up(firm, other)
   line = @line(firm, other)
@@ -231,6 +235,9 @@ pub fn Ledger.close_talk(edit self, id: Int) -> Talk {
   claim @has_records_of(old self)
   claim identical((old @talks).row(id), some(result)) and @talks.row(id) is none
   claim @talks.differs_only_at(old @talks, id)
+  claim every a: Firm, b: Firm {
+    @true_room(a, b) == old @true_room(a, b) + if result.links(a, b) { result.grams } else { 0 }
+  }
 
   talk = @talk(id)
   prove every a: Firm, b: Firm {
@@ -327,6 +334,7 @@ pub fn Ledger.accept(
   claim if old @has_valid_deal_numbers() { @has_valid_deal_numbers() }
   claim if old @is_sound() { @is_sound() }
   claim @has_limits_of(old self) and @extends(old self)
+  claim every a: Firm, b: Firm { @true_room(a, b) == old @true_room(a, b) }
   claim if succeeds {
     @talks.row(id) is none and @talks.differs_only_at(old @talks, id)
   }

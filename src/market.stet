@@ -15,7 +15,7 @@ import ./matching
 import ./notices { Notice }
 import ./refusal { Refusal }
 import ./shortlist
-import ./talks { are_distinct, filter_keeps_distinct, firms_in, Party, Talk }
+import ./talks { are_distinct, filter_keeps_distinct, Party, Talk }
 import ./terms { Firm, Grams, Interest, Price, Side, Total }
 
 const max_interests = 20  // For each firm, counting those that are in talks.
@@ -83,7 +83,8 @@ pub fn Market.dial_in(edit self, caller: Caller) {
     @desks.is_willing(firm) == (firm != caller.firm and (old @desks).is_willing(firm))
   }
 
-  claim if old @is_valid() { @is_valid() and @is_settled() }
+  claim if old @is_valid() { @is_valid() }
+  claim if old @is_valid() and old @is_settled() { @is_settled() }
   claim if old @is_valid() { bugs.found never called }
   claim @ledger.has_records_of(old @ledger)
 
@@ -115,19 +116,24 @@ fn Market.end_call(edit self, firm: Firm) {
     @has_ended(old self, talk => talk.involves(firm)) and not @ledger.involves(firm)
   }
 
-  claim if old @is_valid() { @is_valid() and @is_settled() }
+  claim if old @is_valid() { @is_valid() }
+  claim if old @is_valid() and old @is_settled() { @is_settled() }
   claim if old @is_valid() { bugs.found never called }
   claim @ledger.has_records_of(old @ledger)
   claim not @desks.is_on_line(firm)
 
   talks = @ledger.talks_of(firm) + @ledger.talks_through(firm)
   prove if @is_valid() { @can_end(talks) }
-  @end_talks(talks, ended_by: firm)
+  dealers = @end_talks(talks, ended_by: firm)
   prove if old @is_valid() { not @ledger.involves(firm) }
   @remove_waiting(firm)
   @desks.close(firm)
   prove if old @is_valid() { @is_valid() }
-  @introduce_waiting(firms_in(talks))
+  prove if old @is_valid() and old @is_settled() { @is_settled_but_for(dealers) } by {
+    @others_stay_settled(old self, dealers)
+  }
+
+  @introduce_waiting(dealers)
 }
 
 pub fn Market.take_notices(edit self, firm: Firm) -> List<Notice> {
@@ -149,7 +155,8 @@ pub fn Market.set_limit(edit self, firm: Firm, other: Firm, limit: Total) {
     @has_ended(old self, talk => is_lower and (talk.has_dealer(firm) or talk.links(firm, other)))
   }
 
-  claim if old @is_valid() and succeeds { @is_valid() and @is_settled() }
+  claim if old @is_valid() and succeeds { @is_valid() }
+  claim if old @is_valid() and old @is_settled() and succeeds { @is_settled() }
   claim if old @is_valid() { bugs.found never called }
   claim @ledger.extends(old @ledger)
   claim if succeeds {
@@ -172,12 +179,15 @@ pub fn Market.set_limit(edit self, firm: Firm, other: Firm, limit: Total) {
 
     // These include every talk that holds room between the two firms.
     prove @ledger.lists(talks, talk => talk.has_dealer(firm) or talk.links(firm, other))
-    @end_talks(talks, ended_by: firm)
+    dealers = @end_talks(talks, ended_by: firm)
     prove if old @is_valid() { not @ledger.has_link(firm, other) }
-    dealers = firms_in(talks)
   }
 
   @ledger.set_limit(firm, other, limit)
+  prove if old @is_valid() and old @is_settled() { @is_settled_but_for(dealers) } by {
+    @others_stay_settled(old self, dealers)
+  }
+
   @introduce_waiting(dealers)
 }
 
@@ -186,24 +196,40 @@ pub fn Market.set_go_between(edit self, firm: Firm, is_willing: Bool) {
     @has_ended(old self, talk => not is_willing and talk.via == firm)
   }
 
-  claim if old @is_valid() { @is_valid() and @is_settled() }
+  claim if old @is_valid() { @is_valid() }
+  claim if old @is_valid() and old @is_settled() { @is_settled() }
   claim if old @is_valid() and (old @desks).is_on_line(firm) { bugs.found never called }
   claim @ledger.has_records_of(old @ledger)
 
-  talks = @ledger.talks_through(firm)
-  dealers = if is_willing { @neighbors_of(firm) } else { firms_in(talks) }
-  if not is_willing { @end_talks(talks, ended_by: firm) }
+  dealers = if is_willing {
+    @neighbors_of(firm)
+  } else {
+    @end_talks(@ledger.talks_through(firm), ended_by: firm)
+  }
+
   prove if old @is_valid() and not is_willing {
     every id: Int { @ledger.talks.row(id)?.via != firm }
   }
 
   @desks.set_go_between(firm, is_willing)
   prove if old @is_valid() { @is_valid() }
+  prove if old @is_valid() and old @is_settled() { @is_settled_but_for(dealers) } by {
+    if not is_willing { @others_stay_settled(old self, dealers) }
+  }
+
   @introduce_waiting(dealers)
 }
 
 // The firms with a waiting interest that would fit in their room with this one.
 fn Market.neighbors_of(self, firm: Firm) -> Set<Firm> {
+  claim if @ledger.is_sound() {
+    every serial: Int {
+      if @waiting.row(serial) is some(it) and @ledger.has_room(it.firm, firm, it.grams) {
+        result.has(it.firm)
+      }
+    }
+  }
+
   Set.of(@all_waiting().filter(it => it.grams <= @ledger.room(it.firm, firm)).map(it => it.firm))
 }
 
@@ -212,6 +238,15 @@ fn Market.neighbors_of(self, firm: Firm) -> Set<Firm> {
 // The oldest is first.
 fn Market.all_waiting(self) -> List<Interest> {
   claim if @has_valid_waiting() { introductions.has_distinct_serials(result) }
+  claim if @has_valid_waiting() {
+    every interest in result { @is_waiting(interest) }
+  }
+
+  claim every serial: Int {
+    if @waiting.row(serial) is some(row) {
+      any it in result { identical(it, row) }
+    }
+  }
 
   spec entries = @waiting.entries()
   all = @waiting.all().values()
@@ -250,6 +285,10 @@ fn Market.remove_waiting(edit self, firm: Firm) {
     @is_valid() and every serial: Int { @waiting.row(serial)?.firm != firm }
   }
 
+  claim every serial: Int {
+    @waiting.row(serial) is none or identical(@waiting.row(serial), (old @waiting).row(serial))
+  }
+
   for interest in @waiting_of(firm) { @waiting.remove(interest.serial) }
 }
 
@@ -266,7 +305,8 @@ pub fn Market.add_interest(edit self, firm: Firm, side: Side, grams: Grams) -> I
   }
 
   claim if old @is_valid() and succeeds { @has_ended(old self, _ => false) }
-  claim if old @is_valid() and succeeds { @is_valid() and @is_settled() }
+  claim if old @is_valid() and succeeds { @is_valid() }
+  claim if old @is_valid() and old @is_settled() and succeeds { @is_settled() }
   claim if old @is_valid() and (old @desks).is_on_line(firm) { bugs.found never called }
   claim @ledger.has_records_of(old @ledger)
 
@@ -276,7 +316,12 @@ pub fn Market.add_interest(edit self, firm: Firm, side: Side, grams: Grams) -> I
   @counters.put("serial", serial)
   number = @desks.next_number(firm)
   @wait(Interest { serial, firm, number, side, grams })
-  @introduce_waiting(Set.of([firm]))
+  dealers = Set.of([firm])
+  prove if old @is_valid() and old @is_settled() { @is_settled_but_for(dealers) } by {
+    @others_stay_settled(old self, dealers)
+  }
+
+  @introduce_waiting(dealers)
   number
 }
 
@@ -286,7 +331,8 @@ pub fn Market.withdraw(edit self, firm: Firm, number: Int) {
   }
 
   claim if old @is_valid() and succeeds { @has_ended(old self, talk => talk.is_for(firm, number)) }
-  claim if old @is_valid() and succeeds { @is_valid() and @is_settled() }
+  claim if old @is_valid() and succeeds { @is_valid() }
+  claim if old @is_valid() and old @is_settled() and succeeds { @is_settled() }
   claim if old @is_valid() { bugs.found never called }
   claim @ledger.has_records_of(old @ledger)
 
@@ -296,7 +342,7 @@ pub fn Market.withdraw(edit self, firm: Firm, number: Int) {
     filter_keeps_distinct(talks, talk => talk.party_of(firm).interest.number == number)
   }
 
-  @end_talks(its_talks, ended_by: firm)
+  dealers = @end_talks(its_talks, ended_by: firm)
   prove if old @is_valid() {
     @is_valid() and @has_ended(old self, talk => talk.is_for(firm, number))
   }
@@ -308,7 +354,11 @@ pub fn Market.withdraw(edit self, firm: Firm, number: Int) {
   interest = @waiting_of(firm).first_where(it => it.number == number) else fail Refusal.no_interest
   @waiting.remove(interest.serial)
   prove if old @is_valid() { @is_valid() }
-  @introduce_waiting(firms_in(its_talks))
+  prove if old @is_valid() and old @is_settled() { @is_settled_but_for(dealers) } by {
+    @others_stay_settled(old self, dealers)
+  }
+
+  @introduce_waiting(dealers)
 }
 
 // ## Talks
@@ -318,10 +368,15 @@ fn Market.introduce_waiting(edit self, dealers: Set<Firm>) {
   // As each talk opens, it has its room. If it has a go-between, that firm is willing, and no two
   // waiting interests could meet directly.
   claim before Market.open_talk(market, next, _, _) {
-    if old @is_valid() { market.is_valid() and market.may_open(next) }
+    if old @is_valid() {
+      market.is_valid()
+        and market.can_open(next)
+        and if old @is_settled_but_for(dealers) { next.via is none or not market.has_match(none) }
+    }
   }
 
-  claim if old @is_valid() { @is_valid() and @is_settled() }
+  claim if old @is_valid() { @is_valid() }
+  claim if old @is_valid() and old @is_settled_but_for(dealers) { @is_settled() }
   claim if old @is_valid() { bugs.found never called }
   claim @ledger.has_records_of(old @ledger)
   claim @desks.has_calls_of(old @desks)
@@ -329,7 +384,7 @@ fn Market.introduce_waiting(edit self, dealers: Set<Firm>) {
 
   spec was = self
   willing = @desks.go_betweens()
-  waiting = shortlist.around(dealers, @all_waiting(), willing, (a, b) => @ledger.room(a, b))
+  waiting = @shortlist(dealers, willing)
   made = matching.search(waiting, willing, (a, b) => @ledger.room(a, b))
   prove if was.is_valid() {
     was.gave(waiting, willing) and introductions.has_distinct_serials(waiting)
@@ -346,7 +401,10 @@ fn Market.introduce_waiting(edit self, dealers: Set<Firm>) {
     invariant if was.is_valid() { @is_valid() and @follows(was, made[..done]) }
     invariant if was.is_valid() { @has_opened(was, numbers) and @gave_out(was, numbers) }
 
-    prove if was.is_valid() { @may_open(introduction) } by {
+    prove if was.is_valid() {
+      @can_open(introduction)
+        and if was.is_settled_but_for(dealers) { introduction.via is none or not @has_match(none) }
+    } by {
       @fair_may_open(was, made[..done], introduction, waiting, willing)
     }
 
@@ -361,7 +419,20 @@ fn Market.introduce_waiting(edit self, dealers: Set<Firm>) {
     @open_talk(introduction, numbers, deadline)
   }
 
-  prove if was.is_valid() { @is_settled() } by { @matches_agree(was, made, waiting, willing) }
+  prove if was.is_valid() and was.is_settled_but_for(dealers) { @is_settled() } by {
+    @matches_agree(was, made, waiting, willing)
+  }
+}
+
+fn Market.shortlist(self, dealers: Set<Firm>, willing: [Firm]) -> List<Interest> {
+  proved require every firm: Firm { willing.has(firm) == @desks.is_willing(firm) }
+  claim if @is_valid() {
+    @gave(result, willing) and introductions.has_distinct_serials(result)
+  }
+
+  claim if @is_valid() and @is_settled_but_for(dealers) { @has_every_match_in(result) }
+
+  shortlist.around(dealers, @all_waiting(), willing, (a, b) => @ledger.room(a, b))
 }
 
 // Tells each dealer of its new talks, and returns their numbers under its interests' serials. It
@@ -409,9 +480,9 @@ fn Market.open_talk(
 ) {
   proved require numbers.has(introduction.smaller.serial)
     and numbers.has(introduction.larger.serial)
-  claim if old @is_valid() and old @may_open(introduction) { bugs.found never called }
+  claim if old @is_valid() and old @can_open(introduction) { bugs.found never called }
   claim if old @is_valid()
-      and old @may_open(introduction)
+      and old @can_open(introduction)
       and old @has_free_number(introduction.smaller, numbers)
       and old @has_free_number(introduction.larger, numbers) {
     @is_valid()
@@ -421,7 +492,7 @@ fn Market.open_talk(
     (old @ledger).talks.row(id) is none
       and @ledger.talks.differs_only_at((old @ledger).talks, id)
       and @ledger.talks.row(id) is some(talk)
-      and if old @may_open(introduction) {
+      and if old @can_open(introduction) {
         old @has_numbered(talk.buyer, numbers) and old @has_numbered(talk.seller, numbers)
       }
   }
@@ -467,13 +538,17 @@ pub fn Market.leave(edit self, firm: Firm, number: Int) {
     @has_ended(old self, talk => talk.is_known_as(firm, number)) and not @has_talk(firm, number)
   }
 
-  claim if old @is_valid() and succeeds { @is_valid() and @is_settled() }
+  claim if old @is_valid() and succeeds { @is_valid() }
+  claim if old @is_valid() and old @is_settled() and succeeds { @is_settled() }
   claim if old @is_valid() { bugs.found never called }
   claim @ledger.has_records_of(old @ledger)
 
-  talks = [@find_talk(firm, number)]
-  @end_talks(talks, ended_by: firm)
-  @introduce_waiting(firms_in(talks))
+  dealers = @end_talks([@find_talk(firm, number)], ended_by: firm)
+  prove if old @is_valid() and old @is_settled() { @is_settled_but_for(dealers) } by {
+    @others_stay_settled(old self, dealers)
+  }
+
+  @introduce_waiting(dealers)
 }
 
 pub fn Market.overdue_talks(self, now: MonotonicTime) -> List<Talk> {
@@ -491,18 +566,23 @@ pub fn Market.overdue_talks(self, now: MonotonicTime) -> List<Talk> {
 pub fn Market.end_overdue_talks(edit self, now: MonotonicTime) {
   claim if old @is_valid() { @has_ended(old self, talk => talk.deadline <= now) }
   claim @desks.has_calls_of(old @desks)
-  claim if old @is_valid() { @is_valid() and @is_settled() }
+  claim if old @is_valid() { @is_valid() }
+  claim if old @is_valid() and old @is_settled() { @is_settled() }
   claim if old @is_valid() { bugs.found never called }
   claim @ledger.has_records_of(old @ledger)
 
-  talks = @overdue_talks(now)
-  @end_talks(talks, ended_by: none)
-  @introduce_waiting(firms_in(talks))
+  dealers = @end_talks(@overdue_talks(now), ended_by: none)
+  prove if old @is_valid() and old @is_settled() { @is_settled_but_for(dealers) } by {
+    @others_stay_settled(old self, dealers)
+  }
+
+  @introduce_waiting(dealers)
 }
 
 // Each dealer is told in the order of its own talk numbers. The order of `talks` could show which
-// of them had a go-between, or whose interest is older.
-fn Market.end_talks(edit self, talks: [Talk], ended_by: Firm?) {
+// of them had a go-between, or whose interest is older. Returns the firms that have room back.
+fn Market.end_talks(edit self, talks: [Talk], ended_by: Firm?) -> Set<Firm> {
+  claim if old @can_end(talks) { @has_helped_only(old self, result) }
   claim every serial: Int {
     if (old @waiting).row(serial) is some(interest) {
       identical(@waiting.row(serial), some(interest))
@@ -528,7 +608,9 @@ fn Market.end_talks(edit self, talks: [Talk], ended_by: Firm?) {
     }
   }
 
+  var firms = Set<Firm>()
   for done, talk in talks {
+    invariant if old @can_end(talks) { @has_helped_only(old self, firms) }
     invariant every id: Int {
       if talks[..done].any(it => it.id() == id) {
         @ledger.talks.row(id) is none
@@ -540,6 +622,7 @@ fn Market.end_talks(edit self, talks: [Talk], ended_by: Firm?) {
     invariant if old @is_valid() { @is_valid() }
 
     @end_talk(talk.id(), ended_by)
+    firms.extend(talk.firms())
   }
 
   parties = talks.flat_map(talk => talk.parties()).sorted_by(it => it.talk_number)
@@ -554,12 +637,16 @@ fn Market.end_talks(edit self, talks: [Talk], ended_by: Firm?) {
 
     @desks.tell(party.interest.firm, :ended(party.talk_number))
   }
+
+  firms
 }
 
 // Both interests wait again, and can meet again only if it was their go-between who ended the talk.
 // The newer one has the record of that, so its list is never longer than the market was when it
 // arrived.
 fn Market.end_talk(edit self, id: Int, ended_by: Firm?) {
+  claim (old @ledger).talks.row(id) is some(talk)
+    and @has_helped_only(old self, Set.of(talk.firms()))
   claim if old @is_valid() { @is_valid() }
   claim if old @is_valid() and (old @ledger).talks.row(id) is not none { bugs.found never called }
   claim @ledger.has_records_of(old @ledger)
@@ -632,7 +719,8 @@ pub fn Market.accept(edit self, firm: Firm, number: Int, price: Price, now: Mome
     @has_ended(old self, talk => talk.is_known_as(firm, number))
   }
 
-  claim if old @is_valid() and succeeds { @is_valid() and @is_settled() }
+  claim if old @is_valid() and succeeds { @is_valid() }
+  claim if old @is_valid() and old @is_settled() and succeeds { @is_settled() }
   claim if old @is_valid() { bugs.found never called }
   claim @ledger.has_limits_of(old @ledger) and @ledger.extends(old @ledger)
 
@@ -653,7 +741,12 @@ pub fn Market.accept(edit self, firm: Firm, number: Int, price: Price, now: Mome
 
   @wait_with_rest(talk.buyer.interest, talk.grams)
   @wait_with_rest(talk.seller.interest, talk.grams)
-  @introduce_waiting(firms_in([talk]))
+  dealers = Set.of(talk.firms())
+  prove if old @is_valid() and old @is_settled() { @is_settled_but_for(dealers) } by {
+    @others_stay_settled(old self, dealers)
+  }
+
+  @introduce_waiting(dealers)
 }
 
 // What's left of the larger interest waits again, and keeps its place.

@@ -165,12 +165,41 @@ pub spec fn Market.is_settled(self) -> Bool {
   not @has_match(none) and every via: Firm { not @has_match(via) }
 }
 
-// A go-between is used only when nobody who is waiting could meet directly.
-spec fn Market.may_open(self, next: Introduction) -> Bool {
+// Any two waiting interests that could meet include one of these dealers'.
+pub spec fn Market.is_settled_but_for(self, dealers: Set<Firm>) -> Bool {
+  opaque
+  every i: Int, j: Int, via: Firm? {
+    if @waiting.row(i) is some(a) and @waiting.row(j) is some(b) and @can_meet(a, b, via) {
+      dealers.has(a.firm) or dealers.has(b.firm)
+    }
+  }
+}
+
+// Since `was`, only these firms have had an interest start to wait, or gained room with each other,
+// and no firm has become willing.
+spec fn Market.has_helped_only(self, was: Market, firms: Set<Firm>) -> Bool {
+  (every serial: Int {
+    if @waiting.row(serial) is some(it) and not firms.has(it.firm) {
+      identical(was.waiting.row(serial), some(it))
+    }
+  })
+    and (every a: Firm, b: Firm {
+      @ledger.true_room(a, b) <= was.ledger.true_room(a, b) or (firms.has(a) and firms.has(b))
+    })
+    and every firm: Firm {
+      if @desks.is_willing(firm) { was.desks.is_willing(firm) }
+    }
+}
+
+proof fn Market.others_stay_settled(self, was: Market, firms: Set<Firm>) {
+  require was.is_settled(), @has_helped_only(was, firms)
+  claim @is_settled_but_for(firms)
+}
+
+spec fn Market.can_open(self, next: Introduction) -> Bool {
   @is_waiting(next.smaller)
     and @is_waiting(next.larger)
     and @can_meet(next.smaller, next.larger, next.via)
-    and (next.via is none or not @has_match(none))
 }
 
 // Whether this is the market `was` once these introductions have been made.
@@ -223,15 +252,19 @@ spec fn Market.has_free_number(self, interest: Interest, numbers: Map<Int, Int>)
     and not @has_talk(interest.firm, number)
 }
 
-// Whether the search was given every waiting interest and every willing firm, and no others.
+// Whether the search was given only waiting interests, and exactly the willing firms.
 spec fn Market.gave(self, waiting: [Interest], willing: [Firm]) -> Bool {
   (every interest in waiting { @is_waiting(interest) })
-    and (every serial: Int {
-      if @waiting.row(serial) is some(row) {
-        any interest in waiting { identical(interest, row) }
-      }
-    })
     and every firm: Firm { willing.has(firm) == @desks.is_willing(firm) }
+}
+
+// Whether it has every waiting interest that could meet another.
+spec fn Market.has_every_match_in(self, waiting: [Interest]) -> Bool {
+  every i: Int, j: Int, via: Firm? {
+    if @waiting.row(i) is some(a) and @waiting.row(j) is some(b) and @can_meet(a, b, via) {
+      (any it in waiting { identical(it, a) }) and any it in waiting { identical(it, b) }
+    }
+  }
 }
 
 proof fn Market.matches_agree(
@@ -242,6 +275,7 @@ proof fn Market.matches_agree(
   willing: [Firm],
 ) {
   require was.is_valid(), was.gave(waiting, willing), @follows(was, made)
+  require was.has_every_match_in(waiting)
   claim if @has_match(none) {
     introductions.has_match(made, waiting, (a, b) => was.ledger.true_room(a, b), none)
   }
@@ -265,9 +299,10 @@ proof fn Market.fair_may_open(
 ) {
   require was.is_valid(), was.gave(waiting, willing), @follows(was, made)
   require next.may_follow(made, waiting, willing, (a, b) => was.ledger.true_room(a, b))
-  claim @may_open(next)
+  claim @can_open(next)
+  claim if was.has_every_match_in(waiting) { next.via is none or not @has_match(none) }
 
-  @matches_agree(was, made, waiting, willing)
+  if was.has_every_match_in(waiting) { @matches_agree(was, made, waiting, willing) }
 }
 
 proof fn Market.number_is_free(self, was: Market, numbers: Map<Int, Int>, interest: Interest) {

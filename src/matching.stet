@@ -60,8 +60,12 @@ fn Book.of(waiting: [Interest], willing: [Firm], room: pure fn(Firm, Firm) -> In
   claim result.is_well_formed() and result.made.is_empty()
   claim if has_distinct_serials(waiting) { result.is_faithful() }
   claim identical(result.given.waiting, waiting) and result.given.go_betweens == willing
-  claim every a in result.firms {
-    every b in result.firms { a == b or result.given.room(a, b) == room(a, b) }
+  claim every it in waiting {
+    every b in result.firms {
+      it.firm == b
+        or (result.given.room(it.firm, b) == room(it.firm, b)
+          and result.given.room(b, it.firm) == room(b, it.firm))
+    }
   }
 
   var seats = Map<Firm, Seat>(), entries = List<Entry>()
@@ -80,7 +84,10 @@ fn Book.of(waiting: [Interest], willing: [Firm], room: pure fn(Firm, Firm) -> In
   var go_betweens = List<Seat>()
   for done, firm in willing {
     invariant numbers_its_keys(seats) and go_betweens.size == done
-    invariant every entry in entries { seats.get(entry.interest.firm) == entry.seat }
+    invariant every entry in entries {
+      seats.get(entry.interest.firm) == entry.seat and entry.seat < dealers
+    }
+
     invariant every i, seat in go_betweens { seats.get(willing[i]) == seat }
 
     go_betweens.push(seats.get_or_insert(firm, seats.size))
@@ -97,11 +104,13 @@ fn Book.of(waiting: [Interest], willing: [Firm], room: pure fn(Firm, Firm) -> In
 }
 
 fn positions_of(waiting: [Interest], side: Side) -> List<Size> {
+  claim are_positions(result, waiting, side)
+
   List<Size>.filled_by(waiting.size, at => at).filter(at => waiting[at].side == side)
 }
 
 // The position of the oldest entry that could take all of `smaller`, and is in reach.
-fn Book.find_larger(self, smaller: Entry, is_in_reach: pure fn(Seat) -> Bool) -> Size? {
+inline fn Book.find_larger(self, smaller: Entry, is_in_reach: pure fn(Seat) -> Bool) -> Size? {
   others = if smaller.interest.side is :buy { @sells[..] } else { @buys[..] }
   others.first_where(at => is_in_reach(@entries[at].seat) and can_fill(@entries[at], smaller))
 }

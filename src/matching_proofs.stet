@@ -14,6 +14,14 @@ spec fn Given.room(self, a: Firm, b: Firm) -> Int {
   if @rooms.get(max(i, j)) is some(row) { row.get(min(i, j)) else 0 } else { 0 }
 }
 
+spec fn are_positions(positions: [Size], waiting: [Interest], side: Side) -> Bool {
+  (every at in positions { at < waiting.size }) and every at in 0..waiting.size {
+    if waiting[at].side == side {
+      any it in positions { it == at }
+    }
+  }
+}
+
 // Each seat is one firm, and the entries and go-betweens are those that were given.
 spec fn Book.is_well_formed(self) -> Bool {
   @firms == @given.firms
@@ -26,6 +34,8 @@ spec fn Book.is_well_formed(self) -> Bool {
     and (every i, entry in @entries {
       identical(entry.interest, @given.waiting[i]) and @firms.get(entry.seat) == entry.interest.firm
     })
+    and are_positions(@buys, @given.waiting, :buy)
+    and are_positions(@sells, @given.waiting, :sell)
     and @go_betweens.size == @given.go_betweens.size
     and every i, seat in @go_betweens { @firms.get(seat) == @given.go_betweens[i] }
 }

@@ -29,6 +29,14 @@ pub fn Talk.party(self, side: Side) -> read Party {
 
 pub fn Talk.parties(self) -> List<Party> { [@buyer, @seller] }
 
+pub fn Talk.firms(self) -> List<Firm> {
+  claim every firm: Firm { result.has(firm) == @involves(firm) }
+
+  var firms: List<Firm> = [@buyer.interest.firm, @seller.interest.firm]
+  if @via is some(via) { firms.push(via) }
+  firms
+}
+
 // The party of a firm that's buying or selling in this talk.
 pub fn Talk.party_of(self, dealer: Firm) -> read Party {
   if @buyer.interest.firm == dealer { @buyer } else { @seller }
@@ -71,16 +79,6 @@ pub spec fn Talk.links(self, a: Firm, b: Firm) -> Bool {
   } else {
     a != b and @has_dealer(a) and @has_dealer(b)
   }
-}
-
-// Every firm that buys, sells or stands between in any of these.
-pub fn firms_in(talks: [Talk]) -> Set<Firm> {
-  var firms = Set<Firm>()
-  for talk in talks {
-    talk.for_each_leg(leg => firms.extend([leg.buyer, leg.seller]))
-  }
-
-  firms
 }
 
 pub spec fn are_distinct(talks: [Talk]) -> Bool {
