@@ -74,6 +74,10 @@ pub fn Market.new() -> Market { Market {} }
 
 // A firm has one call at a time. The newest wins, so that a dead line can't lock a firm out.
 pub fn Market.dial_in(edit self, caller: Caller) {
+  claim before Market.introduce_waiting(market, dealers) {
+    if old @is_valid() and old @is_settled() { market.is_ready_to_search(dealers) }
+  }
+
   claim if old @is_valid() {
     @has_ended(old self, talk => talk.involves(caller.firm)) and not @ledger.involves(caller.firm)
   }
@@ -93,6 +97,10 @@ pub fn Market.dial_in(edit self, caller: Caller) {
 }
 
 pub fn Market.hang_up(edit self, caller: Caller) {
+  claim before Market.introduce_waiting(market, dealers) {
+    if old @is_valid() and old @is_settled() { market.is_ready_to_search(dealers) }
+  }
+
   // It ends every talk that the firm has any part in, unless the firm has since dialed in again.
   claim if not (old @desks).is_current(caller) {
     identical(self, old self)
@@ -564,6 +572,10 @@ pub fn Market.overdue_talks(self, now: MonotonicTime) -> List<Talk> {
 }
 
 pub fn Market.end_overdue_talks(edit self, now: MonotonicTime) {
+  claim before Market.introduce_waiting(market, dealers) {
+    if old @is_valid() and old @is_settled() { market.is_ready_to_search(dealers) }
+  }
+
   claim if old @is_valid() { @has_ended(old self, talk => talk.deadline <= now) }
   claim @desks.has_calls_of(old @desks)
   claim if old @is_valid() { @is_valid() }
@@ -741,6 +753,7 @@ pub fn Market.accept(edit self, firm: Firm, number: Int, price: Price, now: Mome
 
   @wait_with_rest(talk.buyer.interest, talk.grams)
   @wait_with_rest(talk.seller.interest, talk.grams)
+  prove if old @is_valid() { @is_valid() }
   dealers = Set.of(talk.firms())
   prove if old @is_valid() and old @is_settled() { @is_settled_but_for(dealers) } by {
     @others_stay_settled(old self, dealers)

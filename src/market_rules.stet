@@ -166,13 +166,18 @@ pub spec fn Market.is_settled(self) -> Bool {
 }
 
 // Any two waiting interests that could meet include one of these dealers'.
-pub spec fn Market.is_settled_but_for(self, dealers: Set<Firm>) -> Bool {
+spec fn Market.is_settled_but_for(self, dealers: Set<Firm>) -> Bool {
   opaque
   every i: Int, j: Int, via: Firm? {
     if @waiting.row(i) is some(a) and @waiting.row(j) is some(b) and @can_meet(a, b, via) {
       dealers.has(a.firm) or dealers.has(b.firm)
     }
   }
+}
+
+// This is what `introduce_waiting` needs, to prove that direct talks come first.
+pub spec fn Market.is_ready_to_search(self, dealers: Set<Firm>) -> Bool {
+  @is_valid() and @is_settled_but_for(dealers)
 }
 
 // Since `was`, only these firms have had an interest start to wait, or gained room with each other,

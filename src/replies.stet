@@ -30,6 +30,10 @@ pub fn carry_out(edit market: Market, firm: Firm, command: Command, now: Moment)
     market.is_valid() and market.is_settled()
   }
 
+  claim before Market.introduce_waiting(changed, dealers) {
+    if (old market).is_valid() and (old market).is_settled() { changed.is_ready_to_search(dealers) }
+  }
+
   claim market.ledger.extends((old market).ledger)
 
   // A command that's confirmed was carried out for its sender, by the method that proves its rule.
