@@ -36,14 +36,6 @@ pub spec fn has_distinct_serials(waiting: [Interest]) -> Bool {
   }
 }
 
-pub proof fn filter_keeps_serials_distinct(waiting: [Interest], test: pure fn(Interest) -> Bool) {
-  claim if has_distinct_serials(waiting) { has_distinct_serials(waiting.filter(test)) }
-
-  if waiting.size > 0 {
-    filter_keeps_serials_distinct(waiting[..waiting.size - 1], test)
-  }
-}
-
 // ## What's left once some introductions have been made
 
 pub spec fn is_taken(made: [Introduction], serial: Int) -> Bool {

@@ -192,6 +192,17 @@ pub fn Market.set_limit(edit self, firm: Firm, other: Firm, limit: Total) {
   }
 
   @ledger.set_limit(firm, other, limit)
+
+  // Saying this before the search makes the proof steadier.
+  prove if old @is_valid() {
+    is_lower = limit < (old @ledger).limit(firm, other)
+    @is_valid()
+      and @has_ended(
+        old self,
+        talk => is_lower and (talk.has_dealer(firm) or talk.links(firm, other)),
+      )
+  }
+
   prove if old @is_valid() and old @is_settled() { @is_settled_but_for(dealers) } by {
     @others_stay_settled(old self, dealers)
   }
@@ -259,7 +270,6 @@ fn Market.all_waiting(self) -> List<Interest> {
   spec entries = @waiting.entries()
   all = @waiting.all().values()
   prove all.size == entries.size
-  prove every i in 0..all.size { identical(@waiting.row(entries[i].0), some(all[i])) }
   all
 }
 

@@ -135,7 +135,5 @@ proof fn Book.misses_no_match(self) {
         }
       }
     }
-  } by {
-    @matches_agree(i, j, @go_betweens[k])
   }
 }

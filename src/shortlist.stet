@@ -25,7 +25,6 @@ pub fn around(
   }
 
   firms = firms_in_reach(dealers, waiting, go_betweens, room)
-  proof introductions.filter_keeps_serials_distinct(waiting, it => firms.has(it.firm))
   waiting.filter(it => firms.has(it.firm))
 }
 
