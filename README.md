@@ -60,7 +60,16 @@ Notices begin with `*`, and can arrive before any reply.
 | `* DEAL deal side grams price firm time [FROM talk]` | You have a deal. There's no `FROM` if you were the go-between. |
 | `* BYE reason` | The call is over: `replaced`, `behind`, `too_long`, `full`, `closing` or `down`. |
 
-Hanging up withdraws your interests and ends your talks. Notices aren't kept for a later call, so after a dropped line or `BYE`, check `DEALS` and `LIMITS`. NOTES.md has the finer rules, and the open questions.
+Hanging up withdraws your interests and ends your talks. Notices aren't kept for a later call, so after a dropped line or `BYE`, check `DEALS` and `LIMITS`. NOTES.md has the finer rules.
+
+## What another firm can work out about you
+
+The relay tells nobody your name until you've agreed a deal. But every firm knows its own limits, and a new limit takes effect at once, so **don't count on your interests being secret from a firm that you have a limit on.**
+
+- **Who you are.** If a firm has room only with you, or a talk starts just as it raises its limit on you, it knows that it would deal with you. It can't be sure that you aren't a go-between.
+- **What you want.** By opening one limit at a time and leaving each talk, a firm can list who is buying or selling, and how much, without ever dealing.
+- **Your limit on it.** By trying different amounts, it can estimate the room that you have left for it.
+- **That a talk has a go-between.** Direct talks come first, so a dealer whose large interest meets a small counterpart, and a larger one straight afterward, can guess that the second has a go-between. So can a dealer whose talk ends and starts again at once for the same odd amount.
 
 ## What's proved
 
@@ -81,7 +90,7 @@ The proofs start from a parsed command and the firm that signing in returned, an
 
 ## What's only tested
 
-- **Secrecy.** Random sessions are played in two worlds, with different counterparts, go-betweens and bystanders, and a dealer has to hear the same lines in the same order, apart from the firm that its deals name. Those sessions have ample room, and never have direct and indirect counterparts compete for one interest, since a dealer can infer something from either (NOTES.md). Tight limits are compared on the real server, one talk at a time.
+- **Secrecy.** Random sessions are played in two worlds, with different counterparts, go-betweens and bystanders, and a dealer has to hear the same lines in the same order, apart from the firm that its deals name. Those sessions have ample room, and never have direct and indirect counterparts compete for one interest, since a dealer can infer something from either (see above). Tight limits are compared on the real server, one talk at a time.
 - **The finer rules.** Other random sessions compare every line that each firm hears, in order, with a slow model. That covers who meets whom first, and which interests may meet again.
 - **Failures.** Confirmed deals and limits survive simulated crashes, power losses and bad disks, and a go-between has both of its deals or neither. Other tests cover parsing, signing in, races, time limits, slow readers and full memory.
 - **Size.** With 200 firms, every one a go-between with 20 interests and nothing matching, a request took from 1 to 30 ms (test/busy_market.py). Entering all 4,000 interests took from 1 to 13 seconds (test/full_market.py).
