@@ -562,3 +562,60 @@ test "whatever a dealer tries, it hears the same by every route" {
   heard = routes.map(((seller, via)) => heard_by_route(seller, via, mover, move))
   for by_route in heard { expect by_route == heard[0] }
 }
+
+// ## Floods
+
+type Move = offer | sell | withdraw | leave | step_out | step_in | lower_limit | raise_limit
+
+// Bob's line for this move, as the request with that index.
+fn Move.line(self, index: Int) -> Text {
+  match self {
+    :offer => "OFFER 2 85"
+    :sell => "SELL 10"
+    :withdraw => "WITHDRAW {index}"
+    :leave => "LEAVE {index + 1}"
+    :step_out => "BETWEEN OFF"
+    :step_in => "BETWEEN ON"
+    :lower_limit => "LIMIT ann {100_000 - index}"
+    :raise_limit => "LIMIT ann 100000"
+  }
+}
+
+// How far a dealer would fall behind over this time, at worst, if it read 1,000 lines a second. It
+// takes no credit for what the network can hold.
+fn worst_backlog(firm: Str, span: Duration) -> Int {
+  var backlog = 0, worst = 0, read_at = checkpoint().at
+  end = read_at + span.ms()
+  while read_at < end {
+    lines = write_bytes(firm, "", 100ms).bytes().count(byte => byte == '\n')
+    now = checkpoint().at
+    backlog = max(0, backlog - (now - read_at)) + lines
+    worst = max(worst, backlog)
+    read_at = now
+  }
+
+  worst
+}
+
+test "whatever a firm repeats, a rival who reads 1,000 lines a second keeps up" (
+  first: Move,
+  rest: List<Move>,
+) {
+  set_time_limit(120s)
+  with_dealers(() => {
+    for dealer in ["ann", "dee"] { allow(dealer, "bob", 100_000) }
+    _ = exchange("ann", "BUY 10\n".repeat(20))
+    _ = exchange("dee", "SELL 10\n".repeat(each(19, 20)))
+    expect send("bob", "BETWEEN ON") == ["OK"]
+
+    moves = [first] + rest
+    flood = List.filled_by(600, i => "{moves[i % moves.size].line(i)}\n").join("")
+    (_, anns, dees) = tasks.all(
+      () => exchange("bob", flood),
+      () => worst_backlog("ann", 21s),
+      () => worst_backlog("dee", 21s),
+    )
+
+    expect anns < 10_000 and dees < 10_000
+  })
+}
