@@ -8,7 +8,7 @@ A broker's relay for gold dealers. Each firm sets a private limit on every other
     export TOKENS=ann:ann-secret-0123456789,bob:bob-secret-0123456789,cy:cy-secret-0123456789
     tmp/main --listen 127.0.0.1:7000 --data data
 
-TOKENS lists the firms. A name is 1 to 32 of `a-z`, `0-9` and `-`, and a real token should be 16 random bytes or more, and has to fit on a line of 512 bytes. Limits and deals are saved in the data folder. On a network, add `--cert FILE --key FILE` to speak TLS.
+TOKENS lists the firms. A name is 1 to 32 of `a-z`, `0-9` and `-`, and a real token should be 16 random bytes or more, and has to fit on a line of 512 bytes. Limits and deals are saved in the data folder. On a network, add `--cert FILE --key FILE` to speak TLS. `--pace N`, from 1 to 1,000,000, lets each firm send N requests a second, with an allowance of ten times N. It's 20 by default, and at a higher pace a flood may cut off a dealer who reads 1,000 lines a second.
 
 Dealers send lines of text over TCP. Here Ann and Bob have no limits on each other, so Cy stands between them. The plain `OK` replies are left out.
 
@@ -49,6 +49,8 @@ Each request gets `OK …` or `ERR word`, and src/refusal.stet explains the word
 | `ACCEPT talk price` | Agrees to the other side's offer, if that's still its price. |
 | `LEAVE talk` | Ends a talk. Your interest waits for another counterpart. |
 | `DEALS [after]` | Lists up to 1,000 of your deals after that number, as `deal side grams price firm time`. |
+
+Your firm has an allowance of 200 requests, which refills at 20 a second. Every request after `LOGIN` spends one, even if it's refused, and dialing again doesn't refill it. With none left, your requests wait in order, and your notices still arrive.
 
 Notices begin with `*`, and can arrive before any reply.
 
@@ -93,4 +95,5 @@ The proofs start from a parsed command and the firm that signing in returned, an
 - **Secrecy.** Random sessions are played in two worlds, with different counterparts, go-betweens and bystanders, and a dealer has to hear the same lines in the same order, apart from the firm that its deals name. Those sessions have ample room, and never have direct and indirect counterparts compete for one interest, since a dealer can infer something from either (see above). Tight limits are compared on the real server, one talk at a time.
 - **The finer rules.** Other random sessions compare every line that each firm hears, in order, with a slow model. That covers who meets whom first, and which interests may meet again.
 - **Failures.** Confirmed deals and limits survive simulated crashes, power losses and bad disks, and a go-between has both of its deals or neither. Other tests cover parsing, signing in, races, time limits, slow readers and full memory.
-- **Size.** With 200 firms, every one a go-between with 20 interests and nothing matching, a request took from 1 to 30 ms (test/busy_market.py). Entering all 4,000 interests took from 1 to 13 seconds (test/full_market.py).
+- **Floods (9).** Whatever requests one firm repeats, a simulated rival who reads 1,000 lines a second stays under 10,000 notices behind. Four floods also run against the real relay for 25 seconds (test/floods.py). Other tests time the allowance, and check that waiting doesn't end a call, stop its notices, or hold up another firm or a shutdown.
+- **Size.** These run at `--pace 1000000`, so nothing waits. With 200 firms, every one a go-between with 20 interests and nothing matching, a request took from 1 to 30 ms (test/busy_market.py). Entering all 4,000 interests took from 1 to 13 seconds (test/full_market.py).

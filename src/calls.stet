@@ -9,12 +9,14 @@ import server/listener
 import server/rules
 import ./desks { Caller }
 import ./market { database, Market }
+import ./pace { Allowances }
 import ./refusal { Refusal }
 import ./replies
 import ./requests
 import ./terms { Firm }
 
 const max_line_size = 512
+const shutdown_check_interval = 50ms
 
 pub const options: listener.Options = listener.Options {
   idle_timeout: 30s,  // This only applies until the caller has signed in.
@@ -24,7 +26,7 @@ pub const options: listener.Options = listener.Options {
 }
 
 // The firms that may dial in.
-pub type Members { tokens: config.Tokens, firms: List<Firm> }
+pub type Members { tokens: config.Tokens, pub readonly firms: List<Firm> }
 
 pub fn Members.from_env() -> Members {
   tokens = config.tokens_from_env("TOKENS")
@@ -97,8 +99,28 @@ fn serve_dealer(edit connection: listener.Connection, caller: Caller, others: [F
     news = database.watch(market => market.desks.has_news(caller))
     connection.mark_idle()
     line = connection.read_line_or(max_line_size, news.key, () => news.is_due()) else continue
+    wait_for_turn(edit connection, caller)
     reply = respond(caller, others, line) catch Refusal(reason) { "ERR {reason.name}" }
     connection.send("{reply}\n")
+  }
+}
+
+// Spends one of the firm's allowance. While it has none, its notices still go out, and its later
+// requests stay unread.
+fn wait_for_turn(edit connection: listener.Connection, caller: Caller) {
+  while Allowances.spend(caller.firm) is :wait(delay) {
+    if listener.is_draining() {
+      connection.mark_idle()
+      fail listener.EndReason.draining
+    }
+
+    connection.flush()
+    news = database.watch(market => market.desks.has_news(caller))
+
+    // A shutdown doesn't end this wait. A caller that has finished sending may still be reading, so
+    // that doesn't end the call.
+    _ = connection.wait_for(news.key, min(delay, shutdown_check_interval), () => news.is_due())
+    send_notices(edit connection, caller)
   }
 }
 

@@ -1,4 +1,4 @@
-// TOKENS=firm:token,... relay --listen HOST:PORT [--data DIR] [--cert FILE --key FILE]
+// TOKENS=firm:token,... relay --listen HOST:PORT [--data DIR] [--pace N] [--cert FILE --key FILE]
 //
 // A broker's relay, which introduces gold dealers within their limits. README.md has the protocol.
 import cli
@@ -13,6 +13,7 @@ import ./calls { Members }
 import ./desks { Desks }
 import ./ledger { Ledger }
 import ./market { database, Market }
+import ./pace { Allowances, Pace }
 import ./panics
 import ./replies
 import ./secrecy
@@ -55,10 +56,11 @@ claim never uses Ledger.offer except [Market.offer]
 claim never uses Ledger.accept except [Market.accept]
 
 data Options is cli.Cli {
-  listen: net.Address,  // where dealers connect
-  data: cli.File?,      // the folder that holds the limits and deals (data by default)
-  cert: cli.File?,      // a TLS certificate, with its chain
-  key: cli.File?,       // its private key
+  listen: net.Address,      // where dealers connect
+  data: cli.File?,          // the folder that holds the limits and deals (data by default)
+  pace: Pace = pace.usual,  // how many requests a second each firm may send
+  cert: cli.File?,          // a TLS certificate, with its chain
+  key: cli.File?,           // its private key
 }
 
 fn load_identity(options: Options) -> tls.Identity? {
@@ -91,6 +93,8 @@ fn main() {
   identity = load_identity(options)
   data: Path = options.data?.path() else "data"
   with saved_state.Store = database.open_in(data, saved_state.Options {}) {
-    database.upkeep().run(() => run_listener(options.listen, identity, members))
+    with Allowances = pace.full_allowances(members.firms, options.pace) {
+      database.upkeep().run(() => run_listener(options.listen, identity, members))
+    }
   }
 }

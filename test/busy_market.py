@@ -4,7 +4,7 @@
 The measure is the relay's processor time, compared with what it takes for every firm to list its
 limits. So it doesn't depend on the machine's speed, or on what else is running.
 """
-from relay import Dealer, everyone, run_all, running
+from relay import UNPACED, Dealer, everyone, run_all, running
 
 FIRMS = [f"{i}-".ljust(32, "x") for i in range(200)]
 EVEN = set(FIRMS[::2])
@@ -61,7 +61,7 @@ def dial_again(firm):
 
 
 def check(market, limit_on, side_of):
-    with running(FIRMS) as server:
+    with running(FIRMS, *UNPACED) as server:
         dealers = [Dealer(firm) for firm in FIRMS]
         everyone(dealers, lambda dealer: set_limits(dealer, limit_on))
         unit = cost(server, lambda _: list_all_limits(dealers))

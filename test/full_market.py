@@ -8,7 +8,7 @@ its limits to both camps. Set CAMP_SIZE to time a market of another size.
 import os
 import time
 
-from relay import Dealer, everyone, run_all, running
+from relay import UNPACED, Dealer, everyone, run_all, running
 
 CAMP_SIZE = int(os.environ.get("CAMP_SIZE", 100))
 INTERESTS = 20
@@ -50,7 +50,7 @@ def deal(dealer):
                 assert notice[1] == "TALK", notice
 
 
-with running(BUYERS + SELLERS + ["bridge"]):
+with running(BUYERS + SELLERS + ["bridge"], *UNPACED):
     dealers = [Dealer(firm) for firm in BUYERS + SELLERS]
     bridge = Dealer("bridge")
     run_all(bridge, [f"LIMIT {firm} {GRAMS * INTERESTS}" for firm in BUYERS + SELLERS])

@@ -1,10 +1,14 @@
 #!/usr/bin/env python3
-"""Once the relay's memory is full, a dealer can still sign in, check its book and get out."""
+"""Once the relay's memory is full, a dealer can still sign in, check its book and get out.
+
+Run this with --thorough. A development build's code takes 5 MB of the 32, which leaves the runtime
+so little to spare that it may stop calls before the store is full.
+"""
 import os
 import threading
 from concurrent.futures import ThreadPoolExecutor
 
-from relay import Dealer, running
+from relay import UNPACED, Dealer, running
 
 os.environ["STET_MEMORY"] = "32M"
 FILLERS = [f"{i}-".ljust(32, "x") for i in range(1000)]
@@ -26,7 +30,7 @@ def set_limits(firm):
     dealer.hang_up()
 
 
-with running(["ann", "bob"] + FILLERS):
+with running(["ann", "bob"] + FILLERS, *UNPACED):
     ann, bob = Dealer("ann"), Dealer("bob")
     assert ann.ask("LIMIT bob 5") == bob.ask("LIMIT ann 5") == "OK"
     with ThreadPoolExecutor(16) as pool:

@@ -6,6 +6,7 @@ import subprocess
 from concurrent.futures import ThreadPoolExecutor
 
 PORT = int(os.environ["PORT"])
+UNPACED = ("--pace", "1000000")  # For measuring the relay's work, and not its waiting.
 
 
 def token_of(firm):
