@@ -44,6 +44,7 @@ Each request gets `OK …` or `ERR word`, and src/refusal.stet explains the word
 | `LIMITS` | Lists `firm limit dealt` for every other firm. |
 | `BETWEEN ON`, `BETWEEN OFF` | Says whether you'll stand between others during this call. |
 | `BUY grams`, `SELL grams` | Adds an interest, and replies with its number. You may have 20 at once. |
+| `BUY grams MIN least`, `SELL grams MIN least` | The same, but you won't be put in a talk for less than `least`, which is from 1 up to `grams`. A talk is for the whole of the smaller interest. If a deal leaves less than `least`, what's left becomes your least size. |
 | `WITHDRAW interest` | Removes an interest, and ends its talk. |
 | `OFFER talk price` | Makes an offer, which stands until your next one or the end of the talk. |
 | `ACCEPT talk price` | Agrees to the other side's offer, if that's still its price. |
@@ -70,7 +71,7 @@ The relay tells nobody your name until you've agreed a deal. But every firm know
 
 - **Who you are.** If a firm has room only with you, or a talk starts just as it raises its limit on you, it knows that it would deal with you. It can't be sure that you aren't a go-between.
 - **What you want.** By opening one limit at a time and leaving each talk, a firm can list who is buying or selling, and how much, without ever dealing.
-- **Your limit on it.** By trying different amounts, it can estimate the room that you have left for it.
+- **Your limit on it, and your least size.** Neither is ever shown, but it can find them by trying different amounts and seeing which start a talk.
 - **That a talk has a go-between.** Direct talks come first, so a dealer whose large interest meets a small counterpart, and a larger one straight afterward, can guess that the second has a go-between. So can a dealer whose talk ends and starts again at once for the same odd amount.
 
 ## What's proved

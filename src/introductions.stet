@@ -22,11 +22,13 @@ pub spec fn Introduction.has_dealer(self, firm: Firm) -> Bool {
 }
 
 // Two interests of different firms, one to buy and one to sell, that haven't passed each other
-// over. The first is the one that would be filled in full.
+// over. The first is the one that would be filled in full, which is enough for both least sizes.
 pub spec fn suit(a: Interest, b: Interest) -> Bool {
   a.firm != b.firm
     and (a.side is :buy) == (b.side is :sell)
     and a.grams <= b.grams
+    and a.least <= a.grams
+    and b.least <= a.grams
     and not (a.passed_over.has(b.serial) or b.passed_over.has(a.serial))
 }
 

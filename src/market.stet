@@ -315,7 +315,7 @@ pub fn Market.count_interests(self, firm: Firm) -> Int {
 }
 
 // Returns the interest's number.
-pub fn Market.add_interest(edit self, firm: Firm, side: Side, grams: Grams) -> Int {
+pub fn Market.add_interest(edit self, firm: Firm, side: Side, grams: Grams, least: Grams) -> Int {
   claim if old @count_interests(firm) >= max_interests {
     fails Refusal.many
   } else {
@@ -333,7 +333,7 @@ pub fn Market.add_interest(edit self, firm: Firm, side: Side, grams: Grams) -> I
   serial = bugs.next(@counters.get("serial") else 0)
   @counters.put("serial", serial)
   number = @desks.next_number(firm)
-  @wait(Interest { serial, firm, number, side, grams })
+  @wait(Interest { serial, firm, number, side, grams, least })
   dealers = Set.of([firm])
   prove if old @is_valid() and old @is_settled() { @is_settled_but_for(dealers) } by {
     @others_stay_settled(old self, dealers)
@@ -772,8 +772,9 @@ pub fn Market.accept(edit self, firm: Firm, number: Int, price: Price, now: Mome
   @introduce_waiting(dealers)
 }
 
-// What's left of the larger interest waits again, and keeps its place.
+// What's left of the larger interest waits again, and keeps its place. Its least size is never
+// more than what's left, or it could meet nobody.
 fn Market.wait_with_rest(edit self, interest: Interest, dealt: Grams) {
   rest = Grams.of(interest.grams - dealt) else return
-  @wait(Interest { ..interest, grams: rest })
+  @wait(Interest { ..interest, grams: rest, least: min(interest.least, rest) })
 }

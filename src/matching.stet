@@ -1,8 +1,9 @@
 // Decides who is introduced to whom. It works on a copy of the facts, and changes nothing.
 //
 // Interests take their turns largest first, and oldest first among equals. Each is introduced for
-// its whole amount, to the oldest interest that's at least as large and within reach. Every direct
-// introduction is made before any go-between is tried, so that none loses its room to one.
+// its whole amount, to the oldest interest that's at least as large and within reach, if that
+// amount suits both least sizes. Every direct introduction is made before any go-between is tried,
+// so that none loses its room to one.
 part matching_proofs
 
 import ./bugs
@@ -133,6 +134,7 @@ fn can_fill(larger: Entry, smaller: Entry) -> Bool {
     and larger.interest.side != smaller.interest.side
     and larger.seat != smaller.seat
     and larger.interest.grams >= smaller.interest.grams
+    and smaller.interest.grams >= max(smaller.interest.least, larger.interest.least)
     and not larger.interest.passed_over.has(smaller.interest.serial)
     and not smaller.interest.passed_over.has(larger.interest.serial)
 }

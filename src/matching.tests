@@ -57,6 +57,22 @@ test "interests that passed each other over don't meet again" {
   expect outcome(waiting, [("a", "b", 9)]) == []
 }
 
+test "the smaller interest has to reach the larger's least size, by any route" {
+  var waiting = interests_of([("a", :buy, 900), ("b", :sell, 400)])
+  (rooms, route): (List<Room>, Text) =
+    each(([("a", "b", 900)], "1 meets 0"), ([("a", "v", 900), ("v", "b", 900)], "1 meets 0 via v"))
+  waiting[0].least = 400
+  expect outcome(waiting, rooms, ["v"]) == [route]
+  waiting[0].least = 401
+  expect outcome(waiting, rooms, ["v"]) == []
+}
+
+test "an older interest whose least size is too large doesn't hold up a newer one" {
+  var waiting = interests_of([("a", :buy, 90), ("b", :buy, 90), ("a", :buy, 90), ("c", :sell, 40)])
+  waiting[0].least = 41
+  expect outcome(waiting, [("a", "c", 99), ("b", "c", 99)]) == ["3 meets 1"]
+}
+
 test "a go-between has to be willing, and have room on both sides" {
   waiting = interests_of([("a", :buy, 5), ("b", :sell, 5)])
   expect outcome(waiting, [("a", "v", 5), ("v", "b", 5)], ["v"]) == ["0 meets 1 via v"]

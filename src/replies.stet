@@ -41,7 +41,8 @@ pub fn carry_out(edit market: Market, firm: Firm, command: Command, now: Moment)
     match command {
       :set_limit(other, limit) => Market.set_limit(_, firm, other, limit) returned _
       :set_go_between(is_willing) => Market.set_go_between(_, firm, is_willing) returned _
-      :add_interest(side, grams) => Market.add_interest(_, firm, side, grams) returned _
+      :add_interest(side, grams, least) =>
+        Market.add_interest(_, firm, side, grams, least) returned _
       :withdraw(interest) => Market.withdraw(_, firm, interest) returned _
       :leave(talk) => Market.leave(_, firm, talk) returned _
       :offer(talk, price) => Market.offer(_, firm, talk, price) returned _
@@ -76,7 +77,7 @@ pub fn carry_out(edit market: Market, firm: Firm, command: Command, now: Moment)
   match command {
     :set_limit(other, limit) => market.set_limit(firm, other, limit)
     :set_go_between(is_willing) => market.set_go_between(firm, is_willing)
-    :add_interest(side, grams) => return "OK {market.add_interest(firm, side, grams)}"
+    :add_interest(side, grams, least) => return "OK {market.add_interest(firm, side, grams, least)}"
     :withdraw(interest) => market.withdraw(firm, interest)
     :leave(talk) => market.leave(firm, talk)
     :offer(talk, price) => market.offer(firm, talk, price)

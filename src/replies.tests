@@ -8,7 +8,7 @@ const firms: List<Firm> = ["a", "b", "c", "d"]
 
 // ## The model
 
-data Wish { age: Int, firm: Text, number: Int, word: Text, grams: Int }
+data Wish { age: Int, firm: Text, number: Int, word: Text, grams: Int, least: Int }
 data End { wish: Wish, talk: Int = 0, offer: Int? = none }  // Talk 0 is unannounced.
 data Meeting { ends: List<End>, via: Text?, grams: Int }    // The buyer's end is first.
 data Trade { firm: Text, other: Text, grams: Int }
@@ -69,6 +69,7 @@ fn Model.best_option(self) -> Option? {
         continue
       }
 
+      if [small, large].any(it => small.grams < it.least) { continue }
       if @parted.has((small.age, large.age)) or @parted.has((large.age, small.age)) { continue }
       options.push(Option { small, large, via: none, room: @room(small.firm, large.firm) })
       for via in firms.filter(it => @willing.has(it) and it != small.firm and it != large.firm) {
@@ -145,7 +146,9 @@ fn Model.agree(edit self, meeting: Meeting, price: Int) {
   }
 
   for end in meeting.ends.filter(it => it.wish.grams > meeting.grams) {
-    @wishes.push(Wish { ..end.wish, grams: end.wish.grams - meeting.grams })
+    var left = Wish { ..end.wish, grams: end.wish.grams - meeting.grams }
+    if left.grams < left.least { left.least = left.grams }
+    @wishes.push(left)
   }
 }
 
@@ -182,6 +185,18 @@ fn Model.set_limit(edit self, firm: Text, other: Text, limit: Int) -> Text {
   "OK"
 }
 
+fn Model.add_wish(edit self, firm: Text, word: Str, grams: Int, least: Int) -> Text {
+  if not (1 <= least <= grams) { return "ERR bad" }
+  if @wishes.count(it => it.firm == firm) + @meetings.count(it => it.has_end(firm)) == 20 {
+    return "ERR many"
+  }
+
+  @age += 1
+  number = @next_number(firm)
+  @wishes.push(Wish { age: @age, firm, number, word, grams, least })
+  "OK {number}"
+}
+
 fn Model.withdraw(edit self, firm: Text, number: Int) -> Text {
   @end_meetings(
     for_good: true,
@@ -212,16 +227,8 @@ fn Model.respond(edit self, firm: Text, line: Str) -> Text {
     ["WITHDRAW", number] => @withdraw(firm, int(number))
     ["LEAVE", talk] => @haggle(firm, "LEAVE", int(talk), 0)
     [verb, talk, price] => @haggle(firm, verb, int(talk), int(price))
-    [word, grams] => {
-      if @wishes.count(it => it.firm == firm) + @meetings.count(it => it.has_end(firm)) == 20 {
-        return "ERR many"
-      }
-
-      @age += 1
-      number = @next_number(firm)
-      @wishes.push(Wish { age: @age, firm, number, word, grams: int(grams) })
-      "OK {number}"
-    }
+    [word, grams] => @add_wish(firm, word, int(grams), 1)
+    [word, grams, "MIN", least] => @add_wish(firm, word, int(grams), int(least))
     else => panic("the test made that line")
   }
 }
@@ -230,14 +237,20 @@ fn int(word: Str) -> Int { word.to_int() else panic("the test made that number")
 
 // ## The sessions
 
+// Half of them have a least size, which is now and then too large.
+fn random_amount() -> Text {
+  grams = 1 + Sim.below(6)
+  if Sim.below(2) == 0 { "{grams}" } else { "{grams} MIN {1 + Sim.below(grams + 1)}" }
+}
+
 // Most of the numbers are those of the firm's open talks, so that deals are common.
 fn random_line(model: Model, firm: Firm) -> Text {
   mine = model.meetings.flat_map(it => it.ends.filter(end => end.wish.firm == firm))
   talk = mine.get(Sim.below(mine.size + 1))?.talk else Sim.below(9)
   match Sim.below(20) {
     0..=2 => "LIMIT {sim.one_of(firms)} {Sim.below(30)}"
-    3..=4 => "BUY {1 + Sim.below(6)}"
-    5..=6 => "SELL {1 + Sim.below(6)}"
+    3..=4 => "BUY {random_amount()}"
+    5..=6 => "SELL {random_amount()}"
     7..=8 => "BETWEEN {sim.one_of(["ON", "ON", "ON", "OFF"])}"
     9 => "WITHDRAW {Sim.below(9)}"
     10 => "LEAVE {talk}"

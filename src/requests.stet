@@ -9,7 +9,7 @@ pub type Query = limits | deals(after: Int)
 pub type Command =
   | set_limit(other: Firm, limit: Total)
   | set_go_between(is_willing: Bool)
-  | add_interest(side: Side, grams: Grams)
+  | add_interest(side: Side, grams: Grams, least: Grams)
   | withdraw(interest: Int)
   | leave(talk: Int)
   | offer(talk: Int, price: Price)
@@ -32,14 +32,22 @@ pub fn parse(line: [u8], others: [Firm]) -> Request {
     ["LIMIT", other, limit] => :command(:set_limit(parse_firm(other, others), parse_limit(limit)))
     ["BETWEEN", "ON"] => :command(:set_go_between(true))
     ["BETWEEN", "OFF"] => :command(:set_go_between(false))
-    ["BUY", grams] => :command(:add_interest(:buy, parse_grams(grams)))
-    ["SELL", grams] => :command(:add_interest(:sell, parse_grams(grams)))
+    ["BUY", grams] => :command(parse_interest(:buy, grams))
+    ["SELL", grams] => :command(parse_interest(:sell, grams))
+    ["BUY", grams, "MIN", least] => :command(parse_interest(:buy, grams, least))
+    ["SELL", grams, "MIN", least] => :command(parse_interest(:sell, grams, least))
     ["WITHDRAW", interest] => :command(:withdraw(parse_number(interest)))
     ["LEAVE", talk] => :command(:leave(parse_number(talk)))
     ["OFFER", talk, price] => :command(:offer(parse_number(talk), parse_price(price)))
     ["ACCEPT", talk, price] => :command(:accept(parse_number(talk), parse_price(price)))
     else => fail Refusal.unknown
   }
+}
+
+fn parse_interest(side: Side, grams_word: Str, least_word: Str = "1") -> Command {
+  (grams, least) = (parse_grams(grams_word), parse_grams(least_word))
+  if least > grams { fail Refusal.bad }
+  :add_interest(side, grams, least)
 }
 
 fn parse_firm(word: Str, others: [Firm]) -> Firm {

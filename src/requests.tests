@@ -23,7 +23,10 @@ test "a price is exact, and within its range" {
 }
 
 test "any line is either read or refused as malformed" (rest: List<u8>) {
-  line = concat([each("", "LOGIN ", "LIMIT ", "LIMIT bob ", "BUY ", "DEALS ", "OFFER 1 "), rest])
+  line = concat([
+    each("", "LOGIN ", "LIMIT ", "LIMIT bob ", "BUY ", "SELL 9 MIN ", "DEALS ", "OFFER 1 "),
+    rest,
+  ])
   _ = parse_login(line)
   _ = parse(line, ["bob"]) catch reason { expect reason is :unknown | :bad | :no_firm }
 }

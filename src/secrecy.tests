@@ -139,6 +139,7 @@ fn random_step(world: World) -> Step {
     10..=12 => :say(role, "LEAVE {talk}")
     13..=20 => :say(role, "OFFER {talk} {1 + Sim.below(2)}")
     21..=28 => :say(role, "ACCEPT {talk} {1 + Sim.below(2)}")
+    29..=32 => :say(role, "{side} {3 + Sim.below(4)} MIN {1 + Sim.below(4)}")
     else => :say(role, "{side} {1 + Sim.below(6)}")
   }
 }

@@ -104,7 +104,10 @@ fn least_talks(dealers: Set<Firm>, waiting: [Interest]) -> Map<Firm, Int> {
 }
 
 fn may_pair(a: Interest, b: Interest) -> Bool {
-  a.side != b.side and not a.passed_over.has(b.serial) and not b.passed_over.has(a.serial)
+  a.side != b.side
+    and min(a.grams, b.grams) >= max(a.least, b.least)
+    and not a.passed_over.has(b.serial)
+    and not b.passed_over.has(a.serial)
 }
 
 // The most room that any of the dealers has with this firm.

@@ -24,6 +24,7 @@ pub data Interest {
   number: Int,  // What its own firm calls it.
   side: Side,
   grams: Grams,
+  least: Grams = 1,               // The smallest talk that it will enter. No dealer is shown this.
   passed_over: Set<Int> = Set(),  // The serials of the interests that it mustn't meet again.
 }
 
