@@ -113,7 +113,12 @@ fn positions_of(waiting: [Interest], side: Side) -> List<Size> {
 // The position of the oldest entry that could take all of `smaller`, and is in reach.
 inline fn Book.find_larger(self, smaller: Entry, is_in_reach: pure fn(Seat) -> Bool) -> Size? {
   others = if smaller.interest.side is :buy { @sells[..] } else { @buys[..] }
-  others.first_where(at => is_in_reach(@entries[at].seat) and can_fill(@entries[at], smaller))
+  others.first_where(at => {
+    larger = @entries[at]
+    can_fill(larger.interest, smaller.interest)  // This is the cheapest test, so it goes first.
+      and is_in_reach(larger.seat)
+      and may_pair(larger, smaller)
+  })
 }
 
 // A firm has no room with itself.
@@ -127,16 +132,19 @@ fn Book.turns(self) -> List<Int> {
   List.filled_by(@entries.size, at => at).sorted_by(at => -@entries[at].interest.grams)
 }
 
-// Whether `larger` could take all of `smaller`, if the limits allowed.
-fn can_fill(larger: Entry, smaller: Entry) -> Bool {
-  larger.is_waiting
-    and smaller.is_waiting
-    and larger.interest.side != smaller.interest.side
-    and larger.seat != smaller.seat
-    and larger.interest.grams >= smaller.interest.grams
-    and smaller.interest.grams >= max(smaller.interest.least, larger.interest.least)
-    and not larger.interest.passed_over.has(smaller.interest.serial)
-    and not smaller.interest.passed_over.has(larger.interest.serial)
+// Whether a talk for all of `smaller` would fit in `larger`, and suit both least sizes.
+fn can_fill(larger: Interest, smaller: Interest) -> Bool {
+  max(smaller.least, larger.least) <= smaller.grams <= larger.grams
+}
+
+// Whether the two could meet, if their sizes and the limits allowed.
+fn may_pair(a: Entry, b: Entry) -> Bool {
+  a.is_waiting
+    and b.is_waiting
+    and a.interest.side != b.interest.side
+    and a.seat != b.seat
+    and not a.interest.passed_over.has(b.interest.serial)
+    and not b.interest.passed_over.has(a.interest.serial)
 }
 
 fn Book.introduce_all(edit self) {

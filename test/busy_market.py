@@ -12,13 +12,23 @@ AMPLE = 10**9
 REPEATS = 20
 MAX_COST = 3  # For one request, in listings of every firm's limits.
 
-# Each has one firm's limit on another, and the side that a firm is on.
+
+def by_camp(firm, _):
+    return "BUY 1000" if firm in EVEN else "SELL 1000"
+
+
+# Each has one firm's limit on another, and a firm's interest at each position.
 MARKETS = {
-    "one-sided": (lambda a, b: AMPLE, lambda firm: "BUY"),
-    "short of room": (lambda a, b: 10, lambda firm: "BUY" if firm in EVEN else "SELL"),
-    "two camps": (
-        lambda a, b: AMPLE if (a in EVEN) == (b in EVEN) else 0,
-        lambda firm: "BUY" if firm in EVEN else "SELL",
+    "one-sided": (lambda a, b: AMPLE, lambda firm, i: "BUY 1000"),
+    "short of room": (lambda a, b: 10, by_camp),
+    "two camps": (lambda a, b: AMPLE if (a in EVEN) == (b in EVEN) else 0, by_camp),
+    "sellers too small": (
+        lambda a, b: AMPLE,
+        lambda firm, i: "BUY 1000 MIN 1000" if firm in EVEN else "SELL 999",
+    ),
+    "all or nothing, on both sides": (
+        lambda a, b: AMPLE,
+        lambda firm, i: "BUY 1000 MIN 1000" if i % 2 else "SELL 999 MIN 999",
     ),
 }
 
@@ -60,13 +70,13 @@ def dial_again(firm):
     return 2
 
 
-def check(market, limit_on, side_of):
+def check(market, limit_on, interest_of):
     with running(FIRMS, *UNPACED) as server:
         dealers = [Dealer(firm) for firm in FIRMS]
         everyone(dealers, lambda dealer: set_limits(dealer, limit_on))
         unit = cost(server, lambda _: list_all_limits(dealers))
         for dealer in dealers:
-            run_all(dealer, ["BETWEEN ON"] + [f"{side_of(dealer.firm)} 1000"] * 19)
+            run_all(dealer, ["BETWEEN ON"] + [interest_of(dealer.firm, i) for i in range(19)])
 
         ann = dealers[0]
         actions = {
@@ -85,5 +95,5 @@ def check(market, limit_on, side_of):
             assert spent <= MAX_COST, what
 
 
-for market, (limit_on, side_of) in MARKETS.items():
-    check(market, limit_on, side_of)
+for market, (limit_on, interest_of) in MARKETS.items():
+    check(market, limit_on, interest_of)
