@@ -79,22 +79,24 @@ The relay tells nobody your name until you've agreed a deal. But every firm know
 These hold for a relay that starts with no data, or with data that it saved itself. The numbers are those of the rules in NOTES.md.
 
 - **Limits (1).** No change can take a firm's open talks and agreed deals with another past its limit, and the room that's reserved is exactly that of the open talks. A limit changes only by a `LIMIT` from the firm that owns it, and to the amount that it named.
-- **Direct first (2).** When a talk opens through a go-between, no two waiting interests could meet directly for the full amount, by the room that the limits, talks and deals really leave. After every change, no two are left waiting who could meet by any route. Interests that are on record as having walked away from each other don't count, and keeping that record is only tested.
+- **Direct first (2).** When a talk opens through a go-between, no two waiting interests could meet directly for the full amount, by their least sizes and the room that the limits, talks and deals really leave. After every change, no two are left waiting who could meet by any route. Interests that are on record as having walked away from each other don't count, and keeping that record is only tested.
 - **Go-betweens (3).** The go-between of every open talk is connected and willing now. A firm starts each call unwilling, and only its own `BETWEEN ON` changes that.
 - **Secrecy (4), in part.** The reply to a command, or its refusal, depends only on the firm's own limits, totals dealt, interests and talk numbers, and on the offers made to it. `LIMITS` depends only on its own limits and totals, and the deals fetched for `DEALS` are its own. A deal's notice, which is the only kind that can hold a name, is queued only for the firm whose deal it is, once that's agreed. It names a firm next to it in the talk. Which other notices a firm gets, their order, and their delivery are only tested.
 - **Endings (5).** Leaving, withdrawing, hanging up, dialing in again, `BETWEEN OFF`, lowering a limit and running out of time each close exactly the talks that they should, which frees their room. The other talks stay as they were. That a dropped connection or the clock sets one of these off, that a talk gets five minutes, and that the dealers are told, is only tested.
 - **Deals (6).** An offer is recorded for the dealer who made it, in the talk that it named, and a talk starts with none. An acceptance succeeds exactly when it names the other dealer's standing offer. The deals that it saves are at that price, for the talk's amount, and between firms that are next to each other in the talk. The buyer gains what the seller gives up, and a go-between sells what it buys. That the other dealer is told the offer is only tested.
 - **Saved deals (7), in part.** No change alters or removes a deal. That's also checked at run time.
+- **Least sizes (8).** No open talk is for less than the least size that's on record for either of its interests. An interest is recorded with the least size that its dealer gave, and what's left after a deal keeps that, or takes its own amount if that's less. That nothing else changes the record is only tested.
+- **Pace (9), in part.** Each request waits for a turn of its own, and a turn comes only by spending from that firm's allowance. How large the allowance is, how fast it refills, and that this keeps a rival from being cut off, are only tested.
 - **Panics.** The market's checks at run time, such as those on room, can't fail, so none can stop a hang-up or a timeout partway. A change has no other way to panic, apart from a count that passes 2^63 and the store's checks on itself.
 
-That an interest waits with the side and amount that its dealer gave, less what it has dealt, is only tested. So is what a `TALK` notice says.
+That an interest keeps the side and amount that its dealer gave, less what it has dealt, is only tested. So is what a `TALK` notice says.
 
 The proofs start from a parsed command and the firm that signing in returned, and end at a reply's text or a queued notice. They take the store's word for how its tables work, that a refused change is discarded, and that a restart brings back just the limits and deals. They say nothing about timing, or running out of memory.
 
 ## What's only tested
 
 - **Secrecy.** Random sessions are played in two worlds, with different counterparts, go-betweens and bystanders, and a dealer has to hear the same lines in the same order, apart from the firm that its deals name. Those sessions have ample room, and never have direct and indirect counterparts compete for one interest, since a dealer can infer something from either (see above). Tight limits are compared on the real server, one talk at a time.
-- **The finer rules.** Other random sessions compare every line that each firm hears, in order, with a slow model. That covers who meets whom first, and which interests may meet again.
+- **The finer rules.** Other random sessions compare every line that each firm hears, in order, with a slow model. That covers who meets whom first, least sizes, and which interests may meet again.
 - **Failures.** Confirmed deals and limits survive simulated crashes, power losses and bad disks, and a go-between has both of its deals or neither. Other tests cover parsing, signing in, races, time limits, slow readers and full memory.
 - **Floods (9).** Whatever requests one firm repeats, a simulated rival who reads 1,000 lines a second stays under 10,000 notices behind. Four floods also run against the real relay for 25 seconds (test/floods.py). Other tests time the allowance, and check that waiting doesn't end a call, stop its notices, or hold up another firm or a shutdown.
-- **Size.** These run at `--pace 1000000`, so nothing waits. With 200 firms, every one a go-between with 20 interests and nothing matching, a request took from 1 to 30 ms (test/busy_market.py). Entering all 4,000 interests took from 1 to 13 seconds (test/full_market.py).
+- **Size.** These run at `--pace 1000000`, so nothing waits. With 200 firms, every one a go-between with 20 interests and nothing matching, whether for want of room or because of least sizes, a request took from 1 to 30 ms (test/busy_market.py). Entering all 4,000 interests took from 1 to 13 seconds (test/full_market.py).

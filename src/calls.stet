@@ -88,6 +88,9 @@ fn sign_in(edit connection: listener.Connection, members: Members) -> Firm? {
 }
 
 fn serve_dealer(edit connection: listener.Connection, caller: Caller, others: [Firm]) {
+  // Each request has a turn of its own.
+  claim before respond(_, _, _) { respond.calls.size < wait_for_turn.calls.size }
+
   database.change(rules.no_caller(), (market, tx) => {
     tx.allow_when_full()  // A dealer who was cut off has to be able to check its deals.
     market.dial_in(caller)
@@ -108,6 +111,8 @@ fn serve_dealer(edit connection: listener.Connection, caller: Caller, others: [F
 // Spends one of the firm's allowance. While it has none, its notices still go out, and its later
 // requests stay unread.
 fn wait_for_turn(edit connection: listener.Connection, caller: Caller) {
+  claim if succeeds { last Allowances.spend(caller.firm) returned :allowed }
+
   while Allowances.spend(caller.firm) is :wait(delay) {
     if listener.is_draining() {
       connection.mark_idle()

@@ -48,8 +48,9 @@ pub Market is saved_state.Stored {
     )
     proved require kept_deals
 
-    // No change, now or added later, can take a firm past a limit, leave a talk with a go-between
-    // that has stepped out, or leave two interests waiting that could meet.
+    // No change, now or added later, can take a firm past a limit, open a talk for less than a
+    // least size, leave one with a go-between that has stepped out, or leave two interests waiting
+    // that could meet.
     proved require if before.is_valid() and before.is_settled() {
       after.is_valid() and after.is_settled()
     }
@@ -320,6 +321,10 @@ pub fn Market.add_interest(edit self, firm: Firm, side: Side, grams: Grams, leas
     fails Refusal.many
   } else {
     succeeds and result == (old @desks).last_number(firm) + 1
+  }
+
+  claim before Market.wait(_, it) {
+    (it.firm, it.side, it.grams, it.least) == (firm, side, grams, least)
   }
 
   claim if old @is_valid() and succeeds { @has_ended(old self, _ => false) }
@@ -775,6 +780,11 @@ pub fn Market.accept(edit self, firm: Firm, number: Int, price: Price, now: Mome
 // What's left of the larger interest waits again, and keeps its place. Its least size is never
 // more than what's left, or it could meet nobody.
 fn Market.wait_with_rest(edit self, interest: Interest, dealt: Grams) {
+  claim before Market.wait(_, it) {
+    it.grams == interest.grams - dealt
+      and it.least == if it.grams < interest.least { it.grams } else { interest.least }
+  }
+
   rest = Grams.of(interest.grams - dealt) else return
   @wait(Interest { ..interest, grams: rest, least: min(interest.least, rest) })
 }

@@ -12,13 +12,16 @@ pub spec fn Market.is_valid(self) -> Bool {
     and @has_valid_talk_numbers()
 }
 
-// A talk's dealers are on the line, and so is any go-between, who is willing now.
+// A talk is for at least each dealer's least size. Its dealers are on the line, and so is any
+// go-between, who is willing now.
 spec fn Market.has_valid_talks(self) -> Bool {
   every id: Int {
     if @ledger.talks.row(id) is some(talk) {
       talk.buyer.interest.serial == id
         and talk.buyer.interest.side is :buy
         and talk.seller.interest.side is :sell
+        and talk.grams >= talk.buyer.interest.least
+        and talk.grams >= talk.seller.interest.least
         and @has_admitted(talk.buyer.interest)
         and @has_admitted(talk.seller.interest)
         and if talk.via is some(via) { @desks.is_willing(via) }
@@ -138,7 +141,8 @@ spec fn Market.is_waiting(self, interest: Interest) -> Bool {
 // Like `is_waiting`, but it may have passed over more.
 spec fn Market.has_waiting(self, interest: Interest) -> Bool {
   @waiting.row(interest.serial) is some(row)
-    and (row.firm, row.number, row.grams) == (interest.firm, interest.number, interest.grams)
+    and (row.firm, row.number, row.grams, row.least)
+      == (interest.firm, interest.number, interest.grams, interest.least)
 }
 
 // Whether two interests could meet now for all of the first, directly or through this firm.
