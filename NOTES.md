@@ -25,7 +25,7 @@ The owner has decided these:
 - Each firm has an allowance of 200 requests, which starts full and refills at 20 a second. Every request after signing in spends one, even if it's refused, and dialing again doesn't refill it. With none left, requests wait in order. Waiting never ends a call, stops that firm's notices, or holds up another firm or a shutdown.
 
 And these fill in the rest:
-- A request that's still waiting for its turn when the call ends, as at a shutdown or when the firm dials again, isn't carried out. A caller that has only closed its sending side still has all of its requests answered.
+- A request that's still waiting for its turn when the call ends, as at a shutdown or when the firm dials again, isn't carried out. A caller that has only closed its sending side still has all of its requests answered. A hang-up looks the same until a reply bounces, so a waiting request or two may be carried out after one.
 - A limit can't go below what's already been dealt.
 - Interests are served largest first, and oldest first among equals. Each meets the oldest counterpart that can take all of it, and whose least size it reaches.
 - A talk has one go-between at most, which is the one with the most room on its tighter side.
