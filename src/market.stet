@@ -51,20 +51,20 @@ pub Market is saved_state.Stored {
     // No change, now or added later, can take a firm past a limit, open a talk for less than a
     // least size, leave one with a go-between that has stepped out, or leave two interests waiting
     // that could meet.
-    proved require if before.is_valid() and before.is_settled() {
-      after.is_valid() and after.is_settled()
+    proved require if before.is_valid() and before.is_at_rest() {
+      after.is_valid() and after.is_at_rest()
     }
   }
 }
 
-pub proof fn a_new_market_is_valid() { claim Market {}.is_valid() and Market {}.is_settled() }
+pub proof fn a_new_market_is_valid() { claim Market {}.is_valid() and Market {}.is_at_rest() }
 
 // A restart keeps only the limits and deals.
 pub proof fn a_restarted_market_is_valid(was: Market) {
   require was.is_valid()
 
   spec restarted = Market { ledger: was.ledger.saved_part() }
-  claim restarted.is_valid() and restarted.is_settled()
+  claim restarted.is_valid() and restarted.is_at_rest()
 }
 
 pub const database = saved_state.Database<Market>.new()
@@ -76,7 +76,7 @@ pub fn Market.new() -> Market { Market {} }
 // A firm has one call at a time. The newest wins, so that a dead line can't lock a firm out.
 pub fn Market.dial_in(edit self, caller: Caller) {
   claim before Market.introduce_waiting(market, dealers) {
-    if old @is_valid() and old @is_settled() { market.is_ready_to_search(dealers) }
+    if old @is_valid() and old @is_at_rest() { market.is_ready_to_search(dealers) }
   }
 
   claim if old @is_valid() {
@@ -89,7 +89,7 @@ pub fn Market.dial_in(edit self, caller: Caller) {
   }
 
   claim if old @is_valid() { @is_valid() }
-  claim if old @is_valid() and old @is_settled() { @is_settled() }
+  claim if old @is_valid() and old @is_at_rest() { @is_at_rest() }
   claim if old @is_valid() { bugs.found never called }
   claim @ledger.has_records_of(old @ledger)
 
@@ -99,7 +99,7 @@ pub fn Market.dial_in(edit self, caller: Caller) {
 
 pub fn Market.hang_up(edit self, caller: Caller) {
   claim before Market.introduce_waiting(market, dealers) {
-    if old @is_valid() and old @is_settled() { market.is_ready_to_search(dealers) }
+    if old @is_valid() and old @is_at_rest() { market.is_ready_to_search(dealers) }
   }
 
   // It ends every talk that the firm has any part in, unless the firm has since dialed in again.
@@ -113,7 +113,7 @@ pub fn Market.hang_up(edit self, caller: Caller) {
     if @desks.is_willing(firm) { (old @desks).is_willing(firm) }
   }
 
-  claim if old @is_valid() and old @is_settled() { @is_valid() and @is_settled() }
+  claim if old @is_valid() and old @is_at_rest() { @is_valid() and @is_at_rest() }
   claim if old @is_valid() { bugs.found never called }
   claim @ledger.has_records_of(old @ledger)
 
@@ -126,7 +126,7 @@ fn Market.end_call(edit self, firm: Firm) {
   }
 
   claim if old @is_valid() { @is_valid() }
-  claim if old @is_valid() and old @is_settled() { @is_settled() }
+  claim if old @is_valid() and old @is_at_rest() { @is_at_rest() }
   claim if old @is_valid() { bugs.found never called }
   claim @ledger.has_records_of(old @ledger)
   claim not @desks.is_on_line(firm)
@@ -138,8 +138,8 @@ fn Market.end_call(edit self, firm: Firm) {
   @remove_waiting(firm)
   @desks.close(firm)
   prove if old @is_valid() { @is_valid() }
-  prove if old @is_valid() and old @is_settled() { @is_settled_but_for(dealers) } by {
-    @others_stay_settled(old self, dealers)
+  prove if old @is_valid() and old @is_at_rest() { @is_at_rest_but_for(dealers) } by {
+    @others_stay_at_rest(old self, dealers)
   }
 
   @introduce_waiting(dealers)
@@ -165,7 +165,7 @@ pub fn Market.set_limit(edit self, firm: Firm, other: Firm, limit: Total) {
   }
 
   claim if old @is_valid() and succeeds { @is_valid() }
-  claim if old @is_valid() and old @is_settled() and succeeds { @is_settled() }
+  claim if old @is_valid() and old @is_at_rest() and succeeds { @is_at_rest() }
   claim if old @is_valid() { bugs.found never called }
   claim @ledger.extends(old @ledger)
   claim if succeeds {
@@ -204,8 +204,8 @@ pub fn Market.set_limit(edit self, firm: Firm, other: Firm, limit: Total) {
       )
   }
 
-  prove if old @is_valid() and old @is_settled() { @is_settled_but_for(dealers) } by {
-    @others_stay_settled(old self, dealers)
+  prove if old @is_valid() and old @is_at_rest() { @is_at_rest_but_for(dealers) } by {
+    @others_stay_at_rest(old self, dealers)
   }
 
   @introduce_waiting(dealers)
@@ -217,7 +217,7 @@ pub fn Market.set_go_between(edit self, firm: Firm, is_willing: Bool) {
   }
 
   claim if old @is_valid() { @is_valid() }
-  claim if old @is_valid() and old @is_settled() { @is_settled() }
+  claim if old @is_valid() and old @is_at_rest() { @is_at_rest() }
   claim if old @is_valid() and (old @desks).is_on_line(firm) { bugs.found never called }
   claim @ledger.has_records_of(old @ledger)
 
@@ -233,8 +233,8 @@ pub fn Market.set_go_between(edit self, firm: Firm, is_willing: Bool) {
 
   @desks.set_go_between(firm, is_willing)
   prove if old @is_valid() { @is_valid() }
-  prove if old @is_valid() and old @is_settled() { @is_settled_but_for(dealers) } by {
-    if not is_willing { @others_stay_settled(old self, dealers) }
+  prove if old @is_valid() and old @is_at_rest() { @is_at_rest_but_for(dealers) } by {
+    if not is_willing { @others_stay_at_rest(old self, dealers) }
   }
 
   @introduce_waiting(dealers)
@@ -329,7 +329,7 @@ pub fn Market.add_interest(edit self, firm: Firm, side: Side, grams: Grams, leas
 
   claim if old @is_valid() and succeeds { @has_ended(old self, _ => false) }
   claim if old @is_valid() and succeeds { @is_valid() }
-  claim if old @is_valid() and old @is_settled() and succeeds { @is_settled() }
+  claim if old @is_valid() and old @is_at_rest() and succeeds { @is_at_rest() }
   claim if old @is_valid() and (old @desks).is_on_line(firm) { bugs.found never called }
   claim @ledger.has_records_of(old @ledger)
 
@@ -340,8 +340,8 @@ pub fn Market.add_interest(edit self, firm: Firm, side: Side, grams: Grams, leas
   number = @desks.next_number(firm)
   @wait(Interest { serial, firm, number, side, grams, least })
   dealers = Set.of([firm])
-  prove if old @is_valid() and old @is_settled() { @is_settled_but_for(dealers) } by {
-    @others_stay_settled(old self, dealers)
+  prove if old @is_valid() and old @is_at_rest() { @is_at_rest_but_for(dealers) } by {
+    @others_stay_at_rest(old self, dealers)
   }
 
   @introduce_waiting(dealers)
@@ -355,7 +355,7 @@ pub fn Market.withdraw(edit self, firm: Firm, number: Int) {
 
   claim if old @is_valid() and succeeds { @has_ended(old self, talk => talk.is_for(firm, number)) }
   claim if old @is_valid() and succeeds { @is_valid() }
-  claim if old @is_valid() and old @is_settled() and succeeds { @is_settled() }
+  claim if old @is_valid() and old @is_at_rest() and succeeds { @is_at_rest() }
   claim if old @is_valid() { bugs.found never called }
   claim @ledger.has_records_of(old @ledger)
 
@@ -377,8 +377,8 @@ pub fn Market.withdraw(edit self, firm: Firm, number: Int) {
   interest = @waiting_of(firm).first_where(it => it.number == number) else fail Refusal.no_interest
   @waiting.remove(interest.serial)
   prove if old @is_valid() { @is_valid() }
-  prove if old @is_valid() and old @is_settled() { @is_settled_but_for(dealers) } by {
-    @others_stay_settled(old self, dealers)
+  prove if old @is_valid() and old @is_at_rest() { @is_at_rest_but_for(dealers) } by {
+    @others_stay_at_rest(old self, dealers)
   }
 
   @introduce_waiting(dealers)
@@ -394,12 +394,12 @@ fn Market.introduce_waiting(edit self, dealers: Set<Firm>) {
     if old @is_valid() {
       market.is_valid()
         and market.can_open(next)
-        and if old @is_settled_but_for(dealers) { next.via is none or not market.has_match(none) }
+        and if old @is_at_rest_but_for(dealers) { next.via is none or not market.has_match(none) }
     }
   }
 
   claim if old @is_valid() { @is_valid() }
-  claim if old @is_valid() and old @is_settled_but_for(dealers) { @is_settled() }
+  claim if old @is_valid() and old @is_at_rest_but_for(dealers) { @is_at_rest() }
   claim if old @is_valid() { bugs.found never called }
   claim @ledger.has_records_of(old @ledger)
   claim @desks.has_calls_of(old @desks)
@@ -426,7 +426,7 @@ fn Market.introduce_waiting(edit self, dealers: Set<Firm>) {
 
     prove if was.is_valid() {
       @can_open(introduction)
-        and if was.is_settled_but_for(dealers) { introduction.via is none or not @has_match(none) }
+        and if was.is_at_rest_but_for(dealers) { introduction.via is none or not @has_match(none) }
     } by {
       @fair_may_open(was, made[..done], introduction, waiting, willing)
     }
@@ -442,7 +442,7 @@ fn Market.introduce_waiting(edit self, dealers: Set<Firm>) {
     @open_talk(introduction, numbers, deadline)
   }
 
-  prove if was.is_valid() and was.is_settled_but_for(dealers) { @is_settled() } by {
+  prove if was.is_valid() and was.is_at_rest_but_for(dealers) { @is_at_rest() } by {
     @matches_agree(was, made, waiting, willing)
   }
 }
@@ -453,7 +453,7 @@ fn Market.shortlist(self, dealers: Set<Firm>, willing: [Firm]) -> List<Interest>
     @gave(result, willing) and introductions.has_distinct_serials(result)
   }
 
-  claim if @is_valid() and @is_settled_but_for(dealers) { @has_every_match_in(result) }
+  claim if @is_valid() and @is_at_rest_but_for(dealers) { @has_every_match_in(result) }
 
   shortlist.around(dealers, @all_waiting(), willing, (a, b) => @ledger.room(a, b))
 }
@@ -562,13 +562,13 @@ pub fn Market.leave(edit self, firm: Firm, number: Int) {
   }
 
   claim if old @is_valid() and succeeds { @is_valid() }
-  claim if old @is_valid() and old @is_settled() and succeeds { @is_settled() }
+  claim if old @is_valid() and old @is_at_rest() and succeeds { @is_at_rest() }
   claim if old @is_valid() { bugs.found never called }
   claim @ledger.has_records_of(old @ledger)
 
   dealers = @end_talks([@find_talk(firm, number)], ended_by: firm)
-  prove if old @is_valid() and old @is_settled() { @is_settled_but_for(dealers) } by {
-    @others_stay_settled(old self, dealers)
+  prove if old @is_valid() and old @is_at_rest() { @is_at_rest_but_for(dealers) } by {
+    @others_stay_at_rest(old self, dealers)
   }
 
   @introduce_waiting(dealers)
@@ -588,19 +588,19 @@ pub fn Market.overdue_talks(self, now: MonotonicTime) -> List<Talk> {
 
 pub fn Market.end_overdue_talks(edit self, now: MonotonicTime) {
   claim before Market.introduce_waiting(market, dealers) {
-    if old @is_valid() and old @is_settled() { market.is_ready_to_search(dealers) }
+    if old @is_valid() and old @is_at_rest() { market.is_ready_to_search(dealers) }
   }
 
   claim if old @is_valid() { @has_ended(old self, talk => talk.deadline <= now) }
   claim @desks.has_calls_of(old @desks)
   claim if old @is_valid() { @is_valid() }
-  claim if old @is_valid() and old @is_settled() { @is_settled() }
+  claim if old @is_valid() and old @is_at_rest() { @is_at_rest() }
   claim if old @is_valid() { bugs.found never called }
   claim @ledger.has_records_of(old @ledger)
 
   dealers = @end_talks(@overdue_talks(now), ended_by: none)
-  prove if old @is_valid() and old @is_settled() { @is_settled_but_for(dealers) } by {
-    @others_stay_settled(old self, dealers)
+  prove if old @is_valid() and old @is_at_rest() { @is_at_rest_but_for(dealers) } by {
+    @others_stay_at_rest(old self, dealers)
   }
 
   @introduce_waiting(dealers)
@@ -713,7 +713,7 @@ pub fn Market.offer(edit self, firm: Firm, number: Int, price: Price) {
     }
   }
 
-  claim if old @is_valid() and old @is_settled() { @is_valid() and @is_settled() }
+  claim if old @is_valid() and old @is_at_rest() { @is_valid() and @is_at_rest() }
   claim if old @is_valid() { bugs.found never called }
   claim @ledger.has_records_of(old @ledger)
 
@@ -747,7 +747,7 @@ pub fn Market.accept(edit self, firm: Firm, number: Int, price: Price, now: Mome
   }
 
   claim if old @is_valid() and succeeds { @is_valid() }
-  claim if old @is_valid() and old @is_settled() and succeeds { @is_settled() }
+  claim if old @is_valid() and old @is_at_rest() and succeeds { @is_at_rest() }
   claim if old @is_valid() { bugs.found never called }
   claim @ledger.has_limits_of(old @ledger) and @ledger.extends(old @ledger)
 
@@ -770,8 +770,8 @@ pub fn Market.accept(edit self, firm: Firm, number: Int, price: Price, now: Mome
   @wait_with_rest(talk.seller.interest, talk.grams)
   prove if old @is_valid() { @is_valid() }
   dealers = Set.of(talk.firms())
-  prove if old @is_valid() and old @is_settled() { @is_settled_but_for(dealers) } by {
-    @others_stay_settled(old self, dealers)
+  prove if old @is_valid() and old @is_at_rest() { @is_at_rest_but_for(dealers) } by {
+    @others_stay_at_rest(old self, dealers)
   }
 
   @introduce_waiting(dealers)

@@ -164,13 +164,13 @@ spec fn Market.has_match(self, via: Firm?) -> Bool {
 }
 
 // No two waiting interests could meet, by any route.
-pub spec fn Market.is_settled(self) -> Bool {
+pub spec fn Market.is_at_rest(self) -> Bool {
   opaque
   not @has_match(none) and every via: Firm { not @has_match(via) }
 }
 
 // Any two waiting interests that could meet include one of these dealers'.
-spec fn Market.is_settled_but_for(self, dealers: Set<Firm>) -> Bool {
+spec fn Market.is_at_rest_but_for(self, dealers: Set<Firm>) -> Bool {
   opaque
   every i: Int, j: Int, via: Firm? {
     if @waiting.row(i) is some(a) and @waiting.row(j) is some(b) and @can_meet(a, b, via) {
@@ -181,7 +181,7 @@ spec fn Market.is_settled_but_for(self, dealers: Set<Firm>) -> Bool {
 
 // This is what `introduce_waiting` needs, to prove that direct talks come first.
 pub spec fn Market.is_ready_to_search(self, dealers: Set<Firm>) -> Bool {
-  @is_valid() and @is_settled_but_for(dealers)
+  @is_valid() and @is_at_rest_but_for(dealers)
 }
 
 // Since `was`, only these firms have had an interest start to wait, or gained room with each other,
@@ -200,9 +200,9 @@ spec fn Market.has_helped_only(self, was: Market, firms: Set<Firm>) -> Bool {
     }
 }
 
-proof fn Market.others_stay_settled(self, was: Market, firms: Set<Firm>) {
-  require was.is_settled(), @has_helped_only(was, firms)
-  claim @is_settled_but_for(firms)
+proof fn Market.others_stay_at_rest(self, was: Market, firms: Set<Firm>) {
+  require was.is_at_rest(), @has_helped_only(was, firms)
+  claim @is_at_rest_but_for(firms)
 }
 
 spec fn Market.can_open(self, next: Introduction) -> Bool {

@@ -26,12 +26,12 @@ pub fn carry_out(edit market: Market, firm: Firm, command: Command, now: Moment)
     bugs.found never called
   }
 
-  claim if succeeds and (old market).is_valid() and (old market).is_settled() {
-    market.is_valid() and market.is_settled()
+  claim if succeeds and (old market).is_valid() and (old market).is_at_rest() {
+    market.is_valid() and market.is_at_rest()
   }
 
   claim before Market.introduce_waiting(changed, dealers) {
-    if (old market).is_valid() and (old market).is_settled() { changed.is_ready_to_search(dealers) }
+    if (old market).is_valid() and (old market).is_at_rest() { changed.is_ready_to_search(dealers) }
   }
 
   claim market.ledger.extends((old market).ledger)

@@ -85,7 +85,7 @@ fn Model.best_option(self) -> Option? {
 }
 
 // This follows every step.
-fn Model.settle(edit self) {
+fn Model.come_to_rest(edit self) {
   for end in replace(edit @ended, []).sorted_by(it => it.talk) {
     @tell(end.wish.firm, "* ENDED {end.talk}")
   }
@@ -290,7 +290,7 @@ test "every firm hears exactly what the model says it should, in the same order"
         }
       }
 
-      model.settle()
+      model.come_to_rest()
       for hearer in firms {
         expect take_lines(edit market, hearer) == model.take_heard(hearer)
       }
