@@ -1,6 +1,6 @@
 // Each firm's limits, and the open talks and agreed deals that use them. Other modules can change
 // these only through the methods here, so no talk or deal exists without its room.
-part ledger_proofs
+part ledger_proofs, ledger_settling
 
 import server/store
 import ./bugs
@@ -8,11 +8,22 @@ import ./refusal { Refusal }
 import ./talks { are_distinct, Leg, Talk }
 import ./terms { Firm, Grams, Price, Side, Total }
 
-// How much one firm will trade with another, and how much it has. Purchases and sales both count.
+// How much one firm will trade with another, and how much it has dealt that isn't settled yet.
+// Purchases and sales both count.
 pub data Line { limit: Total = 0, dealt: Total = 0 }
 
 // One firm's record of a deal. It doesn't say whether `other` was a go-between.
-pub data Deal { firm: Firm, other: Firm, side: Side, grams: Grams, price: Price, agreed_at: Moment }
+pub data Deal {
+  firm: Firm,
+  other: Firm,
+  side: Side,
+  grams: Grams,
+  price: Price,
+  agreed_at: Moment,
+  mine: Total = 0,  // How many grams this firm says have been delivered and paid for.
+  theirs: Total = 0,
+  twin: Int? = none,  // The other firm's number for it. No dealer is shown this.
+} where mine <= grams and theirs <= grams
 
 // Each firm's deals count from 1.
 pub data NumberedDeal { number: Int, deal: Deal }
@@ -33,7 +44,7 @@ pub TalkIndexes is store.Indexes<Int, Talk> {
 // Talks end with their connections, so a restart starts with no talks and nothing reserved.
 pub type Ledger {
   lines: store.Table<Pair, Line> = store.Table(),
-  deals: store.Table<(Firm, Int), Deal> = store.Table(),
+  deals: store.Table<(Firm, Int), Deal, store.InMemory, DealIndexes> = store.Table(),
   // A firm is never shown this, since it would tell them who they're talking to.
   reserved: store.Table<Pair, Total, store.Unsaved> = store.Table(),
   pub readonly talks: store.Table<Int, Talk, store.Unsaved, TalkIndexes> = store.Table(),
@@ -51,8 +62,13 @@ spec fn Ledger.grams_in_talks(self, firm: Firm, other: Firm) -> Int {
   @talks.sum(talk => if talk.links(firm, other) { talk.grams } else { 0 })
 }
 
+// A gram counts until both firms' figures cover it.
 spec fn Ledger.grams_in_deals(self, firm: Firm, other: Firm) -> Int {
-  @deals.sum(deal => if deal.firm == firm and deal.other == other { deal.grams } else { 0 })
+  @deals.sum(deal => if deal.firm == firm and deal.other == other {
+    max(deal.grams - deal.mine, deal.grams - deal.theirs)
+  } else {
+    0
+  })
 }
 
 pub spec fn Ledger.limit(self, firm: Firm, other: Firm) -> Int {
@@ -71,8 +87,8 @@ pub spec fn Ledger.has_room(self, a: Firm, b: Firm, grams: Int) -> Bool {
   a != b and grams <= @true_room(a, b)
 }
 
-// Open talks and agreed deals never exceed a limit, and the running totals count exactly those. So
-// a talk that has gone holds no room.
+// Open talks and unsettled deals never exceed a limit, and the running totals count exactly those.
+// So a talk that has gone holds no room, and nor does a gram that's settled.
 pub spec fn Ledger.is_sound(self) -> Bool {
   every firm: Firm, other: Firm {
     @grams_in_talks(firm, other) + @grams_in_deals(firm, other) <= @limit(firm, other)
@@ -97,9 +113,14 @@ pub spec fn Ledger.extends(self, was: Ledger) -> Bool {
   }
 }
 
-// Whether this change has left every earlier deal as it was.
+// Whether this change has kept every earlier deal, on the same terms and at least as far settled.
 pub fn Ledger.keeps_deals_of(self, was: Ledger) -> Bool {
-  @deals.all_old_rows(was.deals, _ => false)
+  @deals.all_changes(was.deals, (_, earlier, later) => {
+    deal = earlier else return true
+    later is some(it)
+      and Deal { ..it, mine: deal.mine, theirs: deal.theirs, twin: deal.twin } == deal
+      and it.settled() >= deal.settled()
+  })
 }
 
 // ## Limits
@@ -382,13 +403,16 @@ pub fn Ledger.accept(
 }
 
 fn Ledger.record(edit self, deal: Deal) -> NumberedDeal {
-  line = @line(deal.firm, deal.other)
-  @lines.put((deal.firm, deal.other), Line { ..line, dealt: total_of(line.dealt + deal.grams) })
-
+  @change_dealt(deal.firm, deal.other, deal.grams)
   number = @deals.count_under(deal.firm) + 1
   if @deals.has((deal.firm, number)) { bugs.found("a firm's deals count from 1") }
   @deals.put((deal.firm, number), deal)
   NumberedDeal { number, deal }
+}
+
+fn Ledger.change_dealt(edit self, firm: Firm, other: Firm, change: Int) {
+  line = @line(firm, other)
+  @lines.put((firm, other), Line { ..line, dealt: total_of(line.dealt + change) })
 }
 
 pub fn Ledger.deals_after(self, firm: Firm, number: Int, count: Int) -> List<NumberedDeal> {

@@ -111,3 +111,79 @@ test "the rule about deals allows a new one, and refuses to change or remove an 
 
   expect not ledger.keeps_deals_of(before)
 }
+
+// ## Settling
+
+fn Ledger.make_deal(edit self, buyer: Firm, seller: Firm, grams: Grams, via: Firm? = none) {
+  @open_talk(new_talk(1, buyer, seller, grams, via))
+  @offer(1, :buy, 80)
+  _ = @accept(1, :sell, 80, Moment.epoch())
+}
+
+test "room comes back as far as both firms have said, and only once" {
+  var ledger = new_ledger()
+  ledger.make_deal("a", "b", 30)
+  for (firm, figure, room) in [
+    ("a", 20, 40),
+    ("b", 5, 45),
+    ("b", 5, 45),
+    ("a", 5, 45),
+    ("b", 30, 45),
+    ("a", 30, 70),
+    ("a", 30, 70),
+  ] {
+    _ = ledger.settle(firm, 1, figure)
+    expect ledger.rooms() == [room, 100, 100]
+    expect ledger.line("a", "b").dealt == 70 - room and ledger.line("b", "a").dealt == 70 - room
+  }
+}
+
+test "a figure is for one of the firm's own deals, from what's settled up to its amount" {
+  var ledger = new_ledger()
+  ledger.make_deal("a", "b", 30)
+  for firm in ["a", "b"] { _ = ledger.settle(firm, 1, 10) }
+  expect ledger.settle("a", 1, 9) fails :settled
+  expect ledger.settle("a", 1, 31) fails :bad
+  expect ledger.settle("a", 2, 10) fails :no_deal
+  expect ledger.settle("v", 1, 10) fails :no_deal
+}
+
+test "deals with the same terms are paired in order, whichever is settled first" {
+  var ledger = new_ledger()
+  ledger.make_deal("a", "v", 10)
+  for _ in 0..3 { ledger.make_deal("a", "b", 10) }
+  ledger.make_deal("b", "a", 10)
+  ledger.make_deal("a", "b", 10, via: "v")
+
+  twins: List<(Firm, Int, Firm, Int)> = [
+    ("a", 1, "v", 1),
+    ("a", 2, "b", 1),
+    ("a", 3, "b", 2),
+    ("a", 4, "b", 3),
+    ("a", 5, "b", 4),
+    ("a", 6, "v", 2),
+    ("b", 5, "v", 3),
+  ]
+  (first, stride, is_flipped) = (each(0..7), each(1..7), each(true, false))
+  for i in 0..7 {
+    (a, as_a, b, as_b) = twins[(first + i * stride) % 7]
+    (firm, number, other, twin) = if is_flipped { (b, as_b, a, as_a) } else { (a, as_a, b, as_b) }
+    told = ledger.settle(firm, number, i + 1)
+    expect (told.deal.firm, told.number, told.deal.mine, told.deal.theirs)
+      == (other, twin, 0, i + 1)
+    expect ledger.settle(other, twin, 10).number == number
+  }
+}
+
+test "the rule about deals allows a figure to be corrected, but not below what's settled" {
+  var ledger = new_ledger()
+  ledger.make_deal("a", "b", 30)
+  _ = ledger.settle("a", 1, 20)
+  _ = ledger.settle("b", 1, 10)
+  before = copy ledger
+  _ = ledger.settle("a", 1, 10)
+  expect ledger.keeps_deals_of(before)
+
+  _ = ledger.deals.update(("a", 1), deal => deal.mine = 9)
+  expect not ledger.keeps_deals_of(before)
+}

@@ -43,7 +43,7 @@ pub Market is store.Tables
 pub Market is saved_state.Stored {
   fn rules(before: Market, after: Market, edit tx: saved_state.Tx) {
     kept_deals = tx.keeps_rule(
-      "a deal is never changed or removed",
+      "a deal keeps its terms, and what's settled is never undone",
       after.ledger.keeps_deals_of(before.ledger),
     )
     proved require kept_deals
