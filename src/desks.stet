@@ -120,6 +120,11 @@ pub fn Desks.tell(edit self, firm: Firm, notice: Notice) {
   @desks.put(firm, Desk { ..desk, unsent: desk.unsent + 1 })
 }
 
+// No notice is kept for a later call.
+pub fn Desks.tell_if_on_line(edit self, firm: Firm, notice: Notice) {
+  if @desks.has(firm) { @tell(firm, notice) }
+}
+
 // Whether the caller has notices waiting, or has been replaced.
 pub fn Desks.has_news(self, caller: Caller) -> Bool {
   desk = @desks.get(caller.firm) else return true

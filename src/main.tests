@@ -531,6 +531,137 @@ test "a least size is whole grams, from 1 up to the interest's amount" {
   })
 }
 
+// ## Settling
+
+fn drop_notices() {
+  for firm in firms { _ = receive(firm) }
+}
+
+// The two agree this talk at 85. Each knows it by the same number.
+fn agree(talk: Int, seller: Str = "bob") {
+  expect send(seller, "OFFER {talk} 85").has("OK") and send("ann", "ACCEPT {talk} 85").has("OK")
+  drop_notices()
+}
+
+// This is the first interest and talk of Ann's call, and of Bob's.
+fn ann_buys_from_bob(grams: Int) {
+  expect send("ann", "BUY {grams}") == ["OK 1"] and send("bob", "SELL {grams}").has("OK 1")
+  agree(2)
+}
+
+// Ann has bought this much from Bob, which has used up their line.
+fn with_a_deal(grams: Int, scenario: fn()) {
+  with_dealers(() => {
+    allow("ann", "bob", grams)
+    ann_buys_from_bob(grams)
+    scenario()
+  })
+}
+
+fn first_limit(firm: Str) -> Text { send(firm, "LIMITS")[1] }
+
+test "a deal's room comes back once both firms have settled it, and waiting interests meet in it" {
+  with_a_deal(400, () => {
+    expect send("ann", "BUY 400") == ["OK 3"] and send("bob", "SELL 400") == ["OK 3"]
+    expect send("ann", "SETTLE 1") == ["OK 0"]
+    expect receive("bob") == ["* SETTLE 1 0 400"]
+    expect first_limit("ann") == "bob 400 400"
+
+    expect send("bob", "SETTLE 1") == ["OK 400", "* TALK 4 SELL 400 FOR 3"]
+    expect receive("ann") == ["* SETTLE 1 400 400", "* TALK 4 BUY 400 FOR 3"]
+    expect first_limit("ann") == "bob 400 0"
+    expect send("ann", "DEALS") == ["OK 1", "1 BUY 400 85 bob TIME"]
+    hear_nothing(firms)
+  })
+}
+
+test "a deal is settled in parts, and a figure can be lowered as far as what's settled" {
+  with_a_deal(1_000, () => {
+    expect send("ann", "SETTLE 1 600") == ["OK 0"]
+    expect receive("bob") == ["* SETTLE 1 0 600"]
+    expect send("bob", "SETTLE 1 250\nSETTLE 1 250") == ["OK 250", "OK 250"]
+    expect receive("ann") == ["* SETTLE 1 600 250"]
+
+    expect send("ann", "SETTLE 1 249") == ["ERR settled"]
+    expect send("ann", "SETTLE 1 300") == ["OK 250"]
+    expect receive("bob") == ["* SETTLE 1 250 300"]
+    expect send("bob", "SETTLE 1") == ["OK 300"]
+    expect receive("ann") == ["* SETTLE 1 300 1000"]
+    expect send("ann", "LIMIT bob 699") == ["ERR dealt"] and send("ann", "LIMIT bob 700") == ["OK"]
+  })
+}
+
+test "a go-between's two deals are settled separately, even after it has stepped out" {
+  with_dealers(() => {
+    for dealer in ["ann", "bob"] { allow(dealer, "cy", 400) }
+    expect send("cy", "BETWEEN ON") == ["OK"]
+    ann_buys_from_bob(400)
+    expect send("cy", "BETWEEN OFF") == ["OK"]
+
+    expect send("bob", "SETTLE 1") == ["OK 0"]
+    expect receive("cy") == ["* SETTLE 2 0 400"]
+    expect send("cy", "SETTLE 2") == ["OK 400"]
+    expect receive("bob") == ["* SETTLE 1 400 400"]
+    hear_nothing(firms)
+    expect send("cy", "LIMITS") == ["OK 3", "ann 400 400", "bob 400 0", "dee 0 0"]
+  })
+}
+
+test "a figure that's refused or unchanged tells the other firm nothing" {
+  with_a_deal(400, () => {
+    for (line, reply) in [
+      ("SETTLE 0", "ERR no_deal"),
+      ("SETTLE 2", "ERR no_deal"),
+      ("SETTLE 2 401", "ERR no_deal"),
+      ("SETTLE 1 401", "ERR bad"),
+      ("SETTLE 1 1.5", "ERR bad"),
+      ("SETTLE 1 -1", "ERR bad"),
+      ("SETTLE 2 1000000000001", "ERR bad"),
+      ("SETTLE x", "ERR bad"),
+      ("SETTLE", "ERR unknown"),
+      ("SETTLE 1 2 3", "ERR unknown"),
+      ("SETTLE 1 0", "OK 0"),
+    ] {
+      expect send("ann", line) == [reply]
+    }
+
+    expect send("cy", "SETTLE 1") == ["ERR no_deal"]
+    hear_nothing(firms)
+  })
+}
+
+test "settling ends no talk, even one through a go-between that could now be direct" {
+  with_dealers(() => {
+    for (a, b) in [("ann", "bob"), ("ann", "dee"), ("bob", "dee")] { allow(a, b, 400) }
+    expect send("dee", "BETWEEN ON") == ["OK"]
+    ann_buys_from_bob(400)
+    expect send("ann", "BUY 400") == ["OK 3"]
+    expect send("bob", "SELL 400") == ["OK 3", "* TALK 4 SELL 400 FOR 3"]
+    expect send("ann", "SETTLE 1") == ["* TALK 4 BUY 400 FOR 3", "OK 0"]
+    expect send("bob", "SETTLE 1") == ["* SETTLE 1 0 400", "OK 400"]
+    expect receive("ann") == ["* SETTLE 1 400 400"]
+    agree(4)
+
+    expect send("ann", "BUY 400") == ["OK 5"] and send("bob", "SELL 400").has("OK 5")
+    agree(6)
+    expect send("ann", "DEALS 1") == ["OK 2", "2 BUY 400 85 dee TIME", "3 BUY 400 85 bob TIME"]
+    expect send("bob", "DEALS 1") == ["OK 2", "2 SELL 400 85 dee TIME", "3 SELL 400 85 ann TIME"]
+  })
+}
+
+test "interests that walked away from each other stay apart when a deal is settled" {
+  with_a_deal(400, () => {
+    allow("ann", "bob", 500)
+    expect send("ann", "BUY 100") == ["OK 3"]
+    expect send("bob", "SELL 100\nLEAVE 4").last() == "* ENDED 4"
+    drop_notices()
+
+    expect send("ann", "SETTLE 1") == ["OK 0"]
+    expect send("bob", "SETTLE 1") == ["* SETTLE 1 0 400", "OK 400"]
+    expect receive("ann") == ["* SETTLE 1 400 400"]
+  })
+}
+
 // ## Secrecy
 
 test "a dealer hears the same whatever least size its counterpart has" {

@@ -788,3 +788,17 @@ fn Market.wait_with_rest(edit self, interest: Interest, dealt: Grams) {
   rest = Grams.of(interest.grams - dealt) else return
   @wait(Interest { ..interest, grams: rest, least: min(interest.least, rest) })
 }
+
+// ## Settling
+
+// Sets the firm's figure for a deal, by default to its whole amount, and returns what's settled.
+pub fn Market.settle(edit self, firm: Firm, number: Int, figure: Total?) -> Total {
+  deal = @ledger.find_deal(firm, number)
+  mine = figure else deal.grams
+  if mine == deal.mine { return deal.settled() }
+
+  twin = @ledger.settle(firm, number, mine)
+  @desks.tell_if_on_line(deal.other, :figures(twin.number, deal.theirs, mine))
+  @introduce_waiting(Set.of([firm, deal.other]))
+  twin.deal.settled()
+}

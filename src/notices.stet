@@ -1,13 +1,14 @@
 // Everything that the relay tells a dealer unasked. Only a deal can hold a name, and an ending
 // gives no reason, since that could point to the other side.
 import ./ledger { Deal, NumberedDeal }
-import ./terms { Grams, Price, Side }
+import ./terms { Grams, Price, Side, Total }
 
 pub type Notice =
   | introduced(talk: Int, side: Side, grams: Grams, interest: Int)
   | offered(talk: Int, price: Price)
   | ended(talk: Int)
   | dealt(deal: NumberedDeal, talk: Int?)  // A go-between had no part in the talk.
+  | figures(deal: Int, mine: Total, theirs: Total)
 
 pub fn Notice.line(self) -> Text {
   match self {
@@ -16,6 +17,7 @@ pub fn Notice.line(self) -> Text {
     :ended(talk) => "* ENDED {talk}"
     :dealt(deal, some(talk)) => "* DEAL {deal_text(deal)} FROM {talk}"
     :dealt(deal, none) => "* DEAL {deal_text(deal)}"
+    :figures(deal, mine, theirs) => "* SETTLE {deal} {mine} {theirs}"
   }
 }
 

@@ -1,8 +1,9 @@
 // How fast a firm may send requests, so that it can't bury a rival in notices.
 //
 // A request tells another dealer of 20 endings and 20 new talks at most, one of each for every
-// interest. So at the usual pace a full allowance puts that dealer 8,000 notices behind, and the
-// refill adds 800 a second. Both are within what a dealer who reads 1,000 lines a second can take.
+// interest. A SETTLE adds a notice, but ends no talk. So at the usual pace a full allowance puts
+// that dealer 8,000 notices behind, and the refill adds 800 a second. Both are within what a dealer
+// who reads 1,000 lines a second can take.
 import rate_limit { Bucket, BucketLimit, Decision }
 import ./terms { Firm }
 

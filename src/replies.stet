@@ -47,6 +47,7 @@ pub fn carry_out(edit market: Market, firm: Firm, command: Command, now: Moment)
       :leave(talk) => Market.leave(_, firm, talk) returned _
       :offer(talk, price) => Market.offer(_, firm, talk, price) returned _
       :accept(talk, price) => Market.accept(_, firm, talk, price, now) returned _
+      :settle(deal, figure) => Market.settle(_, firm, deal, figure) returned _
     }
   }
 
@@ -82,6 +83,7 @@ pub fn carry_out(edit market: Market, firm: Firm, command: Command, now: Moment)
     :leave(talk) => market.leave(firm, talk)
     :offer(talk, price) => market.offer(firm, talk, price)
     :accept(talk, price) => market.accept(firm, talk, price, now)
+    :settle(deal, figure) => return "OK {market.settle(firm, deal, figure)}"
   }
 
   "OK"

@@ -11,8 +11,10 @@ const firms: List<Firm> = ["a", "b", "c", "d"]
 data Wish { age: Int, firm: Text, number: Int, word: Text, grams: Int, least: Int }
 data End { wish: Wish, talk: Int = 0, offer: Int? = none }  // Talk 0 is unannounced.
 data Meeting { ends: List<End>, via: Text?, grams: Int }    // The buyer's end is first.
-data Trade { firm: Text, other: Text, grams: Int }
 data Option { small: Wish, large: Wish, via: Text?, room: Int }
+
+// Both firms share one of these for a deal. Each list has the buyer's item first.
+data Trade { firms: List<Text>, numbers: List<Int>, figures: List<Int>, grams: Int }
 
 type Model {
   limits: Map<(Text, Text), Int> = Map(),
@@ -41,10 +43,14 @@ fn Meeting.links(self, firm: Str, other: Str) -> Bool {
 
 fn Meeting.has_end(self, firm: Str) -> Bool { @ends.any(end => end.wish.firm == firm) }
 
+fn Trade.settled(self) -> Int { min(@figures[0], @figures[1]) }
+
 fn Model.limit(self, firm: Text, other: Text) -> Int { @limits.get((firm, other)) else 0 }
 
 fn Model.dealt(self, firm: Str, other: Str) -> Int {
-  @trades.filter(it => it.firm == firm and it.other == other).sum(it => it.grams)
+  @trades
+    .filter(it => it.firms == [firm, other] or it.firms == [other, firm])
+    .sum(it => it.grams - it.settled())
 }
 
 fn Model.room(self, a: Text, b: Text) -> Int {
@@ -133,12 +139,16 @@ fn Model.redial(edit self, firm: Text) {
   @numbers[firm] = 0
 }
 
+fn Model.count_trades(self, firm: Text) -> Int { @trades.count(it => it.firms.has(firm)) }
+
 fn Model.agree(edit self, meeting: Meeting, price: Int) {
   chain = meeting.chain()
   for i in 1..chain.size {
-    for (firm, word, other) in [(chain[i - 1], "BUY", chain[i]), (chain[i], "SELL", chain[i - 1])] {
-      @trades.push(Trade { firm, other, grams: meeting.grams })
-      number = @trades.count(it => it.firm == firm)
+    pair = copy chain[i - 1..i + 1]
+    numbers = pair.map(firm => @count_trades(firm) + 1)
+    @trades.push(Trade { firms: pair, numbers, figures: [0, 0], grams: meeting.grams })
+    for side, word in ["BUY", "SELL"] {
+      (firm, number, other) = (pair[side], numbers[side], pair[1 - side])
       source = meeting.ends.filter(it => it.wish.firm == firm).map(it => " FROM {it.talk}").join("")
       deal = "{number} {word} {meeting.grams} {price} {other} {Moment.epoch()}"
       @tell(firm, "* DEAL {deal}{source}")
@@ -208,6 +218,26 @@ fn Model.withdraw(edit self, firm: Text, number: Int) -> Text {
   "OK"
 }
 
+fn Model.settle(edit self, firm: Text, number: Int, given: Int?) -> Text {
+  for at, trade in copy @trades {
+    me = trade.firms.find(firm) else continue
+    if trade.numbers[me] != number { continue }
+
+    figure = given else trade.grams
+    if figure > trade.grams { return "ERR bad" }
+    if figure < trade.settled() { return "ERR settled" }
+    if figure != trade.figures[me] {
+      @trades[at].figures[me] = figure
+      them = 1 - me
+      @tell(trade.firms[them], "* SETTLE {trade.numbers[them]} {trade.figures[them]} {figure}")
+    }
+
+    return "OK {@trades[at].settled()}"
+  }
+
+  "ERR no_deal"
+}
+
 fn Model.respond(edit self, firm: Text, line: Str) -> Text {
   match line.words().list() {
     ["LIMITS"] => {
@@ -226,6 +256,8 @@ fn Model.respond(edit self, firm: Text, line: Str) -> Text {
     }
     ["WITHDRAW", number] => @withdraw(firm, int(number))
     ["LEAVE", talk] => @haggle(firm, "LEAVE", int(talk), 0)
+    ["SETTLE", deal] => @settle(firm, int(deal), none)
+    ["SETTLE", deal, figure] => @settle(firm, int(deal), int(figure))
     [verb, talk, price] => @haggle(firm, verb, int(talk), int(price))
     [word, grams] => @add_wish(firm, word, int(grams), 1)
     [word, grams, "MIN", least] => @add_wish(firm, word, int(grams), int(least))
@@ -243,11 +275,15 @@ fn random_amount() -> Text {
   if Sim.below(2) == 0 { "{grams}" } else { "{grams} MIN {1 + Sim.below(grams + 1)}" }
 }
 
+fn random_figure() -> Text {
+  if Sim.below(2) == 0 { "" } else { " {Sim.below(5)}" }
+}
+
 // Most of the numbers are those of the firm's open talks, so that deals are common.
 fn random_line(model: Model, firm: Firm) -> Text {
   mine = model.meetings.flat_map(it => it.ends.filter(end => end.wish.firm == firm))
   talk = mine.get(Sim.below(mine.size + 1))?.talk else Sim.below(9)
-  match Sim.below(20) {
+  match Sim.below(24) {
     0..=2 => "LIMIT {sim.one_of(firms)} {Sim.below(30)}"
     3..=4 => "BUY {random_amount()}"
     5..=6 => "SELL {random_amount()}"
@@ -256,6 +292,7 @@ fn random_line(model: Model, firm: Firm) -> Text {
     10 => "LEAVE {talk}"
     11 => "LIMITS"
     12..=15 => "OFFER {talk} {1 + Sim.below(2)}"
+    16..=19 => "SETTLE {Sim.below(model.count_trades(firm) + 2)}{random_figure()}"
     else => "ACCEPT {talk} {1 + Sim.below(2)}"
   }
 }
@@ -273,7 +310,7 @@ test "every firm hears exactly what the model says it should, in the same order"
       expect respond(edit market, firms, firm, line) == model.respond(firm, line)
     }
 
-    for _ in 0..300 {
+    for _ in 0..360 {
       firm = sim.one_of(firms)
       match Sim.below(80) {
         0 => {

@@ -14,6 +14,7 @@ pub type Command =
   | leave(talk: Int)
   | offer(talk: Int, price: Price)
   | accept(talk: Int, price: Price)
+  | settle(deal: Int, figure: Total?)  // With no figure, it's for the whole amount.
 
 // Returns the token, if the line is a LOGIN. It's the rest of the line, since it may hold spaces.
 pub fn parse_login(line: [u8]) -> Text? {
@@ -29,7 +30,7 @@ pub fn parse(line: [u8], others: [Firm]) -> Request {
     ["LIMITS"] => :query(:limits)
     ["DEALS"] => :query(:deals(0))
     ["DEALS", after] => :query(:deals(parse_number(after)))
-    ["LIMIT", other, limit] => :command(:set_limit(parse_firm(other, others), parse_limit(limit)))
+    ["LIMIT", other, limit] => :command(:set_limit(parse_firm(other, others), parse_total(limit)))
     ["BETWEEN", "ON"] => :command(:set_go_between(true))
     ["BETWEEN", "OFF"] => :command(:set_go_between(false))
     ["BUY", grams] => :command(parse_interest(:buy, grams))
@@ -40,6 +41,8 @@ pub fn parse(line: [u8], others: [Firm]) -> Request {
     ["LEAVE", talk] => :command(:leave(parse_number(talk)))
     ["OFFER", talk, price] => :command(:offer(parse_number(talk), parse_price(price)))
     ["ACCEPT", talk, price] => :command(:accept(parse_number(talk), parse_price(price)))
+    ["SETTLE", deal] => :command(:settle(parse_number(deal), none))
+    ["SETTLE", deal, figure] => :command(:settle(parse_number(deal), parse_total(figure)))
     else => fail Refusal.unknown
   }
 }
@@ -56,7 +59,7 @@ fn parse_firm(word: Str, others: [Firm]) -> Firm {
 
 fn parse_number(word: Str) -> Int { word.parse_digits(10) else fail Refusal.bad }
 
-fn parse_limit(word: Str) -> Total { Total.of(parse_number(word)) else fail Refusal.bad }
+fn parse_total(word: Str) -> Total { Total.of(parse_number(word)) else fail Refusal.bad }
 
 fn parse_grams(word: Str) -> Grams { Grams.of(parse_number(word)) else fail Refusal.bad }
 

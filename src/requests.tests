@@ -24,7 +24,17 @@ test "a price is exact, and within its range" {
 
 test "any line is either read or refused as malformed" (rest: List<u8>) {
   line = concat([
-    each("", "LOGIN ", "LIMIT ", "LIMIT bob ", "BUY ", "SELL 9 MIN ", "DEALS ", "OFFER 1 "),
+    each(
+      "",
+      "LOGIN ",
+      "LIMIT ",
+      "LIMIT bob ",
+      "BUY ",
+      "SELL 9 MIN ",
+      "DEALS ",
+      "OFFER 1 ",
+      "SETTLE 1 ",
+    ),
     rest,
   ])
   _ = parse_login(line)
