@@ -8,11 +8,13 @@ part of ledger
 // All that a record says of its deal, but for the figures.
 pub type Terms = (Moment, Firm, Firm, Text, Int, Int)
 
-pub data DealIndexes { unpaired: store.Index<Terms> }
+// A deal that's wholly settled is in neither, so such deals slow nothing down as they pile up.
+pub data DealIndexes { unpaired: store.Index<Terms>, unsettled: store.Index<Firm> }
 
 pub DealIndexes is store.Indexes<(Firm, Int), Deal> {
   fn add_keys(edit self, _key: (Firm, Int), deal: Deal) {
     if deal.twin is none { @unpaired.add(deal.terms()) }
+    if deal.settled() < deal.grams { @unsettled.add(deal.firm) }
   }
 }
 
@@ -37,6 +39,14 @@ fn Deal.mirror(self, number: Int) -> Deal {
 
 pub fn Ledger.find_deal(self, firm: Firm, number: Int) -> Deal {
   @deals.get((firm, number)) else fail Refusal.no_deal
+}
+
+pub fn Ledger.unsettled_after(self, firm: Firm, number: Int, count: Int) -> List<NumberedDeal> {
+  @deals
+    .all_with_key(it => it.unsettled, firm)
+    .after((firm, number))
+    .limit(count)
+    .map(row => NumberedDeal { number: row.key().1, deal: row.value() })
 }
 
 // Sets a firm's figure, and returns the other firm's record of the deal.

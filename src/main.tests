@@ -570,6 +570,7 @@ test "a deal's room comes back once both firms have settled it, and waiting inte
     expect send("bob", "SETTLE 1") == ["OK 400", "* TALK 4 SELL 400 FOR 3"]
     expect receive("ann") == ["* SETTLE 1 400 400", "* TALK 4 BUY 400 FOR 3"]
     expect first_limit("ann") == "bob 400 0"
+    expect send("ann", "UNSETTLED") == ["OK 0"]
     expect send("ann", "DEALS") == ["OK 1", "1 BUY 400 85 bob TIME"]
     hear_nothing(firms)
   })
@@ -581,6 +582,7 @@ test "a deal is settled in parts, and a figure can be lowered as far as what's s
     expect receive("bob") == ["* SETTLE 1 0 600"]
     expect send("bob", "SETTLE 1 250\nSETTLE 1 250") == ["OK 250", "OK 250"]
     expect receive("ann") == ["* SETTLE 1 600 250"]
+    expect send("ann", "UNSETTLED") == ["OK 1", "1 BUY 1000 85 bob TIME 600 250"]
 
     expect send("ann", "SETTLE 1 249") == ["ERR settled"]
     expect send("ann", "SETTLE 1 300") == ["OK 250"]
@@ -603,6 +605,7 @@ test "a go-between's two deals are settled separately, even after it has stepped
     expect send("cy", "SETTLE 2") == ["OK 400"]
     expect receive("bob") == ["* SETTLE 1 400 400"]
     hear_nothing(firms)
+    expect send("ann", "UNSETTLED") == ["OK 1", "1 BUY 400 85 cy TIME 0 0"]
     expect send("cy", "LIMITS") == ["OK 3", "ann 400 400", "bob 400 0", "dee 0 0"]
   })
 }
@@ -618,6 +621,9 @@ test "a figure that's refused or unchanged tells the other firm nothing" {
       ("SETTLE 1 -1", "ERR bad"),
       ("SETTLE 2 1000000000001", "ERR bad"),
       ("SETTLE x", "ERR bad"),
+      ("UNSETTLED -1", "ERR bad"),
+      ("UNSETTLED 1 2", "ERR unknown"),
+      ("UNSETTLED 9223372036854775807", "OK 0"),
       ("SETTLE", "ERR unknown"),
       ("SETTLE 1 2 3", "ERR unknown"),
       ("SETTLE 1 0", "OK 0"),
@@ -659,6 +665,25 @@ test "interests that walked away from each other stay apart when a deal is settl
     expect send("ann", "SETTLE 1") == ["OK 0"]
     expect send("bob", "SETTLE 1") == ["* SETTLE 1 0 400", "OK 400"]
     expect receive("ann") == ["* SETTLE 1 400 400"]
+  })
+}
+
+test "unsettled deals are listed a thousand at a time" {
+  set_time_limit(120s)
+  with_dealers_at(1_000_000, () => {
+    allow("ann", "bob", 1_005)
+    for i in 0..1_005 {
+      talk = 2 * i + 2
+      expect send("ann", "BUY 1").has("OK {talk - 1}")
+      expect send("bob", "SELL 1\nOFFER {talk} 85").has("OK")
+      expect send("ann", "ACCEPT {talk} 85").has("OK")
+    }
+
+    expect send("ann", "SETTLE 2") == ["OK 0"] and send("bob", "SETTLE 2").has("OK 1")
+    drop_notices()
+    lines = List.filled_by(1_005, i => "{i + 1} BUY 1 85 bob TIME 0 0")
+    expect send("ann", "UNSETTLED") == ["OK 1000", lines[0]] + lines[2..1_001]
+    expect send("ann", "UNSETTLED 1001") == ["OK 4"] + lines[1_001..]
   })
 }
 

@@ -10,6 +10,7 @@ const deals_per_page = 1_000
 
 pub fn answer(market: Market, firm: Firm, others: [Firm], query: Query) -> Text {
   claim before Ledger.deals_after(_, owner, _, _) { owner == firm }
+  claim before Ledger.unsettled_after(_, owner, _, _) { owner == firm }
 
   match query {
     :limits => listing(others.map(other => {
@@ -18,6 +19,10 @@ pub fn answer(market: Market, firm: Firm, others: [Firm], query: Query) -> Text 
     }))
     :deals(after) =>
       listing(market.ledger.deals_after(firm, after, deals_per_page).map(notices.deal_text))
+    :unsettled(after) => listing(
+      market.ledger.unsettled_after(firm, after, deals_per_page)
+        .map(it => { "{notices.deal_text(it)} {it.deal.mine} {it.deal.theirs}" })
+    )
   }
 }
 

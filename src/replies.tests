@@ -14,7 +14,7 @@ data Meeting { ends: List<End>, via: Text?, grams: Int }    // The buyer's end i
 data Option { small: Wish, large: Wish, via: Text?, room: Int }
 
 // Both firms share one of these for a deal. Each list has the buyer's item first.
-data Trade { firms: List<Text>, numbers: List<Int>, figures: List<Int>, grams: Int }
+data Trade { firms: List<Text>, numbers: List<Int>, figures: List<Int>, grams: Int, price: Int }
 
 type Model {
   limits: Map<(Text, Text), Int> = Map(),
@@ -146,7 +146,7 @@ fn Model.agree(edit self, meeting: Meeting, price: Int) {
   for i in 1..chain.size {
     pair = copy chain[i - 1..i + 1]
     numbers = pair.map(firm => @count_trades(firm) + 1)
-    @trades.push(Trade { firms: pair, numbers, figures: [0, 0], grams: meeting.grams })
+    @trades.push(Trade { firms: pair, numbers, figures: [0, 0], grams: meeting.grams, price })
     for side, word in ["BUY", "SELL"] {
       (firm, number, other) = (pair[side], numbers[side], pair[1 - side])
       source = meeting.ends.filter(it => it.wish.firm == firm).map(it => " FROM {it.talk}").join("")
@@ -238,6 +238,19 @@ fn Model.settle(edit self, firm: Text, number: Int, given: Int?) -> Text {
   "ERR no_deal"
 }
 
+fn Model.list_unsettled(self, firm: Text, after: Int) -> Text {
+  var lines = List<Text>()
+  for trade in @trades {
+    me = trade.firms.find(firm) else continue
+    if trade.numbers[me] <= after or trade.figures == [trade.grams, trade.grams] { continue }
+    terms =
+      "{["BUY", "SELL"][me]} {trade.grams} {trade.price} {trade.firms[1 - me]} {Moment.epoch()}"
+    lines.push("\n{trade.numbers[me]} {terms} {trade.figures[me]} {trade.figures[1 - me]}")
+  }
+
+  "OK {lines.size}" + lines.join("")
+}
+
 fn Model.respond(edit self, firm: Text, line: Str) -> Text {
   match line.words().list() {
     ["LIMITS"] => {
@@ -256,6 +269,7 @@ fn Model.respond(edit self, firm: Text, line: Str) -> Text {
     }
     ["WITHDRAW", number] => @withdraw(firm, int(number))
     ["LEAVE", talk] => @haggle(firm, "LEAVE", int(talk), 0)
+    ["UNSETTLED", after] => @list_unsettled(firm, int(after))
     ["SETTLE", deal] => @settle(firm, int(deal), none)
     ["SETTLE", deal, figure] => @settle(firm, int(deal), int(figure))
     [verb, talk, price] => @haggle(firm, verb, int(talk), int(price))
@@ -283,7 +297,7 @@ fn random_figure() -> Text {
 fn random_line(model: Model, firm: Firm) -> Text {
   mine = model.meetings.flat_map(it => it.ends.filter(end => end.wish.firm == firm))
   talk = mine.get(Sim.below(mine.size + 1))?.talk else Sim.below(9)
-  match Sim.below(24) {
+  match Sim.below(25) {
     0..=2 => "LIMIT {sim.one_of(firms)} {Sim.below(30)}"
     3..=4 => "BUY {random_amount()}"
     5..=6 => "SELL {random_amount()}"
@@ -293,6 +307,7 @@ fn random_line(model: Model, firm: Firm) -> Text {
     11 => "LIMITS"
     12..=15 => "OFFER {talk} {1 + Sim.below(2)}"
     16..=19 => "SETTLE {Sim.below(model.count_trades(firm) + 2)}{random_figure()}"
+    20 => "UNSETTLED {Sim.below(3)}"
     else => "ACCEPT {talk} {1 + Sim.below(2)}"
   }
 }

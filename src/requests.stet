@@ -4,7 +4,7 @@ import ./terms { Firm, Grams, Money, Price, Side, Total }
 
 pub type Request = query(Query) | command(Command)
 
-pub type Query = limits | deals(after: Int)
+pub type Query = limits | deals(after: Int) | unsettled(after: Int)
 
 pub type Command =
   | set_limit(other: Firm, limit: Total)
@@ -30,6 +30,8 @@ pub fn parse(line: [u8], others: [Firm]) -> Request {
     ["LIMITS"] => :query(:limits)
     ["DEALS"] => :query(:deals(0))
     ["DEALS", after] => :query(:deals(parse_number(after)))
+    ["UNSETTLED"] => :query(:unsettled(0))
+    ["UNSETTLED", after] => :query(:unsettled(parse_number(after)))
     ["LIMIT", other, limit] => :command(:set_limit(parse_firm(other, others), parse_total(limit)))
     ["BETWEEN", "ON"] => :command(:set_go_between(true))
     ["BETWEEN", "OFF"] => :command(:set_go_between(false))

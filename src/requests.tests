@@ -34,6 +34,7 @@ test "any line is either read or refused as malformed" (rest: List<u8>) {
       "DEALS ",
       "OFFER 1 ",
       "SETTLE 1 ",
+      "UNSETTLED ",
     ),
     rest,
   ])
