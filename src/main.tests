@@ -3,8 +3,8 @@
 import tasks
 import time
 import server/scenarios {
-  checkpoint, close, move_clock, power_loss, send_sigterm, set_disk_fault, start, wait, write_bytes,
-  write_bytes_until,
+  checkpoint, close, kill, move_clock, power_loss, send_sigterm, set_disk_fault, start, wait,
+  write_bytes, write_bytes_until,
 }
 
 with scenarios
@@ -15,10 +15,12 @@ fn token_of(firm: Str) -> Text { "the-secret-token-of-{firm}" }
 
 fn with_server(scenario: fn()) { with_flags([], scenario) }
 
-fn with_flags(flags: [Text], scenario: fn()) {
+fn with_flags(flags: [Text], scenario: fn()) { with_files(flags, [], scenario) }
+
+fn with_files(flags: [Text], files: [(Str, [u8])], scenario: fn()) {
   tokens = firms.map(firm => "{firm}:{token_of(firm)}").join(",")
   settings = flags + ["--listen", "127.0.0.1:8090", "TOKENS={tokens}"]
-  scenarios.run(main, settings: settings.map(it => it[..]), scenario)
+  scenarios.run(main, settings: settings.map(it => it[..]), files: files, scenario)
 }
 
 // Starts the server with every firm signed in.
@@ -684,6 +686,121 @@ test "unsettled deals are listed a thousand at a time" {
     lines = List.filled_by(1_005, i => "{i + 1} BUY 1 85 bob TIME 0 0")
     expect send("ann", "UNSETTLED") == ["OK 1000", lines[0]] + lines[2..1_001]
     expect send("ann", "UNSETTLED 1001") == ["OK 4"] + lines[1_001..]
+  })
+}
+
+test "figures survive a restart, and no notice is kept for a firm that's away" {
+  with_a_deal(400, () => {
+    close("bob")
+    expect send("ann", "SETTLE 1") == ["OK 0"]
+    has_power = each(true, false)
+    if has_power { kill() } else { power_loss() }
+    start([])
+
+    sign_in("bob")
+    expect send("bob", "UNSETTLED") == ["OK 1", "1 SELL 400 85 ann TIME 0 400"]
+    expect send("bob", "SETTLE 1 150") == ["OK 150"]
+    dial_again("ann")
+    if has_power { kill() } else { power_loss() }
+    start([])
+
+    dial_again("ann")
+    expect first_limit("ann") == "bob 400 250"
+  })
+}
+
+// What Ann and Bob each have on record of their deal and their line.
+fn books() -> List<Text> {
+  ["ann", "bob"].flat_map(firm => [send(firm, "UNSETTLED")[1], first_limit(firm)])
+}
+
+fn books_for(anns: Int, bobs: Int) -> List<Text> {
+  owed = 400 - min(anns, bobs)
+  [
+    "1 BUY 400 85 bob TIME {anns} {bobs}",
+    "bob 400 {owed}",
+    "1 SELL 400 85 ann TIME {bobs} {anns}",
+    "ann 400 {owed}",
+  ]
+}
+
+test "whatever fails, a figure is saved for both firms or neither, and one that was told is kept" {
+  with_a_deal(400, () => {
+    bobs = each(0, 300)
+    expect send("bob", "SETTLE 1 {bobs}") == ["OK 0"]
+    drop_notices()
+    heard = simulate(() => send("ann", "SETTLE 1 150") + receive("bob"))
+
+    for firm in ["ann", "bob"] { dial_again(firm) }
+    saved = books()
+    was_told = heard.any(line => line.starts_with("OK") or line.starts_with("* SETTLE"))
+    expect saved == books_for(150, bobs) or (saved == books_for(0, bobs) and not was_told)
+
+    // A dealer who isn't sure sends it again.
+    expect send("ann", "SETTLE 1 150") == ["OK {min(150, bobs)}"]
+    _ = receive("bob")
+    expect books() == books_for(150, bobs)
+  })
+}
+
+test "with the disk full, no figure is confirmed or told, and no room comes back" {
+  with_a_deal(400, () => {
+    expect send("bob", "SETTLE 1") == ["OK 0"]
+    drop_notices()
+    set_disk_fault(:full)
+    expect send("ann", "SETTLE 1") == ["* BYE down"]
+    dial_again("ann")
+    expect books() == books_for(0, 400)
+  })
+}
+
+test "when one firm lowers its figure as the other raises its own, nothing settled is undone" {
+  with_a_deal(400, () => {
+    expect send("ann", "SETTLE 1 300") == ["OK 0"]
+    drop_notices()
+    (anns, bobs) = simulate(
+      only: [],
+      () => tasks.all(() => send("ann", "SETTLE 1 100"), () => send("bob", "SETTLE 1")),
+    )
+
+    drop_notices()
+    if bobs.has("OK 300") {
+      expect anns.has("ERR settled") and books() == books_for(300, 400)
+    } else {
+      expect anns.has("OK 0") and bobs.has("OK 100") and books() == books_for(100, 400)
+    }
+  })
+}
+
+test "when both firms give a deal's first figures at once, its room comes back once" {
+  with_a_deal(400, () => {
+    heard = simulate(
+      only: [],
+      () => tasks.map(["ann", "bob"], firm => send(firm, "SETTLE 1 150\nSETTLE 1 150")),
+    )
+
+    drop_notices()
+    expect heard.count(lines => lines.has("OK 0")) == 1 and books() == books_for(150, 150)
+  })
+}
+
+// The relay wrote these before it had figures. Ann has lines of 400 with Bob and Cy. She bought 100
+// from Cy, and then 200 from Bob twice in one millisecond.
+const old_data = embed "../test/old_data/"
+
+test "deals that were saved before there were figures can be settled, even with the same terms" {
+  paths = old_data.map(((name, _)) => "data/{name}")
+  with_files([], List.filled_by(paths.size, i => (paths[i][..], old_data[i].1)), () => {
+    for firm in ["ann", "bob"] { sign_in(firm) }
+    expect send("bob", "UNSETTLED")
+      == ["OK 2", "1 SELL 200 85 ann TIME 0 0", "2 SELL 200 85 ann TIME 0 0"]
+    expect send("ann", "SETTLE 3") == ["OK 0"]
+    expect receive("bob") == ["* SETTLE 2 0 200"]
+    expect send("bob", "SETTLE 1") == ["OK 0"]
+    expect receive("ann") == ["* SETTLE 2 0 200"]
+    expect send("bob", "SETTLE 2") == ["OK 200"]
+    expect receive("ann") == ["* SETTLE 3 200 200"]
+    expect send("ann", "LIMITS") == ["OK 3", "bob 400 200", "cy 400 100", "dee 0 0"]
   })
 }
 
