@@ -906,6 +906,7 @@ test "whatever a dealer tries, it hears the same by every route" {
     ("ann", "OFFER 1 1\nOFFER 3 1\nLEAVE 1\nWITHDRAW 2\nACCEPT 2 84\nACCEPT 2 85"),
     ("ann", "LEAVE 2\nLIMITS\nDEALS"),
     ("ann", "WITHDRAW 1"),
+    ("ann", "SETTLE 1\nUNSETTLED\nACCEPT 2 85\nSETTLE 1 101\nSETTLE 1 40\nSETTLE 2"),
     ("seller", "ACCEPT 2 84"),
     ("seller", "LEAVE 2"),
     ("seller", "LIMIT ann 5\nLIMIT ann 0"),
@@ -1046,7 +1047,16 @@ test "a shutdown doesn't wait for a firm's turn" {
 
 // ## Floods
 
-type Move = offer | sell | withdraw | leave | step_out | step_in | lower_limit | raise_limit
+type Move =
+  | offer
+  | sell
+  | withdraw
+  | leave
+  | step_out
+  | step_in
+  | lower_limit
+  | raise_limit
+  | settle
 
 // Bob's line for this move, as the request with that index.
 fn Move.line(self, index: Int) -> Text {
@@ -1059,6 +1069,7 @@ fn Move.line(self, index: Int) -> Text {
     :step_in => "BETWEEN ON"
     :lower_limit => "LIMIT ann {100_000 - index}"
     :raise_limit => "LIMIT ann 100000"
+    :settle => "SETTLE 1 {index + 1}"
   }
 }
 
@@ -1085,6 +1096,8 @@ test "whatever a firm repeats, a rival who reads 1,000 lines a second keeps up" 
   set_time_limit(120s)
   with_dealers(() => {
     for dealer in ["ann", "dee"] { allow(dealer, "bob", 100_000) }
+    ann_buys_from_bob(600)
+    for firm in ["ann", "bob"] { dial_again(firm) }
     _ = exchange("ann", "BUY 10\n".repeat(20))
     _ = exchange("dee", "SELL 10\n".repeat(each(19, 20)))
     expect send("bob", "BETWEEN ON") == ["OK"]

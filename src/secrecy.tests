@@ -19,13 +19,15 @@ data Route { firm: Firm, via: Firm? }
 
 fn Route.neighbor(self) -> Firm { @via else @firm }
 
+// What Ann has been told of one of her deals.
+data Heard { name: Text, grams: Int, settled: Int = 0 }
+
 type World {
   market: Market = Market.new(),
   seller: Route,
   buyer: Route,
   bystanders: (Firm, Firm),  // They deal only with each other.
-  // The total of the deals that Ann has been told of with each firm.
-  dealt: Map<Text, Int> = Map(),
+  deals: List<Heard> = [],   // Ann's, in order.
 }
 
 fn random_world() -> World {
@@ -77,20 +79,29 @@ fn World.let_bystanders_deal(edit self) {
   @must(seller, "SELL 3")
   @must(seller, "OFFER 2 9")
   @must(buyer, "ACCEPT 2 9")
+  for firm in [buyer, seller] { @must(firm, "SETTLE 1") }
 }
 
 // Takes out of a line what Ann is meant to learn from a deal. It has to name the firm next to her,
-// and LIMITS may add up the deals that she's been told of.
+// and LIMITS may add up what she's been told is unsettled.
 fn World.without_deals(edit self, line: Str) -> Text {
   match line.words().list() {
     ["*", "DEAL", _, side, grams, _, name, ..] => {
-      @dealt.get_or_insert(name, 0) += int(grams)
+      @deals.push(Heard { name, grams: int(grams) })
       @without_name(line, side, name)
     }
-    [_, side, _, _, name, _] if side is "BUY" | "SELL" => @without_name(line, side, name)
-    [name, limit, dealt] if name != "*" => "{name} {limit} {int(dealt) - (@dealt.get(name) else 0)}"
+    ["*", "SETTLE", deal, mine, theirs] => {
+      @deals[int(deal) - 1].settled = min(int(mine), int(theirs))
+      line
+    }
+    [_, side, _, _, name, _, ..] if side is "BUY" | "SELL" => @without_name(line, side, name)
+    [name, limit, dealt] if name != "*" => "{name} {limit} {int(dealt) - @unsettled_with(name)}"
     else => line
   }
+}
+
+fn World.unsettled_with(self, name: Str) -> Int {
+  @deals.filter(it => it.name == name).sum(it => it.grams - it.settled)
 }
 
 fn World.without_name(self, line: Str, side: Str, name: Str) -> Text {
@@ -100,7 +111,23 @@ fn World.without_name(self, line: Str, side: Str, name: Str) -> Text {
 
 fn int(word: Str) -> Int { word.to_int() else panic("the relay wrote a number there") }
 
-type Step = say(Role, Text) | dial_again(Role) | time_out
+type Step =
+  | say(Role, Text)
+  | dial_again(Role)
+  | time_out
+  | settle_with_ann(Role, index: Int, figure: Text)  // By the firm next to her on that route.
+  | settle_beyond(Role, index: Int)  // By a go-between and its other dealer, if the route has one.
+
+fn World.route(self, role: Role) -> Route {
+  if role is :seller { @seller } else { @buyer }
+}
+
+// Gives a figure for one of the firm's deals with the other, if it has that many.
+fn World.settle(edit self, firm: Firm, other: Firm, index: Int, figure: Str) {
+  deals = @market.ledger.deals_after(firm, 0, 1_000).filter(it => it.deal.other == other)
+  number = deals.get(index)?.number else return
+  _ = respond(edit @market, firms, firm, "SETTLE {number}{figure}")
+}
 
 // Returns all that Ann hears.
 fn World.play(edit self, step: Step) -> List<Text> {
@@ -109,9 +136,20 @@ fn World.play(edit self, step: Step) -> List<Text> {
     :say(role, line) => {
       reply = respond(edit @market, firms, @firm(role), line)
       if role is :ann { heard = reply.lines().map(it => it) }
+      if role is :ann and line.words().list() is ["SETTLE", deal, ..] {
+        if reply.strip_prefix("OK ") is some(grams) { @deals[int(deal) - 1].settled = int(grams) }
+      }
     }
     :dial_again(role) => dial_in(edit @market, @firm(role))
     :time_out => @market.end_overdue_talks(Clock.monotonic() + 5m)
+    :settle_with_ann(role, index, figure) => @settle(@route(role).neighbor(), "ann", index, figure)
+    :settle_beyond(role, index) => {
+      Route { firm, via } = @route(role)
+      if via is some(middle) {
+        @settle(firm, middle, index, "")
+        @settle(middle, firm, index, "")
+      }
+    }
   }
 
   (heard + take_lines(edit @market, "ann")).map(line => @without_deals(line))
@@ -129,7 +167,8 @@ fn random_step(world: World) -> Step {
     :buyer => "BUY"
   }
 
-  match Sim.below(40) {
+  figure = sim.one_of(["", " 1", " 2"])
+  match Sim.below(50) {
     0 => :dial_again(role)
     1 => :time_out
     2..=4 if role is :ann => :say(role, "LIMIT {sim.one_of(others)} {ample + Sim.below(9)}")
@@ -140,6 +179,10 @@ fn random_step(world: World) -> Step {
     13..=20 => :say(role, "OFFER {talk} {1 + Sim.below(2)}")
     21..=28 => :say(role, "ACCEPT {talk} {1 + Sim.below(2)}")
     29..=32 => :say(role, "{side} {3 + Sim.below(4)} MIN {1 + Sim.below(4)}")
+    33..=38 if role is :ann => :say(role, "SETTLE {Sim.below(world.deals.size + 2)}{figure}")
+    33..=38 => :settle_with_ann(role, Sim.below(2), figure)
+    39..=40 => :settle_beyond(role, Sim.below(2))
+    41..=42 => :say(:ann, sim.one_of(["LIMITS", "UNSETTLED"]))
     else => :say(role, "{side} {1 + Sim.below(6)}")
   }
 }
@@ -148,7 +191,7 @@ test "a dealer hears the same whoever is on the other side, and whoever stands b
   set_time_limit(120s)
   simulate(only: [], () => {
     var quiet = random_world(), busy = random_world()
-    for _ in 0..80 {
+    for _ in 0..100 {
       if Sim.below(20) == 0 { busy.let_bystanders_deal() }
       step = random_step(quiet)
       expect quiet.play(step) == busy.play(step)
