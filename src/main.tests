@@ -612,6 +612,19 @@ test "a go-between's two deals are settled separately, even after it has stepped
   })
 }
 
+test "when a go-between gives the last figure, waiting interests meet through it" {
+  with_dealers(() => {
+    stand_between("cy")
+    allow("bob", "cy", 200)
+    ann_buys_from_bob(100)
+    expect send("ann", "BUY 100\nSETTLE 1") == ["OK 3", "OK 0"]
+    expect send("bob", "SELL 100") == ["OK 3"]
+    expect send("cy", "SETTLE 1") == ["* SETTLE 1 0 100", "OK 100"]
+    expect receive("ann") == ["* SETTLE 1 100 100", "* TALK 4 BUY 100 FOR 3"]
+    expect receive("bob") == ["* TALK 4 SELL 100 FOR 3"]
+  })
+}
+
 test "a figure that's refused or unchanged tells the other firm nothing" {
   with_a_deal(400, () => {
     for (line, reply) in [
