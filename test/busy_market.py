@@ -4,7 +4,7 @@
 The measure is the relay's processor time, compared with what it takes for every firm to list its
 limits. So it doesn't depend on the machine's speed, or on what else is running.
 """
-from relay import UNPACED, Dealer, everyone, run_all, running
+from relay import UNPACED, Dealer, everyone, processor_time, run_all, running
 
 FIRMS = [f"{i}-".ljust(32, "x") for i in range(200)]
 EVEN = set(FIRMS[::2])
@@ -31,11 +31,6 @@ MARKETS = {
         lambda firm, i: "BUY 1000 MIN 1000" if i % 2 else "SELL 999 MIN 999",
     ),
 }
-
-
-def processor_time(server):
-    with open(f"/proc/{server.pid}/stat") as stat:
-        return sum(map(int, stat.read().rsplit(")", 1)[1].split()[11:13]))
 
 
 def cost(server, action):

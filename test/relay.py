@@ -32,6 +32,11 @@ def running(firms, *flags):
         server.wait()
 
 
+def processor_time(server):
+    with open(f"/proc/{server.pid}/stat") as stat:
+        return sum(map(int, stat.read().rsplit(")", 1)[1].split()[11:13]))
+
+
 def everyone(dealers, action):
     with ThreadPoolExecutor(len(dealers)) as pool:
         list(pool.map(action, dealers))
