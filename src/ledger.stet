@@ -106,10 +106,14 @@ pub spec fn Ledger.has_limits_of(self, was: Ledger) -> Bool {
   every firm: Firm, other: Firm { @limit(firm, other) == was.limit(firm, other) }
 }
 
-// It has every deal that `was` had, earlier in the same change.
+// It has every deal that `was` had, earlier in the same change. Any new one has a figure of 0.
 pub spec fn Ledger.extends(self, was: Ledger) -> Bool {
   @deals.has_same_origin(was.deals) and every key: (Firm, Int) {
-    if was.deals.row(key) is some(deal) { identical(@deals.row(key), some(deal)) }
+    if was.deals.row(key) is some(deal) {
+      identical(@deals.row(key), some(deal))
+    } else {
+      (@deals.row(key)?.mine else 0) == 0
+    }
   }
 }
 
@@ -353,6 +357,8 @@ pub fn Ledger.accept(
   }
 
   claim if old @has_valid_deal_numbers() { @has_valid_deal_numbers() }
+  claim if old @has_valid_twins() { @has_valid_twins() }
+  claim if old @can_pair_all() { @can_pair_all() }
   claim if old @is_sound() { @is_sound() }
   claim @has_limits_of(old self) and @extends(old self)
   claim every a: Firm, b: Firm { @true_room(a, b) == old @true_room(a, b) }
@@ -386,20 +392,29 @@ pub fn Ledger.accept(
   prove if old @is_sound() { @has_room_for(talk) }
   var recorded = List<NumberedDeal>()
   talk.for_each_leg(leg => {
-    purchase = Deal {
-      firm: leg.buyer,
-      other: leg.seller,
-      side: :buy,
-      grams: talk.grams,
-      price,
-      agreed_at: now,
-    }
-
-    recorded.push(@record(purchase))
-    recorded.push(@record(Deal { ..purchase, firm: leg.seller, other: leg.buyer, side: :sell }))
+    (purchase, sale) = @record_leg(leg, talk.grams, price, now)
+    recorded.push(purchase)
+    recorded.push(sale)
   })
 
   recorded
+}
+
+fn Ledger.record_leg(
+  edit self,
+  leg: Leg,
+  grams: Grams,
+  price: Price,
+  now: Moment,
+) -> (NumberedDeal, NumberedDeal) {
+  claim if old @has_valid_deal_numbers() { @has_valid_deal_numbers() }
+  claim if old @has_valid_twins() and leg.buyer != leg.seller { @has_valid_twins() }
+  claim if old @can_pair_all() { @can_pair_all() }
+  claim if old @is_sound() and old @has_room(leg.buyer, leg.seller, grams) { @is_sound() }
+  claim @has_limits_of(old self) and @extends(old self)
+
+  purchase = Deal { firm: leg.buyer, other: leg.seller, side: :buy, grams, price, agreed_at: now }
+  (@record(purchase), @record(purchase.mirror(none)))
 }
 
 fn Ledger.record(edit self, deal: Deal) -> NumberedDeal {

@@ -37,6 +37,11 @@ claim before Ledger.set_limit(_, owner, _, _) inside calls.handle_connection {
   calls.sign_in returned some(owner)
 }
 
+// So is a figure.
+claim before Ledger.settle(_, owner, _, _) inside calls.handle_connection {
+  calls.sign_in returned some(owner)
+}
+
 // Only a deal's notice can hold a name. A firm is told of none but its own, once that's agreed.
 claim before Desks.tell(_, firm, notice) inside replies.carry_out,
   Market.dial_in,
@@ -47,13 +52,27 @@ claim before Desks.tell(_, firm, notice) inside replies.carry_out,
     }
   }
 
+// A new figure is told only to the deal's other firm, as that firm's own record now has it.
+claim before Desks.tell(_, firm, notice) inside replies.carry_out,
+  Market.dial_in,
+  Market.hang_up,
+  Market.end_overdue_talks {
+    if notice is :figures(number, mine, theirs) {
+      any Ledger.settle returned twin {
+        (twin.deal.firm, twin.number, twin.deal.mine, twin.deal.theirs)
+          == (firm, number, mine, theirs)
+      }
+    }
+  }
+
 // Talks open in one place, which proves that a direct one comes first.
 claim never uses Ledger.open_talk except [Market.open_talk]
 claim never uses Market.open_talk except [Market.introduce_waiting]
 
-// Offers and deals are made only by the two methods that prove whose they are.
+// Offers, deals and figures are made only by the methods that prove whose they are.
 claim never uses Ledger.offer except [Market.offer]
 claim never uses Ledger.accept except [Market.accept]
+claim never uses Ledger.settle except [Market.settle]
 
 data Options is cli.Cli {
   listen: net.Address,      // where dealers connect

@@ -5,6 +5,8 @@ pub spec fn Market.is_valid(self) -> Bool {
   opaque
   @ledger.is_sound()
     and @ledger.has_valid_deal_numbers()
+    and @ledger.has_valid_twins()
+    and @ledger.can_pair_all()
     and @desks.is_valid()
     and @has_valid_talks()
     and @has_valid_waiting()

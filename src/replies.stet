@@ -39,7 +39,16 @@ pub fn carry_out(edit market: Market, firm: Firm, command: Command, now: Moment)
     if (old market).is_valid() and (old market).is_at_rest() { changed.is_ready_to_search(dealers) }
   }
 
-  claim market.ledger.extends((old market).ledger)
+  // Only a SETTLE touches a deal, and the only figure that it changes is its sender's own.
+  claim if command is :settle(_, _) {
+    market.ledger.only_settles((old market).ledger)
+  } else {
+    market.ledger.extends((old market).ledger)
+  }
+
+  claim if command is :settle(deal, figure) and (old market).is_valid() and succeeds {
+    market.ledger.has_set_figure((old market).ledger, firm, deal, figure)
+  }
 
   // A command that's confirmed was carried out for its sender, by the method that proves its rule.
   claim if succeeds {

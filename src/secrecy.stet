@@ -26,6 +26,12 @@ spec fn has_same_lines(a: Market, b: Market, firm: Firm) -> Bool {
   every other: Firm { a.ledger.line(firm, other) == b.ledger.line(firm, other) }
 }
 
+// They agree on whether the firm has a deal with that number, and on its amount and two figures.
+spec fn has_same_figures(a: Market, b: Market, firm: Firm, number: Int) -> Bool {
+  (x, y) = (a.ledger.deal(firm, number), b.ledger.deal(firm, number))
+  (x?.grams, x?.mine, x?.theirs) == (y?.grams, y?.mine, y?.theirs)
+}
+
 type Outcome = replied(Text) | refused(Refusal)
 
 fn outcome(edit market: Market, firm: Firm, command: Command, now: Moment) -> Outcome {
@@ -43,6 +49,7 @@ pub fn a_command_gives_nothing_away(
   now: Moment,
 ) -> Bool fails nothing {
   proved require a.is_valid() and b.is_valid() and look_alike(a, b, firm)
+  proved require if command is :settle(number, _) { has_same_figures(a, b, firm, number) }
   claim result
 
   outcome(edit a, firm, command, now) == outcome(edit b, firm, command, now)
