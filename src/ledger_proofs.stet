@@ -51,13 +51,8 @@ proof fn Ledger.unpaired_add_up(self, side: Side, terms: Terms, keys: [(Firm, In
   spec entries = @deals.contents().entry_list()
   prove @count_unpaired(side, terms)
     == entries.sum(it => if it.value.is_unpaired(side, terms) { 1 } else { 0 })
-  prove @count_unpaired(side, terms) == entries.count(it => it.value.is_unpaired(side, terms))
   spec counted = entries.filter(it => it.value.is_unpaired(side, terms)).map(it => it.key)
-  prove counted.size == @count_unpaired(side, terms)
-  prove every it in entries { identical(@deals.row(it.key), some(it.value)) }
-  prove every key in counted { keys.has(key) }
   prove every key in keys { counted.has(key) }
-  prove counted.all_distinct(key => key)
   pigeonhole(counted, key => key, keys)
   pigeonhole(keys, key => key, counted)
 }
