@@ -1,6 +1,6 @@
 # Introductions within trading limits
 
-A broker's relay for gold dealers. Each firm sets a private limit on every other, and dials in to buy or sell. The relay finds a counterpart whose limits allow it, or a willing firm to stand between them. It reserves the room and carries the haggling without names. When they agree, each learns only the firm that it deals with directly.
+A broker's relay for gold dealers. Each firm sets a private limit on every other, and dials in to buy or sell. The relay finds a counterpart whose limits allow it, or a willing firm to stand between them. It reserves the room and carries the haggling without names. When they agree, each learns only the firm that it deals with directly. The room comes back as both firms say that the deal is settled.
 
 ## Running it
 
@@ -8,7 +8,7 @@ A broker's relay for gold dealers. Each firm sets a private limit on every other
     export TOKENS=ann:ann-secret-0123456789,bob:bob-secret-0123456789,cy:cy-secret-0123456789
     tmp/main --listen 127.0.0.1:7000 --data data
 
-TOKENS lists the firms. A name is 1 to 32 of `a-z`, `0-9` and `-`, and a real token should be 16 random bytes or more, and has to fit on a line of 512 bytes. Limits and deals are saved in the data folder. On a network, add `--cert FILE --key FILE` to speak TLS. `--pace N`, from 1 to 1,000,000, lets each firm send N requests a second, with an allowance of ten times N. It's 20 by default, and at a higher pace a flood may cut off a dealer who reads 1,000 lines a second.
+TOKENS lists the firms. A name is 1 to 32 of `a-z`, `0-9` and `-`, and a real token should be 16 random bytes or more, and has to fit on a line of 512 bytes. Limits, deals and their figures are saved in the data folder. Data from before there was settlement opens as it is, though its deals take about three times the memory that they did, or 13 MB for 100,000. Once a figure has been given, the earlier relay won't start on that data. On a network, add `--cert FILE --key FILE` to speak TLS. `--pace N`, from 1 to 1,000,000, lets each firm send N requests a second, with an allowance of ten times N. It's 20 by default, and at a higher pace a flood may cut off a dealer who reads 1,000 lines a second.
 
 Dealers send lines of text over TCP. Here Ann and Bob have no limits on each other, so Cy stands between them. The plain `OK` replies are left out.
 
@@ -33,6 +33,20 @@ Dealers send lines of text over TCP. Here Ann and Bob have no limits on each oth
     cy                                   < * DEAL 1 SELL 400 85.25 ann 2027-01-08T19:47:49.927Z
     cy                                   < * DEAL 2 BUY 400 85.25 bob 2027-01-08T19:47:49.927Z
 
+Later, Ann and Cy settle their deal in two parts. Each gives its own figure for the grams that have been delivered and paid for so far, and the smaller figure stops counting against both of their limits. Cy's deal with Bob is settled separately.
+
+    ann > SETTLE 1                       < OK 0
+    cy                                   < * SETTLE 1 0 400
+    cy  > SETTLE 1 150                   < OK 150
+    ann                                  < * SETTLE 1 400 150
+    ann > UNSETTLED                      < OK 1
+    ann                                  < 1 BUY 400 85.25 cy 2027-01-08T19:47:49.927Z 400 150
+    cy  > SETTLE 1                       < OK 400
+    ann                                  < * SETTLE 1 400 400
+    ann > LIMITS                         < OK 2
+    ann                                  < bob 0 0
+    ann                                  < cy 1000 0
+
 ## The protocol
 
 Each request gets `OK …` or `ERR word`, and src/refusal.stet explains the words. A listing is `OK n` and then n lines. Amounts are whole grams, up to 10^12. A price is for one gram, is above 0 and at most 10^9, and has up to four decimal places.
@@ -41,7 +55,7 @@ Each request gets `OK …` or `ERR word`, and src/refusal.stet explains the word
 |-|-|
 | `LOGIN token` | Signs in. The token is the rest of the line. Any other first line gets `ERR login`, or `ERR later` after too many wrong tokens, and ends the call. |
 | `LIMIT firm grams` | Sets your limit on a firm, which starts at 0. **Lowering any limit ends all of your talks.** |
-| `LIMITS` | Lists `firm limit dealt` for every other firm. |
+| `LIMITS` | Lists `firm limit unsettled` for every other firm. |
 | `BETWEEN ON`, `BETWEEN OFF` | Says whether you'll stand between others during this call. |
 | `BUY grams`, `SELL grams` | Adds an interest, and replies with its number. You may have 20 at once. |
 | `BUY grams MIN least`, `SELL grams MIN least` | The same, but you won't be put in a talk for less than `least`, which is from 1 up to `grams`. A talk is for the whole of the smaller interest. If a deal leaves less than `least`, what's left becomes your least size. |
@@ -49,7 +63,9 @@ Each request gets `OK …` or `ERR word`, and src/refusal.stet explains the word
 | `OFFER talk price` | Makes an offer, which stands until your next one or the end of the talk. |
 | `ACCEPT talk price` | Agrees to the other side's offer, if that's still its price. |
 | `LEAVE talk` | Ends a talk. Your interest waits for another counterpart. |
-| `DEALS [after]` | Lists up to 1,000 of your deals after that number, as `deal side grams price firm time`. |
+| `DEALS [after]` | Lists up to 1,000 of your deals after that number, as `deal side grams price firm time`. Settled deals stay here. |
+| `SETTLE deal [grams]` | Sets your figure for a deal: the total delivered and paid for so far, which is its whole amount if you leave that out. Replies with the grams now settled, which is the smaller of the two firms' figures. You may lower yours, but not below that. |
+| `UNSETTLED [after]` | Lists up to 1,000 of your deals after that number that aren't wholly settled, as `deal side grams price firm time mine theirs`. |
 
 Your firm has an allowance of 200 requests, which refills at 20 a second. Every request after `LOGIN` spends one, even if it's refused, and dialing again doesn't refill it. With none left, your requests wait in order, and your notices still arrive.
 
@@ -61,15 +77,17 @@ Notices begin with `*`, and can arrive before any reply.
 | `* OFFER talk price` | The other side has made an offer. |
 | `* ENDED talk` | The talk is over, with no deal. |
 | `* DEAL deal side grams price firm time [FROM talk]` | You have a deal. There's no `FROM` if you were the go-between. |
+| `* SETTLE deal mine theirs` | The other firm has changed its figure for that deal of yours. |
 | `* BYE reason` | The call is over: `replaced`, `behind`, `too_long`, `full`, `closing` or `down`. |
 
-Hanging up withdraws your interests and ends your talks. Notices aren't kept for a later call, so after a dropped line or `BYE`, check `DEALS` and `LIMITS`. NOTES.md has the finer rules.
+Hanging up withdraws your interests and ends your talks. Notices aren't kept for a later call, so after a dropped line or `BYE`, check `DEALS`, `UNSETTLED` and `LIMITS`. NOTES.md has the finer rules.
 
 ## What another firm can work out about you
 
 The relay tells nobody your name until you've agreed a deal. But every firm knows its own limits, and a new limit takes effect at once, so **don't count on your interests being secret from a firm that you have a limit on.**
 
 - **Who you are.** If a firm has room only with you, or a talk starts just as it raises its limit on you, it knows that it would deal with you. It can't be sure that you aren't a go-between.
+- **Who you are, when a deal is settled.** Waiting interests meet at once in the freed room. So **a talk that starts just as a deal is settled hints at who is on the other side:** it's with that deal's other firm, or through it.
 - **What you want.** By opening one limit at a time and leaving each talk, a firm can list who is buying or selling, and how much, without ever dealing.
 - **Your limit on it, and your least size.** Neither is ever shown, but it can find them by trying different amounts and seeing which start a talk.
 - **That a talk has a go-between.** Direct talks come first, so a dealer whose large interest meets a small counterpart, and a larger one straight afterward, can guess that the second has a go-between. So can a dealer whose talk ends and starts again at once for the same odd amount.
@@ -78,25 +96,27 @@ The relay tells nobody your name until you've agreed a deal. But every firm know
 
 These hold for a relay that starts with no data, or with data that it saved itself. The numbers are those of the rules in NOTES.md.
 
-- **Limits (1).** No change can take a firm's open talks and agreed deals with another past its limit, and the room that's reserved is exactly that of the open talks. A limit changes only by a `LIMIT` from the firm that owns it, and to the amount that it named.
+- **Limits (1).** No change can take a firm's open talks and unsettled deals with another past its limit, and the room that's reserved is exactly that of the open talks. A limit changes only by a `LIMIT` from the firm that owns it, and to the amount that it named.
 - **Direct first (2).** When a talk opens through a go-between, no two waiting interests could meet directly for the full amount, by their least sizes and the room that the limits, talks and deals really leave. After every change, no two are left waiting who could meet by any route. Interests that are on record as having walked away from each other don't count, and keeping that record is only tested.
 - **Go-betweens (3).** The go-between of every open talk is connected and willing now. A firm starts each call unwilling, and only its own `BETWEEN ON` changes that.
-- **Secrecy (4), in part.** The reply to a command, or its refusal, depends only on the firm's own limits, totals dealt, interests and talk numbers, and on the offers made to it. `LIMITS` depends only on its own limits and totals, and the deals fetched for `DEALS` are its own. A deal's notice, which is the only kind that can hold a name, is queued only for the firm whose deal it is, once that's agreed. It names a firm next to it in the talk. Which other notices a firm gets, their order, and their delivery are only tested.
+- **Secrecy (4), in part.** The reply to a command, or its refusal, depends only on the firm's own limits, unsettled totals, interests and talk numbers, on the offers made to it, and for `SETTLE` on that deal's amount and two figures. `LIMITS` depends only on its own limits and totals, and the deals fetched for `DEALS` and `UNSETTLED` are its own. A deal's notice, which is the only kind that can hold a name, is queued only for the firm whose deal it is, once that's agreed. It names a firm next to it in the talk. A `SETTLE` notice is queued only for the deal's other firm, with that firm's own number and the two figures. Which other notices a firm gets, their order, and their delivery are only tested.
 - **Endings (5).** Leaving, withdrawing, hanging up, dialing in again, `BETWEEN OFF`, lowering a limit and running out of time each close exactly the talks that they should, which frees their room. The other talks stay as they were. That a dropped connection or the clock sets one of these off, that a talk gets five minutes, and that the dealers are told, is only tested.
 - **Deals (6).** An offer is recorded for the dealer who made it, in the talk that it named, and a talk starts with none. An acceptance succeeds exactly when it names the other dealer's standing offer. The deals that it saves are at that price, for the talk's amount, and between firms that are next to each other in the talk. The buyer gains what the seller gives up, and a go-between sells what it buys. That the other dealer is told the offer is only tested.
-- **Saved deals (7), in part.** No change alters or removes a deal. That's also checked at run time.
+- **Saved deals (7), in part.** No change removes a deal or alters its terms. That's also checked at run time.
 - **Least sizes (8).** No open talk is for less than the least size that's on record for either of its interests. An interest is recorded with the least size that its dealer gave, and what's left after a deal keeps that, or takes its own amount if that's less. That nothing else changes the record is only tested.
 - **Pace (9), in part.** Each request waits for a turn of its own, and a turn comes only by spending from that firm's allowance. How large the allowance is, how fast it refills, and that this keeps a rival from being cut off, are only tested.
+- **Settling (10).** What a firm's deals hold of its limit is exactly the grams that the two figures don't both cover, so no room comes back early or twice. Both figures start at 0. Each changes only by a `SETTLE` from the firm that it belongs to, for the deal and the amount that it named, and the two firms' records always agree on them. A `SETTLE` is refused only for a deal that isn't the firm's, or a figure above the amount or below what's settled. It replies with what's settled, ends no talk and changes no limit. The record that it reaches at the other firm has the same firms, amount, price and time, and is the same one each time. That it's the right one of several that match even in their time, and that `UNSETTLED` leaves out no deal, are only tested.
+- **Saved figures (11), in part.** No change makes a deal less settled. That's also checked at run time.
 - **Panics.** The market's checks at run time, such as those on room, can't fail, so none can stop a hang-up or a timeout partway. A change has no other way to panic, apart from a count that passes 2^63 and the store's checks on itself.
 
 That an interest keeps the side and amount that its dealer gave, less what it has dealt, is only tested. So is what a `TALK` notice says.
 
-The proofs start from a parsed command and the firm that signing in returned, and end at a reply's text or a queued notice. They take the store's word for how its tables work, that a refused change is discarded, and that a restart brings back just the limits and deals. They say nothing about timing, or running out of memory.
+The proofs start from a parsed command and the firm that signing in returned, and end at a reply's text or a queued notice. They take the store's word for how its tables work, that a refused change is discarded, and that a restart brings back just the limits and deals, with their figures. They say nothing about timing, or running out of memory.
 
 ## What's only tested
 
 - **Secrecy.** Random sessions are played in two worlds, with different counterparts, go-betweens and bystanders, and a dealer has to hear the same lines in the same order, apart from the firm that its deals name. Those sessions have ample room, and never have direct and indirect counterparts compete for one interest, since a dealer can infer something from either (see above). Tight limits are compared on the real server, one talk at a time.
-- **The finer rules.** Other random sessions compare every line that each firm hears, in order, with a slow model. That covers who meets whom first, least sizes, and which interests may meet again.
-- **Failures.** Confirmed deals and limits survive simulated crashes, power losses and bad disks, and a go-between has both of its deals or neither. Other tests cover parsing, signing in, races, time limits, slow readers and full memory.
+- **The finer rules.** Other random sessions compare every line that each firm hears, in order, with a slow model. That covers who meets whom first, least sizes, which interests may meet again, and who hears of a figure and when.
+- **Failures.** Confirmed deals, limits and figures survive simulated crashes, power losses and bad disks, and a go-between has both of its deals or neither. Other tests cover parsing, signing in, races, time limits, slow readers, full memory, and settling the deals that the earlier relay saved (test/old_data).
 - **Floods (9).** Whatever requests one firm repeats, a simulated rival who reads 1,000 lines a second stays under 10,000 notices behind. Four floods also run against the real relay for 25 seconds (test/floods.py). Other tests time the allowance, and check that waiting doesn't end a call, stop its notices, or hold up another firm or a shutdown.
-- **Size.** These run at `--pace 1000000`, so nothing waits. With 200 firms, every one a go-between with 20 interests and nothing matching, whether for want of room or because of least sizes, a request took from 1 to 30 ms (test/busy_market.py). Entering all 4,000 interests took from 1 to 13 seconds (test/full_market.py).
+- **Size.** These run at `--pace 1000000`, so nothing waits. With 200 firms, every one a go-between with 20 interests and nothing matching, whether for want of room or because of least sizes, a request took from 1 to 30 ms (test/busy_market.py). Entering all 4,000 interests took from 1 to 13 seconds (test/full_market.py). `SETTLE` and `UNSETTLED` cost about the same after 100,000 settled deals as at first (test/many_deals.py with `PILE=100000`, which is 20,000 by default).

@@ -59,7 +59,7 @@ pub Market is saved_state.Stored {
 
 pub proof fn a_new_market_is_valid() { claim Market {}.is_valid() and Market {}.is_at_rest() }
 
-// A restart keeps only the limits and deals.
+// A restart keeps only the limits and deals, with their figures.
 pub proof fn a_restarted_market_is_valid(was: Market) {
   require was.is_valid()
 
