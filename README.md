@@ -87,7 +87,7 @@ Hanging up withdraws your interests and ends your talks. Notices aren't kept for
 The relay tells nobody your name until you've agreed a deal. But every firm knows its own limits, and a new limit takes effect at once, so **don't count on your interests being secret from a firm that you have a limit on.**
 
 - **Who you are.** If a firm has room only with you, or a talk starts just as it raises its limit on you, it knows that it would deal with you. It can't be sure that you aren't a go-between.
-- **Who you are, when a deal is settled.** Waiting interests meet at once in the freed room. So **a talk that starts just as a deal is settled hints at who is on the other side:** it's with that deal's other firm, or through it.
+- **Who you are, when a deal is settled.** Waiting interests meet at once in the freed room. So **a talk that starts just as a deal is settled hints at who is on the other side:** it's very likely with that deal's other firm, or through it.
 - **What you want.** By opening one limit at a time and leaving each talk, a firm can list who is buying or selling, and how much, without ever dealing.
 - **Your limit on it, and your least size.** Neither is ever shown, but it can find them by trying different amounts and seeing which start a talk.
 - **That a talk has a go-between.** Direct talks come first, so a dealer whose large interest meets a small counterpart, and a larger one straight afterward, can guess that the second has a go-between. So can a dealer whose talk ends and starts again at once for the same odd amount.
