@@ -1,7 +1,7 @@
 # Notes
 
 ## Open questions
-None.
+- **Is it acceptable that a new hold ends all of my own talks?** The ticket asks only for those that would give me a deal with that firm. But if only those ended, `HOLD bob ON` would tell me whether I was talking to Bob, which breaks rule 4. So a new hold ends the same talks as lowering a limit does, and those interests don't meet again. It could safely spare a talk that's too large for what's left of my limit on that firm, but lowering a limit doesn't, so a hold doesn't either.
 
 ## Rules that must always hold
 1. My open talks and unsettled deals with a firm never add up to more than my limit on it.
@@ -15,6 +15,8 @@ None.
 9. At the usual pace, no one firm's requests can get me cut off while I read 1,000 lines a second.
 10. A deal's room comes back only as far as both of its firms have said that it's settled, and only once.
 11. A figure that was confirmed is never lost, and what's settled is never undone.
+12. While I have a firm on hold, I get no new deal with it, as a dealer or as a go-between.
+13. A hold that was confirmed stays until I lift it myself.
 
 ## Other rules
 The owner has decided these:
@@ -28,23 +30,27 @@ The owner has decided these:
 - A go-between's two deals are settled separately, whether or not it's still willing. Neither dealer is shown anything of the other's.
 - `SETTLE` and `UNSETTLED` don't get slower as settled deals pile up.
 - Deals that were saved before there was settlement start with both figures at 0, and settle like any other, even where several have the same terms.
+- While either of two firms has the other on hold, they have no room with each other, however much is settled or a limit is raised. So neither can be the other's go-between, though they can meet through a third firm. Once neither has, waiting interests meet at once.
+- A hold changes no limit, deal or figure, and stops no `LIMIT` or `SETTLE`. There's no notice of one. A `HOLD` that repeats how things stand changes nothing, and so ends no talk.
+- Holds are saved as limits are. Data that was saved before there were holds has none.
 - Two interests can meet, by any route, only if the smaller is at least the least size of each. A pair that can't meet holds up nobody. If a deal leaves less than the least size, the least size becomes what's left. No reply or notice shows a least size.
 - Each firm has an allowance of 200 requests, which starts full and refills at 20 a second. Every request after signing in spends one, even if it's refused, and dialing again doesn't refill it. With none left, requests wait in order. Waiting never ends a call, stops that firm's notices, or holds up another firm or a shutdown.
 
 And these fill in the rest:
 - A request that's still waiting for its turn when the call ends, as at a shutdown or when the firm dials again, isn't carried out. A caller that has only closed its sending side still has all of its requests answered. A hang-up looks the same until a reply bounces, so a waiting request or two may be carried out after one.
+- A new hold ends every talk in which its owner is buying or selling, whichever firm it's on, and even if that firm already has the owner on hold. Lifting one ends no talk.
 - A limit can't go below what's been dealt and is still unsettled.
 - A figure above 10^12 gets `ERR bad` whatever deal it names, like any other amount that's out of range.
 - Interests are served largest first, and oldest first among equals. Each meets the oldest counterpart that can take all of it, and whose least size it reaches.
 - A talk has one go-between at most, which is the one with the most room on its tighter side.
 - An interest is in one talk at a time. What's left after a deal waits again, with the same number and its place in line.
 - Only the price is haggled over. There's no free text, which could carry a name.
-- Two interests don't meet again, by any route, once a dealer has ended their talk, even by lowering a limit, or it has run out of time. If their go-between ended it, they may.
-- A go-between ends the talks that it stands in by hanging up or by `BETWEEN OFF`. By lowering its limit on a firm, it ends those with that firm.
+- Two interests don't meet again, by any route, once a dealer has ended their talk, even by lowering a limit or by a hold, or it has run out of time. If their go-between ended it, they may.
+- A go-between ends the talks that it stands in by hanging up or by `BETWEEN OFF`. By lowering its limit on a firm or putting it on hold, it ends those with that firm.
 - A dealer isn't told why a talk ended, whether it had a go-between, or how much room its talks hold with any one firm.
 - When several talks end at once, a dealer hears of them in the order of its own talk numbers. When several start at once, they're numbered and told in the order of its own interests.
 - A firm has one call at a time, and a new one replaces the old. The numbers of interests and talks start again with each call, and a firm's deal numbers never do.
-- When the disk or memory is full, a request that would add data, as a new figure may, ends the call with `BYE down`. Dealers can still sign in, and list their limits and deals.
+- When the disk or memory is full, a request that would add data, as a new figure or hold may, ends the call with `BYE down`. Dealers can still sign in, and list their limits, holds and deals.
 - A restart ends every call, and so every interest and talk.
 - A caller is cut off for a line of over 512 bytes, or falling 10,000 notices behind. It's also cut off, with no `BYE`, for 30 seconds of silence before signing in, taking 30 seconds to finish a line, or keeping the relay waiting a minute to send.
-- Limits and deals belong to a firm's name, so they're still there if the name is removed from TOKENS and later put back.
+- Limits, holds and deals belong to a firm's name, so they're still there if the name is removed from TOKENS and later put back.
