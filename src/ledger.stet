@@ -1,5 +1,5 @@
-// Each firm's limits, and the open talks and agreed deals that use them. Other modules can change
-// these only through the methods here, so no talk or deal exists without its room.
+// Each firm's limits and holds, and its open talks and agreed deals. Other modules can change these
+// only through the methods here, so no talk or deal exists without its room.
 part ledger_proofs, ledger_settling
 
 import server/store
@@ -9,8 +9,8 @@ import ./talks { are_distinct, Leg, Talk }
 import ./terms { Firm, Grams, Price, Side, Total }
 
 // How much one firm will trade with another, and how much it has dealt that isn't settled yet.
-// Purchases and sales both count.
-pub data Line { limit: Total = 0, dealt: Total = 0 }
+// Purchases and sales both count. While it has the other on hold, none of the rest can be used.
+pub data Line { limit: Total = 0, dealt: Total = 0, is_on_hold: Bool = false }
 
 // One firm's record of a deal. It doesn't say whether `other` was a go-between.
 pub data Deal {
@@ -75,11 +75,20 @@ pub spec fn Ledger.limit(self, firm: Firm, other: Firm) -> Int {
   @lines.row((firm, other))?.limit else 0
 }
 
-// The room between two firms, worked out from their limits, talks and deals themselves.
+pub spec fn Ledger.has_on_hold(self, firm: Firm, other: Firm) -> Bool {
+  @lines.row((firm, other))?.is_on_hold else false
+}
+
+// How many grams a firm's open talks with another may add up to.
+spec fn Ledger.grams_for_talks(self, firm: Firm, other: Firm) -> Int {
+  if @has_on_hold(firm, other) { 0 } else { @limit(firm, other) - @grams_in_deals(firm, other) }
+}
+
+// The room between two firms, worked out from their limits, holds, talks and deals themselves.
 pub spec fn Ledger.true_room(self, a: Firm, b: Firm) -> Int {
   min(
-    @limit(a, b) - @grams_in_talks(a, b) - @grams_in_deals(a, b),
-    @limit(b, a) - @grams_in_talks(b, a) - @grams_in_deals(b, a),
+    @grams_for_talks(a, b) - @grams_in_talks(a, b),
+    @grams_for_talks(b, a) - @grams_in_talks(b, a),
   )
 }
 
@@ -88,16 +97,18 @@ pub spec fn Ledger.has_room(self, a: Firm, b: Firm, grams: Int) -> Bool {
 }
 
 // Open talks and unsettled deals never exceed a limit, and the running totals count exactly those.
-// So a talk that has gone holds no room, and nor does a gram that's settled.
+// So a talk that has gone holds no room, and nor does a gram that's settled. A firm has no talk
+// with one that it has on hold.
 pub spec fn Ledger.is_sound(self) -> Bool {
   every firm: Firm, other: Firm {
     @grams_in_talks(firm, other) + @grams_in_deals(firm, other) <= @limit(firm, other)
       and (@reserved.row((firm, other)) else 0) == @grams_in_talks(firm, other)
       and (@lines.row((firm, other))?.dealt else 0) == @grams_in_deals(firm, other)
+      and if @has_on_hold(firm, other) { @grams_in_talks(firm, other) == 0 }
   }
 }
 
-// It has the same limits and deals.
+// It has the same limits, holds and deals.
 pub spec fn Ledger.has_records_of(self, was: Ledger) -> Bool {
   identical(@lines, was.lines) and identical(@deals, was.deals)
 }
@@ -127,7 +138,7 @@ pub fn Ledger.keeps_deals_of(self, was: Ledger) -> Bool {
   })
 }
 
-// ## Limits
+// ## Limits and holds
 
 // A firm won't trade with another until it has set a limit.
 pub fn Ledger.line(self, firm: Firm, other: Firm) -> Line { @lines.get((firm, other)) else Line {} }
@@ -142,7 +153,7 @@ pub fn Ledger.room(self, a: Firm, b: Firm) -> Int {
 
 fn Ledger.unused(self, firm: Firm, other: Firm) -> Int {
   line = @line(firm, other)
-  line.limit - line.dealt - @reserved_by(firm, other)
+  if line.is_on_hold { 0 } else { line.limit - line.dealt - @reserved_by(firm, other) }
 }
 
 fn Ledger.reserved_by(self, firm: Firm, other: Firm) -> Total {
@@ -169,6 +180,12 @@ pub fn Ledger.set_limit(edit self, firm: Firm, other: Firm, limit: Total) {
   if limit < line.dealt { fail Refusal.dealt }
   if limit < line.dealt + @reserved_by(firm, other) { bugs.found("an open talk needs that room") }
   @lines.put((firm, other), Line { ..line, limit })
+}
+
+// Before a hold, end the talks that link the two firms.
+pub fn Ledger.set_hold(edit self, firm: Firm, other: Firm, is_on_hold: Bool) {
+  if is_on_hold and @reserved_by(firm, other) > 0 { bugs.found("no talk outlasts a hold") }
+  @lines.put((firm, other), Line { ..@line(firm, other), is_on_hold })
 }
 
 // ## Talks

@@ -187,3 +187,33 @@ test "the rule about deals allows a figure to be corrected, but not below what's
   _ = ledger.deals.update(("a", 1), deal => deal.mine = 9)
   expect not ledger.keeps_deals_of(before)
 }
+
+// ## Holds
+
+test "two firms have no room until neither has the other on hold" {
+  var ledger = new_ledger()
+  pairs: List<(Firm, Firm)> = [("a", "b"), ("b", "a")]
+  for (firm, other) in if each(true, false) { pairs } else { pairs.reversed() } {
+    ledger.set_hold(firm, other, true)
+    expect ledger.rooms() == [0, 100, 100] and ledger.room("b", "a") == 0
+  }
+
+  ledger.set_hold("a", "b", false)
+  expect ledger.rooms() == [0, 100, 100]
+  ledger.set_hold("b", "a", false)
+  expect ledger.rooms() == [70, 100, 100]
+}
+
+test "what's settled or added to a limit during a hold is room only once it's lifted" {
+  var ledger = new_ledger()
+  ledger.make_deal("a", "b", 30)
+  ledger.set_hold("a", "b", true)
+  expect ledger.line("a", "b") == Line { limit: 70, dealt: 30, is_on_hold: true }
+
+  for firm in ["a", "b"] { _ = ledger.settle(firm, 1, 20) }
+  ledger.set_limit("a", "b", 90)
+  expect ledger.rooms() == [0, 100, 100]
+
+  ledger.set_hold("a", "b", false)
+  expect ledger.rooms() == [80, 100, 100]
+}
