@@ -817,6 +817,106 @@ test "deals that were saved before there were figures can be settled, even with 
   })
 }
 
+// ## Holds
+
+test "a held firm gets no talk, however much is settled, until the hold is lifted" {
+  with_dealers(() => {
+    allow("ann", "bob", 1_000)
+    ann_buys_from_bob(400)
+    expect send("ann", "HOLD bob ON") == ["OK"]
+    hear_nothing(firms)
+    expect send("ann", "BUY 400") == ["OK 3"] and send("bob", "SELL 400") == ["OK 3"]
+    expect send("ann", "SETTLE 1") == ["OK 0"]
+    expect send("bob", "SETTLE 1") == ["* SETTLE 1 0 400", "OK 400"]
+    expect receive("ann") == ["* SETTLE 1 400 400"]
+    expect first_limit("ann") == "bob 1000 0"
+
+    expect send("ann", "HOLD bob OFF") == ["OK", "* TALK 4 BUY 400 FOR 3"]
+    expect receive("bob") == ["* TALK 4 SELL 400 FOR 3"]
+  })
+}
+
+test "each firm lifts only its own hold, and interests meet once neither has one" {
+  with_dealers(() => {
+    allow("ann", "bob", 400)
+    expect send("ann", "HOLD bob ON\nHOLD bob ON\nBUY 400") == ["OK", "OK", "OK 1"]
+    expect send("bob", "SELL 400") == ["OK 1"]
+    expect send("ann", "LIMIT bob 900") == ["OK"]
+    expect send("bob", "HOLD ann OFF") == ["OK"]
+    expect send("bob", "HOLD ann ON") == ["OK"] and send("ann", "HOLD bob OFF") == ["OK"]
+    hear_nothing(firms)
+
+    expect send("bob", "HOLD ann OFF") == ["OK", "* TALK 2 SELL 400 FOR 1"]
+    expect receive("ann") == ["* TALK 2 BUY 400 FOR 1"]
+  })
+}
+
+test "a dealer can still meet a held firm through a third" {
+  with_dealers(() => {
+    for (a, b) in [("ann", "bob"), ("ann", "cy"), ("bob", "cy")] { allow(a, b, 400) }
+    expect send("cy", "BETWEEN ON") == ["OK"] and send("ann", "HOLD bob ON") == ["OK"]
+    ann_buys_from_bob(400)
+    expect send("ann", "DEALS") == ["OK 1", "1 BUY 400 85 cy TIME"]
+    expect send("bob", "DEALS") == ["OK 1", "1 SELL 400 85 cy TIME"]
+  })
+}
+
+test "a dealer has no talk through a go-between while either has the other on hold" {
+  with_dealers(() => {
+    (firm, other) = each(("ann", "cy"), ("cy", "ann"), ("bob", "cy"), ("cy", "bob"))
+    for dealer in ["ann", "bob"] { allow(dealer, "cy", 400) }
+    expect send("cy", "BETWEEN ON") == ["OK"] and send(firm, "HOLD {other} ON") == ["OK"]
+    expect send("ann", "BUY 400") == ["OK 1"] and send("bob", "SELL 400") == ["OK 1"]
+    hear_nothing(firms)
+
+    heard = send(firm, "HOLD {other} OFF") + receive("ann") + receive("bob")
+    expect heard.sorted() == ["* TALK 2 BUY 400 FOR 1", "* TALK 2 SELL 400 FOR 1", "OK"]
+  })
+}
+
+test "a go-between's hold ends its talk with that firm, and the dealers meet through another" {
+  with_dealers(() => {
+    for (via, grams) in [("cy", 1_000), ("dee", 400)] {
+      for dealer in ["ann", "bob"] { allow(dealer, via, grams) }
+      expect send(via, "BETWEEN ON") == ["OK"]
+    }
+
+    expect send("ann", "BUY 400") == ["OK 1"]
+    expect send("bob", "SELL 400\nOFFER 2 85") == ["OK 1", "* TALK 2 SELL 400 FOR 1", "OK"]
+    expect send("cy", "HOLD dee ON") == ["OK"]
+    expect receive("ann") == ["* TALK 2 BUY 400 FOR 1", "* OFFER 2 85"]
+
+    expect send("cy", "HOLD ann ON") == ["OK"]
+    expect receive("ann") == ["* ENDED 2", "* TALK 3 BUY 400 FOR 1"]
+    expect receive("bob") == ["* ENDED 2", "* TALK 3 SELL 400 FOR 1"]
+    expect send("ann", "ACCEPT 2 85") == ["ERR no_talk"]
+    agree(3)
+    expect send("ann", "DEALS") == ["OK 1", "1 BUY 400 85 dee TIME"]
+    expect send("bob", "DEALS") == ["OK 1", "1 SELL 400 85 dee TIME"]
+  })
+}
+
+test "a new hold on any firm ends a dealer's talk for good, and its offer with it" {
+  with_dealers(() => {
+    allow("bob", "cy", 150)
+    start_haggling()
+    other = each("ann", "cy", "dee")
+    expect send("bob", "HOLD {other} ON") == ["OK", "* ENDED 2"]
+    expect send("ann", "ACCEPT 2 85") == ["* ENDED 2", "ERR no_talk"]
+    expect send("bob", "HOLD {other} OFF") == ["OK"]
+    hear_nothing(firms)
+  })
+}
+
+test "repeating or lifting a hold ends no talk" {
+  with_dealers(() => {
+    expect send("ann", "HOLD cy ON") == ["OK"]
+    start_haggling()
+    expect send("ann", "HOLD cy ON\nHOLD bob OFF\nHOLD cy OFF") == ["OK", "OK", "OK"]
+    expect send("ann", "ACCEPT 2 85") == ["OK", "* DEAL 1 BUY 100 85 bob TIME FROM 2"]
+  })
+}
+
 // ## Secrecy
 
 test "a dealer hears the same whatever least size its counterpart has" {
@@ -916,6 +1016,8 @@ test "whatever a dealer tries, it hears the same by every route" {
     ("ann", "LIMIT bob 101\nLIMIT cy 101\nLIMIT dee 101"),
     ("ann", "LIMIT bob 99\nLIMITS"),
     ("ann", "LIMIT cy 0\nLIMITS"),
+    ("ann", "HOLD bob ON\nLIMITS"),
+    ("ann", "HOLD bob OFF\nHOLD cy ON\nHOLD cy OFF"),
     ("ann", "OFFER 1 1\nOFFER 3 1\nLEAVE 1\nWITHDRAW 2\nACCEPT 2 84\nACCEPT 2 85"),
     ("ann", "LEAVE 2\nLIMITS\nDEALS"),
     ("ann", "WITHDRAW 1"),
@@ -923,6 +1025,7 @@ test "whatever a dealer tries, it hears the same by every route" {
     ("seller", "ACCEPT 2 84"),
     ("seller", "LEAVE 2"),
     ("seller", "LIMIT ann 5\nLIMIT ann 0"),
+    ("seller", "HOLD ann ON"),
     ("seller", "hang up"),
     ("seller", "go quiet"),
   )

@@ -59,7 +59,7 @@ pub Market is saved_state.Stored {
 
 pub proof fn a_new_market_is_valid() { claim Market {}.is_valid() and Market {}.is_at_rest() }
 
-// A restart keeps only the limits and deals, with their figures.
+// A restart keeps only the limits, holds and deals, with their figures.
 pub proof fn a_restarted_market_is_valid(was: Market) {
   require was.is_valid()
 
@@ -152,11 +152,26 @@ pub fn Market.take_notices(edit self, firm: Firm) -> List<Notice> {
   @desks.take_notices(firm)
 }
 
-// ## Limits
+// ## Limits and holds
 
-// Lowering a limit ends all of the firm's own talks. If only those with `other` ended, the firm
-// would learn who they were with. It can't see the talks that it stands between, so of those, only
-// the ones with `other` end.
+// The talks that end when a firm lowers its limit on another, or puts it on hold. They include all
+// of its own, since if only those with `other` ended, it would learn who they were with. It can't
+// see the talks that it stands between, so of those, only the ones with `other` end.
+fn Market.talks_at_stake(self, firm: Firm, other: Firm) -> List<Talk> {
+  claim if @is_valid() { @can_end(result) }
+
+  // These include every talk that holds room between the two firms.
+  claim @ledger.lists(result, talk => talk.has_dealer(firm) or talk.links(firm, other))
+
+  through = @ledger.talks_through(firm)
+  with_other = through.filter(talk => talk.has_dealer(other))
+  prove if @is_valid() { @can_end(with_other) } by {
+    filter_keeps_distinct(through, talk => talk.has_dealer(other))
+  }
+
+  @ledger.talks_of(firm) + with_other
+}
+
 pub fn Market.set_limit(edit self, firm: Firm, other: Firm, limit: Total) {
   claim if limit < (old @ledger).line(firm, other).dealt { fails Refusal.dealt } else { succeeds }
   claim if old @is_valid() and succeeds {
@@ -177,18 +192,7 @@ pub fn Market.set_limit(edit self, firm: Firm, other: Firm, limit: Total) {
 
   var dealers = Set.of([firm, other])
   if limit < @ledger.line(firm, other).limit {
-    through = @ledger.talks_through(firm)
-    with_other = through.filter(talk => talk.has_dealer(other))
-    prove if @is_valid() { @can_end(with_other) } by {
-      filter_keeps_distinct(through, talk => talk.has_dealer(other))
-    }
-
-    talks = @ledger.talks_of(firm) + with_other
-    prove if @is_valid() { @can_end(talks) }
-
-    // These include every talk that holds room between the two firms.
-    prove @ledger.lists(talks, talk => talk.has_dealer(firm) or talk.links(firm, other))
-    dealers = @end_talks(talks, ended_by: firm)
+    dealers = @end_talks(@talks_at_stake(firm, other), ended_by: firm)
     prove if old @is_valid() { not @ledger.has_link(firm, other) }
   }
 
@@ -208,6 +212,19 @@ pub fn Market.set_limit(edit self, firm: Firm, other: Firm, limit: Total) {
     @others_stay_at_rest(old self, dealers)
   }
 
+  @introduce_waiting(dealers)
+}
+
+pub fn Market.set_hold(edit self, firm: Firm, other: Firm, is_on_hold: Bool) {
+  if is_on_hold == @ledger.line(firm, other).is_on_hold { return }
+
+  dealers = if is_on_hold {
+    @end_talks(@talks_at_stake(firm, other), ended_by: firm)
+  } else {
+    Set.of([firm, other])
+  }
+
+  @ledger.set_hold(firm, other, is_on_hold)
   @introduce_waiting(dealers)
 }
 

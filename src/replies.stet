@@ -54,6 +54,7 @@ pub fn carry_out(edit market: Market, firm: Firm, command: Command, now: Moment)
   claim if succeeds {
     match command {
       :set_limit(other, limit) => Market.set_limit(_, firm, other, limit) returned _
+      :set_hold(other, is_on_hold) => Market.set_hold(_, firm, other, is_on_hold) returned _
       :set_go_between(is_willing) => Market.set_go_between(_, firm, is_willing) returned _
       :add_interest(side, grams, least) =>
         Market.add_interest(_, firm, side, grams, least) returned _
@@ -91,6 +92,7 @@ pub fn carry_out(edit market: Market, firm: Firm, command: Command, now: Moment)
 
   match command {
     :set_limit(other, limit) => market.set_limit(firm, other, limit)
+    :set_hold(other, is_on_hold) => market.set_hold(firm, other, is_on_hold)
     :set_go_between(is_willing) => market.set_go_between(firm, is_willing)
     :add_interest(side, grams, least) => return "OK {market.add_interest(firm, side, grams, least)}"
     :withdraw(interest) => market.withdraw(firm, interest)

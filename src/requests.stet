@@ -8,6 +8,7 @@ pub type Query = limits | deals(after: Int) | unsettled(after: Int)
 
 pub type Command =
   | set_limit(other: Firm, limit: Total)
+  | set_hold(other: Firm, is_on_hold: Bool)
   | set_go_between(is_willing: Bool)
   | add_interest(side: Side, grams: Grams, least: Grams)
   | withdraw(interest: Int)
@@ -33,6 +34,8 @@ pub fn parse(line: [u8], others: [Firm]) -> Request {
     ["UNSETTLED"] => :query(:unsettled(0))
     ["UNSETTLED", after] => :query(:unsettled(parse_number(after)))
     ["LIMIT", other, limit] => :command(:set_limit(parse_firm(other, others), parse_total(limit)))
+    ["HOLD", other, "ON"] => :command(:set_hold(parse_firm(other, others), true))
+    ["HOLD", other, "OFF"] => :command(:set_hold(parse_firm(other, others), false))
     ["BETWEEN", "ON"] => :command(:set_go_between(true))
     ["BETWEEN", "OFF"] => :command(:set_go_between(false))
     ["BUY", grams] => :command(parse_interest(:buy, grams))

@@ -29,6 +29,8 @@ test "any line is either read or refused as malformed" (rest: List<u8>) {
       "LOGIN ",
       "LIMIT ",
       "LIMIT bob ",
+      "HOLD ",
+      "HOLD bob ",
       "BUY ",
       "SELL 9 MIN ",
       "DEALS ",
