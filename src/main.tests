@@ -814,6 +814,7 @@ test "deals that were saved before there were figures can be settled, even with 
     expect send("bob", "SETTLE 2") == ["OK 200"]
     expect receive("ann") == ["* SETTLE 3 200 200"]
     expect send("ann", "LIMITS") == ["OK 3", "bob 400 200", "cy 400 100", "dee 0 0"]
+    expect send("ann", "HOLDS") == ["OK 0"]
   })
 }
 
@@ -842,7 +843,7 @@ test "each firm lifts only its own hold, and interests meet once neither has one
     expect send("ann", "HOLD bob ON\nHOLD bob ON\nBUY 400") == ["OK", "OK", "OK 1"]
     expect send("bob", "SELL 400") == ["OK 1"]
     expect send("ann", "LIMIT bob 900") == ["OK"]
-    expect send("bob", "HOLD ann OFF") == ["OK"]
+    expect send("bob", "HOLD ann OFF\nHOLDS") == ["OK", "OK 0"]
     expect send("bob", "HOLD ann ON") == ["OK"] and send("ann", "HOLD bob OFF") == ["OK"]
     hear_nothing(firms)
 
@@ -914,6 +915,39 @@ test "repeating or lifting a hold ends no talk" {
     start_haggling()
     expect send("ann", "HOLD cy ON\nHOLD bob OFF\nHOLD cy OFF") == ["OK", "OK", "OK"]
     expect send("ann", "ACCEPT 2 85") == ["OK", "* DEAL 1 BUY 100 85 bob TIME FROM 2"]
+  })
+}
+
+test "holds are listed in the order of limits, and outlast a call or a restart" {
+  with_dealers(() => {
+    allow("ann", "bob", 400)
+    for line in ["HOLD dee ON", "HOLD cy ON", "HOLD bob ON", "HOLD cy OFF"] {
+      expect send("ann", line) == ["OK"]
+    }
+
+    event = each("hang up", "kill", "power loss")
+    if event != "hang up" {
+      if event == "kill" { kill() } else { power_loss() }
+      start([])
+    }
+
+    for firm in ["ann", "bob"] { dial_again(firm) }
+    expect send("ann", "HOLDS") == ["OK 2", "bob", "dee"]
+    expect send("ann", "BUY 400") == ["OK 1"] and send("bob", "SELL 400") == ["OK 1"]
+    hear_nothing(["ann", "bob"])
+  })
+}
+
+test "a hold names another firm, and is ON or OFF" {
+  with_dealers(() => {
+    for line in ["HOLD ann ON", "HOLD zed OFF"] { expect send("ann", line) == ["ERR no_firm"] }
+    for line in [
+      "HOLD", "HOLD bob", "HOLD bob MAYBE", "HOLD zed MAYBE", "HOLD bob ON 1", "HOLDS 1",
+    ] {
+      expect send("ann", line) == ["ERR unknown"]
+    }
+
+    expect send("ann", "HOLDS") == ["OK 0"]
   })
 }
 
@@ -1016,7 +1050,7 @@ test "whatever a dealer tries, it hears the same by every route" {
     ("ann", "LIMIT bob 101\nLIMIT cy 101\nLIMIT dee 101"),
     ("ann", "LIMIT bob 99\nLIMITS"),
     ("ann", "LIMIT cy 0\nLIMITS"),
-    ("ann", "HOLD bob ON\nLIMITS"),
+    ("ann", "HOLD bob ON\nLIMITS\nHOLDS"),
     ("ann", "HOLD bob OFF\nHOLD cy ON\nHOLD cy OFF"),
     ("ann", "OFFER 1 1\nOFFER 3 1\nLEAVE 1\nWITHDRAW 2\nACCEPT 2 84\nACCEPT 2 85"),
     ("ann", "LEAVE 2\nLIMITS\nDEALS"),

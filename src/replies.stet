@@ -17,6 +17,7 @@ pub fn answer(market: Market, firm: Firm, others: [Firm], query: Query) -> Text 
       line = market.ledger.line(firm, other)
       "{other} {line.limit} {line.dealt}"
     }))
+    :holds => listing(others.filter(other => market.ledger.line(firm, other).is_on_hold))
     :deals(after) =>
       listing(market.ledger.deals_after(firm, after, deals_per_page).map(notices.deal_text))
     :unsettled(after) => listing(

@@ -4,7 +4,7 @@ import ./terms { Firm, Grams, Money, Price, Side, Total }
 
 pub type Request = query(Query) | command(Command)
 
-pub type Query = limits | deals(after: Int) | unsettled(after: Int)
+pub type Query = limits | holds | deals(after: Int) | unsettled(after: Int)
 
 pub type Command =
   | set_limit(other: Firm, limit: Total)
@@ -29,6 +29,7 @@ pub fn parse(line: [u8], others: [Firm]) -> Request {
   text = line.utf8() else fail Refusal.unknown
   match text.words().list() {
     ["LIMITS"] => :query(:limits)
+    ["HOLDS"] => :query(:holds)
     ["DEALS"] => :query(:deals(0))
     ["DEALS", after] => :query(:deals(parse_number(after)))
     ["UNSETTLED"] => :query(:unsettled(0))
