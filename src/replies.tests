@@ -18,6 +18,7 @@ data Trade { firms: List<Text>, numbers: List<Int>, figures: List<Int>, grams: I
 
 type Model {
   limits: Map<(Text, Text), Int> = Map(),
+  holds: Set<(Text, Text)> = Set(),
   trades: List<Trade> = [],
   willing: Set<Text> = Set(),
   wishes: List<Wish> = [],
@@ -55,6 +56,7 @@ fn Model.dealt(self, firm: Str, other: Str) -> Int {
 
 fn Model.room(self, a: Text, b: Text) -> Int {
   in_talks = @meetings.filter(it => it.links(a, b)).sum(it => it.grams)
+  if @holds.has((a, b)) or @holds.has((b, a)) { return -in_talks }
   min(@limit(a, b), @limit(b, a)) - @dealt(a, b) - in_talks
 }
 
@@ -195,6 +197,20 @@ fn Model.set_limit(edit self, firm: Text, other: Text, limit: Int) -> Text {
   "OK"
 }
 
+fn Model.set_hold(edit self, firm: Text, other: Text, word: Str) -> Text {
+  if firm == other { return "ERR no_firm" }
+  if word == "OFF" {
+    @holds.swap_remove((firm, other))
+  } else if @holds.add((firm, other)) {
+    @end_meetings(for_good: true, it => it.has_end(firm))
+    @end_meetings(for_good: false, it => it.links(firm, other))
+  }
+
+  "OK"
+}
+
+fn Model.held_by(self, firm: Text) -> List<Firm> { firms.filter(it => @holds.has((firm, it))) }
+
 fn Model.add_wish(edit self, firm: Text, word: Str, grams: Int, least: Int) -> Text {
   if not (1 <= least <= grams) { return "ERR bad" }
   if @wishes.count(it => it.firm == firm) + @meetings.count(it => it.has_end(firm)) == 20 {
@@ -258,6 +274,8 @@ fn Model.respond(edit self, firm: Text, line: Str) -> Text {
       "OK 3" + others.map(it => "\n{it} {@limit(firm, it)} {@dealt(firm, it)}").join("")
     }
     ["LIMIT", other, limit] => @set_limit(firm, other, int(limit))
+    ["HOLD", other, word] => @set_hold(firm, other, word)
+    ["HOLDS"] => "OK {@held_by(firm).size}" + @held_by(firm).map(it => "\n{it}").join("")
     ["BETWEEN", "ON"] => {
       @willing.add(firm)
       "OK"
@@ -293,11 +311,17 @@ fn random_figure() -> Text {
   if Sim.below(2) == 0 { "" } else { " {Sim.below(5)}" }
 }
 
+// Most holds are soon lifted, so that they don't starve the session of deals.
+fn random_hold(held: [Firm]) -> Text {
+  if held.first() is some(other) and Sim.below(4) > 0 { return "HOLD {other} OFF" }
+  "HOLD {sim.one_of(firms)} {sim.one_of(["ON", "OFF"])}"
+}
+
 // Most of the numbers are those of the firm's open talks, so that deals are common.
 fn random_line(model: Model, firm: Firm) -> Text {
   mine = model.meetings.flat_map(it => it.ends.filter(end => end.wish.firm == firm))
   talk = mine.get(Sim.below(mine.size + 1))?.talk else Sim.below(9)
-  match Sim.below(25) {
+  match Sim.below(28) {
     0..=2 => "LIMIT {sim.one_of(firms)} {Sim.below(30)}"
     3..=4 => "BUY {random_amount()}"
     5..=6 => "SELL {random_amount()}"
@@ -308,6 +332,8 @@ fn random_line(model: Model, firm: Firm) -> Text {
     12..=15 => "OFFER {talk} {1 + Sim.below(2)}"
     16..=19 => "SETTLE {Sim.below(model.count_trades(firm) + 2)}{random_figure()}"
     20 => "UNSETTLED {Sim.below(3)}"
+    21..=22 => random_hold(model.held_by(firm))
+    23 => "HOLDS"
     else => "ACCEPT {talk} {1 + Sim.below(2)}"
   }
 }
@@ -325,7 +351,7 @@ test "every firm hears exactly what the model says it should, in the same order"
       expect respond(edit market, firms, firm, line) == model.respond(firm, line)
     }
 
-    for _ in 0..360 {
+    for _ in 0..400 {
       firm = sim.one_of(firms)
       match Sim.below(80) {
         0 => {

@@ -83,7 +83,8 @@ fn World.let_bystanders_deal(edit self) {
 }
 
 // Takes out of a line what Ann is meant to learn from a deal. It has to name the firm next to her,
-// and LIMITS may add up what she's been told is unsettled.
+// and LIMITS may add up what she's been told is unsettled. HOLDS names the neighbors that she
+// holds.
 fn World.without_deals(edit self, line: Str) -> Text {
   match line.words().list() {
     ["*", "DEAL", _, side, grams, _, name, ..] => {
@@ -95,6 +96,10 @@ fn World.without_deals(edit self, line: Str) -> Text {
       line
     }
     [_, side, _, _, name, _, ..] if side is "BUY" | "SELL" => @without_name(line, side, name)
+    [name] if name != "OK" => {
+      expect name == @seller.neighbor() or name == @buyer.neighbor()
+      "NEIGHBOR"
+    }
     [name, limit, dealt] if name != "*" => "{name} {limit} {int(dealt) - @unsettled_with(name)}"
     else => line
   }
@@ -117,6 +122,8 @@ type Step =
   | time_out
   | settle_with_ann(Role, index: Int, figure: Text)  // By the firm next to her on that route.
   | settle_beyond(Role, index: Int)  // By a go-between and its other dealer, if the route has one.
+  | hold_route(Role, word: Text)  // By Ann, on the firm next to her on that route.
+  | hold_ann(Role, word: Text)  // By that dealer, on Ann or on its go-between.
 
 fn World.route(self, role: Role) -> Route {
   if role is :seller { @seller } else { @buyer }
@@ -150,6 +157,8 @@ fn World.play(edit self, step: Step) -> List<Text> {
         @settle(middle, firm, index, "")
       }
     }
+    :hold_route(role, word) => @must("ann", "HOLD {@route(role).neighbor()} {word}")
+    :hold_ann(role, word) => @must(@firm(role), "HOLD {@route(role).via else "ann"} {word}")
   }
 
   (heard + take_lines(edit @market, "ann")).map(line => @without_deals(line))
@@ -168,7 +177,8 @@ fn random_step(world: World) -> Step {
   }
 
   figure = sim.one_of(["", " 1", " 2"])
-  match Sim.below(50) {
+  word = sim.one_of(["ON", "OFF", "OFF", "OFF"])
+  match Sim.below(55) {
     0 => :dial_again(role)
     1 => :time_out
     2..=4 if role is :ann => :say(role, "LIMIT {sim.one_of(others)} {ample + Sim.below(9)}")
@@ -183,18 +193,34 @@ fn random_step(world: World) -> Step {
     33..=38 => :settle_with_ann(role, Sim.below(2), figure)
     39..=40 => :settle_beyond(role, Sim.below(2))
     41..=42 => :say(:ann, sim.one_of(["LIMITS", "UNSETTLED"]))
+    43..=46 if role is :ann => :hold_route(sim.one_of([Role.seller, :buyer]), word)
+    43..=46 => :hold_ann(role, word)
+    47 => :say(:ann, "HOLDS")
     else => :say(role, "{side} {1 + Sim.below(6)}")
   }
+}
+
+fn without_new_talks(lines: [Text]) -> List<Text> {
+  lines.filter(it => not it.starts_with("* TALK"))
 }
 
 test "a dealer hears the same whoever is on the other side, and whoever stands between" {
   set_time_limit(120s)
   simulate(only: [], () => {
     var quiet = random_world(), busy = random_world()
-    for _ in 0..100 {
+    for _ in 0..110 {
       if Sim.below(20) == 0 { busy.let_bystanders_deal() }
       step = random_step(quiet)
       expect quiet.play(step) == busy.play(step)
     }
+
+    for role in [Role.seller, :buyer] {
+      expect quiet.play(:hold_route(role, "OFF")) == busy.play(:hold_route(role, "OFF"))
+    }
+
+    // This firm may be next to her in just one world. Like a limit, a hold on it then decides which
+    // new talks can start, but it mustn't decide which ones end.
+    hold = Step.say(:ann, "HOLD {sim.one_of(others)} ON")
+    expect without_new_talks(quiet.play(hold)) == without_new_talks(busy.play(hold))
   })
 }
