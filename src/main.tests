@@ -951,6 +951,51 @@ test "a hold names another firm, and is ON or OFF" {
   })
 }
 
+test "whatever fails, a hold or a lifting that was confirmed is kept, and no other hold changes" {
+  with_dealers(() => {
+    expect send("ann", "HOLD cy ON") == ["OK"] and send("cy", "HOLD ann ON") == ["OK"]
+    (line, wanted) = each(("HOLD bob ON", "OK 2, bob, cy"), ("HOLD cy OFF", "OK 0"))
+    heard = simulate(() => send("ann", line))
+
+    for firm in ["ann", "cy"] { dial_again(firm) }
+    saved = send("ann", "HOLDS").join(", ")
+    expect saved == wanted or (saved == "OK 1, cy" and not heard.has("OK"))
+    expect send("cy", "HOLDS") == ["OK 1", "ann"]
+  })
+}
+
+test "with the disk full, a new hold isn't confirmed, but no offer is left standing" {
+  with_dealers(() => {
+    start_haggling()
+    set_disk_fault(:full)
+    expect send("bob", "HOLD ann ON") == ["* BYE down"]
+    expect send("ann", "ACCEPT 2 85") == ["* ENDED 2", "ERR no_talk"]
+    dial_again("bob")
+    expect send("bob", "HOLDS") == ["OK 0"]
+  })
+}
+
+test "when a firm is put on hold as it accepts, the deal comes before the hold or not at all" {
+  with_dealers(() => {
+    holder = each("bob", "cy")
+    if holder == "cy" { stand_between("cy") } else { allow("ann", "bob", 100) }
+    start_talk()
+    expect send("bob", "OFFER 2 85") == ["OK"]
+    expect receive("ann") == ["* OFFER 2 85"]
+    (anns, holders) = simulate(
+      only: [],
+      () => tasks.all(() => send("ann", "ACCEPT 2 85"), () => send(holder, "HOLD ann ON\nDEALS")),
+    )
+
+    if anns.has("OK") {
+      expect holders.has("1 SELL 100 85 ann TIME")
+    } else {
+      expect anns.sorted() == ["* ENDED 2", "ERR no_talk"]
+      expect holders.has("OK 0") and send(holder, "DEALS") == ["OK 0"]
+    }
+  })
+}
+
 // ## Secrecy
 
 test "a dealer hears the same whatever least size its counterpart has" {
@@ -1207,6 +1252,8 @@ type Move =
   | lower_limit
   | raise_limit
   | settle
+  | hold
+  | lift_hold
 
 // Bob's line for this move, as the request with that index.
 fn Move.line(self, index: Int) -> Text {
@@ -1220,6 +1267,8 @@ fn Move.line(self, index: Int) -> Text {
     :lower_limit => "LIMIT ann {100_000 - index}"
     :raise_limit => "LIMIT ann 100000"
     :settle => "SETTLE 1 {index + 1}"
+    :hold => "HOLD ann ON"
+    :lift_hold => "HOLD ann OFF"
   }
 }
 

@@ -82,6 +82,9 @@ def check(market, limit_on, interest_of):
             "raising a limit": lambda i: ask_all(ann, f"LIMIT {FIRMS[2]} {AMPLE + 1 + i}"),
             "lowering a limit": lambda i: ask_all(ann, f"LIMIT {FIRMS[2]} {AMPLE - i}"),
             "stepping out and in": lambda _: ask_all(ann, "BETWEEN OFF", "BETWEEN ON"),
+            "a hold and its lifting": lambda _: ask_all(
+                ann, f"HOLD {FIRMS[2]} ON", f"HOLD {FIRMS[2]} OFF"
+            ),
             "dialing and hanging up": lambda i: dial_again(FIRMS[-1 - i]),
         }
         for what, action in actions.items():

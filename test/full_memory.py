@@ -39,5 +39,7 @@ with running(["ann", "bob"] + FILLERS, *UNPACED):
 
     latecomers = [Dealer(firm) for firm in FILLERS[-20:]]
     assert all(dealer.listing("DEALS") == [] for dealer in latecomers)
+    assert ann.ask("HOLD bob ON") == "OK"
+    assert ann.listing("HOLDS") == ["bob"]
     assert ann.ask("LIMIT bob 0") == "OK"
     assert "bob 0 0" in Dealer("ann").listing("LIMITS")
