@@ -113,8 +113,36 @@ pub spec fn Ledger.has_records_of(self, was: Ledger) -> Bool {
   identical(@lines, was.lines) and identical(@deals, was.deals)
 }
 
+pub spec fn Ledger.has_deals_of(self, was: Ledger) -> Bool { identical(@deals, was.deals) }
+
 pub spec fn Ledger.has_limits_of(self, was: Ledger) -> Bool {
   every firm: Firm, other: Firm { @limit(firm, other) == was.limit(firm, other) }
+}
+
+pub spec fn Ledger.has_holds_of(self, was: Ledger) -> Bool {
+  every firm: Firm, other: Firm { @has_on_hold(firm, other) == was.has_on_hold(firm, other) }
+}
+
+// That one hold is as given, and every other is as it was.
+pub spec fn Ledger.has_set_hold(
+  self,
+  was: Ledger,
+  firm: Firm,
+  other: Firm,
+  is_on_hold: Bool,
+) -> Bool {
+  every a: Firm, b: Firm {
+    @has_on_hold(a, b) == if a == firm and b == other { is_on_hold } else { was.has_on_hold(a, b) }
+  }
+}
+
+// No deal that's new since `was` is with a firm that its owner then had on hold.
+pub spec fn Ledger.honors_holds_of(self, was: Ledger) -> Bool {
+  every key: (Firm, Int) {
+    if @deals.row(key) is some(deal) and was.deals.row(key) is none {
+      not was.has_on_hold(deal.firm, deal.other)
+    }
+  }
 }
 
 // It has every deal that `was` had, earlier in the same change. Any new one has a figure of 0.
@@ -169,6 +197,7 @@ pub fn Ledger.set_limit(edit self, firm: Firm, other: Firm, limit: Total) {
 
   claim if old @is_sound() { @is_sound() }
   claim if succeeds { @limit(firm, other) == limit }
+  claim @has_holds_of(old self)
   claim @lines.differs_only_at(old @lines, (firm, other))
   claim every a: Firm, b: Firm {
     @true_room(a, b) <= old @true_room(a, b)
@@ -184,6 +213,20 @@ pub fn Ledger.set_limit(edit self, firm: Firm, other: Firm, limit: Total) {
 
 // Before a hold, end the talks that link the two firms.
 pub fn Ledger.set_hold(edit self, firm: Firm, other: Firm, is_on_hold: Bool) {
+  claim if old @is_sound() and not (is_on_hold and old @has_link(firm, other)) {
+    bugs.found never called
+  }
+
+  claim if old @is_sound() { @is_sound() }
+  claim @has_set_hold(old self, firm, other, is_on_hold) and @has_limits_of(old self)
+  claim if old @is_sound() {
+    every a: Firm, b: Firm {
+      @true_room(a, b) <= old @true_room(a, b)
+        or (not is_on_hold and ((a, b) == (firm, other) or (b, a) == (firm, other)))
+    }
+  }
+
+  proof @talks_add_up(firm, other)
   if is_on_hold and @reserved_by(firm, other) > 0 { bugs.found("no talk outlasts a hold") }
   @lines.put((firm, other), Line { ..@line(firm, other), is_on_hold })
 }
@@ -377,8 +420,12 @@ pub fn Ledger.accept(
   claim if old @has_valid_twins() { @has_valid_twins() }
   claim if old @can_pair_all() { @can_pair_all() }
   claim if old @is_sound() { @is_sound() }
-  claim @has_limits_of(old self) and @extends(old self)
-  claim every a: Firm, b: Firm { @true_room(a, b) == old @true_room(a, b) }
+  claim @has_limits_of(old self) and @has_holds_of(old self) and @extends(old self)
+  claim if old @is_sound() { @honors_holds_of(old self) }
+  claim if old @is_sound() {
+    every a: Firm, b: Firm { @true_room(a, b) == old @true_room(a, b) }
+  }
+
   claim if succeeds {
     @talks.row(id) is none and @talks.differs_only_at(old @talks, id)
   }
@@ -428,7 +475,7 @@ fn Ledger.record_leg(
   claim if old @has_valid_twins() and leg.buyer != leg.seller { @has_valid_twins() }
   claim if old @can_pair_all() { @can_pair_all() }
   claim if old @is_sound() and old @has_room(leg.buyer, leg.seller, grams) { @is_sound() }
-  claim @has_limits_of(old self) and @extends(old self)
+  claim @has_limits_of(old self) and @has_holds_of(old self) and @extends(old self)
 
   purchase = Deal { firm: leg.buyer, other: leg.seller, side: :buy, grams, price, agreed_at: now }
   (@record(purchase), @record(purchase.mirror(none)))

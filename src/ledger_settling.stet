@@ -163,7 +163,7 @@ pub fn Ledger.settle(edit self, firm: Firm, number: Int, figure: Total) -> Numbe
   claim if was_valid { @can_pair_all() }
   claim @only_settles(old self)
   claim if was_valid and old @has_valid_deal_numbers() { @has_valid_deal_numbers() }
-  claim @has_limits_of(old self)
+  claim @has_limits_of(old self) and @has_holds_of(old self)
   claim if succeeds {
     @deal(result.deal.firm, result.number) == result.deal and result.deal.twin == number
   }

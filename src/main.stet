@@ -37,6 +37,11 @@ claim before Ledger.set_limit(_, owner, _, _) inside calls.handle_connection {
   calls.sign_in returned some(owner)
 }
 
+// So is a hold, and its lifting.
+claim before Ledger.set_hold(_, owner, _, _) inside calls.handle_connection {
+  calls.sign_in returned some(owner)
+}
+
 // So is a figure.
 claim before Ledger.settle(_, owner, _, _) inside calls.handle_connection {
   calls.sign_in returned some(owner)
@@ -69,14 +74,15 @@ claim before Desks.tell(_, firm, notice) inside replies.carry_out,
 claim never uses Ledger.open_talk except [Market.open_talk]
 claim never uses Market.open_talk except [Market.introduce_waiting]
 
-// Offers, deals and figures are made only by the methods that prove whose they are.
+// Holds, offers, deals and figures are made only by the methods that prove whose they are.
+claim never uses Ledger.set_hold except [Market.set_hold]
 claim never uses Ledger.offer except [Market.offer]
 claim never uses Ledger.accept except [Market.accept]
 claim never uses Ledger.settle except [Market.settle]
 
 data Options is cli.Cli {
   listen: net.Address,      // where dealers connect
-  data: cli.File?,          // the folder that holds the limits and deals (data by default)
+  data: cli.File?,          // the folder for the limits, holds and deals (data by default)
   pace: Pace = pace.usual,  // how many requests a second each firm may send
   cert: cli.File?,          // a TLS certificate, with its chain
   key: cli.File?,           // its private key

@@ -54,6 +54,9 @@ pub Market is saved_state.Stored {
     proved require if before.is_valid() and before.is_at_rest() {
       after.is_valid() and after.is_at_rest()
     }
+
+    // Nor can one give a firm a new deal with a firm that it has on hold.
+    proved require if before.is_valid() { after.ledger.honors_holds_of(before.ledger) }
   }
 }
 
@@ -182,7 +185,8 @@ pub fn Market.set_limit(edit self, firm: Firm, other: Firm, limit: Total) {
   claim if old @is_valid() and succeeds { @is_valid() }
   claim if old @is_valid() and old @is_at_rest() and succeeds { @is_at_rest() }
   claim if old @is_valid() { bugs.found never called }
-  claim @ledger.extends(old @ledger)
+  claim @ledger.extends(old @ledger) and @ledger.honors_holds_of(old @ledger)
+  claim @ledger.has_holds_of(old @ledger)
   claim if succeeds {
     every a: Firm, b: Firm {
       @ledger.limit(a, b)
@@ -216,6 +220,18 @@ pub fn Market.set_limit(edit self, firm: Firm, other: Firm, limit: Total) {
 }
 
 pub fn Market.set_hold(edit self, firm: Firm, other: Firm, is_on_hold: Bool) {
+  claim if old @is_valid() {
+    is_new = is_on_hold and not (old @ledger).has_on_hold(firm, other)
+    @has_ended(old self, talk => is_new and (talk.has_dealer(firm) or talk.links(firm, other)))
+  }
+
+  claim if is_on_hold == (old @ledger).has_on_hold(firm, other) { identical(self, old self) }
+  claim if old @is_valid() { @is_valid() }
+  claim if old @is_valid() and old @is_at_rest() { @is_at_rest() }
+  claim if old @is_valid() { bugs.found never called }
+  claim @ledger.has_set_hold(old @ledger, firm, other, is_on_hold)
+  claim @ledger.has_limits_of(old @ledger) and @ledger.has_deals_of(old @ledger)
+
   if is_on_hold == @ledger.line(firm, other).is_on_hold { return }
 
   dealers = if is_on_hold {
@@ -224,7 +240,20 @@ pub fn Market.set_hold(edit self, firm: Firm, other: Firm, is_on_hold: Bool) {
     Set.of([firm, other])
   }
 
+  prove if old @is_valid() and is_on_hold { not @ledger.has_link(firm, other) }
   @ledger.set_hold(firm, other, is_on_hold)
+  prove if old @is_valid() {
+    @is_valid()
+      and @has_ended(
+        old self,
+        talk => is_on_hold and (talk.has_dealer(firm) or talk.links(firm, other)),
+      )
+  }
+
+  prove if old @is_valid() and old @is_at_rest() { @is_at_rest_but_for(dealers) } by {
+    @others_stay_at_rest(old self, dealers)
+  }
+
   @introduce_waiting(dealers)
 }
 
@@ -767,6 +796,8 @@ pub fn Market.accept(edit self, firm: Firm, number: Int, price: Price, now: Mome
   claim if old @is_valid() and old @is_at_rest() and succeeds { @is_at_rest() }
   claim if old @is_valid() { bugs.found never called }
   claim @ledger.has_limits_of(old @ledger) and @ledger.extends(old @ledger)
+  claim @ledger.has_holds_of(old @ledger)
+  claim if old @is_valid() { @ledger.honors_holds_of(old @ledger) }
 
   talk = @find_talk(firm, number)
   deals = @ledger.accept(talk.id(), talk.party_of(firm).interest.side, price, now)
@@ -831,7 +862,7 @@ pub fn Market.settle(edit self, firm: Firm, number: Int, figure: Total?) -> Tota
   claim if old @is_valid() and succeeds { @is_valid() }
   claim if old @is_valid() and old @is_at_rest() and succeeds { @is_at_rest() }
   claim if old @is_valid() { bugs.found never called }
-  claim @ledger.only_settles(old @ledger)
+  claim @ledger.only_settles(old @ledger) and @ledger.has_holds_of(old @ledger)
   claim @ledger.has_limits_of(old @ledger) and @desks.has_calls_of(old @desks)
 
   deal = @ledger.find_deal(firm, number)

@@ -91,6 +91,17 @@ pub fn carry_out(edit market: Market, firm: Firm, command: Command, now: Moment)
     }
   }
 
+  // The same goes for holds.
+  claim if succeeds {
+    if command is :set_hold(other, is_on_hold) {
+      market.ledger.has_set_hold((old market).ledger, firm, other, is_on_hold)
+    } else {
+      market.ledger.has_holds_of((old market).ledger)
+    }
+  }
+
+  claim if (old market).is_valid() { market.ledger.honors_holds_of((old market).ledger) }
+
   match command {
     :set_limit(other, limit) => market.set_limit(firm, other, limit)
     :set_hold(other, is_on_hold) => market.set_hold(firm, other, is_on_hold)

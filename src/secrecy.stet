@@ -6,9 +6,9 @@ import ./replies
 import ./requests { Command }
 import ./terms { Firm, Price }
 
-// The two markets agree on the firm's own limits, interests and talk numbers, and on the offers
-// made to it. They may differ in anything else, such as who is in each talk, and other firms'
-// limits.
+// The two markets agree on the firm's own limits, holds, interests and talk numbers, and on the
+// offers made to it. They may differ in anything else, such as who is in each talk, and other
+// firms' limits and holds.
 spec fn look_alike(a: Market, b: Market, firm: Firm) -> Bool {
   has_same_lines(a, b, firm)
     and a.desks.last_number(firm) == b.desks.last_number(firm)
@@ -55,7 +55,14 @@ pub fn a_command_gives_nothing_away(
   outcome(edit a, firm, command, now) == outcome(edit b, firm, command, now)
 }
 
-pub proof fn limits_give_nothing_away(a: Market, b: Market, firm: Firm, others: [Firm]) {
+pub proof fn limits_and_holds_give_nothing_away(a: Market, b: Market, firm: Firm, others: [Firm]) {
   require has_same_lines(a, b, firm)
   claim replies.answer(a, firm, others, :limits) == replies.answer(b, firm, others, :limits)
+  claim replies.answer(a, firm, others, :holds) == replies.answer(b, firm, others, :holds)
+
+  filter_same(
+    others,
+    it => a.ledger.line(firm, it).is_on_hold,
+    it => b.ledger.line(firm, it).is_on_hold,
+  )
 }
