@@ -386,9 +386,7 @@ pub fn Market.add_interest(edit self, firm: Firm, side: Side, grams: Grams, leas
   number = @desks.next_number(firm)
   @wait(Interest { serial, firm, number, side, grams, least })
   dealers = Set.of([firm])
-  prove if old @is_valid() and old @is_at_rest() { @is_at_rest_but_for(dealers) } by {
-    @others_stay_at_rest(old self, dealers)
-  }
+  prove if old @is_valid() and old @is_at_rest() { @is_at_rest_but_for(dealers) }
 
   @introduce_waiting(dealers)
   number
