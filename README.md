@@ -1,6 +1,6 @@
 # Introductions within trading limits
 
-A broker's relay for gold dealers. Each firm sets a private limit on every other, and dials in to buy or sell. The relay finds a counterpart whose limits allow it, or a willing firm to stand between them. It reserves the room and carries the haggling without names. When they agree, each learns only the firm that it deals with directly. The room comes back as both firms say that the deal is settled.
+A broker's relay for gold dealers. Each firm sets a private limit on every other, and dials in to buy or sell. The relay finds a counterpart whose limits allow it, or a willing firm to stand between them. It reserves the room and carries the haggling without names. When they agree, each learns only the firm that it deals with directly. The room comes back as both firms say that the deal is settled. A firm can put another on hold, to stop dealing with it at once.
 
 ## Running it
 
@@ -8,7 +8,7 @@ A broker's relay for gold dealers. Each firm sets a private limit on every other
     export TOKENS=ann:ann-secret-0123456789,bob:bob-secret-0123456789,cy:cy-secret-0123456789
     tmp/main --listen 127.0.0.1:7000 --data data
 
-TOKENS lists the firms. A name is 1 to 32 of `a-z`, `0-9` and `-`, and a real token should be 16 random bytes or more, and has to fit on a line of 512 bytes. Limits, deals and their figures are saved in the data folder. Data from before there was settlement opens as it is, though its deals take about three times the memory that they did, or 13 MB for 100,000. Once a figure has been given, the earlier relay won't start on that data. On a network, add `--cert FILE --key FILE` to speak TLS. `--pace N`, from 1 to 1,000,000, lets each firm send N requests a second, with an allowance of ten times N. It's 20 by default, and at a higher pace a flood may cut off a dealer who reads 1,000 lines a second.
+TOKENS lists the firms. A name is 1 to 32 of `a-z`, `0-9` and `-`, and a real token should be 16 random bytes or more, and has to fit on a line of 512 bytes. Limits, holds, deals and their figures are saved in the data folder. Data from before there was settlement opens as it is, though its deals take about three times the memory that they did, or 13 MB for 100,000. Data from before there were holds opens with none. A relay from before figures or holds won't start on data that has any. On a network, add `--cert FILE --key FILE` to speak TLS. `--pace N`, from 1 to 1,000,000, lets each firm send N requests a second, with an allowance of ten times N. It's 20 by default, and at a higher pace a flood may cut off a dealer who reads 1,000 lines a second.
 
 Dealers send lines of text over TCP. Here Ann and Bob have no limits on each other, so Cy stands between them. The plain `OK` replies are left out.
 
@@ -56,6 +56,8 @@ Each request gets `OK …` or `ERR word`, and src/refusal.stet explains the word
 | `LOGIN token` | Signs in. The token is the rest of the line. Any other first line gets `ERR login`, or `ERR later` after too many wrong tokens, and ends the call. |
 | `LIMIT firm grams` | Sets your limit on a firm, which starts at 0. **Lowering any limit ends all of your talks.** |
 | `LIMITS` | Lists `firm limit unsettled` for every other firm. |
+| `HOLD firm ON`, `HOLD firm OFF` | Puts a firm on hold, or lifts your hold, whatever is unsettled. While either of you has a hold on the other, you have no talk that would give you a deal with each other, though you can still meet through a third firm. Your limits stay as they are, and you can both still settle. **A new hold on any firm ends all of your talks,** since ending only some would tell you who they were with. Of the talks that you stand between, it ends those with that firm. |
+| `HOLDS` | Lists the firms that you have on hold, in the order of `LIMITS`. |
 | `BETWEEN ON`, `BETWEEN OFF` | Says whether you'll stand between others during this call. |
 | `BUY grams`, `SELL grams` | Adds an interest, and replies with its number. You may have 20 at once. |
 | `BUY grams MIN least`, `SELL grams MIN least` | The same, but you won't be put in a talk for less than `least`, which is from 1 up to `grams`. A talk is for the whole of the smaller interest. If a deal leaves less than `least`, what's left becomes your least size. |
@@ -80,16 +82,16 @@ Notices begin with `*`, and can arrive before any reply.
 | `* SETTLE deal mine theirs` | The other firm has changed its figure for that deal of yours. |
 | `* BYE reason` | The call is over: `replaced`, `behind`, `too_long`, `full`, `closing` or `down`. |
 
-Hanging up withdraws your interests and ends your talks. Notices aren't kept for a later call, so after a dropped line or `BYE`, check `DEALS`, `UNSETTLED` and `LIMITS`. NOTES.md has the finer rules.
+Hanging up withdraws your interests and ends your talks. Notices aren't kept for a later call, so after a dropped line or `BYE`, check `DEALS`, `UNSETTLED`, `LIMITS` and `HOLDS`. NOTES.md has the finer rules.
 
 ## What another firm can work out about you
 
-The relay tells nobody your name until you've agreed a deal. But every firm knows its own limits, and a new limit takes effect at once, so **don't count on your interests being secret from a firm that you have a limit on.**
+The relay tells nobody your name until you've agreed a deal. But every firm knows its own limits, and a new limit or hold takes effect at once, so **don't count on your interests being secret from a firm that you have a limit on.**
 
-- **Who you are.** If a firm has room only with you, or a talk starts just as it raises its limit on you, it knows that it would deal with you. It can't be sure that you aren't a go-between.
+- **Who you are.** If a firm has room only with you, or a talk starts just as it raises its limit on you or lifts its hold, it knows that it would deal with you. It can't be sure that you aren't a go-between.
 - **Who you are, when a deal is settled.** Waiting interests meet at once in the freed room. So **a talk that starts just as a deal is settled hints at who is on the other side:** it's very likely with that deal's other firm, or through it.
 - **What you want.** By opening one limit at a time and leaving each talk, a firm can list who is buying or selling, and how much, without ever dealing.
-- **Your limit on it, and your least size.** Neither is ever shown, but it can find them by trying different amounts and seeing which start a talk.
+- **Your limit on it, and your least size.** Neither is ever shown, but it can find them by trying different amounts and seeing which start a talk. Nor is it told of your hold, which looks to it like having no room.
 - **That a talk has a go-between.** Direct talks come first, so a dealer whose large interest meets a small counterpart, and a larger one straight afterward, can guess that the second has a go-between. So can a dealer whose talk ends and starts again at once for the same odd amount.
 
 ## What's proved
@@ -97,26 +99,28 @@ The relay tells nobody your name until you've agreed a deal. But every firm know
 These hold for a relay that starts with no data, or with data that it saved itself. The numbers are those of the rules in NOTES.md.
 
 - **Limits (1).** No change can take a firm's open talks and unsettled deals with another past its limit, and the room that's reserved is exactly that of the open talks. A limit changes only by a `LIMIT` from the firm that owns it, and to the amount that it named.
-- **Direct first (2).** When a talk opens through a go-between, no two waiting interests could meet directly for the full amount, by their least sizes and the room that the limits, talks and deals really leave. After every change, no two are left waiting who could meet by any route. Interests that are on record as having walked away from each other don't count, and keeping that record is only tested.
+- **Direct first (2).** When a talk opens through a go-between, no two waiting interests could meet directly for the full amount, by their least sizes and the room that the limits, holds, talks and deals really leave. After every change, no two are left waiting who could meet by any route. Interests that are on record as having walked away from each other don't count, and keeping that record is only tested.
 - **Go-betweens (3).** The go-between of every open talk is connected and willing now. A firm starts each call unwilling, and only its own `BETWEEN ON` changes that.
-- **Secrecy (4), in part.** The reply to a command, or its refusal, depends only on the firm's own limits, unsettled totals, interests and talk numbers, on the offers made to it, and for `SETTLE` on that deal's amount and two figures. `LIMITS` depends only on its own limits and totals, and the deals fetched for `DEALS` and `UNSETTLED` are its own. A deal's notice, which is the only kind that can hold a name, is queued only for the firm whose deal it is, once that's agreed. It names a firm next to it in the talk. A `SETTLE` notice is queued only for the deal's other firm, with that firm's own number and the two figures. Which other notices a firm gets, their order, and their delivery are only tested.
-- **Endings (5).** Leaving, withdrawing, hanging up, dialing in again, `BETWEEN OFF`, lowering a limit and running out of time each close exactly the talks that they should, which frees their room. The other talks stay as they were. That a dropped connection or the clock sets one of these off, that a talk gets five minutes, and that the dealers are told, is only tested.
+- **Secrecy (4), in part.** The reply to a command, or its refusal, depends only on the firm's own limits, holds, unsettled totals, interests and talk numbers, on the offers made to it, and for `SETTLE` on that deal's amount and two figures. `LIMITS` and `HOLDS` depend only on its own limits, holds and totals, and the deals fetched for `DEALS` and `UNSETTLED` are its own. A deal's notice, which is the only kind that can hold a name, is queued only for the firm whose deal it is, once that's agreed. It names a firm next to it in the talk. A `SETTLE` notice is queued only for the deal's other firm, with that firm's own number and the two figures. Which other notices a firm gets, their order, and their delivery are only tested.
+- **Endings (5).** Leaving, withdrawing, hanging up, dialing in again, `BETWEEN OFF`, lowering a limit, a new hold and running out of time each close exactly the talks that they should, which frees their room. The other talks stay as they were. That a dropped connection or the clock sets one of these off, that a talk gets five minutes, and that the dealers are told, is only tested.
 - **Deals (6).** An offer is recorded for the dealer who made it, in the talk that it named, and a talk starts with none. An acceptance succeeds exactly when it names the other dealer's standing offer. The deals that it saves are at that price, for the talk's amount, and between firms that are next to each other in the talk. The buyer gains what the seller gives up, and a go-between sells what it buys. That the other dealer is told the offer is only tested.
 - **Saved deals (7), in part.** No change removes a deal or alters its terms. That's also checked at run time.
 - **Least sizes (8).** No open talk is for less than the least size that's on record for either of its interests. An interest is recorded with the least size that its dealer gave, and what's left after a deal keeps that, or takes its own amount if that's less. That nothing else changes the record is only tested.
 - **Pace (9), in part.** Each request waits for a turn of its own, and a turn comes only by spending from that firm's allowance. How large the allowance is, how fast it refills, and that this keeps a rival from being cut off, are only tested.
 - **Settling (10).** What a firm's deals hold of its limit is exactly the grams that the two figures don't both cover, so no room comes back early or twice. Both figures start at 0. Each changes only by a `SETTLE` from the firm that it belongs to, for the deal and the amount that it named, and the two firms' records always agree on them. A `SETTLE` is refused only for a deal that isn't the firm's, or a figure above the amount or below what's settled. It replies with what's settled, ends no talk and changes no limit. The record that it reaches at the other firm has the same firms, amount, price and time, and is the same one each time. That it's the right one of several that match even in their time, and that `UNSETTLED` leaves out no deal, are only tested.
 - **Saved figures (11), in part.** No change makes a deal less settled. That's also checked at run time.
+- **Holds (12).** While a firm has another on hold, no open talk would have the two deal directly, whether as dealers or with one as the go-between, and no change gives it a new deal with that firm. A `HOLD` changes no limit, deal or figure, and one that repeats how things stand changes nothing. That `HOLDS` lists the right firms is only tested.
+- **Lasting holds (13), in part.** A hold is set or lifted only by a `HOLD` from the firm that owns it, for the firm that it named. No other request changes one, and nor does a call's start or end, or a timeout. That it survives a crash is only tested.
 - **Panics.** The market's checks at run time, such as those on room, can't fail, so none can stop a hang-up or a timeout partway. A change has no other way to panic, apart from a count that passes 2^63 and the store's checks on itself.
 
 That an interest keeps the side and amount that its dealer gave, less what it has dealt, is only tested. So is what a `TALK` notice says.
 
-The proofs start from a parsed command and the firm that signing in returned, and end at a reply's text or a queued notice. They take the store's word for how its tables work, that a refused change is discarded, and that a restart brings back just the limits and deals, with their figures. They say nothing about timing, or running out of memory.
+The proofs start from a parsed command and the firm that signing in returned, and end at a reply's text or a queued notice. They take the store's word for how its tables work, that a refused change is discarded, and that a restart brings back just the limits, holds and deals, with their figures. They say nothing about timing, or running out of memory.
 
 ## What's only tested
 
 - **Secrecy.** Random sessions are played in two worlds, with different counterparts, go-betweens and bystanders, and a dealer has to hear the same lines in the same order, apart from the firm that its deals name. Those sessions have ample room, and never have direct and indirect counterparts compete for one interest, since a dealer can infer something from either (see above). Tight limits are compared on the real server, one talk at a time.
-- **The finer rules.** Other random sessions compare every line that each firm hears, in order, with a slow model. That covers who meets whom first, least sizes, which interests may meet again, and who hears of a figure and when.
-- **Failures.** Confirmed deals, limits and figures survive simulated crashes, power losses and bad disks, and a go-between has both of its deals or neither. Other tests cover parsing, signing in, races, time limits, slow readers, full memory, and settling the deals that the earlier relay saved (test/old_data).
+- **The finer rules.** Other random sessions compare every line that each firm hears, in order, with a slow model. That covers who meets whom first, least sizes, holds, which interests may meet again, and who hears of a figure and when.
+- **Failures.** Confirmed deals, limits, holds and figures survive simulated crashes, power losses and bad disks, and a go-between has both of its deals or neither. Other tests cover parsing, signing in, races, time limits, slow readers, full memory, and settling the deals that the earlier relay saved (test/old_data).
 - **Floods (9).** Whatever requests one firm repeats, a simulated rival who reads 1,000 lines a second stays under 10,000 notices behind. Four floods also run against the real relay for 25 seconds (test/floods.py). Other tests time the allowance, and check that waiting doesn't end a call, stop its notices, or hold up another firm or a shutdown.
 - **Size.** These run at `--pace 1000000`, so nothing waits. With 200 firms, every one a go-between with 20 interests and nothing matching, whether for want of room or because of least sizes, a request took from 1 to 30 ms (test/busy_market.py). Entering all 4,000 interests took from 1 to 13 seconds (test/full_market.py). `SETTLE` and `UNSETTLED` cost about the same after 100,000 settled deals as at first (test/many_deals.py with `PILE=100000`, which is 20,000 by default).
