@@ -98,24 +98,31 @@ The relay tells nobody your name until you've agreed a deal. But every firm know
 
 These hold for a relay that starts with no data, or with data that it saved itself. The numbers are those of the rules in NOTES.md.
 
+The proofs go by the relay's record of who is connected, and **it isn't proved that a call leaves that record when it ends.** While the disk is full, it sometimes doesn't. The firm's interests, offers and `BETWEEN ON` then stay in force, and can give it deals after it has gone (bug 1 in REVIEWS.md).
+
 - **Limits (1).** No change can take a firm's open talks and unsettled deals with another past its limit, and the room that's reserved is exactly that of the open talks. A limit changes only by a `LIMIT` from the firm that owns it, and to the amount that it named.
 - **Direct first (2).** When a talk opens through a go-between, no two waiting interests could meet directly for the full amount, by their least sizes and the room that the limits, holds, talks and deals really leave. After every change, no two are left waiting who could meet by any route. Interests that are on record as having walked away from each other don't count, and keeping that record is only tested.
-- **Go-betweens (3).** The go-between of every open talk is connected and willing now. A firm starts each call unwilling, and only its own `BETWEEN ON` changes that.
-- **Secrecy (4), in part.** The reply to a command, or its refusal, depends only on the firm's own limits, holds, unsettled totals, interests and talk numbers, on the offers made to it, and for `SETTLE` on that deal's amount and two figures. `LIMITS` and `HOLDS` depend only on its own limits, holds and totals, and the deals fetched for `DEALS` and `UNSETTLED` are its own. A deal's notice, which is the only kind that can hold a name, is queued only for the firm whose deal it is, once that's agreed. It names a firm next to it in the talk. A `SETTLE` notice is queued only for the deal's other firm, with that firm's own number and the two figures. Which other notices a firm gets, their order, and their delivery are only tested.
+- **Go-betweens (3).** The go-between of every open talk is on record as connected and willing. A firm starts each call unwilling, and only its own `BETWEEN ON` changes that.
+- **Secrecy (4), in part.** The reply to a command, or its refusal, depends only on the firm's own limits, holds, unsettled totals, interests and talk numbers, on the offers made to it, and for `SETTLE` on that deal's amount and two figures. `LIMITS` and `HOLDS` depend only on its own limits, holds and totals, and the deals fetched for `DEALS` and `UNSETTLED` are its own. A deal's notice, which is the only kind that can hold a name, is queued only for the firm whose deal it is, once that's agreed. The name in it is that firm's direct counterpart. A `SETTLE` notice is queued only for the deal's other firm, with that firm's own number for the deal and the two figures. Which other notices a firm gets, their order, and their delivery are only tested.
 - **Endings (5).** Leaving, withdrawing, hanging up, dialing in again, `BETWEEN OFF`, lowering a limit, a new hold and running out of time each close exactly the talks that they should, which frees their room. The other talks stay as they were. That a dropped connection or the clock sets one of these off, that a talk gets five minutes, and that the dealers are told, is only tested.
-- **Deals (6).** An offer is recorded for the dealer who made it, in the talk that it named, and a talk starts with none. An acceptance succeeds exactly when it names the other dealer's standing offer. The deals that it saves are at that price, for the talk's amount, and between firms that are next to each other in the talk. The buyer gains what the seller gives up, and a go-between sells what it buys. That the other dealer is told the offer is only tested.
+- **Deals (6).** An offer is recorded for the dealer who made it, in the talk that it named, and a talk starts with none. An acceptance succeeds exactly when it names the other dealer's standing offer. The deals that it saves are at that price, for the talk's amount, and between the two dealers, or between each of them and their go-between. The buyer gains what the seller gives up, and a go-between sells what it buys. That the other dealer is told the offer is only tested.
 - **Saved deals (7), in part.** No change removes a deal or alters its terms. That's also checked at run time.
 - **Least sizes (8).** No open talk is for less than the least size that's on record for either of its interests. An interest is recorded with the least size that its dealer gave, and what's left after a deal keeps that, or takes its own amount if that's less. That nothing else changes the record is only tested.
 - **Pace (9), in part.** Each request waits for a turn of its own, and a turn comes only by spending from that firm's allowance. How large the allowance is, how fast it refills, and that this keeps a rival from being cut off, are only tested.
-- **Settling (10).** What a firm's deals hold of its limit is exactly the grams that the two figures don't both cover, so no room comes back early or twice. Both figures start at 0. Each changes only by a `SETTLE` from the firm that it belongs to, for the deal and the amount that it named, and the two firms' records always agree on them. A `SETTLE` is refused only for a deal that isn't the firm's, or a figure above the amount or below what's settled. It replies with what's settled, ends no talk and changes no limit. The record that it reaches at the other firm has the same firms, amount, price and time, and is the same one each time. That it's the right one of several that match even in their time, and that `UNSETTLED` leaves out no deal, are only tested.
+- **Settling (10).** What a firm's deals hold of its limit is exactly the grams that the two figures don't both cover, so no room comes back early or twice. Both figures start at 0. Each changes only by a `SETTLE` from the firm that it belongs to, for the deal and the amount that it named, and the two firms' records always agree on them. A `SETTLE` is refused only for a deal that isn't the firm's, or a figure above the amount or below what's settled. It replies with what's settled, ends no talk and changes no limit. At the other firm, it always reaches the same deal, which has the same firms, amount, price and time. If several deals match in all of those, that it picks the right one is only tested.
 - **Saved figures (11), in part.** No change makes a deal less settled. That's also checked at run time.
-- **Holds (12).** While a firm has another on hold, no open talk would have the two deal directly, whether as dealers or with one as the go-between, and no change gives it a new deal with that firm. A `HOLD` changes no limit, deal or figure, and one that repeats how things stand changes nothing. That `HOLDS` lists the right firms is only tested.
-- **Lasting holds (13), in part.** A hold is set or lifted only by a `HOLD` from the firm that owns it, for the firm that it named. No other request changes one, and nor does a call's start or end, or a timeout. That it survives a crash is only tested.
+- **Holds (12).** While a firm has another on hold, no open talk would have the two deal directly, whether as dealers or with one as the go-between, and no change gives it a new deal with that firm. A `HOLD` changes no limit, deal or figure, and one that repeats how things stand changes nothing.
+- **Lasting holds (13), in part.** A hold is set or lifted only by a `HOLD` from the firm that owns it, for the firm that it named. No other request changes one, and nor does a call's start or end, or a timeout.
 - **Panics.** The market's checks at run time, such as those on room, can't fail, so none can stop a hang-up or a timeout partway. A change has no other way to panic, apart from a count that passes 2^63 and the store's checks on itself.
 
-That an interest keeps the side and amount that its dealer gave, less what it has dealt, is only tested. So is what a `TALK` notice says.
+These parts of the rules are only tested:
+- A confirmed deal, limit, figure or hold survives a crash (7, 11 and 13).
+- `LIMITS`, `HOLDS`, `DEALS` and `UNSETTLED` show the right lines, and leave none out.
+- An interest keeps the side and amount that its dealer gave, less what it has dealt, and is gone once it's withdrawn.
+- A `TALK` notice gives the right side, amount and interest.
+- A call can do nothing more once its firm has dialed in again.
 
-The proofs start from a parsed command and the firm that signing in returned, and end at a reply's text or a queued notice. They take the store's word for how its tables work, that a refused change is discarded, and that a restart brings back just the limits, holds and deals, with their figures. They say nothing about timing, or running out of memory.
+The proofs start from a parsed command and the firm that signing in returned, and end at a reply's text or a queued notice. They take the store's word for how its tables work, that a refused change is discarded, and that a restart brings back just the limits, holds and deals, with their figures. They say nothing about timing, a failing disk or full memory. Either of the last two can end a call with `BYE down` where a rule above says that its request succeeds.
 
 ## What's only tested
 
