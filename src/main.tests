@@ -996,6 +996,55 @@ test "when a firm is put on hold as it accepts, the deal comes before the hold o
   })
 }
 
+// ## The order of notices and replies
+
+// Ann and Bob have a line of 1,000, and she has offered 85 for his 400 grams in talk 2.
+fn leave_an_offer() {
+  allow("ann", "bob", 1_000)
+  offer_85_for_400()
+}
+
+fn offer_85_for_400() {
+  expect send("ann", "BUY 400") == ["OK 1"]
+  expect send("bob", "SELL 400") == ["OK 1", "* TALK 2 SELL 400 FOR 1"]
+  expect send("ann", "OFFER 2 85") == ["* TALK 2 BUY 400 FOR 1", "OK"]
+  expect receive("bob") == ["* OFFER 2 85"]
+}
+
+// Returns all that Ann and Bob each hear. She sends her line this long after he sends his, or
+// before if that's negative.
+fn race(anns: Str, bobs: Str, gap: Duration) -> (List<Text>, List<Text>) {
+  tasks.all(() => send_after(gap, "ann", anns), () => send_after(0s - gap, "bob", bobs))
+}
+
+fn send_after(delay: Duration, firm: Str, line: Str) -> List<Text> {
+  if delay > 0s { wait(delay) }
+  send(firm, line) + receive(firm)
+}
+
+test "when both firms settle at once, neither hears its old figure after its new one" {
+  with_a_deal(400, () => {
+    set_disk_fault(each(:ok, :slow(20ms)), optional: true)
+    (anns, bobs) = simulate(only: [], () => race("SETTLE 1", "SETTLE 1", 0s))
+    expect [anns, bobs].sorted() == [["* SETTLE 1 0 400", "OK 400"], ["OK 0", "* SETTLE 1 400 400"]]
+  })
+}
+
+test "a deal that's made just before a request is told before its reply" {
+  deal = "* DEAL 1 BUY 400 85 bob TIME FROM 2"
+  (line, if_later, if_earlier) = each(
+    ("HOLD bob ON", "OK", "OK, * ENDED 2"),
+    ("LEAVE 2", "ERR no_talk", "OK, * ENDED 2"),
+    ("DEALS", "OK 1, 1 BUY 400 85 bob TIME", "OK 0, * DEAL 1 BUY 400 85 bob TIME FROM 2"),
+  )
+
+  with_dealers(() => {
+    leave_an_offer()
+    heard = simulate(only: [], () => race(line, "ACCEPT 2 85", 0s)).0.join(", ")
+    expect heard == "{deal}, {if_later}" or heard == if_earlier
+  })
+}
+
 // ## Secrecy
 
 test "a dealer hears the same whatever least size its counterpart has" {
