@@ -37,6 +37,10 @@ pub spec fn Desks.is_willing(self, firm: Firm) -> Bool {
   @desks.row(firm) is some(desk) and desk.is_go_between
 }
 
+pub spec fn Desks.has_notices_for(self, firm: Firm) -> Bool {
+  (@desks.row(firm)?.unsent else 0) > 0
+}
+
 pub spec fn Desks.last_number(self, firm: Firm) -> Int { @desks.row(firm)?.last_number else 0 }
 
 pub spec fn Desks.has_numbers_of(self, was: Desks) -> Bool {

@@ -32,6 +32,10 @@ claim before Market.take_notices(_, firm) inside calls.handle_connection {
   calls.sign_in returned some(firm)
 }
 
+// A reply never comes from a market that still has notices for its firm, which would be older.
+claim before replies.carry_out(market, firm, _, _) { not market.desks.has_notices_for(firm) }
+claim before replies.answer(market, firm, _, _) { not market.desks.has_notices_for(firm) }
+
 // A limit is only ever set on a connection that has signed in as the firm that owns it.
 claim before Ledger.set_limit(_, owner, _, _) inside calls.handle_connection {
   calls.sign_in returned some(owner)

@@ -1045,6 +1045,49 @@ test "a deal that's made just before a request is told before its reply" {
   })
 }
 
+// Either dealer can send any of these once they have deal 1, and have each offered 85 in talk 4.
+table Ask   | line: Str {
+  accept    | "ACCEPT 4 85"
+  offer     | "OFFER 4 86"
+  leave     | "LEAVE 4"
+  withdraw  | "WITHDRAW 3"
+  buy       | "BUY 10"
+  sell      | "SELL 10"
+  hold      | "HOLD cy ON"
+  lower     | "LIMIT OTHER 500"
+  too_low   | "LIMIT OTHER 399"
+  settle    | "SETTLE 1"
+  limits    | "LIMITS"
+  deals     | "DEALS"
+  unsettled | "UNSETTLED"
+  nonsense  | "HELLO"
+}
+
+fn heard_in_race(anns: Ask, bobs: Ask, gap: Duration) -> (List<Text>, List<Text>) {
+  var heard = (List<Text>(), List<Text>())
+  with_a_deal(400, () => {
+    allow("ann", "bob", 1_000)
+    expect send("ann", "BUY 400") == ["OK 3"] and send("bob", "SELL 400\nOFFER 4 85").has("OK")
+    expect send("ann", "OFFER 4 85").has("OK") and receive("bob") == ["* OFFER 4 85"]
+    set_disk_fault(:slow(20ms), optional: true)
+    heard = race(anns.line.replace("OTHER", "bob"), bobs.line.replace("OTHER", "ann"), gap)
+  })
+
+  heard
+}
+
+type GapInMs = Int where -25 <= it <= 25
+
+test "requests that overlap are heard just as if one had been sent well after the other" (
+  anns: Ask,
+  bobs: Ask,
+  gap: GapInMs,
+) {
+  set_time_limit(120s)
+  in_turn = [-500ms, 500ms].map(long_gap => heard_in_race(anns, bobs, long_gap))
+  expect in_turn.has(heard_in_race(anns, bobs, Duration.from_ms(gap)))
+}
+
 // ## Secrecy
 
 test "a dealer hears the same whatever least size its counterpart has" {
