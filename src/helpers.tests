@@ -6,21 +6,16 @@ import ./replies
 import ./requests
 import ./terms { Firm }
 
-// A refused command's draft is discarded.
 pub fn respond(edit market: Market, firms: [Firm], firm: Firm, line: Str) -> Text {
   others = firms.filter(other => other != firm)
-  var draft = copy market
-  reply = {
+  {
     match requests.parse(line, others) {
-      :query(query) => replies.answer(draft, firm, others, query)
-      :command(command) => replies.carry_out(edit draft, firm, command, Moment.epoch())
+      :query(query) => replies.answer(market, firm, others, query)
+      :command(command) => replies.carry_out(edit market, firm, command, Moment.epoch())
     }
   } catch reason {
-    return "ERR {reason.name}"
+    "ERR {reason.name}"
   }
-
-  market = draft
-  reply
 }
 
 pub fn dial_in(edit market: Market, firm: Firm) {

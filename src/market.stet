@@ -1,5 +1,5 @@
-// All of the relay's state, and what a dealer can do to it. Each change edits a draft, which is
-// discarded if the change is refused.
+// All of the relay's state, and what a dealer can do to it. A command is refused before it has
+// edited anything, since the change that it's part of is kept either way.
 //
 // A proof starts from any rows at all, so most claims here are about a market that `is_valid`. A
 // new one is, and `rules` proves that every change keeps it so.
@@ -194,8 +194,10 @@ pub fn Market.set_limit(edit self, firm: Firm, other: Firm, limit: Total) {
     }
   }
 
+  // The ledger refuses a limit that's below what's dealt, so such a limit mustn't end a talk.
+  line = @ledger.line(firm, other)
   var dealers = Set.of([firm, other])
-  if limit < @ledger.line(firm, other).limit {
+  if line.dealt <= limit < line.limit {
     dealers = @end_talks(@talks_at_stake(firm, other), ended_by: firm)
     prove if old @is_valid() { not @ledger.has_link(firm, other) }
   }
@@ -397,6 +399,7 @@ pub fn Market.withdraw(edit self, firm: Firm, number: Int) {
     if old @has_interest(firm, number) { succeeds } else { fails Refusal.no_interest }
   }
 
+  claim if old @is_valid() and fails { identical(self, old self) }
   claim if old @is_valid() and succeeds { @has_ended(old self, talk => talk.is_for(firm, number)) }
   claim if old @is_valid() and succeeds { @is_valid() }
   claim if old @is_valid() and old @is_at_rest() and succeeds { @is_at_rest() }
@@ -660,7 +663,7 @@ fn Market.end_talks(edit self, talks: [Talk], ended_by: Firm?) -> Set<Firm> {
     }
   }
 
-  claim if talks.is_empty() { identical(@waiting, old @waiting) }
+  claim if talks.is_empty() { identical(self, old self) }
   claim every ended in talks {
     if (old @ledger).talks.row(ended.id()) is some(talk) {
       @has_waiting(talk.buyer.interest) and @has_waiting(talk.seller.interest)

@@ -36,6 +36,8 @@ pub fn carry_out(edit market: Market, firm: Firm, command: Command, now: Moment)
     market.is_valid() and market.is_at_rest()
   }
 
+  claim if fails and (old market).is_valid() { identical(market, old market) }
+
   claim before Market.introduce_waiting(changed, dealers) {
     if (old market).is_valid() and (old market).is_at_rest() { changed.is_ready_to_search(dealers) }
   }
