@@ -17,6 +17,7 @@
 11. A figure that was confirmed is never lost, and what's settled is never undone.
 12. While I have a firm on hold, I get no new deal with it, as a dealer or as a go-between.
 13. A hold that was confirmed stays until I lift it myself.
+14. No notice that I hear is older than a reply that came before it.
 
 ## Other rules
 The owner has decided these:
@@ -37,7 +38,8 @@ The owner has decided these:
 - Each firm has an allowance of 200 requests, which starts full and refills at 20 a second. Every request after signing in spends one, even if it's refused, and dialing again doesn't refill it. With none left, requests wait in order. Waiting never ends a call, stops that firm's notices, or holds up another firm or a shutdown.
 
 And these fill in the rest:
-- A request that's still waiting for its turn when the call ends, as at a shutdown or when the firm dials again, isn't carried out. A caller that has only closed its sending side still has all of its requests answered. A hang-up looks the same until a reply bounces, so a waiting request or two may be carried out after one.
+- A change has happened once it's saved, so a listing doesn't wait for another firm's change that's still being saved. It leaves that out, and the notice follows.
+- A request that's still waiting for its turn when the call ends, as at a shutdown, when the firm dials again or when it has fallen behind, isn't carried out. A caller that has only closed its sending side still has all of its requests answered. A hang-up looks the same until a reply bounces, so a waiting request or two may be carried out after one.
 - A new hold ends every talk in which its owner is buying or selling, whichever firm it's on, and even if that firm already has the owner on hold. Lifting one ends no talk.
 - A limit can't go below what's been dealt and is still unsettled.
 - A figure above 10^12 gets `ERR bad` whatever deal it names, like any other amount that's out of range.

@@ -71,7 +71,7 @@ Each request gets `OK …` or `ERR word`, and src/refusal.stet explains the word
 
 Your firm has an allowance of 200 requests, which refills at 20 a second. Every request after `LOGIN` spends one, even if it's refused, and dialing again doesn't refill it. With none left, your requests wait in order, and your notices still arrive.
 
-Notices begin with `*`, and can arrive before any reply.
+Notices begin with `*`, and can arrive before any reply. You hear everything in the order that it happened: first the notices of all that came before your request was carried out, then its reply, whether that's `OK`, `ERR` or a listing, and then the notices that it caused.
 
 | Notice | What it means |
 |-|-|

@@ -10,7 +10,6 @@ import server/rules
 import ./desks { Caller }
 import ./market { database, Market }
 import ./pace { Allowances }
-import ./refusal { Refusal }
 import ./replies
 import ./requests
 import ./terms { Firm }
@@ -42,7 +41,8 @@ unique type Call { caller: Caller } cleanup hang_up(caller)
 
 type CutOff =
   | replaced  // The firm has dialed in again on another connection.
-  | behind    // It has been reading too slowly, and may have missed notices.
+  // It has been reading too slowly, and may have missed notices after these.
+  | behind(unsent: Text)
 
 pub fn handle_connection(
   edit connection: listener.Connection,
@@ -60,7 +60,8 @@ pub fn handle_connection(
   serve_dealer(edit connection, call.caller, others) catch e {
     match e {
       listener.EndReason(reason) => fail reason
-      CutOff(reason) => connection.send("* BYE {reason.name}\n")
+      CutOff(:replaced) => connection.send("* BYE replaced\n")
+      CutOff(:behind(unsent)) => connection.send("{unsent}* BYE behind\n")
       error.Error(failure) => {
         Log.line("can't make a change: {failure}")
         connection.send("* BYE down\n")
@@ -103,8 +104,7 @@ fn serve_dealer(edit connection: listener.Connection, caller: Caller, others: [F
     connection.mark_idle()
     line = connection.read_line_or(max_line_size, news.key, () => news.is_due()) else continue
     wait_for_turn(edit connection, caller)
-    reply = respond(caller, others, line) catch Refusal(reason) { "ERR {reason.name}" }
-    connection.send("{reply}\n")
+    connection.send(respond(caller, others, line))
   }
 }
 
@@ -129,28 +129,47 @@ fn wait_for_turn(edit connection: listener.Connection, caller: Caller) {
   }
 }
 
+// Returns the reply, after the notices of all that happened before it.
 fn respond(caller: Caller, others: [Firm], line: [u8]) -> Text {
-  match requests.parse(line, others) {
-    :query(query) => replies.answer(database.state(), caller.firm, others, query)
-    :command(command) =>
-      change_as(caller, (market, now) => replies.carry_out(edit market, caller.firm, command, now))
+  request = requests.parse(line, others) catch reason {
+    return read_as(caller, _ => "ERR {reason.name}\n")
+  }
+
+  match request {
+    :query(query) =>
+      read_as(caller, market => "{replies.answer(market, caller.firm, others, query)}\n")
+    :command(command) => change_as(caller, (market, now) => {
+      reply = replies.carry_out(edit market, caller.firm, command, now) catch reason {
+        "ERR {reason.name}"
+      }
+
+      "{reply}\n"
+    })
   }
 }
 
 fn send_notices(edit connection: listener.Connection, caller: Caller) {
-  if not database.state().desks.has_news(caller) { return }
-  notices = change_as(caller, (market, _) => market.take_notices(caller.firm))
-  connection.send(notices.map(notice => "{notice.line()}\n").join(""))
-  if notices.size == desks.max_unsent { fail CutOff.behind }
+  lines = read_as(caller, _ => "")
+  if not lines.is_empty() { connection.send(lines) }
 }
 
-fn change_as<T: Copy + Owned, E: Copy + Owned>(
-  caller: Caller,
-  apply: fn(edit Market, Moment) -> T fails E,
-) -> T {
+// Like `change_as`, but it doesn't wait for the disk unless there are notices to take.
+fn read_as(caller: Caller, reply_from: pure fn(Market) -> Text) -> Text {
+  saved = database.state()
+  if not saved.desks.has_news(caller) { return reply_from(saved) }
+  change_as(caller, (market, _) => reply_from(market))
+}
+
+// Returns the lines of the caller's notices, and then what `apply` returns. Both come from one
+// change, so nothing can happen between them, and the notices that `apply` causes are left for
+// later.
+fn change_as(caller: Caller, apply: fn(edit Market, Moment) -> Text) -> Text {
   database.change(rules.no_caller(), (market, tx) => {
     if not market.desks.is_current(caller) { fail CutOff.replaced }
-    apply(edit market, tx.now)
+    notices = if market.desks.has_news(caller) { market.take_notices(caller.firm) } else { [] }
+    lines = notices.map(notice => "{notice.line()}\n").join("")
+    if notices.size == desks.max_unsent { fail CutOff.behind(lines) }
+    lines + apply(edit market, tx.now)
   })
 }
 

@@ -352,6 +352,20 @@ test "a dealer who stops reading is cut off, and doesn't hold up the other side"
   })
 }
 
+test "a dealer who has missed notices gets no reply after them, and its request isn't carried out" {
+  set_time_limit(120s)
+  with_dealers_at(1_000_000, () => {
+    start_haggling()
+    offers = "OFFER 2 999999999.9999\n".repeat(1_000)
+    for _ in 0..14 { expect exchange("bob", offers) == List.filled(1_000, "OK") }
+
+    heard = write_bytes_until("ann", "HOLD bob ON\n", 10s, reply => reply.is_closed())
+    expect heard.bytes().ends_with("* BYE behind\n") and not heard.bytes().contains("OK")
+    dial_again("ann")
+    expect send("ann", "HOLDS") == ["OK 0"]
+  })
+}
+
 test "a restart ends the open talks and frees their room" {
   with_dealers(() => {
     start_haggling()
@@ -468,7 +482,7 @@ test "when a go-between steps out as a dealer accepts, all three agree on what h
     if anns.has("OK") {
       expect cys.has("OK 2") and receive("bob") == ["* DEAL 1 SELL 100 85 cy TIME FROM 2"]
     } else {
-      expect anns.sorted() == ["* ENDED 2", "ERR no_talk"] and cys == ["OK", "OK 0"]
+      expect anns == ["* ENDED 2", "ERR no_talk"] and cys == ["OK", "OK 0"]
       expect receive("bob") == ["* ENDED 2"]
     }
   })
@@ -990,7 +1004,7 @@ test "when a firm is put on hold as it accepts, the deal comes before the hold o
     if anns.has("OK") {
       expect holders.has("1 SELL 100 85 ann TIME")
     } else {
-      expect anns.sorted() == ["* ENDED 2", "ERR no_talk"]
+      expect anns == ["* ENDED 2", "ERR no_talk"]
       expect holders.has("OK 0") and send(holder, "DEALS") == ["OK 0"]
     }
   })
