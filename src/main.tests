@@ -1102,6 +1102,44 @@ test "requests that overlap are heard just as if one had been sent well after th
   expect in_turn.has(heard_in_race(anns, bobs, Duration.from_ms(gap)))
 }
 
+// ## Calls that end while the disk is failing
+
+test "a dealer whose hold couldn't be saved gets no deal from the offer that it left" {
+  with_dealers(() => {
+    leave_an_offer()
+    set_disk_fault(each(:error, :full))
+    expect send("ann", "HOLD bob ON") == ["* BYE down"]
+    wait(1s)
+    set_disk_fault(:ok)
+
+    if each(false, true) { wait(2s) }
+    expect send("bob", "ACCEPT 2 85") == ["* ENDED 2", "ERR no_talk"]
+    dial_again("ann")
+    expect send("ann", "DEALS") == ["OK 0"]
+  })
+}
+
+test "a firm that hung up while the disk was failing starts no talk, and its next call is untouched" {
+  with_dealers(() => {
+    for other in ["bob", "dee"] { allow("ann", other, 1_000) }
+    expect send("ann", "BETWEEN ON\nSELL 50") == ["OK", "OK 1"]
+    set_disk_fault(:error)
+    expect send("cy", "LIMIT dee 5") == ["* BYE down"]
+    close("ann")
+    wait(1s)
+    set_disk_fault(:ok)
+
+    wait(2s)
+    expect send("bob", "BUY 400") == ["OK 1"] and send("dee", "SELL 400") == ["OK 1"]
+    hear_nothing(["bob", "dee"])
+    sign_in("ann")
+    expect send("ann", "BETWEEN ON") == ["OK"]
+    expect receive("bob") == ["* TALK 2 BUY 400 FOR 1"]
+    wait(5s)
+    expect send("bob", "OFFER 2 85") == ["OK"]
+  })
+}
+
 // ## Secrecy
 
 test "a dealer hears the same whatever least size its counterpart has" {
