@@ -3,8 +3,8 @@
 import tasks
 import time
 import server/scenarios {
-  checkpoint, close, kill, move_clock, power_loss, send_sigterm, set_disk_fault, start, wait,
-  write_bytes, write_bytes_until,
+  DiskFault, checkpoint, close, kill, move_clock, power_loss, send_sigterm, set_disk_fault, start,
+  wait, write_bytes, write_bytes_until,
 }
 
 with scenarios
@@ -1138,6 +1138,93 @@ test "a firm that hung up while the disk was failing starts no talk, and its nex
     wait(5s)
     expect send("bob", "OFFER 2 85") == ["OK"]
   })
+}
+
+type Ending = hang_up | unsaved_hold | long_line
+type DelayInMs = Int where 1 <= it <= 400
+
+fn end_call(firm: Str, ending: Ending) {
+  match ending {
+    :hang_up => close(firm)
+    :unsaved_hold => expect send(firm, "HOLD bob ON") == ["* BYE down"]
+    :long_line => expect send(firm, "x".repeat(600)) == ["* BYE too_long"]
+  }
+}
+
+// Ann has an offer standing with Bob, would sell to Dee, and would stand between those two. Cy
+// would buy from Bob. One of Ann and Cy is cut off as the disk starts to fail, and the other's call
+// ends before it recovers. Bob may accept at any time.
+fn leave_during_trouble(
+  fault: DiskFault,
+  leavers: [Str],
+  ending: Ending,
+  ends_after: Duration,
+  recovers_after: Duration,
+  accepts_after: Duration,
+) {
+  with_dealers(() => {
+    leave_an_offer()
+    for (a, b) in [("ann", "dee"), ("bob", "cy")] { allow(a, b, 1_000) }
+    expect send("ann", "BETWEEN ON\nSELL 50") == ["OK", "OK 3"]
+      and send("cy", "BUY 400") == ["OK 1"]
+
+    set_disk_fault(fault)
+    end_call(leavers[0], :unsaved_hold)
+    (recovered_at, (accepted_at, bobs)) = tasks.all(
+      () => {
+        wait(ends_after)
+        end_call(leavers[1], ending)
+        wait(recovers_after)
+        set_disk_fault(:ok)
+        checkpoint().at
+      },
+      () => {
+        wait(accepts_after)
+        (checkpoint().at, send("bob", "ACCEPT 2 85"))
+      },
+    )
+
+    // A request that's sent while the disk is failing may end Bob's own call.
+    was_cut_off =
+      accepted_at <= recovered_at and bobs is ["* BYE down"] | ["* ENDED 2", "* BYE down"]
+    expect bobs == ["* ENDED 2", "ERR no_talk"] or was_cut_off
+    expect send("dee", "BUY 400") == ["OK 1"]
+    hear_nothing(if was_cut_off { ["dee"] } else { ["bob", "dee"] })
+    dial_again("ann")
+    expect send("ann", "DEALS") == ["OK 0"]
+  })
+}
+
+test "however and whenever calls end on a failing disk, nothing that they left gives a talk or deal" (
+  is_full: Bool,
+  is_ann_first: Bool,
+  ending: Ending,
+  ends_after: DelayInMs,
+  recovers_after: DelayInMs,
+  accepts_after: DelayInMs,
+) {
+  set_time_limit(120s)
+  leave_during_trouble(
+    if is_full { :full } else { :error },
+    if is_ann_first { ["ann", "cy"] } else { ["cy", "ann"] },
+    ending,
+    Duration.from_ms(ends_after),
+    Duration.from_ms(recovers_after),
+    Duration.from_ms(accepts_after),
+  )
+}
+
+// After a failure, the store keeps a change waiting until its next try of the disk.
+test "a call that ends as other changes wait for the disk to recover gives them no talk or deal" {
+  set_time_limit(120s)
+  leave_during_trouble(
+    :error,
+    each(["ann", "cy"], ["cy", "ann"]),
+    :hang_up,
+    ends_after: 20ms * each(1..8),
+    recovers_after: 5ms,
+    accepts_after: each(1ms, 50ms, 1s),
+  )
 }
 
 // ## Secrecy
