@@ -176,7 +176,7 @@ fn change_as(caller: Caller, apply: fn(edit Market, Moment) -> Text) -> Text {
 fn hang_up(caller: Caller) {
   database.change(rules.no_caller(), (market, tx) => {
     tx.allow_when_full()
-    market.hang_up(caller)
+    market.hang_up([caller])
   }) catch e {
     Log.line("can't end {caller.firm}'s call: {e}")
   }

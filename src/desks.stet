@@ -78,6 +78,15 @@ pub fn Desks.is_current(self, caller: Caller) -> Bool {
   @desks.get(caller.firm)?.call == caller.call
 }
 
+// The firms whose current call is one of these.
+pub fn Desks.firms_on(self, callers: [Caller]) -> List<Firm> {
+  claim every firm: Firm {
+    result.has(firm) == any caller in callers { caller.firm == firm and @is_current(caller) }
+  }
+
+  callers.filter(caller => @is_current(caller)).map(caller => caller.firm)
+}
+
 // Returns the number for a firm's next interest or talk.
 pub fn Desks.next_number(edit self, firm: Firm) -> Int {
   claim if old @is_valid() { @is_valid() }

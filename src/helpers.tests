@@ -18,8 +18,12 @@ pub fn respond(edit market: Market, firms: [Firm], firm: Firm, line: Str) -> Tex
   }
 }
 
-pub fn dial_in(edit market: Market, firm: Firm) {
-  market.dial_in(Caller { firm, call: uuid.v4(Random.bytes(16)) })
+pub fn dial_in(edit market: Market, firm: Firm) { _ = start_call(edit market, firm) }
+
+pub fn start_call(edit market: Market, firm: Firm) -> Caller {
+  caller = Caller { firm, call: uuid.v4(Random.bytes(16)) }
+  market.dial_in(caller)
+  caller
 }
 
 pub fn take_lines(edit market: Market, firm: Firm) -> List<Text> {

@@ -280,6 +280,19 @@ pub fn Ledger.talks_through(self, go_between: Firm) -> List<Talk> {
   @talks_at(@talks.all_with_key(it => it.via, go_between).keys())
 }
 
+pub fn Ledger.talks_involving(self, firms: [Firm]) -> List<Talk> {
+  claim @lists(result, talk => talk.involves_any(firms))
+  claim if @keys_talks_by_id() { are_distinct(result) }
+
+  var ids = Set<Int>()
+  for firm in firms {
+    ids.extend(@talks.all_with_key(it => it.dealer, firm).keys())
+    ids.extend(@talks.all_with_key(it => it.via, firm).keys())
+  }
+
+  @talks_at(ids.keys())
+}
+
 fn Ledger.talks_at(self, ids: [Int]) -> List<Talk> {
   claim if every id in ids { @talks.row(id) is not none } { bugs.found never called }
   claim result.size == ids.size

@@ -96,50 +96,61 @@ pub fn Market.dial_in(edit self, caller: Caller) {
   claim if old @is_valid() { bugs.found never called }
   claim @ledger.has_records_of(old @ledger)
 
-  @end_call(caller.firm)
+  @end_calls([caller.firm])
   @desks.open(caller)
 }
 
-pub fn Market.hang_up(edit self, caller: Caller) {
+// The calls all leave before any new talk starts, so that none of them gets one.
+pub fn Market.hang_up(edit self, callers: [Caller]) {
   claim before Market.introduce_waiting(market, dealers) {
     if old @is_valid() and old @is_at_rest() { market.is_ready_to_search(dealers) }
   }
 
-  // It ends every talk that the firm has any part in, unless the firm has since dialed in again.
-  claim if not (old @desks).is_current(caller) {
-    identical(self, old self)
-  } else if old @is_valid() {
-    @has_ended(old self, talk => talk.involves(caller.firm)) and not @ledger.involves(caller.firm)
+  claim before Market.introduce_waiting(market, _) {
+    every caller in callers { not market.desks.is_current(caller) }
+  }
+
+  // It ends every talk that one of the firms has any part in, unless that firm has since dialed in
+  // again. Every other call goes on.
+  spec leaving = (old @desks).firms_on(callers)
+  claim if leaving.is_empty() { identical(self, old self) }
+  claim if old @is_valid() { @has_ended(old self, talk => talk.involves_any(leaving)) }
+  claim every firm: Firm {
+    @desks.is_on_line(firm) == ((old @desks).is_on_line(firm) and not leaving.has(firm))
   }
 
   claim every firm: Firm {
     if @desks.is_willing(firm) { (old @desks).is_willing(firm) }
   }
 
-  claim if old @is_valid() and old @is_at_rest() { @is_valid() and @is_at_rest() }
-  claim if old @is_valid() { bugs.found never called }
-  claim @ledger.has_records_of(old @ledger)
-
-  if @desks.is_current(caller) { @end_call(caller.firm) }
-}
-
-fn Market.end_call(edit self, firm: Firm) {
-  claim if old @is_valid() {
-    @has_ended(old self, talk => talk.involves(firm)) and not @ledger.involves(firm)
-  }
-
   claim if old @is_valid() { @is_valid() }
   claim if old @is_valid() and old @is_at_rest() { @is_at_rest() }
   claim if old @is_valid() { bugs.found never called }
   claim @ledger.has_records_of(old @ledger)
-  claim not @desks.is_on_line(firm)
 
-  talks = @ledger.talks_of(firm) + @ledger.talks_through(firm)
+  firms = @desks.firms_on(callers)
+  if not firms.is_empty() { @end_calls(firms) }
+}
+
+fn Market.end_calls(edit self, firms: [Firm]) {
+  claim if old @is_valid() { @has_ended(old self, talk => talk.involves_any(firms)) }
+  claim if old @is_valid() { @is_valid() }
+  claim if old @is_valid() and old @is_at_rest() { @is_at_rest() }
+  claim if old @is_valid() { bugs.found never called }
+  claim @ledger.has_records_of(old @ledger)
+  claim every firm: Firm {
+    @desks.is_on_line(firm) == ((old @desks).is_on_line(firm) and not firms.has(firm))
+      and @desks.is_willing(firm) == ((old @desks).is_willing(firm) and not firms.has(firm))
+  }
+
+  talks = @ledger.talks_involving(firms)
   prove if @is_valid() { @can_end(talks) }
-  dealers = @end_talks(talks, ended_by: firm)
-  prove if old @is_valid() { not @ledger.involves(firm) }
-  @remove_waiting(firm)
-  @desks.close(firm)
+  dealers = @end_talks(talks, ended_by: firms)
+  for firm in firms {
+    @remove_waiting(firm)
+    @desks.close(firm)
+  }
+
   prove if old @is_valid() { @is_valid() }
   prove if old @is_valid() and old @is_at_rest() { @is_at_rest_but_for(dealers) } by {
     @others_stay_at_rest(old self, dealers)
@@ -198,7 +209,7 @@ pub fn Market.set_limit(edit self, firm: Firm, other: Firm, limit: Total) {
   line = @ledger.line(firm, other)
   var dealers = Set.of([firm, other])
   if line.dealt <= limit < line.limit {
-    dealers = @end_talks(@talks_at_stake(firm, other), ended_by: firm)
+    dealers = @end_talks(@talks_at_stake(firm, other), ended_by: [firm])
     prove if old @is_valid() { not @ledger.has_link(firm, other) }
   }
 
@@ -237,7 +248,7 @@ pub fn Market.set_hold(edit self, firm: Firm, other: Firm, is_on_hold: Bool) {
   if is_on_hold == @ledger.line(firm, other).is_on_hold { return }
 
   dealers = if is_on_hold {
-    @end_talks(@talks_at_stake(firm, other), ended_by: firm)
+    @end_talks(@talks_at_stake(firm, other), ended_by: [firm])
   } else {
     Set.of([firm, other])
   }
@@ -272,7 +283,7 @@ pub fn Market.set_go_between(edit self, firm: Firm, is_willing: Bool) {
   dealers = if is_willing {
     @neighbors_of(firm)
   } else {
-    @end_talks(@ledger.talks_through(firm), ended_by: firm)
+    @end_talks(@ledger.talks_through(firm), ended_by: [firm])
   }
 
   prove if old @is_valid() and not is_willing {
@@ -412,7 +423,7 @@ pub fn Market.withdraw(edit self, firm: Firm, number: Int) {
     filter_keeps_distinct(talks, talk => talk.party_of(firm).interest.number == number)
   }
 
-  dealers = @end_talks(its_talks, ended_by: firm)
+  dealers = @end_talks(its_talks, ended_by: [firm])
   prove if old @is_valid() {
     @is_valid() and @has_ended(old self, talk => talk.is_for(firm, number))
   }
@@ -613,7 +624,7 @@ pub fn Market.leave(edit self, firm: Firm, number: Int) {
   claim if old @is_valid() { bugs.found never called }
   claim @ledger.has_records_of(old @ledger)
 
-  dealers = @end_talks([@find_talk(firm, number)], ended_by: firm)
+  dealers = @end_talks([@find_talk(firm, number)], ended_by: [firm])
   prove if old @is_valid() and old @is_at_rest() { @is_at_rest_but_for(dealers) } by {
     @others_stay_at_rest(old self, dealers)
   }
@@ -645,7 +656,7 @@ pub fn Market.end_overdue_talks(edit self, now: MonotonicTime) {
   claim if old @is_valid() { bugs.found never called }
   claim @ledger.has_records_of(old @ledger)
 
-  dealers = @end_talks(@overdue_talks(now), ended_by: none)
+  dealers = @end_talks(@overdue_talks(now), ended_by: [])
   prove if old @is_valid() and old @is_at_rest() { @is_at_rest_but_for(dealers) } by {
     @others_stay_at_rest(old self, dealers)
   }
@@ -655,7 +666,7 @@ pub fn Market.end_overdue_talks(edit self, now: MonotonicTime) {
 
 // Each dealer is told in the order of its own talk numbers. The order of `talks` could show which
 // of them had a go-between, or whose interest is older. Returns the firms that have room back.
-fn Market.end_talks(edit self, talks: [Talk], ended_by: Firm?) -> Set<Firm> {
+fn Market.end_talks(edit self, talks: [Talk], ended_by: [Firm]) -> Set<Firm> {
   claim if old @can_end(talks) { @has_helped_only(old self, result) }
   claim every serial: Int {
     if (old @waiting).row(serial) is some(interest) {
@@ -718,7 +729,7 @@ fn Market.end_talks(edit self, talks: [Talk], ended_by: Firm?) -> Set<Firm> {
 // Both interests wait again, and can meet again only if it was their go-between who ended the talk.
 // The newer one has the record of that, so its list is never longer than the market was when it
 // arrived.
-fn Market.end_talk(edit self, id: Int, ended_by: Firm?) {
+fn Market.end_talk(edit self, id: Int, ended_by: [Firm]) {
   claim (old @ledger).talks.row(id) is some(talk)
     and @has_helped_only(old self, Set.of(talk.firms()))
   claim if old @is_valid() { @is_valid() }
@@ -739,7 +750,7 @@ fn Market.end_talk(edit self, id: Int, ended_by: Firm?) {
   (a, b) = (talk.buyer.interest, talk.seller.interest)
   older = if a.serial < b.serial { a } else { b }
   var newer = if a.serial < b.serial { b } else { a }
-  if talk.via is none or talk.via != ended_by { newer.passed_over.add(older.serial) }
+  if not (talk.via is some(via) and ended_by.has(via)) { newer.passed_over.add(older.serial) }
   @wait(older)
   @wait(newer)
 }

@@ -12,7 +12,7 @@ import ./terms { Firm }
 // Every way in which calls.stet and timer.stet change the market.
 pub type Change =
   | dial_in(Caller)
-  | hang_up(Caller)
+  | hang_up(List<Caller>)
   | take_notices(Firm)
   | command(Firm, Command, Moment)
   | end_overdue_talks(MonotonicTime)
@@ -32,7 +32,7 @@ pub fn only_a_bug_panics(edit market: Market, change: Change) {
 
   match change {
     :dial_in(caller) => market.dial_in(caller)
-    :hang_up(caller) => market.hang_up(caller)
+    :hang_up(callers) => market.hang_up(callers)
     :take_notices(firm) => _ = market.take_notices(firm)
     :command(firm, command, now) => _ = replies.carry_out(edit market, firm, command, now)
     :end_overdue_talks(now) => market.end_overdue_talks(now)

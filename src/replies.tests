@@ -2,7 +2,8 @@
 // and NOTES.md and calls none of the market's code. Every firm has to hear the same from both, so a
 // name or a number that leaks into any line fails the test too.
 import sim
-import ./helpers { dial_in, respond, take_lines }
+import ./helpers { respond, start_call, take_lines }
+import ./desks { Caller }
 
 const firms: List<Firm> = ["a", "b", "c", "d"]
 
@@ -132,7 +133,8 @@ fn Model.end_meetings(edit self, for_good: Bool, ends: fn(Meeting) -> Bool) {
   @meetings.retain(it => not ends(it))
 }
 
-fn Model.redial(edit self, firm: Text) {
+// Nobody meets until the model next comes to rest.
+fn Model.hang_up(edit self, firm: Text) {
   @end_meetings(for_good: true, it => it.has_end(firm))
   @end_meetings(for_good: false, it => it.via == firm)
   @wishes.retain(it => it.firm != firm)
@@ -346,7 +348,8 @@ test "every firm hears exactly what the model says it should, in the same order"
   set_time_limit(120s)
   simulate(only: [], () => {
     var market = Market.new(), model = Model {}
-    for firm in firms { dial_in(edit market, firm) }
+    var calls = Map<Firm, Caller>(), past_calls = List<Caller>()
+    for firm in firms { calls[firm] = start_call(edit market, firm) }
     for (firm, line) in opening_lines() {
       expect respond(edit market, firms, firm, line) == model.respond(firm, line)
     }
@@ -355,12 +358,23 @@ test "every firm hears exactly what the model says it should, in the same order"
       firm = sim.one_of(firms)
       match Sim.below(80) {
         0 => {
-          dial_in(edit market, firm)
-          model.redial(firm)
+          past_calls.push(calls[firm])
+          calls[firm] = start_call(edit market, firm)
+          model.hang_up(firm)
         }
         1 => {
           market.end_overdue_talks(Clock.monotonic() + 5m)
           model.end_meetings(for_good: true, _ => true)
+        }
+        2 => {
+          // One or two firms hang up together, and then dial in again. A replaced call's end
+          // changes nothing.
+          leavers = Set.of([firm, sim.one_of(firms)]).keys()
+          market.hang_up(past_calls + leavers.map(it => calls[it]))
+          for leaver in leavers {
+            calls[leaver] = start_call(edit market, leaver)
+            model.hang_up(leaver)
+          }
         }
         else => {
           line = random_line(model, firm)

@@ -48,6 +48,12 @@ pub fn Talk.has_dealer(self, firm: Firm) -> Bool {
 
 pub spec fn Talk.involves(self, firm: Firm) -> Bool { @has_dealer(firm) or @via == firm }
 
+pub spec fn Talk.involves_any(self, firms: [Firm]) -> Bool {
+  firms.has(@buyer.interest.firm)
+    or firms.has(@seller.interest.firm)
+    or (@via is some(via) and firms.has(via))
+}
+
 // Whether this dealer is in the talk, and knows it by this number.
 pub spec fn Talk.is_known_as(self, dealer: Firm, number: Int) -> Bool {
   (@buyer.interest.firm == dealer and @buyer.talk_number == number)
