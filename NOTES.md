@@ -18,6 +18,7 @@
 12. While I have a firm on hold, I get no new deal with it, as a dealer or as a go-between.
 13. A hold that was confirmed stays until I lift it myself.
 14. No notice that I hear is older than a reply that came before it.
+15. Once the relay has ended my call or seen me hang up, nothing that I left in it gives me a talk or a deal, whatever the disk does.
 
 ## Other rules
 The owner has decided these:
@@ -33,6 +34,7 @@ The owner has decided these:
 - Deals that were saved before there was settlement start with both figures at 0, and settle like any other, even where several have the same terms.
 - While either of two firms has the other on hold, they have no room with each other, however much is settled or a limit is raised. So neither can be the other's go-between, though they can meet through a third firm. Once neither has, waiting interests meet at once.
 - A hold changes no limit, deal or figure, and stops no `LIMIT` or `SETTLE`. There's no notice of one. A `HOLD` that repeats how things stand changes nothing, and so ends no talk.
+- If a call ends while the disk is failing, then within two seconds of its recovery that call's talks have freed their room, and their dealers, if still connected, have heard `ENDED`. A later call from the same firm is untouched.
 - Holds are saved as limits are. Data that was saved before there were holds has none.
 - Two interests can meet, by any route, only if the smaller is at least the least size of each. A pair that can't meet holds up nobody. If a deal leaves less than the least size, the least size becomes what's left. No reply or notice shows a least size.
 - Each firm has an allowance of 200 requests, which starts full and refills at 20 a second. Every request after signing in spends one, even if it's refused, and dialing again doesn't refill it. With none left, requests wait in order. Waiting never ends a call, stops that firm's notices, or holds up another firm or a shutdown.
@@ -40,6 +42,8 @@ The owner has decided these:
 And these fill in the rest:
 - A change has happened once it's saved, so a listing doesn't wait for another firm's change that's still being saved. It leaves that out, and the notice follows.
 - A request that's still waiting for its turn when the call ends, as at a shutdown, when the firm dials again or when it has fallen behind, isn't carried out. A caller that has only closed its sending side still has all of its requests answered. A hang-up looks the same until a reply bounces, so a waiting request or two may be carried out after one.
+- A call's end takes its place in line with other firms' changes. So an acceptance that was already being carried out or saved when the relay saw a hang-up comes first, and makes its deal.
+- While the disk's syncs are failing, a sign-in, a command or a notice ends its call with `BYE down`. A listing is still answered.
 - A new hold ends every talk in which its owner is buying or selling, whichever firm it's on, and even if that firm already has the owner on hold. Lifting one ends no talk.
 - A limit can't go below what's been dealt and is still unsettled.
 - A figure above 10^12 gets `ERR bad` whatever deal it names, like any other amount that's out of range.

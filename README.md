@@ -82,7 +82,7 @@ Notices begin with `*`, and can arrive before any reply. You hear everything in 
 | `* SETTLE deal mine theirs` | The other firm has changed its figure for that deal of yours. |
 | `* BYE reason` | The call is over: `replaced`, `behind`, `too_long`, `full`, `closing` or `down`. |
 
-Hanging up withdraws your interests and ends your talks. Notices aren't kept for a later call, so after a dropped line or `BYE`, check `DEALS`, `UNSETTLED`, `LIMITS` and `HOLDS`. NOTES.md has the finer rules.
+However your call ends, that withdraws your interests, offers and `BETWEEN ON`, and ends your talks, even while the relay's disk is failing. Notices aren't kept for a later call, so after a dropped line or `BYE`, check `DEALS`, `UNSETTLED`, `LIMITS` and `HOLDS`. NOTES.md has the finer rules.
 
 ## What another firm can work out about you
 
@@ -98,7 +98,7 @@ The relay tells nobody your name until you've agreed a deal. But every firm know
 
 These hold for a relay that starts with no data, or with data that it saved itself. The numbers are those of the rules in NOTES.md.
 
-The proofs go by the relay's record of who is connected, and **it isn't proved that a call leaves that record when it ends.** While the disk is full, it sometimes doesn't. The firm's interests, offers and `BETWEEN ON` then stay in force, and can give it deals after it has gone (bug 1 in REVIEWS.md).
+The proofs go by the relay's record of who is connected, and **it isn't proved that a call leaves that record when it ends.**
 
 - **Limits (1).** No change can take a firm's open talks and unsettled deals with another past its limit, and the room that's reserved is exactly that of the open talks. A limit changes only by a `LIMIT` from the firm that owns it, and to the amount that it named.
 - **Direct first (2).** When a talk opens through a go-between, no two waiting interests could meet directly for the full amount, by their least sizes and the room that the limits, holds, talks and deals really leave. After every change, no two are left waiting who could meet by any route. Interests that are on record as having walked away from each other don't count, and keeping that record is only tested.

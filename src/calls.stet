@@ -6,7 +6,8 @@ import uuid
 import server/auth_throttle
 import server/config
 import server/listener
-import server/rules
+import server/saved_state { Tx }
+import ./departures
 import ./desks { Caller }
 import ./market { database, Market }
 import ./pace { Allowances }
@@ -37,7 +38,7 @@ pub fn Members.from_env() -> Members {
 }
 
 // However a connection ends, even in a panic, dropping this takes its firm out of the market.
-unique type Call { caller: Caller } cleanup hang_up(caller)
+unique type Call { caller: Caller } cleanup departures.hang_up(caller)
 
 type CutOff =
   | replaced  // The firm has dialed in again on another connection.
@@ -55,9 +56,9 @@ pub fn handle_connection(
 
   firm = sign_in(edit connection, members) else return
   connection.idle_timeout = forever  // A dealer may wait all day. TCP keepalive drops a dead line.
-  call = Call { caller: Caller { firm, call: uuid.v4(Random.bytes(16)) } }
+  caller = Caller { firm, call: uuid.v4(Random.bytes(16)) }
   others = members.firms.filter(other => other != firm)
-  serve_dealer(edit connection, call.caller, others) catch e {
+  serve_dealer(edit connection, caller, others) catch e {
     match e {
       listener.EndReason(reason) => fail reason
       CutOff(:replaced) => connection.send("* BYE replaced\n")
@@ -92,7 +93,8 @@ fn serve_dealer(edit connection: listener.Connection, caller: Caller, others: [F
   // Each request has a turn of its own.
   claim before respond(_, _, _) { respond.calls.size < wait_for_turn.calls.size }
 
-  database.change(rules.no_caller(), (market, tx) => {
+  _call = Call { caller }  // It's dropped before any BYE is sent.
+  departures.change((market, tx) => {
     tx.allow_when_full()  // A dealer who was cut off has to be able to check its deals.
     market.dial_in(caller)
   })
@@ -131,6 +133,7 @@ fn wait_for_turn(edit connection: listener.Connection, caller: Caller) {
 
 // Returns the reply, after the notices of all that happened before it.
 fn respond(caller: Caller, others: [Firm], line: [u8]) -> Text {
+  departures.clear_out()  // Even a listing comes after the endings that those calls cause.
   request = requests.parse(line, others) catch reason {
     return read_as(caller, _ => "ERR {reason.name}\n")
   }
@@ -138,8 +141,8 @@ fn respond(caller: Caller, others: [Firm], line: [u8]) -> Text {
   match request {
     :query(query) =>
       read_as(caller, market => "{replies.answer(market, caller.firm, others, query)}\n")
-    :command(command) => change_as(caller, (market, now) => {
-      reply = replies.carry_out(edit market, caller.firm, command, now) catch reason {
+    :command(command) => change_as(caller, (market, tx) => {
+      reply = replies.carry_out(edit market, caller.firm, command, tx.now) catch reason {
         "ERR {reason.name}"
       }
 
@@ -157,29 +160,23 @@ fn send_notices(edit connection: listener.Connection, caller: Caller) {
 fn read_as(caller: Caller, reply_from: pure fn(Market) -> Text) -> Text {
   saved = database.state()
   if not saved.desks.has_news(caller) { return reply_from(saved) }
-  change_as(caller, (market, _) => reply_from(market))
+  change_as(caller, (market, tx) => {
+    tx.allow_when_full()
+    reply_from(market)
+  })
 }
 
 // Returns the lines of the caller's notices, and then what `apply` returns. Both come from one
 // change, so nothing can happen between them, and the notices that `apply` causes are left for
 // later.
-fn change_as(caller: Caller, apply: fn(edit Market, Moment) -> Text) -> Text {
-  database.change(rules.no_caller(), (market, tx) => {
+fn change_as(caller: Caller, apply: fn(edit Market, edit Tx) -> Text) -> Text {
+  departures.change((market, tx) => {
     if not market.desks.is_current(caller) { fail CutOff.replaced }
     notices = if market.desks.has_news(caller) { market.take_notices(caller.firm) } else { [] }
     lines = notices.map(notice => "{notice.line()}\n").join("")
     if notices.size == desks.max_unsent { fail CutOff.behind(lines) }
-    lines + apply(edit market, tx.now)
+    lines + apply(edit market, edit tx)
   })
-}
-
-fn hang_up(caller: Caller) {
-  database.change(rules.no_caller(), (market, tx) => {
-    tx.allow_when_full()
-    market.hang_up([caller])
-  }) catch e {
-    Log.line("can't end {caller.firm}'s call: {e}")
-  }
 }
 
 pub fn send_goodbye(socket: net.Conn, reason: listener.EndReason) {

@@ -10,6 +10,7 @@ import server/config
 import server/listener
 import server/saved_state
 import ./calls { Members }
+import ./departures { Departures, EndedCalls }
 import ./desks { Desks }
 import ./ledger { Ledger }
 import ./market { database, Market }
@@ -74,6 +75,9 @@ claim before Desks.tell(_, firm, notice) inside replies.carry_out,
     }
   }
 
+// Every change first removes the calls that are known to have ended.
+claim never uses saved_state.Database.change except [departures.change]
+
 // Talks open in one place, which proves that a direct one comes first.
 claim never uses Ledger.open_talk except [Market.open_talk]
 claim never uses Market.open_talk except [Market.introduce_waiting]
@@ -122,7 +126,7 @@ fn main() {
   identity = load_identity(options)
   data: Path = options.data?.path() else "data"
   with saved_state.Store = database.open_in(data, saved_state.Options {}) {
-    with Allowances = pace.full_allowances(members.firms, options.pace) {
+    with Allowances = pace.full_allowances(members.firms, options.pace), Departures = EndedCalls() {
       database.upkeep().run(() => run_listener(options.listen, identity, members))
     }
   }

@@ -1140,20 +1140,58 @@ test "a firm that hung up while the disk was failing starts no talk, and its nex
   })
 }
 
+test "within two seconds of the disk's recovery, a departed call's talk has ended and freed its room" {
+  with_dealers(() => {
+    stand_between("cy")
+    allow("dee", "cy", 100)
+    start_talk()
+    expect send("dee", "BUY 100") == ["OK 1"]
+    set_disk_fault(:error)
+    expect send("ann", "HOLD cy ON") == ["* BYE down"]
+    wait(each(0s, 450ms, 900ms, 1m))
+    expect send("bob", "DEALS") == ["OK 0"]
+    set_disk_fault(:ok)
+
+    if each(true, false) {
+      expect send("bob", "DEALS") == ["* ENDED 2", "* TALK 3 SELL 100 FOR 1", "OK 0"]
+    } else {
+      expect write_bytes("bob", "", 2s).bytes() == "* ENDED 2\n* TALK 3 SELL 100 FOR 1\n"
+    }
+  })
+}
+
+test "a firm that dials in as the disk recovers isn't taken for its old call" {
+  with_dealers(() => {
+    leave_an_offer()
+    set_disk_fault(:error)
+    expect send("ann", "HOLD bob ON") == ["* BYE down"]
+    expect send("second", "LOGIN {token_of("ann")}") == ["* BYE down"]
+    set_disk_fault(:ok)
+
+    expect send("third", "LOGIN {token_of("ann")}\nBUY 400")
+      == ["OK ann", "OK 1", "* TALK 2 BUY 400 FOR 1"]
+    wait(5s)
+    expect send("bob", "OFFER 3 85") == ["* ENDED 2", "* TALK 3 SELL 400 FOR 1", "OK"]
+  })
+}
+
 type Ending = hang_up | unsaved_hold | long_line
 type DelayInMs = Int where 1 <= it <= 400
 
 fn end_call(firm: Str, ending: Ending) {
-  match ending {
-    :hang_up => close(firm)
-    :unsaved_hold => expect send(firm, "HOLD bob ON") == ["* BYE down"]
-    :long_line => expect send(firm, "x".repeat(600)) == ["* BYE too_long"]
+  (heard, bye) = match ending {
+    :hang_up => return close(firm)
+    :unsaved_hold => (send(firm, "HOLD bob ON"), "* BYE down")
+    :long_line => (send(firm, "x".repeat(600)), "* BYE too_long")
   }
+
+  // Ann's talk ends first if Bob has just been cut off.
+  expect heard == [bye] or (firm == "ann" and heard == ["* ENDED 2", bye])
 }
 
 // Ann has an offer standing with Bob, would sell to Dee, and would stand between those two. Cy
-// would buy from Bob. One of Ann and Cy is cut off as the disk starts to fail, and the other's call
-// ends before it recovers. Bob may accept at any time.
+// would buy from Bob. One of Ann and Cy is cut off as the disk starts to fail, and tries to dial in
+// again. The other's call ends before it recovers. Bob may accept at any time.
 fn leave_during_trouble(
   fault: DiskFault,
   leavers: [Str],
@@ -1166,11 +1204,14 @@ fn leave_during_trouble(
     leave_an_offer()
     for (a, b) in [("ann", "dee"), ("bob", "cy")] { allow(a, b, 1_000) }
     expect send("ann", "BETWEEN ON\nSELL 50") == ["OK", "OK 3"]
-      and send("cy", "BUY 400") == ["OK 1"]
+
+    // A full disk lets Ann leave at once, and Bob would then rightly meet Cy, who's still there.
+    if fault is :error or leavers[0] == "cy" { expect send("cy", "BUY 400") == ["OK 1"] }
 
     set_disk_fault(fault)
     end_call(leavers[0], :unsaved_hold)
-    (recovered_at, (accepted_at, bobs)) = tasks.all(
+    (_, recovered_at, (accepted_at, bobs)) = tasks.all(
+      () => send("retry", "LOGIN {token_of(leavers[0])}"),
       () => {
         wait(ends_after)
         end_call(leavers[1], ending)
@@ -1190,8 +1231,7 @@ fn leave_during_trouble(
     expect bobs == ["* ENDED 2", "ERR no_talk"] or was_cut_off
     expect send("dee", "BUY 400") == ["OK 1"]
     hear_nothing(if was_cut_off { ["dee"] } else { ["bob", "dee"] })
-    dial_again("ann")
-    expect send("ann", "DEALS") == ["OK 0"]
+    expect send("second", "LOGIN {token_of("ann")}\nDEALS") == ["OK ann", "OK 0"]
   })
 }
 
@@ -1223,7 +1263,7 @@ test "a call that ends as other changes wait for the disk to recover gives them 
     :hang_up,
     ends_after: 20ms * each(1..8),
     recovers_after: 5ms,
-    accepts_after: each(1ms, 50ms, 1s),
+    accepts_after: each(10ms, 50ms, 1s),
   )
 }
 
