@@ -488,6 +488,57 @@ test "when a go-between steps out as a dealer accepts, all three agree on what h
   })
 }
 
+// Ann has an offer standing with Bob through Cy, which has more room than Dee.
+fn with_two_go_betweens(scenario: fn()) {
+  with_dealers(() => {
+    for (via, grams) in [("cy", 5_000), ("dee", 1_000)] {
+      for dealer in ["ann", "bob"] { allow(dealer, via, grams) }
+      expect send(via, "BETWEEN ON") == ["OK"]
+    }
+
+    offer_85_for_400()
+    scenario()
+  })
+}
+
+test "a go-between's lower limit leaves a talk and its offer standing, if they still fit" {
+  with_two_go_betweens(() => {
+    expect send("cy", "LIMIT ann 4999\nLIMIT ann 400") == ["OK", "OK"]
+    hear_nothing(firms)
+    expect send("bob", "ACCEPT 2 85") == ["OK", "* DEAL 1 SELL 400 85 cy TIME FROM 2"]
+    expect receive("ann") == ["* DEAL 1 BUY 400 85 cy TIME FROM 2"]
+  })
+}
+
+test "a go-between's talks with a firm all end once they and its deals don't fit its limit" {
+  with_two_go_betweens(() => {
+    expect send("bob", "ACCEPT 2 85").has("OK")
+    for grams in [300, 200] { _ = send("ann", "BUY {grams}") + send("bob", "SELL {grams}") }
+
+    drop_notices()
+    expect send("cy", "LIMIT ann 900") == ["OK"]
+    hear_nothing(firms)
+    expect send("cy", "LIMIT ann 899") == ["OK"]
+    expect receive("ann")
+      == ["* ENDED 4", "* ENDED 6", "* TALK 7 BUY 300 FOR 3", "* TALK 8 BUY 200 FOR 5"]
+
+    for talk in [7, 8] { agree(talk) }
+    expect send("ann", "DEALS 1") == ["OK 2", "2 BUY 300 85 dee TIME", "3 BUY 200 85 dee TIME"]
+  })
+}
+
+test "a go-between's own talk ends when it lowers a limit, and doesn't count toward the fit" {
+  with_two_go_betweens(() => {
+    expect send("ann", "BUY 100") == ["OK 3"]
+    expect send("cy", "SELL 100") == ["OK 1", "* TALK 2 SELL 100 FOR 1"]
+    expect receive("ann") == ["* TALK 4 BUY 100 FOR 3"]
+
+    expect send("cy", "LIMIT ann 400") == ["OK", "* ENDED 2"]
+    expect receive("ann") == ["* ENDED 4"] and receive("bob") == []
+    expect send("bob", "ACCEPT 2 85") == ["OK", "* DEAL 1 SELL 400 85 cy TIME FROM 2"]
+  })
+}
+
 // ## Least sizes
 
 fn hear_nothing(hearers: [Text]) {
