@@ -79,6 +79,25 @@ pub spec fn Ledger.has_on_hold(self, firm: Firm, other: Firm) -> Bool {
   @lines.row((firm, other))?.is_on_hold else false
 }
 
+spec fn Ledger.grams_through(self, go_between: Firm, dealer: Firm) -> Int {
+  @talks.sum(talk => if talk.via == go_between and talk.has_dealer(dealer) {
+    talk.grams
+  } else {
+    0
+  })
+}
+
+// The least limit on a dealer that covers a go-between's unsettled deals with it, and the talks of
+// that dealer's that it stands in.
+pub spec fn Ledger.least_limit_for(self, go_between: Firm, dealer: Firm) -> Int {
+  @grams_through(go_between, dealer) + @grams_in_deals(go_between, dealer)
+}
+
+// Whether all of a firm's open talks and unsettled deals with another would be within this limit.
+pub spec fn Ledger.is_within(self, firm: Firm, other: Firm, limit: Int) -> Bool {
+  @grams_in_talks(firm, other) + @grams_in_deals(firm, other) <= limit
+}
+
 // How many grams a firm's open talks with another may add up to.
 spec fn Ledger.grams_for_talks(self, firm: Firm, other: Firm) -> Int {
   if @has_on_hold(firm, other) { 0 } else { @limit(firm, other) - @grams_in_deals(firm, other) }

@@ -188,9 +188,25 @@ fn Market.talks_at_stake(self, firm: Firm, other: Firm) -> List<Talk> {
 
 pub fn Market.set_limit(edit self, firm: Firm, other: Firm, limit: Total) {
   claim if limit < (old @ledger).line(firm, other).dealt { fails Refusal.dealt } else { succeeds }
+
+  // A lower limit ends the firm's own talks. Those that it stands in with `other` end only if they
+  // don't fit.
+  spec is_lower = limit < (old @ledger).limit(firm, other)
+  spec is_too_low = limit < (old @ledger).least_limit_for(firm, other)
   claim if old @is_valid() and succeeds {
-    is_lower = limit < (old @ledger).limit(firm, other)
-    @has_ended(old self, talk => is_lower and (talk.has_dealer(firm) or talk.links(firm, other)))
+    @has_ended(
+      old self,
+      talk => is_lower and (talk.has_dealer(firm) or (is_too_low and talk.links(firm, other))),
+    )
+  }
+
+  // No firm can disturb a talk between two others with a limit that it's already within.
+  claim if old @is_valid() and succeeds and (old @ledger).is_within(firm, other, limit) {
+    every id: Int {
+      if (old @ledger).talks.row(id) is some(talk) and not talk.has_dealer(firm) {
+        identical(@ledger.talks.row(id), some(talk))
+      }
+    }
   }
 
   claim if old @is_valid() and succeeds { @is_valid() }
@@ -217,7 +233,6 @@ pub fn Market.set_limit(edit self, firm: Firm, other: Firm, limit: Total) {
 
   // Saying this before the search makes the proof steadier.
   prove if old @is_valid() {
-    is_lower = limit < (old @ledger).limit(firm, other)
     @is_valid()
       and @has_ended(
         old self,

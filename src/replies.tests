@@ -192,7 +192,10 @@ fn Model.set_limit(edit self, firm: Text, other: Text, limit: Int) -> Text {
   if limit < @dealt(firm, other) { return "ERR dealt" }
   if limit < @limit(firm, other) {
     @end_meetings(for_good: true, it => it.has_end(firm))
-    @end_meetings(for_good: false, it => it.links(firm, other))
+    stood_in = @meetings.filter(it => it.via == firm and it.has_end(other))
+    if stood_in.sum(it => it.grams) + @dealt(firm, other) > limit {
+      @end_meetings(for_good: false, it => stood_in.has(it))
+    }
   }
 
   @limits[(firm, other)] = limit
