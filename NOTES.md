@@ -19,12 +19,14 @@
 13. A hold that was confirmed stays until I lift it myself.
 14. No notice that I hear is older than a reply that came before it.
 15. Once the relay has ended my call or seen me hang up, nothing that I left in it gives me a talk or a deal, whatever the disk does.
+16. A go-between's lower limit ends other dealers' talks only if they no longer fit it.
 
 ## Other rules
 The owner has decided these:
 - "The full amount" is the smaller interest. A talk is never trimmed to fit a limit, since its size would give that limit away. So a small direct talk comes before a larger one through a go-between, unless a least size rules it out.
 - Lowering any limit ends every talk in which that firm is buying or selling, since ending only some would give a name away.
 - A new limit takes effect at once. A delay would only slow a firm that probes with its own limits, and would hurt one that needs room now.
+- A go-between that lowers its limit on a firm ends none of the talks that it stands in, if those with that firm and its unsettled deals with that firm together fit the new limit. Their offers stand, with no notice. Otherwise all that it stands in with that firm end. Talks in which it's buying or selling don't count toward the fit.
 - A go-between is neither paid nor asked each time. Both of its deals are at the same price, and it hears nothing until they're made.
 - A purchase doesn't offset a sale. Wherever the brief counts agreed deals, only their unsettled grams count.
 - Each of a deal's two firms has a figure for it, which starts at 0, and the smaller is what's settled. A firm may lower its figure, but not below that. The other firm needn't be connected or have any room, and is the only one to hear of a change.
@@ -52,7 +54,7 @@ And these fill in the rest:
 - An interest is in one talk at a time. What's left after a deal waits again, with the same number and its place in line.
 - Only the price is haggled over. There's no free text, which could carry a name.
 - Two interests don't meet again, by any route, once a dealer has ended their talk, even by lowering a limit or by a hold, or it has run out of time. If their go-between ended it, they may.
-- A go-between ends the talks that it stands in by hanging up or by `BETWEEN OFF`. By lowering its limit on a firm or putting it on hold, it ends those with that firm.
+- A go-between ends the talks that it stands in by hanging up or by `BETWEEN OFF`. By putting a firm on hold, it ends those with that firm.
 - A dealer isn't told why a talk ended, whether it had a go-between, or how much room its talks hold with any one firm.
 - When several talks end at once, a dealer hears of them in the order of its own talk numbers. When several start at once, they're numbered and told in the order of its own interests.
 - A firm has one call at a time, and a new one replaces the old. The numbers of interests and talks start again with each call, and a firm's deal numbers never do.

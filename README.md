@@ -54,7 +54,7 @@ Each request gets `OK …` or `ERR word`, and src/refusal.stet explains the word
 | Request | What it does |
 |-|-|
 | `LOGIN token` | Signs in. The token is the rest of the line. Any other first line gets `ERR login`, or `ERR later` after too many wrong tokens, and ends the call. |
-| `LIMIT firm grams` | Sets your limit on a firm, which starts at 0. **Lowering any limit ends all of your talks.** |
+| `LIMIT firm grams` | Sets your limit on a firm, which starts at 0. **Lowering any limit ends all of the talks in which you're buying or selling.** Those that you stand between go on, unless the ones with that firm and your unsettled deals with it no longer fit the limit. Then all of the ones with that firm end. |
 | `LIMITS` | Lists `firm limit unsettled` for every other firm. |
 | `HOLD firm ON`, `HOLD firm OFF` | Puts a firm on hold, or lifts your hold, whatever is unsettled. While either of you has a hold on the other, you have no talk that would give you a deal with each other, though you can still meet through a third firm. Your limits stay as they are, and you can both still settle. **A new hold on any firm ends all of your talks,** since ending only some would tell you who they were with. Of the talks that you stand between, it ends those with that firm. |
 | `HOLDS` | Lists the firms that you have on hold, in the order of `LIMITS`. |

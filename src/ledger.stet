@@ -79,7 +79,7 @@ pub spec fn Ledger.has_on_hold(self, firm: Firm, other: Firm) -> Bool {
   @lines.row((firm, other))?.is_on_hold else false
 }
 
-spec fn Ledger.grams_through(self, go_between: Firm, dealer: Firm) -> Int {
+pub spec fn Ledger.grams_through(self, go_between: Firm, dealer: Firm) -> Int {
   @talks.sum(talk => if talk.via == go_between and talk.has_dealer(dealer) {
     talk.grams
   } else {
@@ -210,7 +210,7 @@ fn Ledger.reserved_by(self, firm: Firm, other: Firm) -> Total {
 // End the talks that wouldn't fit first.
 pub fn Ledger.set_limit(edit self, firm: Firm, other: Firm, limit: Total) {
   claim if old @is_sound()
-      and (limit >= old @limit(firm, other) or not old @has_link(firm, other)) {
+      and (limit < old @line(firm, other).dealt or old @is_within(firm, other, limit)) {
     bugs.found never called
   }
 
@@ -355,6 +355,8 @@ pub fn Ledger.close_talk(edit self, id: Int) -> Talk {
   claim every a: Firm, b: Firm {
     @true_room(a, b) == old @true_room(a, b) + if result.links(a, b) { result.grams } else { 0 }
   }
+
+  claim every a: Firm, b: Firm { @grams_through(a, b) <= old @grams_through(a, b) }
 
   talk = @talk(id)
   prove every a: Firm, b: Firm {

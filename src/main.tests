@@ -1572,6 +1572,7 @@ type Move =
   | step_out
   | step_in
   | lower_limit
+  | squeeze
   | raise_limit
   | settle
   | hold
@@ -1587,6 +1588,7 @@ fn Move.line(self, index: Int) -> Text {
     :step_out => "BETWEEN OFF"
     :step_in => "BETWEEN ON"
     :lower_limit => "LIMIT ann {100_000 - index}"
+    :squeeze => "LIMIT ann 789"  // This doesn't cover his deal with her and 19 talks.
     :raise_limit => "LIMIT ann 100000"
     :settle => "SETTLE 1 {index + 1}"
     :hold => "HOLD ann ON"

@@ -168,22 +168,31 @@ pub fn Market.take_notices(edit self, firm: Firm) -> List<Notice> {
 
 // ## Limits and holds
 
-// The talks that end when a firm lowers its limit on another, or puts it on hold. They include all
-// of its own, since if only those with `other` ended, it would learn who they were with. It can't
-// see the talks that it stands between, so of those, only the ones with `other` end.
-fn Market.talks_at_stake(self, firm: Firm, other: Firm) -> List<Talk> {
+// The talks that end when a firm lowers its limit on another, or puts it on hold, which leaves them
+// this many grams for talks. They include all of its own, since if only those with `other` ended,
+// it would learn who they were with. It can't see the talks that it stands between, so of those,
+// only the ones with `other` end, and only if together they don't fit.
+fn Market.talks_at_stake(self, firm: Firm, other: Firm, grams_left: Int) -> List<Talk> {
   claim if @is_valid() { @can_end(result) }
+  claim if @is_valid() {
+    do_fit = @ledger.grams_through(firm, other) <= grams_left
+    @ledger.lists(result, talk => talk.has_dealer(firm) or (not do_fit and talk.links(firm, other)))
+  }
 
-  // These include every talk that holds room between the two firms.
-  claim @ledger.lists(result, talk => talk.has_dealer(firm) or talk.links(firm, other))
-
+  own = @ledger.talks_of(firm)
   through = @ledger.talks_through(firm)
   with_other = through.filter(talk => talk.has_dealer(other))
   prove if @is_valid() { @can_end(with_other) } by {
     filter_keeps_distinct(through, talk => talk.has_dealer(other))
   }
 
-  @ledger.talks_of(firm) + with_other
+  prove if @is_valid() {
+    with_other.sum(talk => talk.grams) == @ledger.grams_through(firm, other)
+  } by {
+    @ledger.talks_through_add_up(firm, other, with_other)
+  }
+
+  if with_other.sum(talk => i128(talk.grams)) <= grams_left { own } else { own + with_other }
 }
 
 pub fn Market.set_limit(edit self, firm: Firm, other: Firm, limit: Total) {
@@ -221,12 +230,16 @@ pub fn Market.set_limit(edit self, firm: Firm, other: Firm, limit: Total) {
     }
   }
 
+  proof @ledger.talks_through_are_counted(firm, other)
+
   // The ledger refuses a limit that's below what's dealt, so such a limit mustn't end a talk.
   line = @ledger.line(firm, other)
   var dealers = Set.of([firm, other])
   if line.dealt <= limit < line.limit {
-    dealers = @end_talks(@talks_at_stake(firm, other), ended_by: [firm])
-    prove if old @is_valid() { not @ledger.has_link(firm, other) }
+    dealers = @end_talks(@talks_at_stake(firm, other, limit - line.dealt), ended_by: [firm])
+    prove if old @is_valid() { @ledger.is_within(firm, other, limit) } by {
+      @ledger.only_stands_between(firm, other)
+    }
   }
 
   @ledger.set_limit(firm, other, limit)
@@ -236,7 +249,7 @@ pub fn Market.set_limit(edit self, firm: Firm, other: Firm, limit: Total) {
     @is_valid()
       and @has_ended(
         old self,
-        talk => is_lower and (talk.has_dealer(firm) or talk.links(firm, other)),
+        talk => is_lower and (talk.has_dealer(firm) or (is_too_low and talk.links(firm, other))),
       )
   }
 
@@ -262,8 +275,9 @@ pub fn Market.set_hold(edit self, firm: Firm, other: Firm, is_on_hold: Bool) {
 
   if is_on_hold == @ledger.line(firm, other).is_on_hold { return }
 
+  proof @ledger.talks_through_are_counted(firm, other)
   dealers = if is_on_hold {
-    @end_talks(@talks_at_stake(firm, other), ended_by: [firm])
+    @end_talks(@talks_at_stake(firm, other, grams_left: 0), ended_by: [firm])
   } else {
     Set.of([firm, other])
   }
@@ -700,6 +714,10 @@ fn Market.end_talks(edit self, talks: [Talk], ended_by: [Firm]) -> Set<Firm> {
   claim if old @is_valid() and old @can_end(talks) { bugs.found never called }
   claim @ledger.has_records_of(old @ledger)
   claim @desks.has_calls_of(old @desks) and @desks.has_numbers_of(old @desks)
+  claim every a: Firm, b: Firm {
+    @ledger.grams_through(a, b) <= (old @ledger).grams_through(a, b)
+  }
+
   claim every id: Int {
     if talks.any(talk => talk.id() == id) {
       @ledger.talks.row(id) is none
@@ -720,6 +738,9 @@ fn Market.end_talks(edit self, talks: [Talk], ended_by: [Firm]) -> Set<Firm> {
     }
 
     invariant if old @is_valid() { @is_valid() }
+    invariant every a: Firm, b: Firm {
+      @ledger.grams_through(a, b) <= (old @ledger).grams_through(a, b)
+    }
 
     @end_talk(talk.id(), ended_by)
     firms.extend(talk.firms())
@@ -751,6 +772,10 @@ fn Market.end_talk(edit self, id: Int, ended_by: [Firm]) {
   claim if old @is_valid() and (old @ledger).talks.row(id) is not none { bugs.found never called }
   claim @ledger.has_records_of(old @ledger)
   claim @ledger.talks.row(id) is none and @ledger.talks.differs_only_at((old @ledger).talks, id)
+  claim every a: Firm, b: Firm {
+    @ledger.grams_through(a, b) <= (old @ledger).grams_through(a, b)
+  }
+
   claim if (old @ledger).talks.row(id) is some(talk) {
     @has_waiting(talk.buyer.interest) and @has_waiting(talk.seller.interest)
   }

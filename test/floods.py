@@ -50,7 +50,7 @@ def stepping(ann, bob, dee):
 
 def lowering(ann, bob, dee):
     stand_between(ann, bob, dee)
-    return (f"LIMIT {ann.firm} {10**9 - n}" for n in itertools.count(1))
+    return itertools.cycle(f"LIMIT {ann.firm} {grams}" for grams in [189, 190])  # The talks need 190.
 
 
 FLOODS = [offers, interests, stepping, lowering]
