@@ -6,13 +6,13 @@ import uuid
 import server/auth_throttle
 import server/config
 import server/listener
-import server/saved_state { Tx }
 import ./departures
 import ./desks { Caller }
 import ./market { database, Market }
 import ./pace { Allowances }
+import ./refusal { Refusal }
 import ./replies
-import ./requests
+import ./requests { Query }
 import ./terms { Firm }
 
 const max_line_size = 512
@@ -131,52 +131,64 @@ fn wait_for_turn(edit connection: listener.Connection, caller: Caller) {
   }
 }
 
-// Returns the reply, after the notices of all that happened before it.
+// Returns the reply, after the notices of all that happened before it. Both come from one change,
+// so nothing can happen between them. The notices that the request causes are left for later.
 fn respond(caller: Caller, others: [Firm], line: [u8]) -> Text {
   departures.clear_out()  // Even a listing comes after the endings that those calls cause.
   request = requests.parse(line, others) catch reason {
-    return read_as(caller, _ => "ERR {reason.name}\n")
+    return "{collect_notices(caller)}{refusal_line(reason)}\n"
   }
 
   match request {
-    :query(query) =>
-      read_as(caller, market => "{replies.answer(market, caller.firm, others, query)}\n")
-    :command(command) => change_as(caller, (market, tx) => {
+    :query(query) => look_up(caller, others, query)
+    :command(command) => departures.change((market, tx) => {
+      earlier = take_notices(edit market, caller)
       reply = replies.carry_out(edit market, caller.firm, command, tx.now) catch reason {
-        "ERR {reason.name}"
+        refusal_line(reason)
       }
 
-      "{reply}\n"
+      "{earlier}{reply}\n"
     })
   }
 }
 
+fn refusal_line(reason: Refusal) -> Text { "ERR {reason.name}" }
+
+// This doesn't wait for the disk unless there are notices to take.
+fn look_up(caller: Caller, others: [Firm], query: Query) -> Text {
+  saved = database.state()
+  if not saved.desks.has_news(caller) {
+    return "{replies.answer(saved, caller.firm, others, query)}\n"
+  }
+
+  departures.change((market, tx) => {
+    tx.allow_when_full()
+    earlier = take_notices(edit market, caller)
+    "{earlier}{replies.answer(market, caller.firm, others, query)}\n"
+  })
+}
+
 fn send_notices(edit connection: listener.Connection, caller: Caller) {
-  lines = read_as(caller, _ => "")
+  lines = collect_notices(caller)
   if not lines.is_empty() { connection.send(lines) }
 }
 
-// Like `change_as`, but it doesn't wait for the disk unless there are notices to take.
-fn read_as(caller: Caller, reply_from: pure fn(Market) -> Text) -> Text {
-  saved = database.state()
-  if not saved.desks.has_news(caller) { return reply_from(saved) }
-  change_as(caller, (market, tx) => {
+fn collect_notices(caller: Caller) -> Text {
+  if not database.state().desks.has_news(caller) { return "" }
+  departures.change((market, tx) => {
     tx.allow_when_full()
-    reply_from(market)
+    take_notices(edit market, caller)
   })
 }
 
-// Returns the lines of the caller's notices, and then what `apply` returns. Both come from one
-// change, so nothing can happen between them, and the notices that `apply` causes are left for
-// later.
-fn change_as(caller: Caller, apply: fn(edit Market, edit Tx) -> Text) -> Text {
-  departures.change((market, tx) => {
-    if not market.desks.is_current(caller) { fail CutOff.replaced }
-    notices = if market.desks.has_news(caller) { market.take_notices(caller.firm) } else { [] }
-    lines = notices.map(notice => "{notice.line()}\n").join("")
-    if notices.size == desks.max_unsent { fail CutOff.behind(lines) }
-    lines + apply(edit market, edit tx)
-  })
+// Returns their lines, or fails if the call can't go on.
+fn take_notices(edit market: Market, caller: Caller) -> Text {
+  if not market.desks.is_current(caller) { fail CutOff.replaced }
+  if not market.desks.has_news(caller) { return "" }
+  notices = market.take_notices(caller.firm)
+  lines = notices.map(notice => "{notice.line()}\n").join("")
+  if notices.size == desks.max_unsent { fail CutOff.behind(lines) }
+  lines
 }
 
 pub fn send_goodbye(socket: net.Conn, reason: listener.EndReason) {

@@ -140,13 +140,15 @@ pub fn Desks.tell_if_on_line(edit self, firm: Firm, notice: Notice) {
 
 // Whether the caller has notices waiting, or has been replaced.
 pub fn Desks.has_news(self, caller: Caller) -> Bool {
+  claim result or not @has_notices_for(caller.firm)
+
   desk = @desks.get(caller.firm) else return true
   desk.call != caller.call or desk.unsent > 0
 }
 
 pub fn Desks.take_notices(edit self, firm: Firm) -> List<Notice> {
   claim @desks.differs_only_at(old @desks, firm)
-  claim every at: Int { @notices.row((firm, at)) is none }
+  claim not @has_notices_for(firm) and every at: Int { @notices.row((firm, at)) is none }
   claim if old @is_valid() { @is_valid() }
   claim if old @is_on_line(firm) { bugs.found never called }
   claim @has_calls_of(old self) and @has_numbers_of(old self)

@@ -304,7 +304,11 @@ pub fn Ledger.talks_involving(self, firms: [Firm]) -> List<Talk> {
   claim if @keys_talks_by_id() { are_distinct(result) }
 
   var ids = Set<Int>()
-  for firm in firms {
+  for done, firm in firms {
+    invariant every id: Int {
+      ids.has(id) == (@talks.row(id) is some(talk) and talk.involves_any(firms[..done]))
+    }
+
     ids.extend(@talks.all_with_key(it => it.dealer, firm).keys())
     ids.extend(@talks.all_with_key(it => it.via, firm).keys())
   }

@@ -157,6 +157,7 @@ pub fn Ledger.settle(edit self, firm: Firm, number: Int, figure: Total) -> Numbe
     fails Refusal.no_deal
   }
 
+  claim if fails { identical(self, old self) }
   claim if was_valid { bugs.found never called }
   claim if was_valid { @is_sound() }
   claim if was_valid { @has_valid_twins() }

@@ -107,7 +107,9 @@ pub fn Market.hang_up(edit self, callers: [Caller]) {
   }
 
   claim before Market.introduce_waiting(market, _) {
-    every caller in callers { not market.desks.is_current(caller) }
+    every caller in callers {
+      if (old @desks).is_current(caller) { not market.desks.is_on_line(caller.firm) }
+    }
   }
 
   // It ends every talk that one of the firms has any part in, unless that firm has since dialed in
@@ -146,7 +148,22 @@ fn Market.end_calls(edit self, firms: [Firm]) {
   talks = @ledger.talks_involving(firms)
   prove if @is_valid() { @can_end(talks) }
   dealers = @end_talks(talks, ended_by: firms)
-  for firm in firms {
+  prove if old @is_valid() {
+    every id: Int {
+      not (@ledger.talks.row(id) is some(talk) and talk.involves_any(firms))
+    }
+  }
+
+  spec ended = self
+  for done, firm in firms {
+    invariant if old @is_valid() { @is_valid() }
+    invariant @has_helped_only(ended, Set<Firm>())
+    invariant every it: Firm {
+      @desks.is_on_line(it) == (ended.desks.is_on_line(it) and not firms[..done].has(it))
+        and @desks.is_willing(it) == (ended.desks.is_willing(it) and not firms[..done].has(it))
+        and (firms.has(it) or @desks.last_number(it) == ended.desks.last_number(it))
+    }
+
     @remove_waiting(firm)
     @desks.close(firm)
   }
@@ -162,6 +179,9 @@ fn Market.end_calls(edit self, firms: [Firm]) {
 pub fn Market.take_notices(edit self, firm: Firm) -> List<Notice> {
   claim if (old @desks).is_on_line(firm) { bugs.found never called }
   claim @desks.has_calls_of(old @desks) and identical(@ledger, old @ledger)
+  claim not @desks.has_notices_for(firm)
+  claim if old @is_valid() { @is_valid() }
+  claim if old @is_at_rest() { @is_at_rest() }
 
   @desks.take_notices(firm)
 }
@@ -218,6 +238,7 @@ pub fn Market.set_limit(edit self, firm: Firm, other: Firm, limit: Total) {
     }
   }
 
+  claim if fails { identical(self, old self) }
   claim if old @is_valid() and succeeds { @is_valid() }
   claim if old @is_valid() and old @is_at_rest() and succeeds { @is_at_rest() }
   claim if old @is_valid() { bugs.found never called }
@@ -415,6 +436,7 @@ pub fn Market.add_interest(edit self, firm: Firm, side: Side, grams: Grams, leas
     (it.firm, it.side, it.grams, it.least) == (firm, side, grams, least)
   }
 
+  claim if fails { identical(self, old self) }
   claim if old @is_valid() and succeeds { @has_ended(old self, _ => false) }
   claim if old @is_valid() and succeeds { @is_valid() }
   claim if old @is_valid() and old @is_at_rest() and succeeds { @is_at_rest() }
@@ -644,6 +666,7 @@ fn Market.find_talk(self, firm: Firm, number: Int) -> Talk {
 
 pub fn Market.leave(edit self, firm: Firm, number: Int) {
   claim if old @has_talk(firm, number) { succeeds } else { fails Refusal.no_talk }
+  claim if fails { identical(self, old self) }
   claim if old @is_valid() and succeeds {
     @has_ended(old self, talk => talk.is_known_as(firm, number)) and not @has_talk(firm, number)
   }
@@ -799,6 +822,7 @@ fn Market.end_talk(edit self, id: Int, ended_by: [Firm]) {
 
 pub fn Market.offer(edit self, firm: Firm, number: Int, price: Price) {
   claim if old @has_talk(firm, number) { succeeds } else { fails Refusal.no_talk }
+  claim if fails { identical(self, old self) }
 
   // The offer is recorded as this firm's, in that talk, and nothing else changes in any talk.
   claim if old @is_valid() and succeeds {
@@ -840,6 +864,7 @@ pub fn Market.accept(edit self, firm: Firm, number: Int, price: Price, now: Mome
     }
   }
 
+  claim if fails { identical(self, old self) }
   claim if old @is_valid() and succeeds {
     @has_ended(old self, talk => talk.is_known_as(firm, number))
   }
@@ -906,6 +931,7 @@ pub fn Market.settle(edit self, firm: Firm, number: Int, figure: Total?) -> Tota
     fails Refusal.no_deal
   }
 
+  claim if fails { identical(self, old self) }
   claim if old @is_valid() and succeeds {
     @ledger.has_set_figure(old @ledger, firm, number, figure)
   }
