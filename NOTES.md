@@ -37,13 +37,15 @@ The owner has decided these:
 - While either of two firms has the other on hold, they have no room with each other, however much is settled or a limit is raised. So neither can be the other's go-between, though they can meet through a third firm. Once neither has, waiting interests meet at once.
 - A hold changes no limit, deal or figure, and stops no `LIMIT` or `SETTLE`. There's no notice of one. A `HOLD` that repeats how things stand changes nothing, and so ends no talk.
 - If a call ends while the disk is failing, then within two seconds of its recovery that call's talks have freed their room, and their dealers, if still connected, have heard `ENDED`. A later call from the same firm is untouched.
+- Over TLS, shutting the sending side with no `close_notify` can't be told from a cut line, so it counts as a dropped line. Requests that are waiting for their turn aren't carried out.
 - Holds are saved as limits are. Data that was saved before there were holds has none.
 - Two interests can meet, by any route, only if the smaller is at least the least size of each. A pair that can't meet holds up nobody. If a deal leaves less than the least size, the least size becomes what's left. No reply or notice shows a least size.
 - Each firm has an allowance of 200 requests, which starts full and refills at 20 a second. Every request after signing in spends one, even if it's refused, and dialing again doesn't refill it. With none left, requests wait in order. Waiting never ends a call, stops that firm's notices, or holds up another firm or a shutdown.
 
 And these fill in the rest:
 - A change has happened once it's saved, so a listing doesn't wait for another firm's change that's still being saved. It leaves that out, and the notice follows.
-- A request that's still waiting for its turn when the call ends, as at a shutdown, when the firm dials again or when it has fallen behind, isn't carried out. A caller that has only closed its sending side still has all of its requests answered. A hang-up looks the same until a reply bounces, so a waiting request or two may be carried out after one.
+- A request that's still waiting for its turn when the call ends, as at a shutdown, when the firm dials again or when it has fallen behind, isn't carried out.
+- A caller that has only closed its sending side still has all of its requests answered, provided that over TLS it sent `close_notify` first. A hang-up looks the same until a reply bounces, so a waiting request or two may be carried out after one.
 - A call's end takes its place in line with other firms' changes. So an acceptance that was already being carried out or saved when the relay saw a hang-up comes first, and makes its deal.
 - While the disk's syncs are failing, a sign-in, a command or a notice ends its call with `BYE down`. A listing is still answered.
 - A new hold ends every talk in which its owner is buying or selling, whichever firm it's on, and even if that firm already has the owner on hold. Lifting one ends no talk.
