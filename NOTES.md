@@ -1,7 +1,7 @@
 # Notes
 
 ## Open questions
-- **Is it acceptable that a new hold ends all of my own talks?** The ticket asks only for those that would give me a deal with that firm. But if only those ended, `HOLD bob ON` would tell me whether I was talking to Bob, which breaks rule 4. So a new hold ends the same talks as lowering a limit does, and those interests don't meet again. It could safely spare a talk that's too large for what's left of my limit on that firm, but lowering a limit doesn't, so a hold doesn't either.
+None.
 
 ## Rules that must always hold
 1. My open talks and unsettled deals with a firm never add up to more than my limit on it.
@@ -25,7 +25,7 @@
 The owner has decided these:
 - "The full amount" is the smaller interest. A talk is never trimmed to fit a limit, since its size would give that limit away. So a small direct talk comes before a larger one through a go-between, unless a least size rules it out.
 - Lowering any limit ends every talk in which that firm is buying or selling, since ending only some would give a name away.
-- A new limit takes effect at once. A delay would only slow a firm that probes with its own limits, and would hurt one that needs room now.
+- A new limit takes effect at once, and probing can still find a limit. A delay would only slow a firm that probes with its own limits, and would hurt one that needs room now.
 - A go-between that lowers its limit on a firm ends none of the talks that it stands in, if those with that firm and its unsettled deals with that firm together fit the new limit. Their offers stand, with no notice. Otherwise all that it stands in with that firm end. Talks in which it's buying or selling don't count toward the fit.
 - A go-between is neither paid nor asked each time. Both of its deals are at the same price, and it hears nothing until they're made.
 - A purchase doesn't offset a sale. Wherever the brief counts agreed deals, only their unsettled grams count.
@@ -35,6 +35,8 @@ The owner has decided these:
 - `SETTLE` and `UNSETTLED` don't get slower as settled deals pile up.
 - Deals that were saved before there was settlement start with both figures at 0, and settle like any other, even where several have the same terms.
 - While either of two firms has the other on hold, they have no room with each other, however much is settled or a limit is raised. So neither can be the other's go-between, though they can meet through a third firm. Once neither has, waiting interests meet at once.
+- A new hold ends every talk in which its owner is buying or selling, whichever firm it's on, since names must stay secret.
+- A hold waits its turn like any request, and one that can't be saved isn't confirmed.
 - A hold changes no limit, deal or figure, and stops no `LIMIT` or `SETTLE`. There's no notice of one. A `HOLD` that repeats how things stand changes nothing, and so ends no talk.
 - If a call ends while the disk is failing, then within two seconds of its recovery that call's talks have freed their room, and their dealers, if still connected, have heard `ENDED`. A later call from the same firm is untouched.
 - Over TLS, shutting the sending side with no `close_notify` can't be told from a cut line, so it counts as a dropped line. Requests that are waiting for their turn aren't carried out.
@@ -48,7 +50,7 @@ And these fill in the rest:
 - A caller that has only closed its sending side still has all of its requests answered, provided that over TLS it sent `close_notify` first. A hang-up looks the same until a reply bounces, so a waiting request or two may be carried out after one.
 - A call's end takes its place in line with other firms' changes. So an acceptance that was already being carried out or saved when the relay saw a hang-up comes first, and makes its deal.
 - While the disk's syncs are failing, a sign-in, a command or a notice ends its call with `BYE down`. A listing is still answered.
-- A new hold ends every talk in which its owner is buying or selling, whichever firm it's on, and even if that firm already has the owner on hold. Lifting one ends no talk.
+- A new hold ends its owner's talks even if the other firm already has the owner on hold. Lifting one ends no talk.
 - A limit can't go below what's been dealt and is still unsettled.
 - A figure above 10^12 gets `ERR bad` whatever deal it names, like any other amount that's out of range.
 - Interests are served largest first, and oldest first among equals. Each meets the oldest counterpart that can take all of it, and whose least size it reaches.

@@ -71,6 +71,10 @@ Each request gets `OK …` or `ERR word`, and src/refusal.stet explains the word
 
 Your firm has an allowance of 200 requests, which refills at 20 a second. Every request after `LOGIN` spends one, even if it's refused, and dialing again doesn't refill it. With none left, your requests wait in order, and your notices still arrive.
 
+A hold waits its turn like any request. **To end your talks at once, dial in again,** which doesn't wait for the allowance. A hold that can't be saved isn't confirmed, and you get `* BYE down`.
+
+When your hold or your lowered limit ends a talk of yours, those two interests don't meet again, even once you lift the hold or raise the limit. **To meet the same counterpart, you have to enter your interest again.**
+
 If you shut your sending side and read on, all of your requests are still answered. **Over TLS, send `close_notify` first.** Without it, the relay can't tell that from a cut line, so it counts as a dropped line, and requests that are waiting aren't carried out.
 
 Notices begin with `*`, and can arrive before any reply. You hear everything in the order that it happened: first the notices of all that came before your request was carried out, then its reply, whether that's `OK`, `ERR` or a listing, and then the notices that it caused.
