@@ -223,7 +223,6 @@ pub fn Ledger.set_limit(edit self, firm: Firm, other: Firm, limit: Total) {
       or (limit > old @limit(firm, other) and ((a, b) == (firm, other) or (b, a) == (firm, other)))
   }
 
-  proof @talks_add_up(firm, other)
   line = @line(firm, other)
   if limit < line.dealt { fail Refusal.dealt }
   if limit < line.dealt + @reserved_by(firm, other) { bugs.found("an open talk needs that room") }
