@@ -104,7 +104,7 @@ The relay tells nobody your name until you've agreed a deal. But every firm know
 
 These hold for a relay that starts with no data, or with data that it saved itself. The numbers are those of the rules in NOTES.md.
 
-The proofs go by the relay's record of who is connected, and **it isn't proved that a call leaves that record when it ends.**
+The proofs go by the relay's record of who is connected, and **that a call leaves that record when it ends is only tested.**
 
 - **Limits (1).** No change can take a firm's open talks and unsettled deals with another past its limit, and the room that's reserved is exactly that of the open talks. A limit changes only by a `LIMIT` from the firm that owns it, and to the amount that it named.
 - **Direct first (2).** When a talk opens through a go-between, no two waiting interests could meet directly for the full amount, by their least sizes and the room that the limits, holds, talks and deals really leave. After every change, no two are left waiting who could meet by any route. Interests that are on record as having walked away from each other don't count, and keeping that record is only tested.
@@ -119,6 +119,9 @@ The proofs go by the relay's record of who is connected, and **it isn't proved t
 - **Saved figures (11), in part.** No change makes a deal less settled. That's also checked at run time.
 - **Holds (12).** While a firm has another on hold, no open talk would have the two deal directly, whether as dealers or with one as the go-between, and no change gives it a new deal with that firm. A `HOLD` changes no limit, deal or figure, and one that repeats how things stand changes nothing.
 - **Lasting holds (13), in part.** A hold is set or lifted only by a `HOLD` from the firm that owns it, for the firm that it named. No other request changes one, and nor does a call's start or end, or a timeout.
+- **Order (14), in part.** A command is carried out, and a listing is made, only from a market in which none of that firm's notices are still queued. A refused command changes nothing. That the notices taken from the queue are sent ahead of the reply, and the order for a malformed request, are only tested.
+- **Ended calls (15), in part.** When calls are taken off the record, exactly their firms leave it, with all of their talks, waiting interests and willingness, before any new talk starts. A firm that has since dialed in again stays on the record. The market changes only through one function, and that it first removes every call that has ended is only tested.
+- **A go-between's limit (16).** A lower limit ends the talks that its owner stands in with that firm exactly when those talks and its unsettled deals with that firm add up to more than the new limit. Every other talk that it stands in stays as it was, with its offers. That their dealers hear nothing is only tested.
 - **Panics.** The market's checks at run time, such as those on room, can't fail, so none can stop a hang-up or a timeout partway. A change has no other way to panic, apart from a count that passes 2^63 and the store's checks on itself.
 
 These parts of the rules are only tested:
@@ -128,12 +131,14 @@ These parts of the rules are only tested:
 - A `TALK` notice gives the right side, amount and interest.
 - A call can do nothing more once its firm has dialed in again.
 
-The proofs start from a parsed command and the firm that signing in returned, and end at a reply's text or a queued notice. They take the store's word for how its tables work, that a refused change is discarded, and that a restart brings back just the limits, holds and deals, with their figures. They say nothing about timing, a failing disk or full memory. Either of the last two can end a call with `BYE down` where a rule above says that its request succeeds.
+The proofs start from a parsed command and the firm that signing in returned, and end at a reply's text or a queued notice. They take the store's word for how its tables work, that a change which fails is discarded, and that a restart brings back just the limits, holds and deals, with their figures. They say nothing about timing, a failing disk or full memory. Either of the last two can end a call with `BYE down` where a rule above says that its request succeeds.
 
 ## What's only tested
 
 - **Secrecy.** Random sessions are played in two worlds, with different counterparts, go-betweens and bystanders, and a dealer has to hear the same lines in the same order, apart from the firm that its deals name. Those sessions have ample room, and never have direct and indirect counterparts compete for one interest, since a dealer can infer something from either (see above). Tight limits are compared on the real server, one talk at a time.
 - **The finer rules.** Other random sessions compare every line that each firm hears, in order, with a slow model. That covers who meets whom first, least sizes, holds, which interests may meet again, and who hears of a figure and when.
 - **Failures.** Confirmed deals, limits, holds and figures survive simulated crashes, power losses and bad disks, and a go-between has both of its deals or neither. Other tests cover parsing, signing in, races, time limits, slow readers, full memory, and settling the deals that the earlier relay saved (test/old_data).
+- **Order (14).** Two dealers send any two of 14 requests at about the same time, on a slow disk, and each has to hear just what it would if one had come well after the other.
+- **Ended calls (15).** Calls end by hanging up or being cut off, at random moments while the disk is full or its syncs fail, and what they left must give no talk or deal. Eight pairs try the same on the real relay (test/bad_disk.py, which needs strace).
 - **Floods (9).** Whatever requests one firm repeats, a simulated rival who reads 1,000 lines a second stays under 10,000 notices behind. Four floods also run against the real relay for 25 seconds (test/floods.py). Other tests time the allowance, and check that waiting doesn't end a call, stop its notices, or hold up another firm or a shutdown.
 - **Size.** These run at `--pace 1000000`, so nothing waits. With 200 firms, every one a go-between with 20 interests and nothing matching, whether for want of room or because of least sizes, a request took from 1 to 30 ms (test/busy_market.py). Entering all 4,000 interests took from 1 to 13 seconds (test/full_market.py). `SETTLE` and `UNSETTLED` cost about the same after 100,000 settled deals as at first (test/many_deals.py with `PILE=100000`, which is 20,000 by default).
