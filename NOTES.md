@@ -1,7 +1,7 @@
 # Notes
 
 ## Open questions
-None.
+- **Is it acceptable that an acceptance which got there first still makes its deal?** A call's end takes its place in line with other firms' changes. So if an acceptance was already being carried out or saved when the relay saw the other dealer hang up, it comes first, even if a slow disk or a busy relay confirms it later. Rule 15 is read as covering every request that comes after, and those that are waiting for the disk to recover.
 
 ## Rules that must always hold
 1. My open talks and unsettled deals with a firm never add up to more than my limit on it.
@@ -48,8 +48,7 @@ And these fill in the rest:
 - A change has happened once it's saved, so a listing doesn't wait for another firm's change that's still being saved. It leaves that out, and the notice follows.
 - A request that's still waiting for its turn when the call ends, as at a shutdown, when the firm dials again or when it has fallen behind, isn't carried out.
 - A caller that has only closed its sending side still has all of its requests answered, provided that over TLS it sent `close_notify` first. A hang-up looks the same until a reply bounces, so a waiting request or two may be carried out after one.
-- A call's end takes its place in line with other firms' changes. So an acceptance that was already being carried out or saved when the relay saw a hang-up comes first, and makes its deal.
-- While the disk's syncs are failing, a sign-in, a command or a notice ends its call with `BYE down`. A listing is still answered.
+- While the disk's syncs are failing, a sign-in, a command or a notice ends its call with `BYE down`. A listing is still answered if no notice has to come before it.
 - A new hold ends its owner's talks even if the other firm already has the owner on hold. Lifting one ends no talk.
 - A limit can't go below what's been dealt and is still unsettled.
 - A figure above 10^12 gets `ERR bad` whatever deal it names, like any other amount that's out of range.
