@@ -1,8 +1,5 @@
 # Notes
 
-## Open questions
-- **Is it acceptable that an acceptance which got there first still makes its deal?** A call's end takes its place in line with other firms' changes. So if an acceptance was already being carried out or saved when the relay saw the other dealer hang up, it comes first, even if a slow disk or a busy relay confirms it later. Rule 15 is read as covering every request that comes after, and those that are waiting for the disk to recover.
-
 ## Rules that must always hold
 1. My open talks and unsettled deals with a firm never add up to more than my limit on it.
 2. I'm never sent through a go-between when a direct talk for the full amount would have fitted the limits and suited both least sizes.
@@ -18,7 +15,7 @@
 12. While I have a firm on hold, I get no new deal with it, as a dealer or as a go-between.
 13. A hold that was confirmed stays until I lift it myself.
 14. No notice that I hear is older than a reply that came before it.
-15. Once the relay has ended my call or seen me hang up, nothing that I left in it gives me a talk or a deal, whatever the disk does.
+15. Once the relay has ended my call or seen me hang up, nothing that I left in it gives me a talk or a deal, whatever the disk does. But an acceptance that was already being carried out or saved by then makes its deal, since my offer stood when it was accepted. One that was only waiting for its turn, or for the disk to recover, doesn't.
 16. A go-between's lower limit ends other dealers' talks only if they no longer fit it.
 
 ## Other rules
