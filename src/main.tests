@@ -11,34 +11,47 @@ with scenarios
 
 const firms: List<Text> = ["ann", "bob", "cy", "dee"]
 
+// ## Starting the relay
+
 fn token_of(firm: Str) -> Text { "the-secret-token-of-{firm}" }
 
-fn with_server(scenario: fn()) { with_flags([], scenario) }
+fn tokens_for(names: [Text]) -> Text { names.map(firm => "{firm}:{token_of(firm)}").join(",") }
 
-fn with_flags(flags: [Text], scenario: fn()) { with_files(flags, [], scenario) }
+const usual_tokens: Text = tokens_for(firms)
 
-fn with_files(flags: [Text], files: [(Str, [u8])], scenario: fn()) {
-  tokens = firms.map(firm => "{firm}:{token_of(firm)}").join(",")
+fn with_server(
+  tokens: Str = usual_tokens,
+  flags: [Text] = [],
+  files: [(Str, [u8])] = [],
+  scenario: fn(),
+) {
   settings = flags + ["--listen", "127.0.0.1:8090", "TOKENS={tokens}"]
   scenarios.run(main, settings: settings.map(it => it[..]), files: files, scenario)
 }
 
-// Starts the server with every firm signed in.
-fn with_dealers(scenario: fn()) {
-  with_server(() => {
+// Starts the relay with every firm signed in.
+fn with_dealers(pace: Int? = none, scenario: fn()) {
+  flags: List<Text> = if pace is some(per_second) { ["--pace", "{per_second}"] } else { [] }
+  with_server(flags: flags, () => {
     for firm in firms { sign_in(firm) }
     scenario()
   })
 }
 
-fn with_dealers_at(requests_a_second: Int, scenario: fn()) {
-  with_flags(["--pace", "{requests_a_second}"], () => {
-    for firm in firms { sign_in(firm) }
-    scenario()
+// The relay has to refuse these settings. Returns what it says about them.
+fn complaint_about(tokens: Str = usual_tokens, flags: Str = "") -> Text {
+  var outcome = scenarios.CommandResult {}
+  scenarios.run(main, autostart: false, settings: ["TOKENS={tokens}"], () => {
+    outcome = scenarios.run_command("--listen 127.0.0.1:8090 {flags}")
   })
+
+  expect outcome.exit_code == 2
+  outcome.stderr
 }
 
-// A deal's time is shown as TIME.
+// ## Sending and hearing
+
+// Returns the lines that arrive within a second. A deal's time is shown as TIME.
 fn exchange(connection: Str, text: Str) -> List<Text> {
   reply = write_bytes(connection, text, 1s).bytes().utf8_lossy()
   reply.lines().map(line => {
@@ -46,27 +59,73 @@ fn exchange(connection: Str, text: Str) -> List<Text> {
   })
 }
 
-// Sends a line, and returns the lines that arrive within a second.
 fn send(connection: Str, line: Str) -> List<Text> { exchange(connection, "{line}\n") }
 
 fn receive(connection: Str) -> List<Text> { exchange(connection, "") }
 
-fn sign_in(firm: Str) { expect send(firm, "LOGIN {token_of(firm)}") == ["OK {firm}"] }
+fn hear_nothing(hearers: [Text]) {
+  for firm in hearers { expect receive(firm) == [] }
+}
+
+fn drop_notices() {
+  for firm in firms { _ = receive(firm) }
+}
+
+fn login(firm: Str) -> Text { "LOGIN {token_of(firm)}" }
+
+fn sign_in(firm: Str) { expect send(firm, login(firm)) == ["OK {firm}"] }
 
 fn dial_again(firm: Str) {
   close(firm)
   sign_in(firm)
 }
 
+fn first_limit(firm: Str) -> Text { send(firm, "LIMITS")[1] }
+
+// ## Setting a scene
+
+// Each of the two firms sets this limit on the other.
 fn allow(a: Str, b: Str, grams: Int) {
   expect send(a, "LIMIT {b} {grams}") == ["OK"] and send(b, "LIMIT {a} {grams}") == ["OK"]
 }
 
-// Ann buys 100 grams and Bob sells them. Each one's interest is 1, and its talk is 2.
-fn start_talk() {
-  expect send("ann", "BUY 100") == ["OK 1"]
-  expect send("bob", "SELL 100") == ["OK 1", "* TALK 2 SELL 100 FOR 1"]
-  expect receive("ann") == ["* TALK 2 BUY 100 FOR 1"]
+// This firm has that much room with Ann and with Bob, and is willing to be their go-between.
+fn stand_between(via: Str, grams: Int) {
+  for dealer in ["ann", "bob"] { allow(dealer, via, grams) }
+  expect send(via, "BETWEEN ON") == ["OK"]
+}
+
+// Ann buys this much and Bob sells it. Each one's interest is 1, and its talk is 2.
+fn start_talk(grams: Int) {
+  expect send("ann", "BUY {grams}") == ["OK 1"]
+  expect send("bob", "SELL {grams}") == ["OK 1", "* TALK 2 SELL {grams} FOR 1"]
+  expect receive("ann") == ["* TALK 2 BUY {grams} FOR 1"]
+}
+
+// Ann or Bob makes this offer in that talk, and the other reads it.
+fn offer_85(dealer: Str) {
+  expect send(dealer, "OFFER 2 85") == ["OK"]
+  expect receive(if dealer == "ann" { "bob" } else { "ann" }) == ["* OFFER 2 85"]
+}
+
+// Ann and Bob agree this talk at 85. Each knows it by the same number.
+fn agree(talk: Int) {
+  expect send("bob", "OFFER {talk} 85").has("OK") and send("ann", "ACCEPT {talk} 85").has("OK")
+  drop_notices()
+}
+
+fn ann_buys_from_bob(grams: Int) {
+  start_talk(grams)
+  agree(2)
+}
+
+// Ann has bought this much from Bob, which has used up their limits on each other.
+fn with_a_deal(grams: Int, scenario: fn()) {
+  with_dealers(() => {
+    allow("ann", "bob", grams)
+    ann_buys_from_bob(grams)
+    scenario()
+  })
 }
 
 // ## Signing in
@@ -74,7 +133,7 @@ fn start_talk() {
 test "a caller who doesn't sign in is cut off, and the lines after that aren't run" {
   with_server(() => {
     for i, first in ["LOGIN wrong", "LOGIN", "LIMITS", ""] {
-      reply = write_bytes("stranger-{i}", "{first}\nLOGIN {token_of("ann")}\n", 1s)
+      reply = write_bytes("stranger-{i}", "{first}\n{login("ann")}\n", 1s)
       expect reply.bytes() == "ERR login\n"
       expect reply.is_closed()
     }
@@ -83,14 +142,12 @@ test "a caller who doesn't sign in is cut off, and the lines after that aren't r
 
 test "a token may be a phrase" {
   phrase = "a long  phrase with spaces in it"
-  scenarios.run(main, settings: ["--listen", "127.0.0.1:8090", "TOKENS=ann:{phrase}"], () => {
-    expect send("ann", "LOGIN {phrase}") == ["OK ann"]
-  })
+  with_server(tokens: "ann:{phrase}", () => { expect send("ann", "LOGIN {phrase}") == ["OK ann"] })
 }
 
 test "a firm's new call replaces its old one" {
   with_dealers(() => {
-    expect send("second", "LOGIN {token_of("ann")}") == ["OK ann"]
+    expect send("second", login("ann")) == ["OK ann"]
     reply = write_bytes("ann", "", 1s)
     expect reply.bytes() == "* BYE replaced\n" and reply.is_closed()
 
@@ -110,16 +167,11 @@ test "a silent stranger is cut off, and a silent dealer isn't" {
 }
 
 test "the relay doesn't start with a malformed name" {
-  scenarios.run(main, autostart: false, settings: ["TOKENS=Ann:{token_of("ann")}"], () => {
-    expect scenarios.run_command("--listen 127.0.0.1:8090").exit_code == 2
-  })
+  expect complaint_about(tokens: tokens_for(["Ann"])).contains("a firm's name")
 }
 
 test "the relay doesn't start in the clear when it's given half of a TLS identity" {
-  scenarios.run(main, autostart: false, settings: ["TOKENS=ann:{token_of("ann")}"], () => {
-    flag = each("--cert", "--key")
-    expect scenarios.run_command("--listen 127.0.0.1:8090 {flag} a.pem").exit_code == 2
-  })
+  expect complaint_about(flags: "{each("--cert", "--key")} a.pem").contains("go together")
 }
 
 test "a line that's too long ends the call" {
@@ -208,16 +260,16 @@ test "dealers meet as soon as both of their limits allow it" {
 test "however a talk is abandoned, the other side hears the same, and has its room back" {
   with_dealers(() => {
     allow("ann", "bob", 100)
-    start_talk()
+    start_talk(100)
     match each("LEAVE 2", "WITHDRAW 1", "hang up", "dial again") {
       "hang up" => close("bob")
-      "dial again" => expect send("second", "LOGIN {token_of("bob")}") == ["OK bob"]
+      "dial again" => expect send("second", login("bob")) == ["OK bob"]
       line => expect send("bob", line) == ["OK", "* ENDED 2"]
     }
 
     expect receive("ann") == ["* ENDED 2"]
     expect send("ann", "LEAVE 2") == ["ERR no_talk"]
-    expect send("third", "LOGIN {token_of("bob")}") == ["OK bob"]
+    expect send("third", login("bob")) == ["OK bob"]
     expect send("third", "SELL 100") == ["OK 1", "* TALK 2 SELL 100 FOR 1"]
     expect receive("ann") == ["* TALK 3 BUY 100 FOR 1"]
   })
@@ -226,7 +278,7 @@ test "however a talk is abandoned, the other side hears the same, and has its ro
 test "a dealer who leaves a talk meets the next counterpart" {
   with_dealers(() => {
     for other in ["bob", "cy"] { allow("ann", other, 100) }
-    start_talk()
+    start_talk(100)
     expect send("cy", "SELL 70") == ["OK 1"]
     expect send("ann", "LEAVE 2") == ["OK", "* ENDED 2", "* TALK 3 BUY 70 FOR 1"]
   })
@@ -236,7 +288,7 @@ test "a firm's limits look the same during a talk, and lowering any of them ends
   with_dealers(() => {
     for other in ["bob", "cy"] { allow("ann", other, 100) }
     limits = send("ann", "LIMITS")
-    start_talk()
+    start_talk(100)
     expect send("ann", "LIMITS") == limits
     expect send("ann", "LIMIT {each("bob", "cy")} 0") == ["OK", "* ENDED 2"]
   })
@@ -245,7 +297,7 @@ test "a firm's limits look the same during a talk, and lowering any of them ends
 test "a firm has 20 interests at most, counting those in talks" {
   with_dealers(() => {
     allow("ann", "bob", 100)
-    start_talk()
+    start_talk(100)
     for number in 3..22 { expect send("ann", "BUY 1") == ["OK {number}"] }
     expect send("ann", "BUY 1") == ["ERR many"]
     expect send("ann", "WITHDRAW 3") == ["OK"]
@@ -269,7 +321,7 @@ test "when several dealers answer one interest at once, only one is introduced" 
 test "dealers haggle without names, and learn them when they agree" {
   with_dealers(() => {
     allow("ann", "bob", 150)
-    start_talk()
+    start_talk(100)
     expect send("bob", "OFFER 2 085.500") == ["OK"]
     expect send("ann", "OFFER 2 85") == ["* OFFER 2 85.5", "OK"]
     expect send("bob", "OFFER 2 85.2525") == ["* OFFER 2 85", "OK"]
@@ -299,17 +351,11 @@ test "what's left of an interest meets the next counterpart" {
   })
 }
 
-// Starts a talk in which Bob has offered 85.
-fn start_haggling() {
-  allow("ann", "bob", 150)
-  start_talk()
-  expect send("bob", "OFFER 2 85") == ["OK"]
-  expect receive("ann") == ["* OFFER 2 85"]
-}
-
 test "when one side accepts as the other leaves or accepts, they agree on what happened" {
   with_dealers(() => {
-    start_haggling()
+    allow("ann", "bob", 150)
+    start_talk(100)
+    offer_85("bob")
     expect send("ann", "OFFER 2 84") == ["OK"]
     bobs_move = each("LEAVE 2", "ACCEPT 2 84")
     _ = simulate(
@@ -326,7 +372,9 @@ test "when one side accepts as the other leaves or accepts, they agree on what h
 
 test "a talk ends after five minutes, whatever is offered and wherever the date is set" {
   with_dealers(() => {
-    start_haggling()
+    allow("ann", "bob", 150)
+    start_talk(100)
+    offer_85("bob")
     move_clock(each(-1h, 1h))
     wait(290s)
     expect send("bob", "OFFER 2 86") == ["OK"]
@@ -341,8 +389,10 @@ test "a talk ends after five minutes, whatever is offered and wherever the date 
 
 test "a dealer who stops reading is cut off, and doesn't hold up the other side" {
   set_time_limit(120s)
-  with_dealers_at(1_000_000, () => {
-    start_haggling()
+  with_dealers(pace: 1_000_000, () => {
+    allow("ann", "bob", 150)
+    start_talk(100)
+    offer_85("bob")
     offers = "OFFER 2 999999999.9999\n".repeat(1_000)
     for _ in 0..14 { expect exchange("bob", offers) == List.filled(1_000, "OK") }
 
@@ -354,8 +404,10 @@ test "a dealer who stops reading is cut off, and doesn't hold up the other side"
 
 test "a dealer who has missed notices gets no reply after them, and its request isn't carried out" {
   set_time_limit(120s)
-  with_dealers_at(1_000_000, () => {
-    start_haggling()
+  with_dealers(pace: 1_000_000, () => {
+    allow("ann", "bob", 150)
+    start_talk(100)
+    offer_85("bob")
     offers = "OFFER 2 999999999.9999\n".repeat(1_000)
     for _ in 0..14 { expect exchange("bob", offers) == List.filled(1_000, "OK") }
 
@@ -368,17 +420,21 @@ test "a dealer who has missed notices gets no reply after them, and its request 
 
 test "a restart ends the open talks and frees their room" {
   with_dealers(() => {
-    start_haggling()
+    allow("ann", "bob", 150)
+    start_talk(100)
+    offer_85("bob")
     power_loss()
     start([])
     for firm in ["ann", "bob"] { dial_again(firm) }
-    start_talk()
+    start_talk(100)
   })
 }
 
 test "with the disk full, no deal is made, no name is told, and a hang-up still ends its talk" {
   with_dealers(() => {
-    start_haggling()
+    allow("ann", "bob", 150)
+    start_talk(100)
+    offer_85("bob")
     set_disk_fault(:full)
     expect send("ann", "ACCEPT 2 85") == ["* BYE down"]
     expect receive("bob") == ["* ENDED 2"]
@@ -389,7 +445,9 @@ test "with the disk full, no deal is made, no name is told, and a hang-up still 
 // This runs many times, with a crash, a power loss or a failing disk at each step in turn.
 test "whatever fails, a deal is saved for both firms or neither, and one that was told is kept" {
   with_dealers(() => {
-    start_haggling()
+    allow("ann", "bob", 150)
+    start_talk(100)
+    offer_85("bob")
     heard = simulate(() => send("ann", "ACCEPT 2 85") + receive("bob"))
 
     for firm in ["ann", "bob"] { dial_again(firm) }
@@ -403,15 +461,10 @@ test "whatever fails, a deal is saved for both firms or neither, and one that wa
 
 // ## Going between
 
-fn stand_between(via: Str) {
-  for dealer in ["ann", "bob"] { allow(dealer, via, 100) }
-  expect send(via, "BETWEEN ON") == ["OK"]
-}
-
 test "each side deals with the go-between, and hears what it would in a direct talk" {
   with_dealers(() => {
-    stand_between("cy")
-    start_talk()
+    stand_between("cy", 100)
+    start_talk(100)
     expect send("bob", "OFFER 2 85") == ["OK"]
     expect receive("cy") == []
     expect send("ann", "ACCEPT 2 85")
@@ -434,9 +487,9 @@ test "a firm with room on both sides doesn't stand between until it says so" {
 
 test "when a go-between steps out, the talk ends and the dealers meet through another" {
   with_dealers(() => {
-    stand_between("cy")
-    start_talk()
-    stand_between("dee")
+    stand_between("cy", 100)
+    start_talk(100)
+    stand_between("dee", 100)
     expect send("bob", "OFFER 2 85") == ["OK"]
     expect send("cy", "LIMIT dee 5\nLIMIT dee 0") == ["OK", "OK"]
     expect receive("ann") == ["* OFFER 2 85"]
@@ -453,8 +506,8 @@ test "when a go-between steps out, the talk ends and the dealers meet through an
 
 test "whatever fails, a go-between has both of its deals or neither" {
   with_dealers(() => {
-    stand_between("cy")
-    start_talk()
+    stand_between("cy", 100)
+    start_talk(100)
     expect send("bob", "OFFER 2 85") == ["OK"]
     heard = simulate(() => send("ann", "ACCEPT 2 85") + receive("bob") + receive("cy"))
 
@@ -469,10 +522,9 @@ test "whatever fails, a go-between has both of its deals or neither" {
 
 test "when a go-between steps out as a dealer accepts, all three agree on what happened" {
   with_dealers(() => {
-    stand_between("cy")
-    start_talk()
-    expect send("bob", "OFFER 2 85") == ["OK"]
-    expect receive("ann") == ["* OFFER 2 85"]
+    stand_between("cy", 100)
+    start_talk(100)
+    offer_85("bob")
     move = each("BETWEEN OFF", "LIMIT ann 0")
     (anns, cys) = simulate(
       only: [],
@@ -491,12 +543,10 @@ test "when a go-between steps out as a dealer accepts, all three agree on what h
 // Ann has an offer standing with Bob through Cy, which has more room than Dee.
 fn with_two_go_betweens(scenario: fn()) {
   with_dealers(() => {
-    for (via, grams) in [("cy", 5_000), ("dee", 1_000)] {
-      for dealer in ["ann", "bob"] { allow(dealer, via, grams) }
-      expect send(via, "BETWEEN ON") == ["OK"]
-    }
-
-    offer_85_for_400()
+    stand_between("cy", 5_000)
+    stand_between("dee", 1_000)
+    start_talk(400)
+    offer_85("ann")
     scenario()
   })
 }
@@ -540,10 +590,6 @@ test "a go-between's own talk ends when it lowers a limit, and doesn't count tow
 }
 
 // ## Least sizes
-
-fn hear_nothing(hearers: [Text]) {
-  for firm in hearers { expect receive(firm) == [] }
-}
 
 test "a seller who's too small is passed over, and doesn't tie up the buyer" {
   with_dealers(() => {
@@ -600,33 +646,6 @@ test "a least size is whole grams, from 1 up to the interest's amount" {
 
 // ## Settling
 
-fn drop_notices() {
-  for firm in firms { _ = receive(firm) }
-}
-
-// The two agree this talk at 85. Each knows it by the same number.
-fn agree(talk: Int, seller: Str = "bob") {
-  expect send(seller, "OFFER {talk} 85").has("OK") and send("ann", "ACCEPT {talk} 85").has("OK")
-  drop_notices()
-}
-
-// This is the first interest and talk of Ann's call, and of Bob's.
-fn ann_buys_from_bob(grams: Int) {
-  expect send("ann", "BUY {grams}") == ["OK 1"] and send("bob", "SELL {grams}").has("OK 1")
-  agree(2)
-}
-
-// Ann has bought this much from Bob, which has used up their line.
-fn with_a_deal(grams: Int, scenario: fn()) {
-  with_dealers(() => {
-    allow("ann", "bob", grams)
-    ann_buys_from_bob(grams)
-    scenario()
-  })
-}
-
-fn first_limit(firm: Str) -> Text { send(firm, "LIMITS")[1] }
-
 test "a deal's room comes back once both firms have settled it, and waiting interests meet in it" {
   with_a_deal(400, () => {
     expect send("ann", "BUY 400") == ["OK 3"] and send("bob", "SELL 400") == ["OK 3"]
@@ -662,8 +681,7 @@ test "a deal is settled in parts, and a figure can be lowered as far as what's s
 
 test "a go-between's two deals are settled separately, even after it has stepped out" {
   with_dealers(() => {
-    for dealer in ["ann", "bob"] { allow(dealer, "cy", 400) }
-    expect send("cy", "BETWEEN ON") == ["OK"]
+    stand_between("cy", 400)
     ann_buys_from_bob(400)
     expect send("cy", "BETWEEN OFF") == ["OK"]
 
@@ -679,7 +697,7 @@ test "a go-between's two deals are settled separately, even after it has stepped
 
 test "when a go-between gives the last figure, waiting interests meet through it" {
   with_dealers(() => {
-    stand_between("cy")
+    stand_between("cy", 100)
     allow("bob", "cy", 200)
     ann_buys_from_bob(100)
     expect send("ann", "BUY 100\nSETTLE 1") == ["OK 3", "OK 0"]
@@ -750,7 +768,7 @@ test "interests that walked away from each other stay apart when a deal is settl
 
 test "unsettled deals are listed a thousand at a time" {
   set_time_limit(120s)
-  with_dealers_at(1_000_000, () => {
+  with_dealers(pace: 1_000_000, () => {
     allow("ann", "bob", 1_005)
     for i in 0..1_005 {
       talk = 2 * i + 2
@@ -868,7 +886,7 @@ const old_data = embed "../test/old_data/"
 
 test "deals that were saved before there were figures can be settled, even with the same terms" {
   paths = old_data.map(((name, _)) => "data/{name}")
-  with_files([], List.filled_by(paths.size, i => (paths[i][..], old_data[i].1)), () => {
+  with_server(files: List.filled_by(paths.size, i => (paths[i][..], old_data[i].1)), () => {
     for firm in ["ann", "bob"] { sign_in(firm) }
     expect send("bob", "UNSETTLED")
       == ["OK 2", "1 SELL 200 85 ann TIME 0 0", "2 SELL 200 85 ann TIME 0 0"]
@@ -930,8 +948,8 @@ test "a dealer can still meet a held firm through a third" {
 test "a dealer has no talk through a go-between while either has the other on hold" {
   with_dealers(() => {
     (firm, other) = each(("ann", "cy"), ("cy", "ann"), ("bob", "cy"), ("cy", "bob"))
-    for dealer in ["ann", "bob"] { allow(dealer, "cy", 400) }
-    expect send("cy", "BETWEEN ON") == ["OK"] and send(firm, "HOLD {other} ON") == ["OK"]
+    stand_between("cy", 400)
+    expect send(firm, "HOLD {other} ON") == ["OK"]
     expect send("ann", "BUY 400") == ["OK 1"] and send("bob", "SELL 400") == ["OK 1"]
     hear_nothing(firms)
 
@@ -942,11 +960,8 @@ test "a dealer has no talk through a go-between while either has the other on ho
 
 test "a go-between's hold ends its talk with that firm, and the dealers meet through another" {
   with_dealers(() => {
-    for (via, grams) in [("cy", 1_000), ("dee", 400)] {
-      for dealer in ["ann", "bob"] { allow(dealer, via, grams) }
-      expect send(via, "BETWEEN ON") == ["OK"]
-    }
-
+    stand_between("cy", 1_000)
+    stand_between("dee", 400)
     expect send("ann", "BUY 400") == ["OK 1"]
     expect send("bob", "SELL 400\nOFFER 2 85") == ["OK 1", "* TALK 2 SELL 400 FOR 1", "OK"]
     expect send("cy", "HOLD dee ON") == ["OK"]
@@ -965,7 +980,9 @@ test "a go-between's hold ends its talk with that firm, and the dealers meet thr
 test "a new hold on any firm ends a dealer's talk for good, and its offer with it" {
   with_dealers(() => {
     allow("bob", "cy", 150)
-    start_haggling()
+    allow("ann", "bob", 150)
+    start_talk(100)
+    offer_85("bob")
     other = each("ann", "cy", "dee")
     expect send("bob", "HOLD {other} ON") == ["OK", "* ENDED 2"]
     expect send("ann", "ACCEPT 2 85") == ["* ENDED 2", "ERR no_talk"]
@@ -977,7 +994,9 @@ test "a new hold on any firm ends a dealer's talk for good, and its offer with i
 test "repeating or lifting a hold ends no talk" {
   with_dealers(() => {
     expect send("ann", "HOLD cy ON") == ["OK"]
-    start_haggling()
+    allow("ann", "bob", 150)
+    start_talk(100)
+    offer_85("bob")
     expect send("ann", "HOLD cy ON\nHOLD bob OFF\nHOLD cy OFF") == ["OK", "OK", "OK"]
     expect send("ann", "ACCEPT 2 85") == ["OK", "* DEAL 1 BUY 100 85 bob TIME FROM 2"]
   })
@@ -1031,7 +1050,9 @@ test "whatever fails, a hold or a lifting that was confirmed is kept, and no oth
 
 test "with the disk full, a new hold isn't confirmed, but no offer is left standing" {
   with_dealers(() => {
-    start_haggling()
+    allow("ann", "bob", 150)
+    start_talk(100)
+    offer_85("bob")
     set_disk_fault(:full)
     expect send("bob", "HOLD ann ON") == ["* BYE down"]
     expect send("ann", "ACCEPT 2 85") == ["* ENDED 2", "ERR no_talk"]
@@ -1043,10 +1064,9 @@ test "with the disk full, a new hold isn't confirmed, but no offer is left stand
 test "when a firm is put on hold as it accepts, the deal comes before the hold or not at all" {
   with_dealers(() => {
     holder = each("bob", "cy")
-    if holder == "cy" { stand_between("cy") } else { allow("ann", "bob", 100) }
-    start_talk()
-    expect send("bob", "OFFER 2 85") == ["OK"]
-    expect receive("ann") == ["* OFFER 2 85"]
+    if holder == "cy" { stand_between("cy", 100) } else { allow("ann", "bob", 100) }
+    start_talk(100)
+    offer_85("bob")
     (anns, holders) = simulate(
       only: [],
       () => tasks.all(() => send("ann", "ACCEPT 2 85"), () => send(holder, "HOLD ann ON\nDEALS")),
@@ -1062,19 +1082,6 @@ test "when a firm is put on hold as it accepts, the deal comes before the hold o
 }
 
 // ## The order of notices and replies
-
-// Ann and Bob have a line of 1,000, and she has offered 85 for his 400 grams in talk 2.
-fn leave_an_offer() {
-  allow("ann", "bob", 1_000)
-  offer_85_for_400()
-}
-
-fn offer_85_for_400() {
-  expect send("ann", "BUY 400") == ["OK 1"]
-  expect send("bob", "SELL 400") == ["OK 1", "* TALK 2 SELL 400 FOR 1"]
-  expect send("ann", "OFFER 2 85") == ["* TALK 2 BUY 400 FOR 1", "OK"]
-  expect receive("bob") == ["* OFFER 2 85"]
-}
 
 // Returns all that Ann and Bob each hear. She sends her line this long after he sends his, or
 // before if that's negative.
@@ -1104,7 +1111,9 @@ test "a deal that's made just before a request is told before its reply" {
   )
 
   with_dealers(() => {
-    leave_an_offer()
+    allow("ann", "bob", 1_000)
+    start_talk(400)
+    offer_85("ann")
     heard = simulate(only: [], () => race(line, "ACCEPT 2 85", 0s)).0.join(", ")
     expect heard == "{deal}, {if_later}" or heard == if_earlier
   })
@@ -1157,7 +1166,9 @@ test "requests that overlap are heard just as if one had been sent well after th
 
 test "a dealer whose hold couldn't be saved gets no deal from the offer that it left" {
   with_dealers(() => {
-    leave_an_offer()
+    allow("ann", "bob", 1_000)
+    start_talk(400)
+    offer_85("ann")
     set_disk_fault(each(:error, :full))
     expect send("ann", "HOLD bob ON") == ["* BYE down"]
     wait(1s)
@@ -1193,9 +1204,9 @@ test "a firm that hung up while the disk was failing starts no talk, and its nex
 
 test "within two seconds of the disk's recovery, a departed call's talk has ended and freed its room" {
   with_dealers(() => {
-    stand_between("cy")
+    stand_between("cy", 100)
     allow("dee", "cy", 100)
-    start_talk()
+    start_talk(100)
     expect send("dee", "BUY 100") == ["OK 1"]
     set_disk_fault(:error)
     expect send("ann", "HOLD cy ON") == ["* BYE down"]
@@ -1213,14 +1224,15 @@ test "within two seconds of the disk's recovery, a departed call's talk has ende
 
 test "a firm that dials in as the disk recovers isn't taken for its old call" {
   with_dealers(() => {
-    leave_an_offer()
+    allow("ann", "bob", 1_000)
+    start_talk(400)
+    offer_85("ann")
     set_disk_fault(:error)
     expect send("ann", "HOLD bob ON") == ["* BYE down"]
-    expect send("second", "LOGIN {token_of("ann")}") == ["* BYE down"]
+    expect send("second", login("ann")) == ["* BYE down"]
     set_disk_fault(:ok)
 
-    expect send("third", "LOGIN {token_of("ann")}\nBUY 400")
-      == ["OK ann", "OK 1", "* TALK 2 BUY 400 FOR 1"]
+    expect send("third", "{login("ann")}\nBUY 400") == ["OK ann", "OK 1", "* TALK 2 BUY 400 FOR 1"]
     wait(5s)
     expect send("bob", "OFFER 3 85") == ["* ENDED 2", "* TALK 3 SELL 400 FOR 1", "OK"]
   })
@@ -1252,7 +1264,9 @@ fn leave_during_trouble(
   accepts_after: Duration,
 ) {
   with_dealers(() => {
-    leave_an_offer()
+    allow("ann", "bob", 1_000)
+    start_talk(400)
+    offer_85("ann")
     for (a, b) in [("ann", "dee"), ("bob", "cy")] { allow(a, b, 1_000) }
     expect send("ann", "BETWEEN ON\nSELL 50") == ["OK", "OK 3"]
 
@@ -1262,7 +1276,7 @@ fn leave_during_trouble(
     set_disk_fault(fault)
     end_call(leavers[0], :unsaved_hold)
     (_, recovered_at, (accepted_at, bobs)) = tasks.all(
-      () => send("retry", "LOGIN {token_of(leavers[0])}"),
+      () => send("retry", login(leavers[0])),
       () => {
         wait(ends_after)
         end_call(leavers[1], ending)
@@ -1282,7 +1296,7 @@ fn leave_during_trouble(
     expect bobs == ["* ENDED 2", "ERR no_talk"] or was_cut_off
     expect send("dee", "BUY 400") == ["OK 1"]
     hear_nothing(if was_cut_off { ["dee"] } else { ["bob", "dee"] })
-    expect send("second", "LOGIN {token_of("ann")}\nDEALS") == ["OK ann", "OK 0"]
+    expect send("second", "{login("ann")}\nDEALS") == ["OK ann", "OK 0"]
   })
 }
 
@@ -1333,7 +1347,7 @@ test "a dealer hears the same whatever least size its counterpart has" {
 
 test "talks that end together don't show by their order which had a go-between" {
   with_dealers(() => {
-    stand_between("cy")
+    stand_between("cy", 100)
     for i, seller in [each("bob", "cy"), each("bob", "cy")] {
       expect send("ann", "BUY 10") == ["OK {2 * i + 1}"]
       _ = send(seller, "SELL 10")
@@ -1473,14 +1487,12 @@ test "a firm's first 200 requests don't wait, the rest go at 20 a second, and ot
 
 test "the pace sets the refill, and an allowance of ten times that" {
   (per_second, count, expected) = each((1, 10, 0s), (1, 15, 5s), (100, 1_200, 2s), (1_000, 300, 0s))
-  with_dealers_at(per_second, () => { expect is_about(time_for_deals("bob", count), expected) })
+  with_dealers(pace: per_second, () => { expect is_about(time_for_deals("bob", count), expected) })
 }
 
 test "the relay doesn't start with a pace that's out of range" {
-  scenarios.run(main, autostart: false, settings: ["TOKENS=ann:{token_of("ann")}"], () => {
-    value = each("0", "-1", "1000001", "1.5", "fast")
-    expect scenarios.run_command("--listen 127.0.0.1:8090 --pace {value}").exit_code == 2
-  })
+  value = each("0", "-1", "1000001", "1.5", "fast")
+  expect complaint_about(flags: "--pace {value}").contains("--pace")
 }
 
 test "dialing again doesn't wait, and doesn't refill the allowance" {
@@ -1488,7 +1500,7 @@ test "dialing again doesn't wait, and doesn't refill the allowance" {
     began = checkpoint().at
     expect time_for_deals("bob", 200) < 40ms
     if each(true, false) { close("bob") }
-    (heard, took) = timed_exchange("second", "LOGIN {token_of("bob")}\n")
+    (heard, took) = timed_exchange("second", "{login("bob")}\n")
     expect heard == ["OK bob"] and took < 40ms
 
     refilled_for = Duration.from_ms(checkpoint().at - began)
@@ -1505,7 +1517,7 @@ test "a refused request spends the allowance too" {
 }
 
 test "requests keep their order, and a wait that outlasts every timeout doesn't end the call" {
-  with_dealers_at(1, () => {
+  with_dealers(pace: 1, () => {
     requests = List.filled_by(50, i => "BUY 1\nWITHDRAW {i + 1}\n").join("")
     (heard, took) = timed_exchange("bob", requests + "DEA")
     expect heard == List.filled_by(50, i => i + 1).flat_map(number => ["OK {number}", "OK"])
@@ -1518,9 +1530,9 @@ test "requests keep their order, and a wait that outlasts every timeout doesn't 
 
 // Leaves Bob with a minute's requests waiting, at a pace of one a second. He's in a talk with Ann.
 fn with_bob_waiting(scenario: fn()) {
-  with_dealers_at(1, () => {
+  with_dealers(pace: 1, () => {
     allow("ann", "bob", 100)
-    start_talk()
+    start_talk(100)
     wait(10s)
     expect exchange("bob", "DEALS\n".repeat(70)) == List.filled(10, "OK 0")
     scenario()
@@ -1544,7 +1556,7 @@ test "a firm that's waiting can hang up or dial again, which ends its talk" {
     if each(true, false) {
       close("bob")
     } else {
-      expect send("second", "LOGIN {token_of("bob")}") == ["OK bob"]
+      expect send("second", login("bob")) == ["OK bob"]
       expect receive("bob") == ["* BYE replaced"]
     }
 
