@@ -82,6 +82,27 @@ fn dial_again(firm: Str) {
 
 fn first_limit(firm: Str) -> Text { send(firm, "LIMITS")[1] }
 
+// ## Races
+
+// A firm, and what it sends.
+type Sending = (Str, Str)
+
+// Two firms send at once, in every order that the simulation finds. Returns all that each hears.
+fn race(first: Sending, second: Sending) -> (List<Text>, List<Text>) {
+  simulate(only: [], () => send_apart(first, second, 0s))
+}
+
+// The first is sent this long after the second, or before it if that's negative.
+fn send_apart(first: Sending, second: Sending, gap: Duration) -> (List<Text>, List<Text>) {
+  tasks.all(() => send_after(gap, first), () => send_after(0s - gap, second))
+}
+
+fn send_after(delay: Duration, sending: Sending) -> List<Text> {
+  (firm, line) = sending
+  if delay > 0s { wait(delay) }
+  send(firm, line) + receive(firm)
+}
+
 // ## Setting a scene
 
 // Each of the two firms sets this limit on the other.
@@ -358,10 +379,7 @@ test "when one side accepts as the other leaves or accepts, they agree on what h
     offer_85("bob")
     expect send("ann", "OFFER 2 84") == ["OK"]
     bobs_move = each("LEAVE 2", "ACCEPT 2 84")
-    _ = simulate(
-      only: [],
-      () => tasks.all(() => send("ann", "ACCEPT 2 85"), () => send("bob", bobs_move)),
-    )
+    _ = race(("ann", "ACCEPT 2 85"), ("bob", bobs_move))
 
     bought = send("ann", "DEALS")
     expect bought.size <= 2
@@ -526,10 +544,7 @@ test "when a go-between steps out as a dealer accepts, all three agree on what h
     start_talk(100)
     offer_85("bob")
     move = each("BETWEEN OFF", "LIMIT ann 0")
-    (anns, cys) = simulate(
-      only: [],
-      () => tasks.all(() => send("ann", "ACCEPT 2 85"), () => send("cy", "{move}\nDEALS")),
-    )
+    (anns, cys) = race(("ann", "ACCEPT 2 85"), ("cy", "{move}\nDEALS"))
 
     if anns.has("OK") {
       expect cys.has("OK 2") and receive("bob") == ["* DEAL 1 SELL 100 85 cy TIME FROM 2"]
@@ -854,10 +869,7 @@ test "when one firm lowers its figure as the other raises its own, nothing settl
   with_a_deal(400, () => {
     expect send("ann", "SETTLE 1 300") == ["OK 0"]
     drop_notices()
-    (anns, bobs) = simulate(
-      only: [],
-      () => tasks.all(() => send("ann", "SETTLE 1 100"), () => send("bob", "SETTLE 1")),
-    )
+    (anns, bobs) = race(("ann", "SETTLE 1 100"), ("bob", "SETTLE 1"))
 
     drop_notices()
     if bobs.has("OK 300") {
@@ -870,13 +882,11 @@ test "when one firm lowers its figure as the other raises its own, nothing settl
 
 test "when both firms give a deal's first figures at once, its room comes back once" {
   with_a_deal(400, () => {
-    heard = simulate(
-      only: [],
-      () => tasks.map(["ann", "bob"], firm => send(firm, "SETTLE 1 150\nSETTLE 1 150")),
-    )
+    twice = "SETTLE 1 150\nSETTLE 1 150"
+    (anns, bobs) = race(("ann", twice), ("bob", twice))
 
     drop_notices()
-    expect heard.count(lines => lines.has("OK 0")) == 1 and books() == books_for(150, 150)
+    expect [anns, bobs].count(lines => lines.has("OK 0")) == 1 and books() == books_for(150, 150)
   })
 }
 
@@ -1067,10 +1077,7 @@ test "when a firm is put on hold as it accepts, the deal comes before the hold o
     if holder == "cy" { stand_between("cy", 100) } else { allow("ann", "bob", 100) }
     start_talk(100)
     offer_85("bob")
-    (anns, holders) = simulate(
-      only: [],
-      () => tasks.all(() => send("ann", "ACCEPT 2 85"), () => send(holder, "HOLD ann ON\nDEALS")),
-    )
+    (anns, holders) = race(("ann", "ACCEPT 2 85"), (holder, "HOLD ann ON\nDEALS"))
 
     if anns.has("OK") {
       expect holders.has("1 SELL 100 85 ann TIME")
@@ -1083,21 +1090,10 @@ test "when a firm is put on hold as it accepts, the deal comes before the hold o
 
 // ## The order of notices and replies
 
-// Returns all that Ann and Bob each hear. She sends her line this long after he sends his, or
-// before if that's negative.
-fn race(anns: Str, bobs: Str, gap: Duration) -> (List<Text>, List<Text>) {
-  tasks.all(() => send_after(gap, "ann", anns), () => send_after(0s - gap, "bob", bobs))
-}
-
-fn send_after(delay: Duration, firm: Str, line: Str) -> List<Text> {
-  if delay > 0s { wait(delay) }
-  send(firm, line) + receive(firm)
-}
-
 test "when both firms settle at once, neither hears its old figure after its new one" {
   with_a_deal(400, () => {
     set_disk_fault(each(:ok, :slow(20ms)), optional: true)
-    (anns, bobs) = simulate(only: [], () => race("SETTLE 1", "SETTLE 1", 0s))
+    (anns, bobs) = race(("ann", "SETTLE 1"), ("bob", "SETTLE 1"))
     expect [anns, bobs].sorted() == [["* SETTLE 1 0 400", "OK 400"], ["OK 0", "* SETTLE 1 400 400"]]
   })
 }
@@ -1114,7 +1110,7 @@ test "a deal that's made just before a request is told before its reply" {
     allow("ann", "bob", 1_000)
     start_talk(400)
     offer_85("ann")
-    heard = simulate(only: [], () => race(line, "ACCEPT 2 85", 0s)).0.join(", ")
+    heard = race(("ann", line), ("bob", "ACCEPT 2 85")).0.join(", ")
     expect heard == "{deal}, {if_later}" or heard == if_earlier
   })
 }
@@ -1144,7 +1140,8 @@ fn heard_in_race(anns: Ask, bobs: Ask, gap: Duration) -> (List<Text>, List<Text>
     expect send("ann", "BUY 400") == ["OK 3"] and send("bob", "SELL 400\nOFFER 4 85").has("OK")
     expect send("ann", "OFFER 4 85").has("OK") and receive("bob") == ["* OFFER 4 85"]
     set_disk_fault(:slow(20ms), optional: true)
-    heard = race(anns.line.replace("OTHER", "bob"), bobs.line.replace("OTHER", "ann"), gap)
+    (hers, his) = (anns.line.replace("OTHER", "bob"), bobs.line.replace("OTHER", "ann"))
+    heard = send_apart(("ann", hers), ("bob", his), gap)
   })
 
   heard
