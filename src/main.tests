@@ -149,7 +149,7 @@ fn with_a_deal(grams: Int, scenario: fn()) {
   })
 }
 
-// ## Signing in
+// ## Calls
 
 test "a caller who doesn't sign in is cut off, and the lines after that aren't run" {
   with_server(() => {
@@ -195,6 +195,36 @@ test "the relay doesn't start in the clear when it's given half of a TLS identit
   expect complaint_about(flags: "{each("--cert", "--key")} a.pem").contains("go together")
 }
 
+test "a bad request is told why, and the call goes on" {
+  with_dealers(() => {
+    for (line, reason) in [
+      ("HELLO", "unknown"),
+      ("", "unknown"),
+      ("LIMIT bob", "unknown"),
+      ("LIMIT zed 5", "no_firm"),
+      ("LIMIT ann 5", "no_firm"),
+      ("LIMIT bob -5", "bad"),
+      ("LIMIT bob 1.5", "bad"),
+      ("BUY 0", "bad"),
+      ("SELL 1000000000001", "bad"),
+      ("WITHDRAW 1", "no_interest"),
+      ("LEAVE 1", "no_talk"),
+      ("OFFER 1 85", "no_talk"),
+      ("ACCEPT 1 85", "no_talk"),
+      ("OFFER 1 0", "bad"),
+      ("OFFER 1 -85", "bad"),
+      ("OFFER 1 85.00001", "bad"),
+      ("OFFER 1 1000000000.0001", "bad"),
+      ("OFFER 1 call-ann", "bad"),
+      ("DEALS x", "bad"),
+      ("LIMIT bob 1000000000001", "bad"),
+      ("LIMIT bob 99999999999999999999", "bad"),
+    ] {
+      expect send("ann", line) == ["ERR {reason}"]
+    }
+  })
+}
+
 test "a line that's too long ends the call" {
   with_dealers(() => { expect send("ann", "x".repeat(600)) == ["* BYE too_long"] })
 }
@@ -232,36 +262,6 @@ test "whatever fails, a limit that was confirmed is kept, and no other limit cha
     saved = send("ann", "LIMITS")[1]
     expect saved == "bob 200 0" or (saved == "bob 500 0" and not heard.has("OK"))
     expect send("bob", "LIMITS")[1] == "ann 500 0"
-  })
-}
-
-test "a bad request is told why, and the call goes on" {
-  with_dealers(() => {
-    for (line, reason) in [
-      ("HELLO", "unknown"),
-      ("", "unknown"),
-      ("LIMIT bob", "unknown"),
-      ("LIMIT zed 5", "no_firm"),
-      ("LIMIT ann 5", "no_firm"),
-      ("LIMIT bob -5", "bad"),
-      ("LIMIT bob 1.5", "bad"),
-      ("BUY 0", "bad"),
-      ("SELL 1000000000001", "bad"),
-      ("WITHDRAW 1", "no_interest"),
-      ("LEAVE 1", "no_talk"),
-      ("OFFER 1 85", "no_talk"),
-      ("ACCEPT 1 85", "no_talk"),
-      ("OFFER 1 0", "bad"),
-      ("OFFER 1 -85", "bad"),
-      ("OFFER 1 85.00001", "bad"),
-      ("OFFER 1 1000000000.0001", "bad"),
-      ("OFFER 1 call-ann", "bad"),
-      ("DEALS x", "bad"),
-      ("LIMIT bob 1000000000001", "bad"),
-      ("LIMIT bob 99999999999999999999", "bad"),
-    ] {
-      expect send("ann", line) == ["ERR {reason}"]
-    }
   })
 }
 
@@ -402,37 +402,6 @@ test "a talk ends after five minutes, whatever is offered and wherever the date 
     expect receive("bob") == ["* ENDED 2"]
     expect send("ann", "ACCEPT 2 86") == ["* ENDED 2", "ERR no_talk"]
     expect send("bob", "SELL 100") == ["OK 3", "* TALK 4 SELL 100 FOR 3"]
-  })
-}
-
-test "a dealer who stops reading is cut off, and doesn't hold up the other side" {
-  set_time_limit(120s)
-  with_dealers(pace: 1_000_000, () => {
-    allow("ann", "bob", 150)
-    start_talk(100)
-    offer_85("bob")
-    offers = "OFFER 2 999999999.9999\n".repeat(1_000)
-    for _ in 0..14 { expect exchange("bob", offers) == List.filled(1_000, "OK") }
-
-    heard = write_bytes_until("ann", "", 10s, reply => reply.is_closed())
-    expect heard.bytes().ends_with("* OFFER 2 999999999.9999\n* BYE behind\n")
-    expect receive("bob") == ["* ENDED 2"]
-  })
-}
-
-test "a dealer who has missed notices gets no reply after them, and its request isn't carried out" {
-  set_time_limit(120s)
-  with_dealers(pace: 1_000_000, () => {
-    allow("ann", "bob", 150)
-    start_talk(100)
-    offer_85("bob")
-    offers = "OFFER 2 999999999.9999\n".repeat(1_000)
-    for _ in 0..14 { expect exchange("bob", offers) == List.filled(1_000, "OK") }
-
-    heard = write_bytes_until("ann", "HOLD bob ON\n", 10s, reply => reply.is_closed())
-    expect heard.bytes().ends_with("* BYE behind\n") and not heard.bytes().contains("OK")
-    dial_again("ann")
-    expect send("ann", "HOLDS") == ["OK 0"]
   })
 }
 
@@ -1572,6 +1541,37 @@ test "a shutdown doesn't wait for a firm's turn" {
 }
 
 // ## Floods
+
+// Bob has made more offers than the relay will keep for Ann, who has stopped reading.
+fn with_ann_far_behind(scenario: fn()) {
+  with_dealers(pace: 1_000_000, () => {
+    allow("ann", "bob", 150)
+    start_talk(100)
+    offer_85("bob")
+    offers = "OFFER 2 999999999.9999\n".repeat(1_000)
+    for _ in 0..14 { expect exchange("bob", offers) == List.filled(1_000, "OK") }
+    scenario()
+  })
+}
+
+test "a dealer who stops reading is cut off, and doesn't hold up the other side" {
+  set_time_limit(120s)
+  with_ann_far_behind(() => {
+    heard = write_bytes_until("ann", "", 10s, reply => reply.is_closed())
+    expect heard.bytes().ends_with("* OFFER 2 999999999.9999\n* BYE behind\n")
+    expect receive("bob") == ["* ENDED 2"]
+  })
+}
+
+test "a dealer who has missed notices gets no reply after them, and its request isn't carried out" {
+  set_time_limit(120s)
+  with_ann_far_behind(() => {
+    heard = write_bytes_until("ann", "HOLD bob ON\n", 10s, reply => reply.is_closed())
+    expect heard.bytes().ends_with("* BYE behind\n") and not heard.bytes().contains("OK")
+    dial_again("ann")
+    expect send("ann", "HOLDS") == ["OK 0"]
+  })
+}
 
 type Move =
   | offer
