@@ -1,5 +1,5 @@
-// These tests run the real main on a simulated network, disk and clock. Each firm has a connection
-// of its own name.
+// The helpers that the tests in scenes/ share. They run the real main on a simulated network, disk
+// and clock. Each firm has a connection of its own name.
 import tasks
 import time
 import server/scenarios {
@@ -15,11 +15,11 @@ const firms: List<Text> = ["ann", "bob", "cy", "dee"]
 
 fn token_of(firm: Str) -> Text { "the-secret-token-of-{firm}" }
 
-fn tokens_for(names: [Text]) -> Text { names.map(firm => "{firm}:{token_of(firm)}").join(",") }
+pub fn tokens_for(names: [Text]) -> Text { names.map(firm => "{firm}:{token_of(firm)}").join(",") }
 
 const usual_tokens: Text = tokens_for(firms)
 
-fn with_server(
+pub fn with_server(
   tokens: Str = usual_tokens,
   flags: [Text] = [],
   files: [(Str, [u8])] = [],
@@ -30,7 +30,7 @@ fn with_server(
 }
 
 // Starts the relay with every firm signed in.
-fn with_dealers(pace: Int? = none, scenario: fn()) {
+pub fn with_dealers(pace: Int? = none, scenario: fn()) {
   flags: List<Text> = if pace is some(per_second) { ["--pace", "{per_second}"] } else { [] }
   with_server(flags: flags, () => {
     for firm in firms { sign_in(firm) }
@@ -39,7 +39,7 @@ fn with_dealers(pace: Int? = none, scenario: fn()) {
 }
 
 // The relay has to refuse these settings. Returns what it says about them.
-fn complaint_about(tokens: Str = usual_tokens, flags: Str = "") -> Text {
+pub fn complaint_about(tokens: Str = usual_tokens, flags: Str = "") -> Text {
   var outcome = scenarios.CommandResult {}
   scenarios.run(main, autostart: false, settings: ["TOKENS={tokens}"], () => {
     outcome = scenarios.run_command("--listen 127.0.0.1:8090 {flags}")
@@ -59,9 +59,9 @@ fn exchange(connection: Str, text: Str) -> List<Text> {
   })
 }
 
-fn send(connection: Str, line: Str) -> List<Text> { exchange(connection, "{line}\n") }
+pub fn send(connection: Str, line: Str) -> List<Text> { exchange(connection, "{line}\n") }
 
-fn receive(connection: Str) -> List<Text> { exchange(connection, "") }
+pub fn receive(connection: Str) -> List<Text> { exchange(connection, "") }
 
 fn hear_nothing(hearers: [Text]) {
   for firm in hearers { expect receive(firm) == [] }
@@ -71,11 +71,11 @@ fn drop_notices() {
   for firm in firms { _ = receive(firm) }
 }
 
-fn login(firm: Str) -> Text { "LOGIN {token_of(firm)}" }
+pub fn login(firm: Str) -> Text { "LOGIN {token_of(firm)}" }
 
 fn sign_in(firm: Str) { expect send(firm, login(firm)) == ["OK {firm}"] }
 
-fn dial_again(firm: Str) {
+pub fn dial_again(firm: Str) {
   close(firm)
   sign_in(firm)
 }
@@ -85,7 +85,7 @@ fn first_limit(firm: Str) -> Text { send(firm, "LIMITS")[1] }
 // ## Races
 
 // A firm, and what it sends.
-type Sending = (Str, Str)
+pub type Sending = (Str, Str)
 
 // Two firms send at once, in every order that the simulation finds. Returns all that each hears.
 fn race(first: Sending, second: Sending) -> (List<Text>, List<Text>) {
@@ -106,7 +106,7 @@ fn send_after(delay: Duration, sending: Sending) -> List<Text> {
 // ## Setting a scene
 
 // Each of the two firms sets this limit on the other.
-fn allow(a: Str, b: Str, grams: Int) {
+pub fn allow(a: Str, b: Str, grams: Int) {
   expect send(a, "LIMIT {b} {grams}") == ["OK"] and send(b, "LIMIT {a} {grams}") == ["OK"]
 }
 
@@ -117,7 +117,7 @@ fn stand_between(via: Str, grams: Int) {
 }
 
 // Ann buys this much and Bob sells it. Each one's interest is 1, and its talk is 2.
-fn start_talk(grams: Int) {
+pub fn start_talk(grams: Int) {
   expect send("ann", "BUY {grams}") == ["OK 1"]
   expect send("bob", "SELL {grams}") == ["OK 1", "* TALK 2 SELL {grams} FOR 1"]
   expect receive("ann") == ["* TALK 2 BUY {grams} FOR 1"]
@@ -146,194 +146,6 @@ fn with_a_deal(grams: Int, scenario: fn()) {
     allow("ann", "bob", grams)
     ann_buys_from_bob(grams)
     scenario()
-  })
-}
-
-// ## Calls
-
-test "a caller who doesn't sign in is cut off, and the lines after that aren't run" {
-  with_server(() => {
-    for i, first in ["LOGIN wrong", "LOGIN", "LIMITS", ""] {
-      reply = write_bytes("stranger-{i}", "{first}\n{login("ann")}\n", 1s)
-      expect reply.bytes() == "ERR login\n"
-      expect reply.is_closed()
-    }
-  })
-}
-
-test "a token may be a phrase" {
-  phrase = "a long  phrase with spaces in it"
-  with_server(tokens: "ann:{phrase}", () => { expect send("ann", "LOGIN {phrase}") == ["OK ann"] })
-}
-
-test "a firm's new call replaces its old one" {
-  with_dealers(() => {
-    expect send("second", login("ann")) == ["OK ann"]
-    reply = write_bytes("ann", "", 1s)
-    expect reply.bytes() == "* BYE replaced\n" and reply.is_closed()
-
-    close("ann")
-    wait(5s)
-    expect send("second", "LIMIT bob 1") == ["OK"]
-  })
-}
-
-test "a silent stranger is cut off, and a silent dealer isn't" {
-  with_dealers(() => {
-    expect receive("stranger") == []
-    wait(2m)
-    expect write_bytes("stranger", "", 1s).is_closed()
-    expect send("ann", "LIMIT bob 1") == ["OK"]
-  })
-}
-
-test "the relay doesn't start with a malformed name" {
-  expect complaint_about(tokens: tokens_for(["Ann"])).contains("a firm's name")
-}
-
-test "the relay doesn't start in the clear when it's given half of a TLS identity" {
-  expect complaint_about(flags: "{each("--cert", "--key")} a.pem").contains("go together")
-}
-
-test "a bad request is told why, and the call goes on" {
-  with_dealers(() => {
-    for (line, reason) in [
-      ("HELLO", "unknown"),
-      ("", "unknown"),
-      ("LIMIT bob", "unknown"),
-      ("LIMIT zed 5", "no_firm"),
-      ("LIMIT ann 5", "no_firm"),
-      ("LIMIT bob -5", "bad"),
-      ("LIMIT bob 1.5", "bad"),
-      ("BUY 0", "bad"),
-      ("SELL 1000000000001", "bad"),
-      ("WITHDRAW 1", "no_interest"),
-      ("LEAVE 1", "no_talk"),
-      ("OFFER 1 85", "no_talk"),
-      ("ACCEPT 1 85", "no_talk"),
-      ("OFFER 1 0", "bad"),
-      ("OFFER 1 -85", "bad"),
-      ("OFFER 1 85.00001", "bad"),
-      ("OFFER 1 1000000000.0001", "bad"),
-      ("OFFER 1 call-ann", "bad"),
-      ("DEALS x", "bad"),
-      ("LIMIT bob 1000000000001", "bad"),
-      ("LIMIT bob 99999999999999999999", "bad"),
-    ] {
-      expect send("ann", line) == ["ERR {reason}"]
-    }
-  })
-}
-
-test "a line that's too long ends the call" {
-  with_dealers(() => { expect send("ann", "x".repeat(600)) == ["* BYE too_long"] })
-}
-
-test "a shutdown says goodbye, and doesn't wait for an idle dealer" {
-  with_dealers(() => {
-    since = checkpoint()
-    send_sigterm()
-    expect since.exit_codes() == [0]
-    expect checkpoint().at - since.at < 3000
-    expect receive("ann") == ["* BYE closing"]
-  })
-}
-
-// ## Limits
-
-test "a firm sees only its own limits, and they survive a power failure" {
-  with_dealers(() => {
-    expect send("ann", "LIMIT bob 500") == ["OK"]
-    expect send("bob", "LIMITS") == ["OK 3", "ann 0 0", "cy 0 0", "dee 0 0"]
-
-    power_loss()
-    start([])
-    dial_again("ann")
-    expect send("ann", "LIMITS") == ["OK 3", "bob 500 0", "cy 0 0", "dee 0 0"]
-  })
-}
-
-test "whatever fails, a limit that was confirmed is kept, and no other limit changes" {
-  with_dealers(() => {
-    allow("ann", "bob", 500)
-    heard = simulate(() => send("ann", "LIMIT bob 200"))
-
-    for firm in ["ann", "bob"] { dial_again(firm) }
-    saved = send("ann", "LIMITS")[1]
-    expect saved == "bob 200 0" or (saved == "bob 500 0" and not heard.has("OK"))
-    expect send("bob", "LIMITS")[1] == "ann 500 0"
-  })
-}
-
-// ## Introductions
-
-test "dealers meet as soon as both of their limits allow it" {
-  with_dealers(() => {
-    expect send("ann", "LIMIT bob 100") == ["OK"]
-    expect send("ann", "BUY 250") == ["OK 1"]
-    expect send("bob", "SELL 100") == ["OK 1"]
-    expect send("bob", "LIMIT ann 99") == ["OK"]
-    expect send("bob", "LIMIT ann 100") == ["OK", "* TALK 2 SELL 100 FOR 1"]
-    expect receive("ann") == ["* TALK 2 BUY 100 FOR 1"]
-  })
-}
-
-test "however a talk is abandoned, the other side hears the same, and has its room back" {
-  with_dealers(() => {
-    allow("ann", "bob", 100)
-    start_talk(100)
-    match each("LEAVE 2", "WITHDRAW 1", "hang up", "dial again") {
-      "hang up" => close("bob")
-      "dial again" => expect send("second", login("bob")) == ["OK bob"]
-      line => expect send("bob", line) == ["OK", "* ENDED 2"]
-    }
-
-    expect receive("ann") == ["* ENDED 2"]
-    expect send("ann", "LEAVE 2") == ["ERR no_talk"]
-    expect send("third", login("bob")) == ["OK bob"]
-    expect send("third", "SELL 100") == ["OK 1", "* TALK 2 SELL 100 FOR 1"]
-    expect receive("ann") == ["* TALK 3 BUY 100 FOR 1"]
-  })
-}
-
-test "a dealer who leaves a talk meets the next counterpart" {
-  with_dealers(() => {
-    for other in ["bob", "cy"] { allow("ann", other, 100) }
-    start_talk(100)
-    expect send("cy", "SELL 70") == ["OK 1"]
-    expect send("ann", "LEAVE 2") == ["OK", "* ENDED 2", "* TALK 3 BUY 70 FOR 1"]
-  })
-}
-
-test "a firm's limits look the same during a talk, and lowering any of them ends it" {
-  with_dealers(() => {
-    for other in ["bob", "cy"] { allow("ann", other, 100) }
-    limits = send("ann", "LIMITS")
-    start_talk(100)
-    expect send("ann", "LIMITS") == limits
-    expect send("ann", "LIMIT {each("bob", "cy")} 0") == ["OK", "* ENDED 2"]
-  })
-}
-
-test "a firm has 20 interests at most, counting those in talks" {
-  with_dealers(() => {
-    allow("ann", "bob", 100)
-    start_talk(100)
-    for number in 3..22 { expect send("ann", "BUY 1") == ["OK {number}"] }
-    expect send("ann", "BUY 1") == ["ERR many"]
-    expect send("ann", "WITHDRAW 3") == ["OK"]
-    expect send("ann", "BUY 1") == ["OK 22"]
-  })
-}
-
-test "when several dealers answer one interest at once, only one is introduced" {
-  with_dealers(() => {
-    sellers = ["bob", "cy", "dee"]
-    for seller in sellers { allow("ann", seller, 100) }
-    expect send("ann", "BUY 100") == ["OK 1"]
-    heard = simulate(only: [], () => tasks.map(sellers, seller => send(seller, "SELL 100")))
-    expect heard.sorted() == [["OK 1"], ["OK 1"], ["OK 1", "* TALK 2 SELL 100 FOR 1"]]
-    expect receive("ann") == ["* TALK 2 BUY 100 FOR 1"]
   })
 }
 

@@ -1,0 +1,93 @@
+// How a call starts and ends, and what the relay makes of bad lines and settings.
+import server/scenarios { checkpoint, close, send_sigterm, wait, write_bytes }
+import ../main { complaint_about, login, receive, send, tokens_for, with_dealers, with_server }
+
+with scenarios
+
+test "a caller who doesn't sign in is cut off, and the lines after that aren't run" {
+  with_server(() => {
+    for i, first in ["LOGIN wrong", "LOGIN", "LIMITS", ""] {
+      reply = write_bytes("stranger-{i}", "{first}\n{login("ann")}\n", 1s)
+      expect reply.bytes() == "ERR login\n"
+      expect reply.is_closed()
+    }
+  })
+}
+
+test "a token may be a phrase" {
+  phrase = "a long  phrase with spaces in it"
+  with_server(tokens: "ann:{phrase}", () => { expect send("ann", "LOGIN {phrase}") == ["OK ann"] })
+}
+
+test "a firm's new call replaces its old one" {
+  with_dealers(() => {
+    expect send("second", login("ann")) == ["OK ann"]
+    reply = write_bytes("ann", "", 1s)
+    expect reply.bytes() == "* BYE replaced\n" and reply.is_closed()
+
+    close("ann")
+    wait(5s)
+    expect send("second", "LIMIT bob 1") == ["OK"]
+  })
+}
+
+test "a silent stranger is cut off, and a silent dealer isn't" {
+  with_dealers(() => {
+    expect receive("stranger") == []
+    wait(2m)
+    expect write_bytes("stranger", "", 1s).is_closed()
+    expect send("ann", "LIMIT bob 1") == ["OK"]
+  })
+}
+
+test "the relay doesn't start with a malformed name" {
+  expect complaint_about(tokens: tokens_for(["Ann"])).contains("a firm's name")
+}
+
+test "the relay doesn't start in the clear when it's given half of a TLS identity" {
+  expect complaint_about(flags: "{each("--cert", "--key")} a.pem").contains("go together")
+}
+
+test "a bad request is told why, and the call goes on" {
+  with_dealers(() => {
+    for (line, reason) in [
+      ("HELLO", "unknown"),
+      ("", "unknown"),
+      ("LIMIT bob", "unknown"),
+      ("LIMIT zed 5", "no_firm"),
+      ("LIMIT ann 5", "no_firm"),
+      ("LIMIT bob -5", "bad"),
+      ("LIMIT bob 1.5", "bad"),
+      ("BUY 0", "bad"),
+      ("SELL 1000000000001", "bad"),
+      ("WITHDRAW 1", "no_interest"),
+      ("LEAVE 1", "no_talk"),
+      ("OFFER 1 85", "no_talk"),
+      ("ACCEPT 1 85", "no_talk"),
+      ("OFFER 1 0", "bad"),
+      ("OFFER 1 -85", "bad"),
+      ("OFFER 1 85.00001", "bad"),
+      ("OFFER 1 1000000000.0001", "bad"),
+      ("OFFER 1 call-ann", "bad"),
+      ("DEALS x", "bad"),
+      ("LIMIT bob 1000000000001", "bad"),
+      ("LIMIT bob 99999999999999999999", "bad"),
+    ] {
+      expect send("ann", line) == ["ERR {reason}"]
+    }
+  })
+}
+
+test "a line that's too long ends the call" {
+  with_dealers(() => { expect send("ann", "x".repeat(600)) == ["* BYE too_long"] })
+}
+
+test "a shutdown says goodbye, and doesn't wait for an idle dealer" {
+  with_dealers(() => {
+    since = checkpoint()
+    send_sigterm()
+    expect since.exit_codes() == [0]
+    expect checkpoint().at - since.at < 3000
+    expect receive("ann") == ["* BYE closing"]
+  })
+}
