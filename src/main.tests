@@ -3,13 +3,13 @@
 import tasks
 import time
 import server/scenarios {
-  DiskFault, checkpoint, close, kill, move_clock, power_loss, send_sigterm, set_disk_fault, start,
-  wait, write_bytes, write_bytes_until,
+  DiskFault, checkpoint, close, kill, power_loss, send_sigterm, set_disk_fault, start, wait,
+  write_bytes, write_bytes_until,
 }
 
 with scenarios
 
-const firms: List<Text> = ["ann", "bob", "cy", "dee"]
+pub const firms: List<Text> = ["ann", "bob", "cy", "dee"]
 
 // ## Starting the relay
 
@@ -63,11 +63,11 @@ pub fn send(connection: Str, line: Str) -> List<Text> { exchange(connection, "{l
 
 pub fn receive(connection: Str) -> List<Text> { exchange(connection, "") }
 
-fn hear_nothing(hearers: [Text]) {
+pub fn hear_nothing(hearers: [Text]) {
   for firm in hearers { expect receive(firm) == [] }
 }
 
-fn drop_notices() {
+pub fn drop_notices() {
   for firm in firms { _ = receive(firm) }
 }
 
@@ -88,7 +88,7 @@ fn first_limit(firm: Str) -> Text { send(firm, "LIMITS")[1] }
 pub type Sending = (Str, Str)
 
 // Two firms send at once, in every order that the simulation finds. Returns all that each hears.
-fn race(first: Sending, second: Sending) -> (List<Text>, List<Text>) {
+pub fn race(first: Sending, second: Sending) -> (List<Text>, List<Text>) {
   simulate(only: [], () => send_apart(first, second, 0s))
 }
 
@@ -111,7 +111,7 @@ pub fn allow(a: Str, b: Str, grams: Int) {
 }
 
 // This firm has that much room with Ann and with Bob, and is willing to be their go-between.
-fn stand_between(via: Str, grams: Int) {
+pub fn stand_between(via: Str, grams: Int) {
   for dealer in ["ann", "bob"] { allow(dealer, via, grams) }
   expect send(via, "BETWEEN ON") == ["OK"]
 }
@@ -124,13 +124,13 @@ pub fn start_talk(grams: Int) {
 }
 
 // Ann or Bob makes this offer in that talk, and the other reads it.
-fn offer_85(dealer: Str) {
+pub fn offer_85(dealer: Str) {
   expect send(dealer, "OFFER 2 85") == ["OK"]
   expect receive(if dealer == "ann" { "bob" } else { "ann" }) == ["* OFFER 2 85"]
 }
 
 // Ann and Bob agree this talk at 85. Each knows it by the same number.
-fn agree(talk: Int) {
+pub fn agree(talk: Int) {
   expect send("bob", "OFFER {talk} 85").has("OK") and send("ann", "ACCEPT {talk} 85").has("OK")
   drop_notices()
 }
@@ -146,297 +146,6 @@ fn with_a_deal(grams: Int, scenario: fn()) {
     allow("ann", "bob", grams)
     ann_buys_from_bob(grams)
     scenario()
-  })
-}
-
-// ## Haggling and deals
-
-test "dealers haggle without names, and learn them when they agree" {
-  with_dealers(() => {
-    allow("ann", "bob", 150)
-    start_talk(100)
-    expect send("bob", "OFFER 2 085.500") == ["OK"]
-    expect send("ann", "OFFER 2 85") == ["* OFFER 2 85.5", "OK"]
-    expect send("bob", "OFFER 2 85.2525") == ["* OFFER 2 85", "OK"]
-    expect send("ann", "ACCEPT 2 85.5") == ["* OFFER 2 85.2525", "ERR no_offer"]
-    expect send("ann", "ACCEPT 2 85") == ["ERR no_offer"]
-    expect send("ann", "ACCEPT 2 85.2525") == ["OK", "* DEAL 1 BUY 100 85.2525 bob TIME FROM 2"]
-    expect receive("bob") == ["* DEAL 1 SELL 100 85.2525 ann TIME FROM 2"]
-
-    expect send("ann", "LIMITS") == ["OK 3", "bob 150 100", "cy 0 0", "dee 0 0"]
-    expect send("ann", "LIMIT bob 99") == ["ERR dealt"]
-    expect send("ann", "WITHDRAW 1") == ["ERR no_interest"]
-    expect send("ann", "DEALS") == ["OK 1", "1 BUY 100 85.2525 bob TIME"]
-    expect send("ann", "DEALS 1") == ["OK 0"]
-    expect send("cy", "DEALS") == ["OK 0"]
-  })
-}
-
-test "what's left of an interest meets the next counterpart" {
-  with_dealers(() => {
-    for other in ["bob", "cy"] { allow("ann", other, 500) }
-    expect send("ann", "BUY 250") == ["OK 1"]
-    expect send("bob", "SELL 100\nOFFER 2 85") == ["OK 1", "* TALK 2 SELL 100 FOR 1", "OK"]
-    expect send("cy", "SELL 400") == ["OK 1"]
-    _ = receive("ann")
-    expect send("ann", "ACCEPT 2 85")
-      == ["OK", "* DEAL 1 BUY 100 85 bob TIME FROM 2", "* TALK 3 BUY 150 FOR 1"]
-  })
-}
-
-test "when one side accepts as the other leaves or accepts, they agree on what happened" {
-  with_dealers(() => {
-    allow("ann", "bob", 150)
-    start_talk(100)
-    offer_85("bob")
-    expect send("ann", "OFFER 2 84") == ["OK"]
-    bobs_move = each("LEAVE 2", "ACCEPT 2 84")
-    _ = race(("ann", "ACCEPT 2 85"), ("bob", bobs_move))
-
-    bought = send("ann", "DEALS")
-    expect bought.size <= 2
-    expect send("bob", "DEALS")
-      == bought.map(line => line.replace("BUY", "SELL").replace("bob", "ann"))
-  })
-}
-
-test "a talk ends after five minutes, whatever is offered and wherever the date is set" {
-  with_dealers(() => {
-    allow("ann", "bob", 150)
-    start_talk(100)
-    offer_85("bob")
-    move_clock(each(-1h, 1h))
-    wait(290s)
-    expect send("bob", "OFFER 2 86") == ["OK"]
-    expect receive("ann") == ["* OFFER 2 86"]
-
-    wait(10s)
-    expect receive("bob") == ["* ENDED 2"]
-    expect send("ann", "ACCEPT 2 86") == ["* ENDED 2", "ERR no_talk"]
-    expect send("bob", "SELL 100") == ["OK 3", "* TALK 4 SELL 100 FOR 3"]
-  })
-}
-
-test "a restart ends the open talks and frees their room" {
-  with_dealers(() => {
-    allow("ann", "bob", 150)
-    start_talk(100)
-    offer_85("bob")
-    power_loss()
-    start([])
-    for firm in ["ann", "bob"] { dial_again(firm) }
-    start_talk(100)
-  })
-}
-
-test "with the disk full, no deal is made, no name is told, and a hang-up still ends its talk" {
-  with_dealers(() => {
-    allow("ann", "bob", 150)
-    start_talk(100)
-    offer_85("bob")
-    set_disk_fault(:full)
-    expect send("ann", "ACCEPT 2 85") == ["* BYE down"]
-    expect receive("bob") == ["* ENDED 2"]
-    expect send("bob", "DEALS") == ["OK 0"]
-  })
-}
-
-// This runs many times, with a crash, a power loss or a failing disk at each step in turn.
-test "whatever fails, a deal is saved for both firms or neither, and one that was told is kept" {
-  with_dealers(() => {
-    allow("ann", "bob", 150)
-    start_talk(100)
-    offer_85("bob")
-    heard = simulate(() => send("ann", "ACCEPT 2 85") + receive("bob"))
-
-    for firm in ["ann", "bob"] { dial_again(firm) }
-    saved = send("ann", "DEALS") + send("bob", "DEALS") + [send("ann", "LIMITS")[1]]
-    was_kept =
-      saved == ["OK 1", "1 BUY 100 85 bob TIME", "OK 1", "1 SELL 100 85 ann TIME", "bob 150 100"]
-    was_told = heard.any(line => line == "OK" or line.starts_with("* DEAL"))
-    expect was_kept or (saved == ["OK 0", "OK 0", "bob 150 0"] and not was_told)
-  })
-}
-
-// ## Going between
-
-test "each side deals with the go-between, and hears what it would in a direct talk" {
-  with_dealers(() => {
-    stand_between("cy", 100)
-    start_talk(100)
-    expect send("bob", "OFFER 2 85") == ["OK"]
-    expect receive("cy") == []
-    expect send("ann", "ACCEPT 2 85")
-      == ["* OFFER 2 85", "OK", "* DEAL 1 BUY 100 85 cy TIME FROM 2"]
-    expect receive("bob") == ["* DEAL 1 SELL 100 85 cy TIME FROM 2"]
-    expect receive("cy") == ["* DEAL 1 SELL 100 85 ann TIME", "* DEAL 2 BUY 100 85 bob TIME"]
-    expect send("cy", "LIMITS") == ["OK 3", "ann 100 100", "bob 100 100", "dee 0 0"]
-  })
-}
-
-test "a firm with room on both sides doesn't stand between until it says so" {
-  with_dealers(() => {
-    for dealer in ["ann", "bob"] { allow(dealer, "cy", 100) }
-    expect send("ann", "BUY 100") == ["OK 1"] and send("bob", "SELL 100") == ["OK 1"]
-    expect receive("ann") == []
-    expect send("cy", "BETWEEN ON") == ["OK"]
-    expect receive("ann") == ["* TALK 2 BUY 100 FOR 1"]
-  })
-}
-
-test "when a go-between steps out, the talk ends and the dealers meet through another" {
-  with_dealers(() => {
-    stand_between("cy", 100)
-    start_talk(100)
-    stand_between("dee", 100)
-    expect send("bob", "OFFER 2 85") == ["OK"]
-    expect send("cy", "LIMIT dee 5\nLIMIT dee 0") == ["OK", "OK"]
-    expect receive("ann") == ["* OFFER 2 85"]
-
-    match each("BETWEEN OFF", "LIMIT ann 99", "LIMIT bob 0", "hang up") {
-      "hang up" => close("cy")
-      line => expect send("cy", line) == ["OK"]
-    }
-
-    expect receive("ann") == ["* ENDED 2", "* TALK 3 BUY 100 FOR 1"]
-    expect send("ann", "ACCEPT 2 85\nACCEPT 3 85") == ["ERR no_talk", "ERR no_offer"]
-  })
-}
-
-test "whatever fails, a go-between has both of its deals or neither" {
-  with_dealers(() => {
-    stand_between("cy", 100)
-    start_talk(100)
-    expect send("bob", "OFFER 2 85") == ["OK"]
-    heard = simulate(() => send("ann", "ACCEPT 2 85") + receive("bob") + receive("cy"))
-
-    parties = ["ann", "bob", "cy"]
-    for firm in parties { dial_again(firm) }
-    counts = parties.map(firm => send(firm, "DEALS")[0])
-    was_told = heard.any(line => line == "OK" or line.starts_with("* DEAL"))
-    expect counts == ["OK 1", "OK 1", "OK 2"]
-      or (counts == ["OK 0", "OK 0", "OK 0"] and not was_told)
-  })
-}
-
-test "when a go-between steps out as a dealer accepts, all three agree on what happened" {
-  with_dealers(() => {
-    stand_between("cy", 100)
-    start_talk(100)
-    offer_85("bob")
-    move = each("BETWEEN OFF", "LIMIT ann 0")
-    (anns, cys) = race(("ann", "ACCEPT 2 85"), ("cy", "{move}\nDEALS"))
-
-    if anns.has("OK") {
-      expect cys.has("OK 2") and receive("bob") == ["* DEAL 1 SELL 100 85 cy TIME FROM 2"]
-    } else {
-      expect anns == ["* ENDED 2", "ERR no_talk"] and cys == ["OK", "OK 0"]
-      expect receive("bob") == ["* ENDED 2"]
-    }
-  })
-}
-
-// Ann has an offer standing with Bob through Cy, which has more room than Dee.
-fn with_two_go_betweens(scenario: fn()) {
-  with_dealers(() => {
-    stand_between("cy", 5_000)
-    stand_between("dee", 1_000)
-    start_talk(400)
-    offer_85("ann")
-    scenario()
-  })
-}
-
-test "a go-between's lower limit leaves a talk and its offer standing, if they still fit" {
-  with_two_go_betweens(() => {
-    expect send("cy", "LIMIT ann 4999\nLIMIT ann 400") == ["OK", "OK"]
-    hear_nothing(firms)
-    expect send("bob", "ACCEPT 2 85") == ["OK", "* DEAL 1 SELL 400 85 cy TIME FROM 2"]
-    expect receive("ann") == ["* DEAL 1 BUY 400 85 cy TIME FROM 2"]
-  })
-}
-
-test "a go-between's talks with a firm all end once they and its deals don't fit its limit" {
-  with_two_go_betweens(() => {
-    expect send("bob", "ACCEPT 2 85").has("OK")
-    for grams in [300, 200] { _ = send("ann", "BUY {grams}") + send("bob", "SELL {grams}") }
-
-    drop_notices()
-    expect send("cy", "LIMIT ann 900") == ["OK"]
-    hear_nothing(firms)
-    expect send("cy", "LIMIT ann 899") == ["OK"]
-    expect receive("ann")
-      == ["* ENDED 4", "* ENDED 6", "* TALK 7 BUY 300 FOR 3", "* TALK 8 BUY 200 FOR 5"]
-
-    for talk in [7, 8] { agree(talk) }
-    expect send("ann", "DEALS 1") == ["OK 2", "2 BUY 300 85 dee TIME", "3 BUY 200 85 dee TIME"]
-  })
-}
-
-test "a go-between's own talk ends when it lowers a limit, and doesn't count toward the fit" {
-  with_two_go_betweens(() => {
-    expect send("ann", "BUY 100") == ["OK 3"]
-    expect send("cy", "SELL 100") == ["OK 1", "* TALK 2 SELL 100 FOR 1"]
-    expect receive("ann") == ["* TALK 4 BUY 100 FOR 3"]
-
-    expect send("cy", "LIMIT ann 400") == ["OK", "* ENDED 2"]
-    expect receive("ann") == ["* ENDED 4"] and receive("bob") == []
-    expect send("bob", "ACCEPT 2 85") == ["OK", "* DEAL 1 SELL 400 85 cy TIME FROM 2"]
-  })
-}
-
-// ## Least sizes
-
-test "a seller who's too small is passed over, and doesn't tie up the buyer" {
-  with_dealers(() => {
-    for other in ["bob", "cy"] { allow("ann", other, 100_000) }
-    expect send("ann", "BUY 50000 MIN 10000") == ["OK 1"]
-    expect send("bob", "SELL 9999") == ["OK 1"]
-    hear_nothing(firms)
-    expect send("cy", "SELL 10000") == ["OK 1", "* TALK 2 SELL 10000 FOR 1"]
-    expect receive("ann") == ["* TALK 2 BUY 10000 FOR 1"]
-  })
-}
-
-test "a direct seller who's too small doesn't stop a talk through a go-between" {
-  with_dealers(() => {
-    for (a, b) in [("ann", "bob"), ("ann", "dee"), ("cy", "dee")] { allow(a, b, 100_000) }
-    expect send("dee", "BETWEEN ON") == ["OK"]
-    expect send("bob", "SELL 1") == ["OK 1"] and send("cy", "SELL 50000") == ["OK 1"]
-    expect send("ann", "BUY 50000 MIN 2") == ["OK 1", "* TALK 2 BUY 50000 FOR 1"]
-    expect receive("cy") == ["* TALK 2 SELL 50000 FOR 1"]
-    hear_nothing(["bob", "dee"])
-  })
-}
-
-test "when a deal leaves less than the least size, what's left becomes the least size" {
-  with_dealers(() => {
-    allow("ann", "bob", 100_000)
-    expect send("ann", "SELL 1000 MIN 600") == ["OK 1"]
-    expect send("bob", "BUY 700\nOFFER 2 85") == ["OK 1", "* TALK 2 BUY 700 FOR 1", "OK"]
-    expect receive("ann") == ["* TALK 2 SELL 700 FOR 1", "* OFFER 2 85"]
-    expect send("ann", "ACCEPT 2 85") == ["OK", "* DEAL 1 SELL 700 85 bob TIME FROM 2"]
-    expect receive("bob") == ["* DEAL 1 BUY 700 85 ann TIME FROM 2"]
-
-    expect send("bob", "BUY 299") == ["OK 3"] and send("bob", "BUY 5000 MIN 301") == ["OK 4"]
-    hear_nothing(firms)
-    expect send("bob", "BUY 300") == ["OK 5", "* TALK 6 BUY 300 FOR 5"]
-    expect receive("ann") == ["* TALK 3 SELL 300 FOR 1"]
-  })
-}
-
-test "a least size is whole grams, from 1 up to the interest's amount" {
-  with_dealers(() => {
-    for line in ["BUY 100 MIN 0", "BUY 100 MIN 101", "SELL 100 MIN 1.5", "SELL 0 MIN 1"] {
-      expect send("ann", line) == ["ERR bad"]
-    }
-
-    for line in ["BUY 100 MIN", "BUY 100 MAX 5", "SELL 100 5", "SELL 100 MIN 5 6"] {
-      expect send("ann", line) == ["ERR unknown"]
-    }
-
-    expect send("ann", "BUY 100 MIN 100") == ["OK 1"]
-    expect send("ann", "SELL 1000000000000 MIN 1000000000000") == ["OK 2"]
   })
 }
 
