@@ -3,8 +3,7 @@
 import tasks
 import time
 import server/scenarios {
-  DiskFault, checkpoint, close, kill, power_loss, send_sigterm, set_disk_fault, start, wait,
-  write_bytes, write_bytes_until,
+  DiskFault, checkpoint, close, send_sigterm, set_disk_fault, wait, write_bytes, write_bytes_until,
 }
 
 with scenarios
@@ -73,14 +72,14 @@ pub fn drop_notices() {
 
 pub fn login(firm: Str) -> Text { "LOGIN {token_of(firm)}" }
 
-fn sign_in(firm: Str) { expect send(firm, login(firm)) == ["OK {firm}"] }
+pub fn sign_in(firm: Str) { expect send(firm, login(firm)) == ["OK {firm}"] }
 
 pub fn dial_again(firm: Str) {
   close(firm)
   sign_in(firm)
 }
 
-fn first_limit(firm: Str) -> Text { send(firm, "LIMITS")[1] }
+pub fn first_limit(firm: Str) -> Text { send(firm, "LIMITS")[1] }
 
 // ## Races
 
@@ -135,446 +134,17 @@ pub fn agree(talk: Int) {
   drop_notices()
 }
 
-fn ann_buys_from_bob(grams: Int) {
+pub fn ann_buys_from_bob(grams: Int) {
   start_talk(grams)
   agree(2)
 }
 
 // Ann has bought this much from Bob, which has used up their limits on each other.
-fn with_a_deal(grams: Int, scenario: fn()) {
+pub fn with_a_deal(grams: Int, scenario: fn()) {
   with_dealers(() => {
     allow("ann", "bob", grams)
     ann_buys_from_bob(grams)
     scenario()
-  })
-}
-
-// ## Settling
-
-test "a deal's room comes back once both firms have settled it, and waiting interests meet in it" {
-  with_a_deal(400, () => {
-    expect send("ann", "BUY 400") == ["OK 3"] and send("bob", "SELL 400") == ["OK 3"]
-    expect send("ann", "SETTLE 1") == ["OK 0"]
-    expect receive("bob") == ["* SETTLE 1 0 400"]
-    expect first_limit("ann") == "bob 400 400"
-
-    expect send("bob", "SETTLE 1") == ["OK 400", "* TALK 4 SELL 400 FOR 3"]
-    expect receive("ann") == ["* SETTLE 1 400 400", "* TALK 4 BUY 400 FOR 3"]
-    expect first_limit("ann") == "bob 400 0"
-    expect send("ann", "UNSETTLED") == ["OK 0"]
-    expect send("ann", "DEALS") == ["OK 1", "1 BUY 400 85 bob TIME"]
-    hear_nothing(firms)
-  })
-}
-
-test "a deal is settled in parts, and a figure can be lowered as far as what's settled" {
-  with_a_deal(1_000, () => {
-    expect send("ann", "SETTLE 1 600") == ["OK 0"]
-    expect receive("bob") == ["* SETTLE 1 0 600"]
-    expect send("bob", "SETTLE 1 250\nSETTLE 1 250") == ["OK 250", "OK 250"]
-    expect receive("ann") == ["* SETTLE 1 600 250"]
-    expect send("ann", "UNSETTLED") == ["OK 1", "1 BUY 1000 85 bob TIME 600 250"]
-
-    expect send("ann", "SETTLE 1 249") == ["ERR settled"]
-    expect send("ann", "SETTLE 1 300") == ["OK 250"]
-    expect receive("bob") == ["* SETTLE 1 250 300"]
-    expect send("bob", "SETTLE 1") == ["OK 300"]
-    expect receive("ann") == ["* SETTLE 1 300 1000"]
-    expect send("ann", "LIMIT bob 699") == ["ERR dealt"] and send("ann", "LIMIT bob 700") == ["OK"]
-  })
-}
-
-test "a go-between's two deals are settled separately, even after it has stepped out" {
-  with_dealers(() => {
-    stand_between("cy", 400)
-    ann_buys_from_bob(400)
-    expect send("cy", "BETWEEN OFF") == ["OK"]
-
-    expect send("bob", "SETTLE 1") == ["OK 0"]
-    expect receive("cy") == ["* SETTLE 2 0 400"]
-    expect send("cy", "SETTLE 2") == ["OK 400"]
-    expect receive("bob") == ["* SETTLE 1 400 400"]
-    hear_nothing(firms)
-    expect send("ann", "UNSETTLED") == ["OK 1", "1 BUY 400 85 cy TIME 0 0"]
-    expect send("cy", "LIMITS") == ["OK 3", "ann 400 400", "bob 400 0", "dee 0 0"]
-  })
-}
-
-test "when a go-between gives the last figure, waiting interests meet through it" {
-  with_dealers(() => {
-    stand_between("cy", 100)
-    allow("bob", "cy", 200)
-    ann_buys_from_bob(100)
-    expect send("ann", "BUY 100\nSETTLE 1") == ["OK 3", "OK 0"]
-    expect send("bob", "SELL 100") == ["OK 3"]
-    expect send("cy", "SETTLE 1") == ["* SETTLE 1 0 100", "OK 100"]
-    expect receive("ann") == ["* SETTLE 1 100 100", "* TALK 4 BUY 100 FOR 3"]
-    expect receive("bob") == ["* TALK 4 SELL 100 FOR 3"]
-  })
-}
-
-test "a figure that's refused or unchanged tells the other firm nothing" {
-  with_a_deal(400, () => {
-    for (line, reply) in [
-      ("SETTLE 0", "ERR no_deal"),
-      ("SETTLE 2", "ERR no_deal"),
-      ("SETTLE 2 401", "ERR no_deal"),
-      ("SETTLE 1 401", "ERR bad"),
-      ("SETTLE 1 1.5", "ERR bad"),
-      ("SETTLE 1 -1", "ERR bad"),
-      ("SETTLE 2 1000000000001", "ERR bad"),
-      ("SETTLE x", "ERR bad"),
-      ("UNSETTLED -1", "ERR bad"),
-      ("UNSETTLED 1 2", "ERR unknown"),
-      ("UNSETTLED 9223372036854775807", "OK 0"),
-      ("SETTLE", "ERR unknown"),
-      ("SETTLE 1 2 3", "ERR unknown"),
-      ("SETTLE 1 0", "OK 0"),
-    ] {
-      expect send("ann", line) == [reply]
-    }
-
-    expect send("cy", "SETTLE 1") == ["ERR no_deal"]
-    hear_nothing(firms)
-  })
-}
-
-test "settling ends no talk, even one through a go-between that could now be direct" {
-  with_dealers(() => {
-    for (a, b) in [("ann", "bob"), ("ann", "dee"), ("bob", "dee")] { allow(a, b, 400) }
-    expect send("dee", "BETWEEN ON") == ["OK"]
-    ann_buys_from_bob(400)
-    expect send("ann", "BUY 400") == ["OK 3"]
-    expect send("bob", "SELL 400") == ["OK 3", "* TALK 4 SELL 400 FOR 3"]
-    expect send("ann", "SETTLE 1") == ["* TALK 4 BUY 400 FOR 3", "OK 0"]
-    expect send("bob", "SETTLE 1") == ["* SETTLE 1 0 400", "OK 400"]
-    expect receive("ann") == ["* SETTLE 1 400 400"]
-    agree(4)
-
-    expect send("ann", "BUY 400") == ["OK 5"] and send("bob", "SELL 400").has("OK 5")
-    agree(6)
-    expect send("ann", "DEALS 1") == ["OK 2", "2 BUY 400 85 dee TIME", "3 BUY 400 85 bob TIME"]
-    expect send("bob", "DEALS 1") == ["OK 2", "2 SELL 400 85 dee TIME", "3 SELL 400 85 ann TIME"]
-  })
-}
-
-test "interests that walked away from each other stay apart when a deal is settled" {
-  with_a_deal(400, () => {
-    allow("ann", "bob", 500)
-    expect send("ann", "BUY 100") == ["OK 3"]
-    expect send("bob", "SELL 100\nLEAVE 4").last() == "* ENDED 4"
-    drop_notices()
-
-    expect send("ann", "SETTLE 1") == ["OK 0"]
-    expect send("bob", "SETTLE 1") == ["* SETTLE 1 0 400", "OK 400"]
-    expect receive("ann") == ["* SETTLE 1 400 400"]
-  })
-}
-
-test "unsettled deals are listed a thousand at a time" {
-  set_time_limit(120s)
-  with_dealers(pace: 1_000_000, () => {
-    allow("ann", "bob", 1_005)
-    for i in 0..1_005 {
-      talk = 2 * i + 2
-      expect send("ann", "BUY 1").has("OK {talk - 1}")
-      expect send("bob", "SELL 1\nOFFER {talk} 85").has("OK")
-      expect send("ann", "ACCEPT {talk} 85").has("OK")
-    }
-
-    expect send("ann", "SETTLE 2") == ["OK 0"] and send("bob", "SETTLE 2").has("OK 1")
-    drop_notices()
-    lines = List.filled_by(1_005, i => "{i + 1} BUY 1 85 bob TIME 0 0")
-    expect send("ann", "UNSETTLED") == ["OK 1000", lines[0]] + lines[2..1_001]
-    expect send("ann", "UNSETTLED 1001") == ["OK 4"] + lines[1_001..]
-  })
-}
-
-test "figures survive a restart, and no notice is kept for a firm that's away" {
-  with_a_deal(400, () => {
-    close("bob")
-    expect send("ann", "SETTLE 1") == ["OK 0"]
-    has_power = each(true, false)
-    if has_power { kill() } else { power_loss() }
-    start([])
-
-    sign_in("bob")
-    expect send("bob", "UNSETTLED") == ["OK 1", "1 SELL 400 85 ann TIME 0 400"]
-    expect send("bob", "SETTLE 1 150") == ["OK 150"]
-    dial_again("ann")
-    if has_power { kill() } else { power_loss() }
-    start([])
-
-    dial_again("ann")
-    expect first_limit("ann") == "bob 400 250"
-  })
-}
-
-// What Ann and Bob each have on record of their deal and their line.
-fn books() -> List<Text> {
-  ["ann", "bob"].flat_map(firm => [send(firm, "UNSETTLED")[1], first_limit(firm)])
-}
-
-fn books_for(anns: Int, bobs: Int) -> List<Text> {
-  owed = 400 - min(anns, bobs)
-  [
-    "1 BUY 400 85 bob TIME {anns} {bobs}",
-    "bob 400 {owed}",
-    "1 SELL 400 85 ann TIME {bobs} {anns}",
-    "ann 400 {owed}",
-  ]
-}
-
-test "whatever fails, a figure is saved for both firms or neither, and one that was told is kept" {
-  with_a_deal(400, () => {
-    bobs = each(0, 300)
-    expect send("bob", "SETTLE 1 {bobs}") == ["OK 0"]
-    drop_notices()
-    heard = simulate(() => send("ann", "SETTLE 1 150") + receive("bob"))
-
-    for firm in ["ann", "bob"] { dial_again(firm) }
-    saved = books()
-    was_told = heard.any(line => line.starts_with("OK") or line.starts_with("* SETTLE"))
-    expect saved == books_for(150, bobs) or (saved == books_for(0, bobs) and not was_told)
-
-    // A dealer who isn't sure sends it again.
-    expect send("ann", "SETTLE 1 150") == ["OK {min(150, bobs)}"]
-    _ = receive("bob")
-    expect books() == books_for(150, bobs)
-  })
-}
-
-test "with the disk full, no figure is confirmed or told, and no room comes back" {
-  with_a_deal(400, () => {
-    expect send("bob", "SETTLE 1") == ["OK 0"]
-    drop_notices()
-    set_disk_fault(:full)
-    expect send("ann", "SETTLE 1") == ["* BYE down"]
-    dial_again("ann")
-    expect books() == books_for(0, 400)
-  })
-}
-
-test "when one firm lowers its figure as the other raises its own, nothing settled is undone" {
-  with_a_deal(400, () => {
-    expect send("ann", "SETTLE 1 300") == ["OK 0"]
-    drop_notices()
-    (anns, bobs) = race(("ann", "SETTLE 1 100"), ("bob", "SETTLE 1"))
-
-    drop_notices()
-    if bobs.has("OK 300") {
-      expect anns.has("ERR settled") and books() == books_for(300, 400)
-    } else {
-      expect anns.has("OK 0") and bobs.has("OK 100") and books() == books_for(100, 400)
-    }
-  })
-}
-
-test "when both firms give a deal's first figures at once, its room comes back once" {
-  with_a_deal(400, () => {
-    twice = "SETTLE 1 150\nSETTLE 1 150"
-    (anns, bobs) = race(("ann", twice), ("bob", twice))
-
-    drop_notices()
-    expect [anns, bobs].count(lines => lines.has("OK 0")) == 1 and books() == books_for(150, 150)
-  })
-}
-
-// The relay wrote these before it had figures. Ann has lines of 400 with Bob and Cy. She bought 100
-// from Cy, and then 200 from Bob twice in one millisecond.
-const old_data = embed "../test/old_data/"
-
-test "deals that were saved before there were figures can be settled, even with the same terms" {
-  paths = old_data.map(((name, _)) => "data/{name}")
-  with_server(files: List.filled_by(paths.size, i => (paths[i][..], old_data[i].1)), () => {
-    for firm in ["ann", "bob"] { sign_in(firm) }
-    expect send("bob", "UNSETTLED")
-      == ["OK 2", "1 SELL 200 85 ann TIME 0 0", "2 SELL 200 85 ann TIME 0 0"]
-    expect send("ann", "SETTLE 3") == ["OK 0"]
-    expect receive("bob") == ["* SETTLE 2 0 200"]
-    expect send("bob", "SETTLE 1") == ["OK 0"]
-    expect receive("ann") == ["* SETTLE 2 0 200"]
-    expect send("bob", "SETTLE 2") == ["OK 200"]
-    expect receive("ann") == ["* SETTLE 3 200 200"]
-    expect send("ann", "LIMITS") == ["OK 3", "bob 400 200", "cy 400 100", "dee 0 0"]
-    expect send("ann", "HOLDS") == ["OK 0"]
-  })
-}
-
-// ## Holds
-
-test "a held firm gets no talk, however much is settled, until the hold is lifted" {
-  with_dealers(() => {
-    allow("ann", "bob", 1_000)
-    ann_buys_from_bob(400)
-    expect send("ann", "HOLD bob ON") == ["OK"]
-    hear_nothing(firms)
-    expect send("ann", "BUY 400") == ["OK 3"] and send("bob", "SELL 400") == ["OK 3"]
-    expect send("ann", "SETTLE 1") == ["OK 0"]
-    expect send("bob", "SETTLE 1") == ["* SETTLE 1 0 400", "OK 400"]
-    expect receive("ann") == ["* SETTLE 1 400 400"]
-    expect first_limit("ann") == "bob 1000 0"
-
-    expect send("ann", "HOLD bob OFF") == ["OK", "* TALK 4 BUY 400 FOR 3"]
-    expect receive("bob") == ["* TALK 4 SELL 400 FOR 3"]
-  })
-}
-
-test "each firm lifts only its own hold, and interests meet once neither has one" {
-  with_dealers(() => {
-    allow("ann", "bob", 400)
-    expect send("ann", "HOLD bob ON\nHOLD bob ON\nBUY 400") == ["OK", "OK", "OK 1"]
-    expect send("bob", "SELL 400") == ["OK 1"]
-    expect send("ann", "LIMIT bob 900") == ["OK"]
-    expect send("bob", "HOLD ann OFF\nHOLDS") == ["OK", "OK 0"]
-    expect send("bob", "HOLD ann ON") == ["OK"] and send("ann", "HOLD bob OFF") == ["OK"]
-    hear_nothing(firms)
-
-    expect send("bob", "HOLD ann OFF") == ["OK", "* TALK 2 SELL 400 FOR 1"]
-    expect receive("ann") == ["* TALK 2 BUY 400 FOR 1"]
-  })
-}
-
-test "a dealer can still meet a held firm through a third" {
-  with_dealers(() => {
-    for (a, b) in [("ann", "bob"), ("ann", "cy"), ("bob", "cy")] { allow(a, b, 400) }
-    expect send("cy", "BETWEEN ON") == ["OK"] and send("ann", "HOLD bob ON") == ["OK"]
-    ann_buys_from_bob(400)
-    expect send("ann", "DEALS") == ["OK 1", "1 BUY 400 85 cy TIME"]
-    expect send("bob", "DEALS") == ["OK 1", "1 SELL 400 85 cy TIME"]
-  })
-}
-
-test "a dealer has no talk through a go-between while either has the other on hold" {
-  with_dealers(() => {
-    (firm, other) = each(("ann", "cy"), ("cy", "ann"), ("bob", "cy"), ("cy", "bob"))
-    stand_between("cy", 400)
-    expect send(firm, "HOLD {other} ON") == ["OK"]
-    expect send("ann", "BUY 400") == ["OK 1"] and send("bob", "SELL 400") == ["OK 1"]
-    hear_nothing(firms)
-
-    heard = send(firm, "HOLD {other} OFF") + receive("ann") + receive("bob")
-    expect heard.sorted() == ["* TALK 2 BUY 400 FOR 1", "* TALK 2 SELL 400 FOR 1", "OK"]
-  })
-}
-
-test "a go-between's hold ends its talk with that firm, and the dealers meet through another" {
-  with_dealers(() => {
-    stand_between("cy", 1_000)
-    stand_between("dee", 400)
-    expect send("ann", "BUY 400") == ["OK 1"]
-    expect send("bob", "SELL 400\nOFFER 2 85") == ["OK 1", "* TALK 2 SELL 400 FOR 1", "OK"]
-    expect send("cy", "HOLD dee ON") == ["OK"]
-    expect receive("ann") == ["* TALK 2 BUY 400 FOR 1", "* OFFER 2 85"]
-
-    expect send("cy", "HOLD ann ON") == ["OK"]
-    expect receive("ann") == ["* ENDED 2", "* TALK 3 BUY 400 FOR 1"]
-    expect receive("bob") == ["* ENDED 2", "* TALK 3 SELL 400 FOR 1"]
-    expect send("ann", "ACCEPT 2 85") == ["ERR no_talk"]
-    agree(3)
-    expect send("ann", "DEALS") == ["OK 1", "1 BUY 400 85 dee TIME"]
-    expect send("bob", "DEALS") == ["OK 1", "1 SELL 400 85 dee TIME"]
-  })
-}
-
-test "a new hold on any firm ends a dealer's talk for good, and its offer with it" {
-  with_dealers(() => {
-    allow("bob", "cy", 150)
-    allow("ann", "bob", 150)
-    start_talk(100)
-    offer_85("bob")
-    other = each("ann", "cy", "dee")
-    expect send("bob", "HOLD {other} ON") == ["OK", "* ENDED 2"]
-    expect send("ann", "ACCEPT 2 85") == ["* ENDED 2", "ERR no_talk"]
-    expect send("bob", "HOLD {other} OFF") == ["OK"]
-    hear_nothing(firms)
-  })
-}
-
-test "repeating or lifting a hold ends no talk" {
-  with_dealers(() => {
-    expect send("ann", "HOLD cy ON") == ["OK"]
-    allow("ann", "bob", 150)
-    start_talk(100)
-    offer_85("bob")
-    expect send("ann", "HOLD cy ON\nHOLD bob OFF\nHOLD cy OFF") == ["OK", "OK", "OK"]
-    expect send("ann", "ACCEPT 2 85") == ["OK", "* DEAL 1 BUY 100 85 bob TIME FROM 2"]
-  })
-}
-
-test "holds are listed in the order of limits, and outlast a call or a restart" {
-  with_dealers(() => {
-    allow("ann", "bob", 400)
-    for line in ["HOLD dee ON", "HOLD cy ON", "HOLD bob ON", "HOLD cy OFF"] {
-      expect send("ann", line) == ["OK"]
-    }
-
-    event = each("hang up", "kill", "power loss")
-    if event != "hang up" {
-      if event == "kill" { kill() } else { power_loss() }
-      start([])
-    }
-
-    for firm in ["ann", "bob"] { dial_again(firm) }
-    expect send("ann", "HOLDS") == ["OK 2", "bob", "dee"]
-    expect send("ann", "BUY 400") == ["OK 1"] and send("bob", "SELL 400") == ["OK 1"]
-    hear_nothing(["ann", "bob"])
-  })
-}
-
-test "a hold names another firm, and is ON or OFF" {
-  with_dealers(() => {
-    for line in ["HOLD ann ON", "HOLD zed OFF"] { expect send("ann", line) == ["ERR no_firm"] }
-    for line in [
-      "HOLD", "HOLD bob", "HOLD bob MAYBE", "HOLD zed MAYBE", "HOLD bob ON 1", "HOLDS 1",
-    ] {
-      expect send("ann", line) == ["ERR unknown"]
-    }
-
-    expect send("ann", "HOLDS") == ["OK 0"]
-  })
-}
-
-test "whatever fails, a hold or a lifting that was confirmed is kept, and no other hold changes" {
-  with_dealers(() => {
-    expect send("ann", "HOLD cy ON") == ["OK"] and send("cy", "HOLD ann ON") == ["OK"]
-    (line, wanted) = each(("HOLD bob ON", "OK 2, bob, cy"), ("HOLD cy OFF", "OK 0"))
-    heard = simulate(() => send("ann", line))
-
-    for firm in ["ann", "cy"] { dial_again(firm) }
-    saved = send("ann", "HOLDS").join(", ")
-    expect saved == wanted or (saved == "OK 1, cy" and not heard.has("OK"))
-    expect send("cy", "HOLDS") == ["OK 1", "ann"]
-  })
-}
-
-test "with the disk full, a new hold isn't confirmed, but no offer is left standing" {
-  with_dealers(() => {
-    allow("ann", "bob", 150)
-    start_talk(100)
-    offer_85("bob")
-    set_disk_fault(:full)
-    expect send("bob", "HOLD ann ON") == ["* BYE down"]
-    expect send("ann", "ACCEPT 2 85") == ["* ENDED 2", "ERR no_talk"]
-    dial_again("bob")
-    expect send("bob", "HOLDS") == ["OK 0"]
-  })
-}
-
-test "when a firm is put on hold as it accepts, the deal comes before the hold or not at all" {
-  with_dealers(() => {
-    holder = each("bob", "cy")
-    if holder == "cy" { stand_between("cy", 100) } else { allow("ann", "bob", 100) }
-    start_talk(100)
-    offer_85("bob")
-    (anns, holders) = race(("ann", "ACCEPT 2 85"), (holder, "HOLD ann ON\nDEALS"))
-
-    if anns.has("OK") {
-      expect holders.has("1 SELL 100 85 ann TIME")
-    } else {
-      expect anns == ["* ENDED 2", "ERR no_talk"]
-      expect holders.has("OK 0") and send(holder, "DEALS") == ["OK 0"]
-    }
   })
 }
 
