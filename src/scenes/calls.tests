@@ -1,6 +1,8 @@
 // How a call starts and ends, and what the relay makes of bad lines and settings.
 import server/scenarios { checkpoint, close, send_sigterm, wait, write_bytes }
-import ../main { complaint_about, login, receive, send, tokens_for, with_dealers, with_server }
+import ../main {
+  allow, complaint_about, login, receive, send, start_talk, tokens_for, with_dealers, with_server,
+}
 
 with scenarios
 
@@ -80,6 +82,34 @@ test "a bad request is told why, and the call goes on" {
 
 test "a line that's too long ends the call" {
   with_dealers(() => { expect send("ann", "x".repeat(600)) == ["* BYE too_long"] })
+}
+
+test "spacing and leading zeros don't matter, but case and signs do, in a line of up to 512 bytes" {
+  with_dealers(() => {
+    expect send("ann", " BUY\t007 \r") == ["OK 1"]
+    expect send("ann", "buy 7") == ["ERR unknown"]
+    expect send("ann", "BUY +7") == ["ERR bad"]
+    expect send("ann", "BUY 7".pad_end(512)) == ["OK 2"]
+    expect send("ann", "BUY 7".pad_end(513)) == ["* BYE too_long"]
+  })
+}
+
+test "a line that isn't finished in 30 seconds ends the call, and isn't carried out" {
+  with_dealers(() => {
+    allow("ann", "bob", 1_000)
+    start_talk(400)
+    expect not write_bytes("ann", "OFFER 2 8", 29s).is_closed()
+    reply = write_bytes("ann", "", 2s)
+    expect reply.is_closed() and reply.bytes().is_empty()
+    expect receive("bob") == ["* ENDED 2"]
+  })
+}
+
+test "a second relay doesn't start on the same data, and the first goes on" {
+  with_dealers(() => {
+    expect scenarios.run_command("--listen 127.0.0.1:8091").exit_code == 3
+    expect send("ann", "LIMIT bob 5") == ["OK"]
+  })
 }
 
 test "a shutdown says goodbye, and doesn't wait for an idle dealer" {

@@ -175,3 +175,45 @@ test "a call that ends as other changes wait for the disk to recover gives them 
     accepts_after: each(10ms, 50ms, 1s),
   )
 }
+
+// Each sync takes a second, and Cy's change is being saved as Ann hangs up and Bob accepts her
+// offer. Returns what he hears, and her deals.
+fn hang_up_on_slow_disk(hangs_up_after: Duration, accepts_after: Duration) -> (Text, List<Text>) {
+  var heard = "", deals = List<Text>()
+  with_dealers(() => {
+    allow("ann", "bob", 1_000)
+    start_talk(400)
+    offer_85("ann")
+    set_disk_fault(:slow(1s))
+    (_, _, bobs) = tasks.all(
+      () => send("cy", "LIMIT ann 5"),
+      () => {
+        wait(hangs_up_after)
+        close("ann")
+      },
+      () => {
+        wait(accepts_after)
+        send("bob", "ACCEPT 2 85")
+      },
+    )
+
+    wait(5s)
+    set_disk_fault(:ok)
+    heard = (bobs + receive("bob")).join(", ")
+    sign_in("ann")
+    deals = send("ann", "DEALS")
+  })
+
+  (heard, deals)
+}
+
+test "an acceptance that comes after a hang-up makes no deal, even before the hang-up is saved" {
+  (bobs, anns_deals) = hang_up_on_slow_disk(hangs_up_after: 200ms, accepts_after: 400ms)
+  expect bobs == "* ENDED 2, ERR no_talk" and anns_deals == ["OK 0"]
+}
+
+test "an acceptance that's already being saved when the other dealer hangs up makes its deal" {
+  (bobs, anns_deals) = hang_up_on_slow_disk(hangs_up_after: 400ms, accepts_after: 200ms)
+  expect bobs == "OK, * DEAL 1 SELL 400 85 ann TIME FROM 2"
+  expect anns_deals == ["OK 1", "1 BUY 400 85 bob TIME"]
+}

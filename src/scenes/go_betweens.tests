@@ -1,8 +1,8 @@
 // Talks and deals through a go-between.
 import server/scenarios { close }
 import ../main {
-  agree, allow, dial_again, drop_notices, firms, hear_nothing, offer_85, race, receive, send,
-  stand_between, start_talk, with_dealers,
+  agree, allow, ann_buys_from_bob, dial_again, drop_notices, firms, hear_nothing, offer_85, race,
+  receive, send, sign_in, stand_between, start_talk, tokens_for, with_dealers, with_server,
 }
 
 with scenarios
@@ -28,6 +28,16 @@ test "a firm with room on both sides doesn't stand between until it says so" {
     expect receive("ann") == []
     expect send("cy", "BETWEEN ON") == ["OK"]
     expect receive("ann") == ["* TALK 2 BUY 100 FOR 1"]
+  })
+}
+
+test "firms are listed and go-betweens with equal room are chosen by name, whatever TOKENS' order" {
+  with_server(tokens: tokens_for(["dee", "bob", "cy", "ann"]), () => {
+    for firm in firms { sign_in(firm) }
+    expect send("ann", "LIMITS") == ["OK 3", "bob 0 0", "cy 0 0", "dee 0 0"]
+    for via in ["dee", "cy"] { stand_between(via, 1_000) }
+    ann_buys_from_bob(400)
+    expect send("ann", "DEALS") == ["OK 1", "1 BUY 400 85 cy TIME"]
   })
 }
 

@@ -25,6 +25,18 @@ test "dealers haggle without names, and learn them when they agree" {
   })
 }
 
+test "offers that cross make no deal until one is accepted" {
+  with_dealers(() => {
+    allow("ann", "bob", 1_000)
+    start_talk(400)
+    offer_85("bob")
+    expect send("ann", "OFFER 2 86") == ["OK"] and receive("bob") == ["* OFFER 2 86"]
+    expect send("ann", "DEALS") == ["OK 0"]
+    expect send("bob", "ACCEPT 2 86") == ["OK", "* DEAL 1 SELL 400 86 ann TIME FROM 2"]
+    expect receive("ann") == ["* DEAL 1 BUY 400 86 bob TIME FROM 2"]
+  })
+}
+
 test "what's left of an interest meets the next counterpart" {
   with_dealers(() => {
     for other in ["bob", "cy"] { allow("ann", other, 500) }

@@ -95,6 +95,17 @@ test "a new hold on any firm ends a dealer's talk for good, and its offer with i
   })
 }
 
+test "after a hold has ended her talk, a dealer meets the same counterpart with a new interest" {
+  with_dealers(() => {
+    allow("ann", "bob", 1_000)
+    start_talk(400)
+    expect send("ann", "HOLD cy ON") == ["OK", "* ENDED 2"]
+    expect send("ann", "HOLD cy OFF") == ["OK"] and send("ann", "WITHDRAW 1") == ["OK"]
+    expect send("ann", "BUY 400") == ["OK 3", "* TALK 4 BUY 400 FOR 3"]
+    expect receive("bob") == ["* ENDED 2", "* TALK 3 SELL 400 FOR 1"]
+  })
+}
+
 test "repeating or lifting a hold ends no talk" {
   with_dealers(() => {
     expect send("ann", "HOLD cy ON") == ["OK"]
