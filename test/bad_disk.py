@@ -11,7 +11,7 @@ import subprocess
 import sys
 import time
 
-from relay import Dealer, everyone, running
+from relay import Dealer, everyone, open_line, running
 
 BUYERS = [f"buyer-{i}" for i in range(8)]
 SELLERS = [f"seller-{i}" for i in range(8)]
@@ -38,7 +38,7 @@ def failing(server, calls, error):
 
 
 def leave_an_offer(buyer, seller):
-    assert buyer.ask(f"LIMIT {seller.firm} 1000") == seller.ask(f"LIMIT {buyer.firm} 1000") == "OK"
+    open_line(buyer, seller, 1000)
     assert buyer.ask("BUY 400") == seller.ask("SELL 400") == "OK 1"
     assert buyer.ask("OFFER 2 85") == "OK"
     assert [seller.notice(), seller.notice()] == ["* TALK 2 SELL 400 FOR 1", "* OFFER 2 85"]

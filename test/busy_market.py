@@ -2,9 +2,12 @@
 """No kind of request holds up a full market, whatever is keeping its interests from meeting.
 
 The measure is the relay's processor time, compared with what it takes for every firm to list its
-limits. So it doesn't depend on the machine's speed, or on what else is running.
+limits. So it doesn't depend on the machine's speed, or on what else is running. full_market.py
+covers a full market in which everyone does meet.
 """
-from relay import UNPACED, Dealer, everyone, processor_time, run_all, running
+from functools import partial
+
+from relay import UNPACED, Dealer, cost, everyone, run_all, running, set_limits
 
 FIRMS = [f"{i}-".ljust(32, "x") for i in range(200)]
 EVEN = set(FIRMS[::2])
@@ -33,62 +36,46 @@ MARKETS = {
 }
 
 
-def cost(server, action):
-    """The average processor time of each request. The action returns how many it made."""
-    before = processor_time(server)
-    requests = sum(action(i) for i in range(REPEATS))
-    return (processor_time(server) - before) / requests
-
-
-def set_limits(dealer, limit_on):
-    others = [firm for firm in FIRMS if firm != dealer.firm]
-    run_all(dealer, [f"LIMIT {other} {limit_on(dealer.firm, other)}" for other in others])
+def repeat(action):
+    for i in range(REPEATS):
+        action(i)
 
 
 def list_all_limits(dealers):
     for dealer in dealers:
         dealer.listing("LIMITS")
-    return 1
-
-
-def ask_all(dealer, *requests):
-    run_all(dealer, requests)
-    return len(requests)
 
 
 def add_and_withdraw(dealer, request):
-    return 1 + ask_all(dealer, f"WITHDRAW {dealer.ask(request).split()[1]}")
-
-
-def dial_again(firm):
-    Dealer(firm).hang_up()
-    return 2
+    run_all(dealer, [f"WITHDRAW {dealer.ask(request).split()[1]}"])
 
 
 def check(market, limit_on, interest_of):
     with running(FIRMS, *UNPACED) as server:
         dealers = [Dealer(firm) for firm in FIRMS]
-        everyone(dealers, lambda dealer: set_limits(dealer, limit_on))
-        unit = cost(server, lambda _: list_all_limits(dealers))
+        everyone(dealers, lambda dealer: set_limits(dealer, FIRMS, partial(limit_on, dealer.firm)))
+        unit = cost(server, partial(repeat, lambda _: list_all_limits(dealers)))
         for dealer in dealers:
             run_all(dealer, ["BETWEEN ON"] + [interest_of(dealer.firm, i) for i in range(19)])
 
-        ann = dealers[0]
+        # Each action has how many requests it makes.
+        ann, other = dealers[0], FIRMS[2]
         actions = {
-            "a large purchase": lambda _: add_and_withdraw(ann, "BUY 1000"),
-            "a large sale": lambda _: add_and_withdraw(ann, "SELL 1000"),
-            "a small purchase": lambda _: add_and_withdraw(ann, "BUY 1"),
-            "a small sale": lambda _: add_and_withdraw(ann, "SELL 1"),
-            "raising a limit": lambda i: ask_all(ann, f"LIMIT {FIRMS[2]} {AMPLE + 1 + i}"),
-            "lowering a limit": lambda i: ask_all(ann, f"LIMIT {FIRMS[2]} {AMPLE - i}"),
-            "stepping out and in": lambda _: ask_all(ann, "BETWEEN OFF", "BETWEEN ON"),
-            "a hold and its lifting": lambda _: ask_all(
-                ann, f"HOLD {FIRMS[2]} ON", f"HOLD {FIRMS[2]} OFF"
+            "a large purchase": (2, lambda _: add_and_withdraw(ann, "BUY 1000")),
+            "a large sale": (2, lambda _: add_and_withdraw(ann, "SELL 1000")),
+            "a small purchase": (2, lambda _: add_and_withdraw(ann, "BUY 1")),
+            "a small sale": (2, lambda _: add_and_withdraw(ann, "SELL 1")),
+            "raising a limit": (1, lambda i: run_all(ann, [f"LIMIT {other} {AMPLE + 1 + i}"])),
+            "lowering a limit": (1, lambda i: run_all(ann, [f"LIMIT {other} {AMPLE - i}"])),
+            "stepping out and in": (2, lambda _: run_all(ann, ["BETWEEN OFF", "BETWEEN ON"])),
+            "a hold and its lifting": (
+                2,
+                lambda _: run_all(ann, [f"HOLD {other} ON", f"HOLD {other} OFF"]),
             ),
-            "dialing and hanging up": lambda i: dial_again(FIRMS[-1 - i]),
+            "dialing and hanging up": (2, lambda i: Dealer(FIRMS[-1 - i]).hang_up()),
         }
-        for what, action in actions.items():
-            spent = cost(server, action) / unit
+        for what, (requests, action) in actions.items():
+            spent = cost(server, partial(repeat, action)) / requests / unit
             print(f"{market}: {what}: {spent:.2f}", flush=True)
             assert spent <= MAX_COST, what
 

@@ -9,35 +9,31 @@ import socket
 import threading
 import time
 
-from relay import Dealer, everyone, run_all, running
+from relay import Dealer, everyone, open_line, run_all, running
 
 SECONDS = 25
 LINES_A_SECOND = 1000
 AMPLE = 100_000
 
 
-def open_line(a, b, grams=AMPLE):
-    assert a.ask(f"LIMIT {b.firm} {grams}") == b.ask(f"LIMIT {a.firm} {grams}") == "OK"
-
-
 # Each of these prepares a flood, and returns Bob's endless requests.
 
 
 def offers(ann, bob, dee):
-    open_line(ann, bob)
+    open_line(ann, bob, AMPLE)
     assert ann.ask("BUY 10") == "OK 3" and bob.ask("SELL 10") == "OK 1"
     return itertools.cycle(["OFFER 2 85", "OFFER 2 86"])
 
 
 def interests(ann, bob, dee):
-    open_line(ann, bob)
+    open_line(ann, bob, AMPLE)
     assert ann.ask("BUY 10") == "OK 3"
     return (line for n in itertools.count(1, 2) for line in ["SELL 10", f"WITHDRAW {n}"])
 
 
 def stand_between(ann, bob, dee):
     open_line(ann, bob, 10**9)
-    open_line(dee, bob)
+    open_line(dee, bob, AMPLE)
     run_all(ann, ["BUY 10"] * 19)
     run_all(dee, ["SELL 10"] * 19)
     assert bob.ask("BETWEEN ON") == "OK"
@@ -90,7 +86,7 @@ def read_slowly(dealer):
 
 def check(flood):
     ann, bob, cy, dee = map(Dealer, firms_of(flood))
-    open_line(ann, cy)
+    open_line(ann, cy, AMPLE)
     assert ann.ask("BUY 400") == cy.ask("SELL 400") == "OK 1"
     assert cy.notice() == "* TALK 2 SELL 400 FOR 1"
 

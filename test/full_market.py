@@ -1,18 +1,23 @@
 #!/usr/bin/env python3
-"""Fills the market in a way that makes matching slow, and then lets everyone deal at once.
+"""One request opens 2,000 talks through one go-between, and then they all become deals at once.
 
-Every firm is a willing go-between and has all the interests it may. The buyers trade only with each
-other, and so do the sellers, so each search tries everything and finds nothing. Then one firm opens
-its limits to both camps. Set CAMP_SIZE to time a market of another size.
+busy_market.py limits what a request may cost while nobody can meet, so it makes no deals. This
+checks the answers when everybody can: the largest limits are filled exactly, and DEALS lists every
+deal, a page at a time. It prints its times, and sets no bound on them.
+
+Every dealer is willing to stand between others, and has all the interests that it may. The buyers
+have room only with each other, and so do the sellers, apart from one firm that has room with all.
+So nobody meets until that firm sends BETWEEN ON. Set CAMP_SIZE to time a market of another size.
 """
 import os
 import time
 
-from relay import UNPACED, Dealer, everyone, run_all, running
+from relay import UNPACED, Dealer, everyone, run_all, running, set_limits
 
 CAMP_SIZE = int(os.environ.get("CAMP_SIZE", 100))
 INTERESTS = 20
-GRAMS = 10**12 // INTERESTS
+LIMIT = 10**12
+GRAMS = LIMIT // INTERESTS
 BUYERS = [f"buyer-{i}".ljust(32, "x") for i in range(CAMP_SIZE)]
 SELLERS = [f"seller-{i}".ljust(32, "x") for i in range(CAMP_SIZE)]
 
@@ -23,10 +28,9 @@ def timed(what, action):
     print(f"{what}: {(time.monotonic() - began) * 1000:.0f} ms", flush=True)
 
 
-def set_limits(dealer):
+def set_camp_limits(dealer):
     camp = BUYERS if dealer.firm in BUYERS else SELLERS
-    others = [firm for firm in camp + ["bridge"] if firm != dealer.firm]
-    run_all(dealer, [f"LIMIT {firm} {GRAMS * INTERESTS}" for firm in others])
+    set_limits(dealer, camp + ["go-between"], lambda _: LIMIT)
 
 
 def add_interests(dealer):
@@ -44,27 +48,27 @@ def deal(dealer):
             case ["*", "OFFER", talk, price]:
                 assert dealer.ask(f"ACCEPT {talk} {price}") == "OK"
             case ["*", "DEAL", _, _, grams, _, firm, *_]:
-                assert (int(grams), firm) == (GRAMS, "bridge")
+                assert (int(grams), firm) == (GRAMS, "go-between")
                 deals += 1
             case notice:
                 assert notice[1] == "TALK", notice
 
 
-with running(BUYERS + SELLERS + ["bridge"], *UNPACED):
+with running(BUYERS + SELLERS + ["go-between"], *UNPACED):
     dealers = [Dealer(firm) for firm in BUYERS + SELLERS]
-    bridge = Dealer("bridge")
-    run_all(bridge, [f"LIMIT {firm} {GRAMS * INTERESTS}" for firm in BUYERS + SELLERS])
-    timed("setting the limits", lambda: everyone(dealers, set_limits))
+    go_between = Dealer("go-between")
+    set_limits(go_between, BUYERS + SELLERS, lambda _: LIMIT)
+    timed("setting the limits", lambda: everyone(dealers, set_camp_limits))
     timed("filling the market", lambda: everyone(dealers, add_interests))
-    timed("one command in the full market", lambda: run_all(bridge, ["BETWEEN OFF"]))
+    timed("one command in the full market", lambda: run_all(go_between, ["BETWEEN OFF"]))
     assert not any(dealer.notices for dealer in dealers)
 
-    timed("opening every talk", lambda: run_all(bridge, ["BETWEEN ON"]))
+    timed("opening every talk", lambda: run_all(go_between, ["BETWEEN ON"]))
     timed("agreeing every deal", lambda: everyone(dealers, deal))
-    assert all(line.endswith(f" {10**12} {10**12}") for line in bridge.listing("LIMITS"))
+    assert all(line.endswith(f" {LIMIT} {LIMIT}") for line in go_between.listing("LIMITS"))
 
     numbers = []
-    while page := bridge.listing(f"DEALS {len(numbers)}"):
+    while page := go_between.listing(f"DEALS {len(numbers)}"):
         assert len(page) <= 1000
         numbers += [int(line.split()[0]) for line in page]
     assert numbers == list(range(1, len(dealers) * INTERESTS + 1))

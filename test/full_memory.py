@@ -8,21 +8,21 @@ import os
 import threading
 from concurrent.futures import ThreadPoolExecutor
 
-from relay import UNPACED, Dealer, running
+from relay import UNPACED, Dealer, limit_requests, open_line, running
 
 os.environ["STET_MEMORY"] = "32M"
 FILLERS = [f"{i}-".ljust(32, "x") for i in range(1000)]
 is_full = threading.Event()
 
 
-def set_limits(firm):
+def fill_memory(firm):
     """Sets a limit on every other filler, unless the relay has no room for one."""
     if is_full.is_set():
         return
     dealer = Dealer(firm)
-    others = [other for other in FILLERS if other != firm]
-    dealer.send(f"LIMIT {other} 5" for other in others)
-    for _ in others:
+    requests = limit_requests(firm, FILLERS, lambda _: 5)
+    dealer.send(requests)
+    for _ in requests:
         if (line := dealer.read()) != "OK":
             assert line == "* BYE down", line
             is_full.set()
@@ -32,9 +32,9 @@ def set_limits(firm):
 
 with running(["ann", "bob"] + FILLERS, *UNPACED):
     ann, bob = Dealer("ann"), Dealer("bob")
-    assert ann.ask("LIMIT bob 5") == bob.ask("LIMIT ann 5") == "OK"
+    open_line(ann, bob, 5)
     with ThreadPoolExecutor(16) as pool:
-        list(pool.map(set_limits, FILLERS))
+        list(pool.map(fill_memory, FILLERS))
     assert is_full.is_set()
 
     latecomers = [Dealer(firm) for firm in FILLERS[-20:]]

@@ -6,7 +6,7 @@ PILE to the number of deals.
 """
 import os
 
-from relay import UNPACED, Dealer, everyone, processor_time, run_all, running
+from relay import UNPACED, Dealer, cost, everyone, open_line, run_all, running
 
 PILE = int(os.environ.get("PILE", 20_000))
 INTERESTS = 20
@@ -43,12 +43,6 @@ def list_nothing(dealer):
         assert all(dealer.reply() == "OK 0" for _ in range(SAMPLE))
 
 
-def cost(server, action):
-    before = processor_time(server)
-    action()
-    return max(1, processor_time(server) - before)
-
-
 def next_round(server, ann, bob, done):
     """Makes a sample of deals after those that are done, and returns what it costs to settle them."""
     make_deals(ann, bob, SAMPLE)
@@ -57,7 +51,7 @@ def next_round(server, ann, bob, done):
 
 with running(["ann", "bob"], *UNPACED) as server:
     ann, bob = Dealer("ann"), Dealer("bob")
-    assert ann.ask(f"LIMIT bob {SAMPLE}") == bob.ask(f"LIMIT ann {SAMPLE}") == "OK"
+    open_line(ann, bob, SAMPLE)
     listing = [cost(server, lambda: list_nothing(ann))]
     settling = [next_round(server, ann, bob, done) for done in range(0, PILE + 1, SAMPLE)]
     listing.append(cost(server, lambda: list_nothing(ann)))

@@ -1,4 +1,4 @@
-"""Starts the built relay and dials in to it, for the scripts in this folder."""
+"""What the scripts in this folder share: starting the built relay, dialing in, and timing it."""
 import contextlib
 import os
 import socket
@@ -37,6 +37,13 @@ def processor_time(server):
         return sum(map(int, stat.read().rsplit(")", 1)[1].split()[11:13]))
 
 
+def cost(server, action):
+    """The relay's processor time while the action runs, in ticks. Part of a tick counts as one."""
+    before = processor_time(server)
+    action()
+    return max(1, processor_time(server) - before)
+
+
 def everyone(dealers, action):
     with ThreadPoolExecutor(len(dealers)) as pool:
         list(pool.map(action, dealers))
@@ -46,6 +53,20 @@ def run_all(dealer, requests):
     dealer.send(requests)
     for request in requests:
         assert dealer.reply().startswith("OK"), request
+
+
+def limit_requests(firm, firms, limit_on):
+    """The requests that give a firm a limit of `limit_on(other)` on each of the others."""
+    return [f"LIMIT {other} {limit_on(other)}" for other in firms if other != firm]
+
+
+def set_limits(dealer, firms, limit_on):
+    run_all(dealer, limit_requests(dealer.firm, firms, limit_on))
+
+
+def open_line(a, b, grams):
+    """Each of the two dealers sets this limit on the other."""
+    assert a.ask(f"LIMIT {b.firm} {grams}") == b.ask(f"LIMIT {a.firm} {grams}") == "OK"
 
 
 class Dealer:

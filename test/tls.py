@@ -7,7 +7,7 @@ import socket
 import ssl
 import subprocess
 
-from relay import PORT, Dealer, running, token_of
+from relay import PORT, Dealer, open_line, running, token_of
 
 subprocess.run(
     "openssl req -x509 -newkey ec -pkeyopt ec_paramgen_curve:P-256 -nodes -days 1 -subj /CN=localhost"
@@ -20,7 +20,7 @@ tls = ssl.create_default_context(cafile="cert.pem")
 
 with running(["ann", "bob"], *SECURE):
     ann, bob = Dealer("ann", tls), Dealer("bob", tls)
-    assert ann.ask("LIMIT bob 5") == bob.ask("LIMIT ann 5") == "OK"
+    open_line(ann, bob, 5)
     assert ann.ask("BUY 5") == bob.ask("SELL 5") == "OK 1"
     assert ann.notice() == "* TALK 2 BUY 5 FOR 1"
 
