@@ -10,7 +10,9 @@ import ./terms { Firm, Grams, Price, Side, Total }
 
 // How much one firm will trade with another, and how much it has dealt that isn't settled yet.
 // Purchases and sales both count. While it has the other on hold, none of the rest can be used.
-pub data Line { limit: Total = 0, dealt: Total = 0, is_on_hold: Bool = false }
+pub data Line { limit: Total = 0, unsettled: Total = 0, is_on_hold: Bool = false }
+
+pub Line is store.Row { unsettled as "dealt" }  // Saved data has the name from before settlement.
 
 // One firm's record of a deal. It doesn't say whether `other` was a go-between.
 pub data Deal {
@@ -122,7 +124,7 @@ pub spec fn Ledger.is_sound(self) -> Bool {
   every firm: Firm, other: Firm {
     @grams_in_talks(firm, other) + @grams_in_deals(firm, other) <= @limit(firm, other)
       and (@reserved.row((firm, other)) else 0) == @grams_in_talks(firm, other)
-      and (@lines.row((firm, other))?.dealt else 0) == @grams_in_deals(firm, other)
+      and (@lines.row((firm, other))?.unsettled else 0) == @grams_in_deals(firm, other)
       and if @has_on_hold(firm, other) { @grams_in_talks(firm, other) == 0 }
   }
 }
@@ -200,7 +202,7 @@ pub fn Ledger.room(self, a: Firm, b: Firm) -> Int {
 
 fn Ledger.unused(self, firm: Firm, other: Firm) -> Int {
   line = @line(firm, other)
-  if line.is_on_hold { 0 } else { line.limit - line.dealt - @reserved_by(firm, other) }
+  if line.is_on_hold { 0 } else { line.limit - line.unsettled - @reserved_by(firm, other) }
 }
 
 fn Ledger.reserved_by(self, firm: Firm, other: Firm) -> Total {
@@ -210,7 +212,7 @@ fn Ledger.reserved_by(self, firm: Firm, other: Firm) -> Total {
 // End the talks that wouldn't fit first.
 pub fn Ledger.set_limit(edit self, firm: Firm, other: Firm, limit: Total) {
   claim if old @is_sound()
-      and (limit < old @line(firm, other).dealt or old @is_within(firm, other, limit)) {
+      and (limit < old @line(firm, other).unsettled or old @is_within(firm, other, limit)) {
     bugs.found never called
   }
 
@@ -224,8 +226,11 @@ pub fn Ledger.set_limit(edit self, firm: Firm, other: Firm, limit: Total) {
   }
 
   line = @line(firm, other)
-  if limit < line.dealt { fail Refusal.dealt }
-  if limit < line.dealt + @reserved_by(firm, other) { bugs.found("an open talk needs that room") }
+  if limit < line.unsettled { fail Refusal.dealt }
+  if limit < line.unsettled + @reserved_by(firm, other) {
+    bugs.found("an open talk needs that room")
+  }
+
   @lines.put((firm, other), Line { ..line, limit })
 }
 
@@ -519,16 +524,16 @@ fn Ledger.record_leg(
 }
 
 fn Ledger.record(edit self, deal: Deal) -> NumberedDeal {
-  @change_dealt(deal.firm, deal.other, deal.grams)
+  @change_unsettled(deal.firm, deal.other, deal.grams)
   number = @deals.count_under(deal.firm) + 1
   if @deals.has((deal.firm, number)) { bugs.found("a firm's deals count from 1") }
   @deals.put((deal.firm, number), deal)
   NumberedDeal { number, deal }
 }
 
-fn Ledger.change_dealt(edit self, firm: Firm, other: Firm, change: Int) {
+fn Ledger.change_unsettled(edit self, firm: Firm, other: Firm, change: Int) {
   line = @line(firm, other)
-  @lines.put((firm, other), Line { ..line, dealt: total_of(line.dealt + change) })
+  @lines.put((firm, other), Line { ..line, unsettled: total_of(line.unsettled + change) })
 }
 
 pub fn Ledger.deals_after(self, firm: Firm, number: Int, count: Int) -> List<NumberedDeal> {

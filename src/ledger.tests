@@ -134,7 +134,8 @@ test "room comes back as far as both firms have said, and only once" {
   ] {
     _ = ledger.settle(firm, 1, figure)
     expect ledger.rooms() == [room, 100, 100]
-    expect ledger.line("a", "b").dealt == 70 - room and ledger.line("b", "a").dealt == 70 - room
+    expect ledger.line("a", "b").unsettled == 70 - room
+      and ledger.line("b", "a").unsettled == 70 - room
   }
 }
 
@@ -208,7 +209,7 @@ test "what's settled or added to a limit during a hold is room only once it's li
   var ledger = new_ledger()
   ledger.make_deal("a", "b", 30)
   ledger.set_hold("a", "b", true)
-  expect ledger.line("a", "b") == Line { limit: 70, dealt: 30, is_on_hold: true }
+  expect ledger.line("a", "b") == Line { limit: 70, unsettled: 30, is_on_hold: true }
 
   for firm in ["a", "b"] { _ = ledger.settle(firm, 1, 20) }
   ledger.set_limit("a", "b", 90)

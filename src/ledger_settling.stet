@@ -197,8 +197,8 @@ pub fn Ledger.settle(edit self, firm: Firm, number: Int, figure: Total) -> Numbe
   @deals.put((deal.other, twin), mirror)
 
   freed = deal.settled() - was.settled()
-  @change_dealt(firm, deal.other, -freed)
-  @change_dealt(deal.other, firm, -freed)
+  @change_unsettled(firm, deal.other, -freed)
+  @change_unsettled(deal.other, firm, -freed)
   NumberedDeal { number: twin, deal: mirror }
 }
 

@@ -216,7 +216,11 @@ fn Market.talks_at_stake(self, firm: Firm, other: Firm, grams_left: Int) -> List
 }
 
 pub fn Market.set_limit(edit self, firm: Firm, other: Firm, limit: Total) {
-  claim if limit < (old @ledger).line(firm, other).dealt { fails Refusal.dealt } else { succeeds }
+  claim if limit < (old @ledger).line(firm, other).unsettled {
+    fails Refusal.dealt
+  } else {
+    succeeds
+  }
 
   // A lower limit ends the firm's own talks. Those that it stands in with `other` end only if they
   // don't fit.
@@ -253,11 +257,11 @@ pub fn Market.set_limit(edit self, firm: Firm, other: Firm, limit: Total) {
 
   proof @ledger.talks_through_are_counted(firm, other)
 
-  // The ledger refuses a limit that's below what's dealt, so such a limit mustn't end a talk.
+  // The ledger refuses a limit that's below what's unsettled, so such a limit mustn't end a talk.
   line = @ledger.line(firm, other)
   var dealers = Set.of([firm, other])
-  if line.dealt <= limit < line.limit {
-    dealers = @end_talks(@talks_at_stake(firm, other, limit - line.dealt), ended_by: [firm])
+  if line.unsettled <= limit < line.limit {
+    dealers = @end_talks(@talks_at_stake(firm, other, limit - line.unsettled), ended_by: [firm])
     prove if old @is_valid() { @ledger.is_within(firm, other, limit) } by {
       @ledger.only_stands_between(firm, other)
     }

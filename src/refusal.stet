@@ -1,5 +1,6 @@
-// Why a request was refused. The dealer gets "ERR" and the case's name. None of these may depend on
-// who is on the other side of a talk, or on another firm's limits or holds.
+// Why a request was refused. The dealer gets "ERR" and the case's name, so renaming a case changes
+// the protocol. None of these may depend on who is on the other side of a talk, or on another
+// firm's limits or holds.
 pub type Refusal =
   | unknown      // There's no such command, or it has the wrong number of words.
   | bad          // A word is malformed or out of range.

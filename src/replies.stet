@@ -15,7 +15,7 @@ pub fn answer(market: Market, firm: Firm, others: [Firm], query: Query) -> Text 
   match query {
     :limits => listing(others.map(other => {
       line = market.ledger.line(firm, other)
-      "{other} {line.limit} {line.dealt}"
+      "{other} {line.limit} {line.unsettled}"
     }))
     :holds => listing(others.filter(other => market.ledger.line(firm, other).is_on_hold))
     :deals(after) =>

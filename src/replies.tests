@@ -49,7 +49,7 @@ fn Trade.settled(self) -> Int { min(@figures[0], @figures[1]) }
 
 fn Model.limit(self, firm: Text, other: Text) -> Int { @limits.get((firm, other)) else 0 }
 
-fn Model.dealt(self, firm: Str, other: Str) -> Int {
+fn Model.unsettled(self, firm: Str, other: Str) -> Int {
   @trades
     .filter(it => it.firms == [firm, other] or it.firms == [other, firm])
     .sum(it => it.grams - it.settled())
@@ -58,7 +58,7 @@ fn Model.dealt(self, firm: Str, other: Str) -> Int {
 fn Model.room(self, a: Text, b: Text) -> Int {
   in_talks = @meetings.filter(it => it.links(a, b)).sum(it => it.grams)
   if @holds.has((a, b)) or @holds.has((b, a)) { return -in_talks }
-  min(@limit(a, b), @limit(b, a)) - @dealt(a, b) - in_talks
+  min(@limit(a, b), @limit(b, a)) - @unsettled(a, b) - in_talks
 }
 
 fn Model.tell(edit self, firm: Text, line: Text) { @heard.get_or_insert(firm, []).push(line) }
@@ -189,11 +189,11 @@ fn Model.haggle(edit self, firm: Text, verb: Str, talk: Int, price: Int) -> Text
 
 fn Model.set_limit(edit self, firm: Text, other: Text, limit: Int) -> Text {
   if firm == other { return "ERR no_firm" }
-  if limit < @dealt(firm, other) { return "ERR dealt" }
+  if limit < @unsettled(firm, other) { return "ERR dealt" }
   if limit < @limit(firm, other) {
     @end_meetings(for_good: true, it => it.has_end(firm))
     stood_in = @meetings.filter(it => it.via == firm and it.has_end(other))
-    if stood_in.sum(it => it.grams) + @dealt(firm, other) > limit {
+    if stood_in.sum(it => it.grams) + @unsettled(firm, other) > limit {
       @end_meetings(for_good: false, it => stood_in.has(it))
     }
   }
@@ -276,7 +276,7 @@ fn Model.respond(edit self, firm: Text, line: Str) -> Text {
   match line.words().list() {
     ["LIMITS"] => {
       others = firms.filter(it => it != firm)
-      "OK 3" + others.map(it => "\n{it} {@limit(firm, it)} {@dealt(firm, it)}").join("")
+      "OK 3" + others.map(it => "\n{it} {@limit(firm, it)} {@unsettled(firm, it)}").join("")
     }
     ["LIMIT", other, limit] => @set_limit(firm, other, int(limit))
     ["HOLD", other, word] => @set_hold(firm, other, word)

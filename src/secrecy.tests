@@ -100,7 +100,8 @@ fn World.without_deals(edit self, line: Str) -> Text {
       expect name == @seller.neighbor() or name == @buyer.neighbor()
       "NEIGHBOR"
     }
-    [name, limit, dealt] if name != "*" => "{name} {limit} {int(dealt) - @unsettled_with(name)}"
+    [name, limit, unsettled] if name != "*" =>
+      "{name} {limit} {int(unsettled) - @unsettled_with(name)}"
     else => line
   }
 }
