@@ -3,6 +3,7 @@
 import uuid
 import server/store
 import ./bugs
+import ./counts
 import ./notices { Notice }
 import ./terms { Firm }
 
@@ -98,7 +99,7 @@ pub fn Desks.next_number(edit self, firm: Firm) -> Int {
   }
 
   desk = @desk(firm)
-  number = bugs.next(desk.last_number)
+  number = counts.next(desk.last_number)
   @desks.put(firm, Desk { ..desk, last_number: number })
   number
 }

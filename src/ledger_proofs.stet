@@ -121,18 +121,18 @@ proof fn Ledger.deals_add_up(self, a: Firm, b: Firm) {
 }
 
 // A list that has each of these records once is as long as their count.
-proof fn Ledger.unpaired_add_up(self, side: Side, terms: Terms, keys: [(Firm, Int)]) {
+proof fn Ledger.unpaired_add_up(self, side: Side, pairing: PairingKey, keys: [(Firm, Int)]) {
   require every key: (Firm, Int) {
-    keys.has(key) == (@deals.row(key) is some(it) and it.is_unpaired(side, terms))
+    keys.has(key) == (@deals.row(key) is some(it) and it.is_unpaired(side, pairing))
   }
 
   require keys.all_distinct(key => key)
-  claim keys.size == @count_unpaired(side, terms)
+  claim keys.size == @count_unpaired(side, pairing)
 
   spec entries = @deals.contents().entry_list()
-  prove @count_unpaired(side, terms)
-    == entries.sum(it => if it.value.is_unpaired(side, terms) { 1 } else { 0 })
-  spec counted = entries.filter(it => it.value.is_unpaired(side, terms)).map(it => it.key)
+  prove @count_unpaired(side, pairing)
+    == entries.sum(it => if it.value.is_unpaired(side, pairing) { 1 } else { 0 })
+  spec counted = entries.filter(it => it.value.is_unpaired(side, pairing)).map(it => it.key)
   prove every key in keys { counted.has(key) }
   pigeonhole(counted, key => key, keys)
   pigeonhole(keys, key => key, counted)

@@ -5,26 +5,27 @@
 // conversion.
 part of ledger
 
-// A deal's time, buyer, seller, amount and price, which are the same in both of its records.
-pub type Terms = (Moment, Firm, Firm, Int, Int)
+// A deal's time, buyer, seller, amount and price, which are the same in both of its records. One
+// record finds the other by these.
+pub type PairingKey = (Moment, Firm, Firm, Int, Int)
 
 // A deal that's wholly settled is in none of these, so such deals slow nothing down as they pile
 // up.
 pub data DealIndexes {
-  unpaired_purchases: store.Index<Terms>,
-  unpaired_sales: store.Index<Terms>,
+  unpaired_purchases: store.Index<PairingKey>,
+  unpaired_sales: store.Index<PairingKey>,
   unsettled: store.Index<Int>,  // Its only key is 0, since a row's own key begins with its firm.
 }
 
 pub DealIndexes is store.Indexes<(Firm, Int), Deal> {
   fn add_keys(edit self, _key: (Firm, Int), deal: Deal) {
-    if deal.twin is none and deal.side is :buy { @unpaired_purchases.add(deal.terms()) }
-    if deal.twin is none and deal.side is :sell { @unpaired_sales.add(deal.terms()) }
+    if deal.twin is none and deal.side is :buy { @unpaired_purchases.add(deal.pairing_key()) }
+    if deal.twin is none and deal.side is :sell { @unpaired_sales.add(deal.pairing_key()) }
     if deal.settled() < deal.grams { @unsettled.add(0) }
   }
 }
 
-fn Deal.terms(self) -> Terms {
+fn Deal.pairing_key(self) -> PairingKey {
   (buyer, seller) = if @side is :buy { (@firm, @other) } else { (@other, @firm) }
   (@agreed_at, buyer, seller, @grams, @price.units)
 }
@@ -70,18 +71,18 @@ pub spec fn Ledger.has_valid_twins(self) -> Bool {
   }
 }
 
-spec fn Deal.is_unpaired(self, side: Side, terms: Terms) -> Bool {
-  @twin is none and @side == side and @terms() == terms
+spec fn Deal.is_unpaired(self, side: Side, pairing: PairingKey) -> Bool {
+  @twin is none and @side == side and @pairing_key() == pairing
 }
 
-spec fn Ledger.count_unpaired(self, side: Side, terms: Terms) -> Int {
-  @deals.sum(deal => if deal.is_unpaired(side, terms) { 1 } else { 0 })
+spec fn Ledger.count_unpaired(self, side: Side, pairing: PairingKey) -> Int {
+  @deals.sum(deal => if deal.is_unpaired(side, pairing) { 1 } else { 0 })
 }
 
 // For each record that has no twin yet, the other firm has one too.
 pub spec fn Ledger.can_pair_all(self) -> Bool {
-  every terms: Terms {
-    @count_unpaired(:buy, terms) == @count_unpaired(:sell, terms)
+  every pairing: PairingKey {
+    @count_unpaired(:buy, pairing) == @count_unpaired(:sell, pairing)
   }
 }
 
@@ -210,24 +211,24 @@ fn Ledger.find_twin(self, number: Int, deal: Deal) -> Int {
   claim if is_unpaired and @can_pair_all() { bugs.found never called }
   claim if is_unpaired { @deals.row((deal.other, result)) == deal.mirror(none) }
 
-  own = @unpaired(deal.side, deal.terms())
-  others = @unpaired(deal.side.opposite(), deal.terms())
+  own = @unpaired(deal.side, deal.pairing_key())
+  others = @unpaired(deal.side.opposite(), deal.pairing_key())
   position = own.find((deal.firm, number)) else bugs.found("an unpaired record is in its index")
   twin = others.get(position) else bugs.found("both firms record a deal")
   twin.1
 }
 
-fn Ledger.unpaired(self, side: Side, terms: Terms) -> List<(Firm, Int)> {
-  claim result.size == @count_unpaired(side, terms)
+fn Ledger.unpaired(self, side: Side, pairing: PairingKey) -> List<(Firm, Int)> {
+  claim result.size == @count_unpaired(side, pairing)
   claim every key: (Firm, Int) {
-    result.has(key) == (@deals.row(key) is some(it) and it.is_unpaired(side, terms))
+    result.has(key) == (@deals.row(key) is some(it) and it.is_unpaired(side, pairing))
   }
 
   keys = match side {
-    :buy => @deals.all_with_key(it => it.unpaired_purchases, terms).keys()
-    :sell => @deals.all_with_key(it => it.unpaired_sales, terms).keys()
+    :buy => @deals.all_with_key(it => it.unpaired_purchases, pairing).keys()
+    :sell => @deals.all_with_key(it => it.unpaired_sales, pairing).keys()
   }
 
-  proof @unpaired_add_up(side, terms, keys)
+  proof @unpaired_add_up(side, pairing, keys)
   keys
 }

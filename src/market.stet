@@ -8,6 +8,7 @@ part market_rules
 import server/saved_state
 import server/store
 import ./bugs
+import ./counts
 import ./desks { Caller, Desks }
 import ./introductions { Introduction, is_taken, room_taken }
 import ./ledger { Ledger }
@@ -449,7 +450,7 @@ pub fn Market.add_interest(edit self, firm: Firm, side: Side, grams: Grams, leas
 
   if @count_interests(firm) >= max_interests { fail Refusal.many }
 
-  serial = bugs.next(@counters.get("serial") else 0)
+  serial = counts.next(@counters.get("serial") else 0)
   @counters.put("serial", serial)
   number = @desks.next_number(firm)
   @wait(Interest { serial, firm, number, side, grams, least })

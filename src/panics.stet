@@ -3,6 +3,7 @@
 // Nothing calls this code.
 import server/store
 import ./bugs
+import ./counts
 import ./desks { Caller }
 import ./market { Market }
 import ./replies
@@ -20,7 +21,7 @@ pub type Change =
 pub fn only_a_bug_panics(edit market: Market, change: Change) {
   claim never panics except [
     bugs.found,
-    bugs.next,
+    counts.next,
     store.panic_missing_row,
     store.panic_row_is_left_out,
     store.panic_key_has_wrong_type,
