@@ -12,7 +12,7 @@ import ./market { database, Market }
 import ./pace { Allowances }
 import ./refusal { Refusal }
 import ./replies
-import ./requests { Query }
+import ./requests { Command, Query }
 import ./terms { Firm }
 
 const max_line_size = 512
@@ -102,7 +102,7 @@ fn serve_dealer(edit connection: listener.Connection, caller: Caller, others: [F
   connection.send("OK {caller.firm}\n")
   loop {
     send_notices(edit connection, caller)
-    news = database.watch(market => market.desks.has_news(caller))
+    news = database.watch(market => not market.desks.is_up_to_date(caller))
     connection.mark_idle()
     line = connection.read_line_or(max_line_size, news.key, () => news.is_due()) else continue
     wait_for_turn(edit connection, caller)
@@ -122,73 +122,13 @@ fn wait_for_turn(edit connection: listener.Connection, caller: Caller) {
     }
 
     connection.flush()
-    news = database.watch(market => market.desks.has_news(caller))
+    news = database.watch(market => not market.desks.is_up_to_date(caller))
 
     // A shutdown doesn't end this wait. A caller that has finished sending may still be reading, so
     // that doesn't end the call.
     _ = connection.wait_for(news.key, min(delay, shutdown_check_interval), () => news.is_due())
     send_notices(edit connection, caller)
   }
-}
-
-// Returns the reply, after the notices of all that happened before it. Both come from one change,
-// so nothing can happen between them. The notices that the request causes are left for later.
-fn respond(caller: Caller, others: [Firm], line: [u8]) -> Text {
-  departures.clear_out()  // Even a listing comes after the endings that those calls cause.
-  request = requests.parse(line, others) catch reason {
-    return "{collect_notices(caller)}{refusal_line(reason)}\n"
-  }
-
-  match request {
-    :query(query) => look_up(caller, others, query)
-    :command(command) => departures.change((market, tx) => {
-      earlier = take_notices(edit market, caller)
-      reply = replies.carry_out(edit market, caller.firm, command, tx.now) catch reason {
-        refusal_line(reason)
-      }
-
-      "{earlier}{reply}\n"
-    })
-  }
-}
-
-fn refusal_line(reason: Refusal) -> Text { "ERR {reason.name}" }
-
-// This doesn't wait for the disk unless there are notices to take.
-fn look_up(caller: Caller, others: [Firm], query: Query) -> Text {
-  saved = database.state()
-  if not saved.desks.has_news(caller) {
-    return "{replies.answer(saved, caller.firm, others, query)}\n"
-  }
-
-  departures.change((market, tx) => {
-    tx.allow_when_full()
-    earlier = take_notices(edit market, caller)
-    "{earlier}{replies.answer(market, caller.firm, others, query)}\n"
-  })
-}
-
-fn send_notices(edit connection: listener.Connection, caller: Caller) {
-  lines = collect_notices(caller)
-  if not lines.is_empty() { connection.send(lines) }
-}
-
-fn collect_notices(caller: Caller) -> Text {
-  if not database.state().desks.has_news(caller) { return "" }
-  departures.change((market, tx) => {
-    tx.allow_when_full()
-    take_notices(edit market, caller)
-  })
-}
-
-// Returns their lines, or fails if the call can't go on.
-fn take_notices(edit market: Market, caller: Caller) -> Text {
-  if not market.desks.is_current(caller) { fail CutOff.replaced }
-  if not market.desks.has_news(caller) { return "" }
-  notices = market.take_notices(caller.firm)
-  lines = notices.map(notice => "{notice.line()}\n").join("")
-  if notices.size == desks.max_unsent { fail CutOff.behind(lines) }
-  lines
 }
 
 pub fn send_goodbye(socket: net.Conn, reason: listener.EndReason) {
@@ -199,3 +139,78 @@ pub fn send_goodbye(socket: net.Conn, reason: listener.EndReason) {
     :idle | :stopped(_) | :closed | :aborted => {}
   }
 }
+
+// ## Notices and replies
+
+// What a call wants of the market, along with its notices.
+type Errand = look(Look) | command(Command)
+
+// These leave the market as it is.
+type Look = notices_only | listing(query: Query, others: [Firm]) | malformed(Refusal)
+
+fn send_notices(edit connection: listener.Connection, caller: Caller) {
+  lines = notices_then_reply(caller, :look(:notices_only))
+  if not lines.is_empty() { connection.send(lines) }
+}
+
+fn respond(caller: Caller, others: [Firm], line: [u8]) -> Text {
+  departures.clear_out()  // Even a listing comes after the endings that those calls cause.
+  notices_then_reply(caller, errand_for(line, others))
+}
+
+fn errand_for(line: [u8], others: [Firm]) -> Errand {
+  request = requests.parse(line, others) catch reason { return :look(:malformed(reason)) }
+  match request {
+    :query(query) => :look(:listing(query, others))
+    :command(command) => :command(command)
+  }
+}
+
+// Returns the notices of all that has happened so far, and then the reply. Both come from one
+// change, so nothing can happen between them. The notices that a command causes are left for later.
+fn notices_then_reply(caller: Caller, errand: Errand) -> Text {
+  // A look doesn't wait for the disk unless there are notices to take.
+  if errand is :look(look) {
+    saved = database.state()
+    if saved.desks.is_up_to_date(caller) { return look.reply(saved, caller.firm) }
+  }
+
+  departures.change((market, tx) => {
+    if errand is :look(_) { tx.allow_when_full() }
+    earlier = catch_up_or_cut_off(edit market, caller)
+    reply = match errand {
+      :look(look) => look.reply(market, caller.firm)
+      :command(command) => command_reply(edit market, caller.firm, command, tx.now)
+    }
+
+    earlier + reply
+  })
+}
+
+// Takes the caller's notices and returns their lines, or fails with the reason that its call ends.
+fn catch_up_or_cut_off(edit market: Market, caller: Caller) -> Text {
+  if market.desks.is_up_to_date(caller) { return "" }
+  if not market.desks.is_current(caller) { fail CutOff.replaced }
+  notices = market.take_notices(caller.firm)
+  lines = notices.map(notice => "{notice.line()}\n").join("")
+  if notices.size == desks.max_unsent { fail CutOff.behind(lines) }
+  lines
+}
+
+fn Look.reply(self, market: Market, firm: Firm) -> Text {
+  match self {
+    :notices_only => ""
+    :listing(query, others) => "{replies.answer(market, firm, others, query)}\n"
+    :malformed(reason) => refusal_line(reason)
+  }
+}
+
+fn command_reply(edit market: Market, firm: Firm, command: Command, now: Moment) -> Text {
+  reply = replies.carry_out(edit market, firm, command, now) catch reason {
+    return refusal_line(reason)
+  }
+
+  "{reply}\n"
+}
+
+fn refusal_line(reason: Refusal) -> Text { "ERR {reason.name}\n" }

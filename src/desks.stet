@@ -139,12 +139,12 @@ pub fn Desks.tell_if_on_line(edit self, firm: Firm, notice: Notice) {
   if @desks.has(firm) { @tell(firm, notice) }
 }
 
-// Whether the caller has notices waiting, or has been replaced.
-pub fn Desks.has_news(self, caller: Caller) -> Bool {
-  claim result or not @has_notices_for(caller.firm)
+// Whether this is still its firm's call, and no notice is waiting for it.
+pub fn Desks.is_up_to_date(self, caller: Caller) -> Bool {
+  claim if result { not @has_notices_for(caller.firm) }
 
-  desk = @desks.get(caller.firm) else return true
-  desk.call != caller.call or desk.unsent > 0
+  desk = @desks.get(caller.firm) else return false
+  desk.call == caller.call and desk.unsent <= 0
 }
 
 pub fn Desks.take_notices(edit self, firm: Firm) -> List<Notice> {
