@@ -6,10 +6,15 @@ import ./market { database }
 
 pub fn run() {
   while tasks.sleep(1s) is :woke {
-    // A panic in the listener's own background task would end the whole relay.
-    tasks.isolated(departures.clear_out) catch e { Log.line("can't remove the ended calls: {e}") }
-    tasks.isolated(end_overdue_talks) catch e { Log.line("can't end the overdue talks: {e}") }
+    run_isolated(departures.clear_out)
+    run_isolated(end_overdue_talks)
   }
+}
+
+// A panic in the listener's own background task would end the whole relay. Each job logs its own
+// failures, so that's all that is left to catch.
+fn run_isolated(job: concurrent fn()) {
+  tasks.isolated(job) catch stop { Log.line("a timer's job was stopped: {stop}") }
 }
 
 fn end_overdue_talks() {
@@ -18,5 +23,7 @@ fn end_overdue_talks() {
   departures.change((market, tx) => {
     tx.allow_when_full()
     market.end_overdue_talks(now)
-  })
+  }) catch e {
+    Log.line("can't end the overdue talks: {e}")
+  }
 }
