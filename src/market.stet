@@ -3,7 +3,12 @@
 //
 // A proof starts from any rows at all, so most claims here are about a market that `is_valid`. A
 // new one is, and `rules` proves that every change keeps it so.
-part market_calls, market_limits, market_go_betweens, market_rules
+part market_calls
+part market_limits
+part market_go_betweens
+part market_interests
+part market_introducing
+part market_rules
 
 import server/saved_state
 import server/store
@@ -74,297 +79,6 @@ pub proof fn a_restarted_market_is_valid(was: Market) {
 pub const database = saved_state.Database<Market>.new()
 
 pub fn Market.new() -> Market { Market {} }
-
-// ## Interests
-
-// The oldest is first.
-fn Market.all_waiting(self) -> List<Interest> {
-  claim if @has_valid_waiting() { introductions.has_distinct_serials(result) }
-  claim if @has_valid_waiting() {
-    every interest in result { @is_waiting(interest) }
-  }
-
-  claim every serial: Int {
-    if @waiting.row(serial) is some(row) {
-      any it in result { identical(it, row) }
-    }
-  }
-
-  spec entries = @waiting.entries()
-  all = @waiting.all().values()
-  prove all.size == entries.size
-  all
-}
-
-fn Market.waiting_of(self, firm: Firm) -> List<Interest> {
-  claim every interest in result {
-    interest.firm == firm and any serial: Int { identical(@waiting.row(serial), some(interest)) }
-  }
-
-  claim every serial: Int {
-    if @waiting.row(serial) is some(row) and row.firm == firm {
-      any it in result { identical(it, row) }
-    }
-  }
-
-  @waiting.all_with_key(it => it.firm, firm).values()
-}
-
-fn Market.wait(edit self, take interest: Interest) {
-  claim if (old @waiting).row(interest.serial) is none { bugs.found never called }
-  claim if old @is_valid() and old @can_wait(interest) { @is_valid() }
-  claim (old @waiting).row(interest.serial) is none
-    and identical(@waiting.row(interest.serial), some(interest))
-  claim @waiting.differs_only_at(old @waiting, interest.serial)
-
-  if @waiting.has(interest.serial) { bugs.found("an interest waits in one place") }
-  @waiting.put(interest.serial, interest)
-}
-
-fn Market.remove_waiting(edit self, firm: Firm) {
-  claim if old @is_valid() {
-    @is_valid() and every serial: Int { @waiting.row(serial)?.firm != firm }
-  }
-
-  claim every serial: Int {
-    @waiting.row(serial) is none or identical(@waiting.row(serial), (old @waiting).row(serial))
-  }
-
-  for interest in @waiting_of(firm) { @waiting.remove(interest.serial) }
-}
-
-pub fn Market.count_interests(self, firm: Firm) -> Int {
-  @waiting_of(firm).size + @ledger.talks_of(firm).size
-}
-
-// Returns the interest's number.
-pub fn Market.add_interest(edit self, firm: Firm, side: Side, grams: Grams, least: Grams) -> Int {
-  claim if old @count_interests(firm) >= max_interests {
-    fails Refusal.many
-  } else {
-    succeeds and result == (old @desks).last_number(firm) + 1
-  }
-
-  claim before Market.wait(_, it) {
-    (it.firm, it.side, it.grams, it.least) == (firm, side, grams, least)
-  }
-
-  claim if fails { identical(self, old self) }
-  claim if old @is_valid() and succeeds { @has_ended(old self, _ => false) }
-  claim if old @is_valid() and succeeds { @is_valid() }
-  claim if old @is_valid() and old @is_at_rest() and succeeds { @is_at_rest() }
-  claim if old @is_valid() and (old @desks).is_on_line(firm) { bugs.found never called }
-  claim @ledger.has_records_of(old @ledger)
-
-  if @count_interests(firm) >= max_interests { fail Refusal.many }
-
-  serial = counts.next(@counters.get("serial") else 0)
-  @counters.put("serial", serial)
-  number = @desks.next_number(firm)
-  @wait(Interest { serial, firm, number, side, grams, least })
-  dealers = Set.of([firm])
-  prove if old @is_valid() and old @is_at_rest() { @is_at_rest_but_for(dealers) }
-
-  @introduce_waiting(dealers)
-  number
-}
-
-pub fn Market.withdraw(edit self, firm: Firm, number: Int) {
-  claim if old @is_valid() {
-    if old @has_interest(firm, number) { succeeds } else { fails Refusal.no_interest }
-  }
-
-  claim if old @is_valid() and fails { identical(self, old self) }
-  claim if old @is_valid() and succeeds { @has_ended(old self, talk => talk.is_for(firm, number)) }
-  claim if old @is_valid() and succeeds { @is_valid() }
-  claim if old @is_valid() and old @is_at_rest() and succeeds { @is_at_rest() }
-  claim if old @is_valid() { bugs.found never called }
-  claim @ledger.has_records_of(old @ledger)
-
-  talks = @ledger.talks_of(firm)
-  its_talks = talks.filter(talk => talk.party_of(firm).interest.number == number)
-  prove if @is_valid() { @can_end(its_talks) } by {
-    filter_keeps_distinct(talks, talk => talk.party_of(firm).interest.number == number)
-  }
-
-  dealers = @end_talks(its_talks, ended_by: [firm])
-  prove if old @is_valid() {
-    @is_valid() and @has_ended(old self, talk => talk.is_for(firm, number))
-  }
-
-  prove if old @is_valid() {
-    every talk in its_talks { @has_waiting(talk.party_of(firm).interest) }
-  }
-
-  interest = @waiting_of(firm).first_where(it => it.number == number) else fail Refusal.no_interest
-  @waiting.remove(interest.serial)
-  prove if old @is_valid() { @is_valid() }
-  prove if old @is_valid() and old @is_at_rest() { @is_at_rest_but_for(dealers) } by {
-    @others_stay_at_rest(old self, dealers)
-  }
-
-  @introduce_waiting(dealers)
-}
-
-// ## Talks
-
-// Any two waiting interests that could meet have to include one of these dealers'.
-fn Market.introduce_waiting(edit self, dealers: Set<Firm>) {
-  // As each talk opens, it has its room. If it has a go-between, that firm is willing, and no two
-  // waiting interests could meet directly.
-  claim before Market.open_talk(market, next, _, _) {
-    if old @is_valid() {
-      market.is_valid()
-        and market.can_open(next)
-        and if old @is_at_rest_but_for(dealers) { next.via is none or not market.has_match(none) }
-    }
-  }
-
-  claim if old @is_valid() { @is_valid() }
-  claim if old @is_valid() and old @is_at_rest_but_for(dealers) { @is_at_rest() }
-  claim if old @is_valid() { bugs.found never called }
-  claim @ledger.has_records_of(old @ledger)
-  claim @desks.has_calls_of(old @desks)
-  claim if old @is_valid() { @has_ended(old self, _ => false) }
-
-  spec was = self
-  willing = @desks.go_betweens()
-  waiting = @shortlist(dealers, willing)
-  made = matching.search(waiting, willing, (a, b) => @ledger.room(a, b))
-  prove if was.is_valid() {
-    was.gave(waiting, willing) and introductions.has_distinct_serials(waiting)
-  }
-
-  prove if was.is_valid() {
-    introductions.are_fair(made, waiting, willing, (a, b) => was.ledger.true_room(a, b))
-  }
-
-  numbers = @announce(made)
-  deadline = Clock.monotonic() + time_to_talk
-  for done, introduction in made {
-    invariant @ledger.has_records_of(was.ledger)
-    invariant if was.is_valid() { @is_valid() and @follows(was, made[..done]) }
-    invariant if was.is_valid() { @has_opened(was, numbers) and @gave_out(was, numbers) }
-
-    prove if was.is_valid() {
-      @can_open(introduction)
-        and if was.is_at_rest_but_for(dealers) { introduction.via is none or not @has_match(none) }
-    } by {
-      @fair_may_open(was, made[..done], introduction, waiting, willing)
-    }
-
-    prove if was.is_valid() {
-      @has_free_number(introduction.smaller, numbers)
-        and @has_free_number(introduction.larger, numbers)
-    } by {
-      @number_is_free(was, numbers, introduction.smaller)
-      @number_is_free(was, numbers, introduction.larger)
-    }
-
-    @open_talk(introduction, numbers, deadline)
-  }
-
-  prove if was.is_valid() and was.is_at_rest_but_for(dealers) { @is_at_rest() } by {
-    @matches_agree(was, made, waiting, willing)
-  }
-}
-
-fn Market.shortlist(self, dealers: Set<Firm>, willing: [Firm]) -> List<Interest> {
-  proved require every firm: Firm { willing.has(firm) == @desks.is_willing(firm) }
-  claim if @is_valid() {
-    @gave(result, willing) and introductions.has_distinct_serials(result)
-  }
-
-  claim if @is_valid() and @is_at_rest_but_for(dealers) { @has_every_match_in(result) }
-
-  shortlist.around(dealers, @all_waiting(), willing, (a, b) => @ledger.room(a, b))
-}
-
-// Tells each dealer of its new talks, and returns their numbers under its interests' serials. It
-// goes by the age of the dealer's own interests, since the search's order has direct talks first.
-fn Market.announce(edit self, made: [Introduction]) -> Map<Int, Int> {
-  spec are_waiting = every it in made {
-    (old self).is_waiting(it.smaller) and (old self).is_waiting(it.larger)
-  }
-
-  claim @desks.has_calls_of(old @desks)
-  claim if are_waiting { @gave_out(old self, result) }
-  claim if (old @desks).is_valid() { @desks.is_valid() }
-  claim if old @is_valid() and are_waiting { bugs.found never called }
-  claim every it in made {
-    result.has(it.smaller.serial) and result.has(it.larger.serial)
-  }
-
-  introduced = made
-    .flat_map(it => [(it.smaller, it.grams()), (it.larger, it.grams())])
-    .sorted_by(((it, _)) => it.serial)
-  prove if are_waiting {
-    every it in introduced { @is_waiting(it.0) }
-  }
-
-  var numbers = Map<Int, Int>()
-  for done, (interest, grams) in introduced {
-    invariant @desks.has_calls_of(old @desks)
-    invariant if (old @desks).is_valid() { @desks.is_valid() }
-    invariant if are_waiting { @gave_out(old self, numbers) }
-    invariant every i in 0..done { numbers.has(introduced[i].0.serial) }
-
-    number = @desks.next_number(interest.firm)
-    @desks.tell(interest.firm, :introduced(number, interest.side, grams, interest.number))
-    numbers[interest.serial] = number
-  }
-
-  numbers
-}
-
-fn Market.open_talk(
-  edit self,
-  introduction: Introduction,
-  numbers: Map<Int, Int>,
-  deadline: MonotonicTime,
-) {
-  proved require numbers.has(introduction.smaller.serial)
-    and numbers.has(introduction.larger.serial)
-  claim if old @is_valid() and old @can_open(introduction) { bugs.found never called }
-  claim if old @is_valid()
-      and old @can_open(introduction)
-      and old @has_free_number(introduction.smaller, numbers)
-      and old @has_free_number(introduction.larger, numbers) {
-    @is_valid()
-  }
-
-  claim any id: Int {
-    (old @ledger).talks.row(id) is none
-      and @ledger.talks.differs_only_at((old @ledger).talks, id)
-      and @ledger.talks.row(id) is some(talk)
-      and if old @can_open(introduction) {
-        old @has_numbered(talk.buyer, numbers) and old @has_numbered(talk.seller, numbers)
-      }
-  }
-
-  claim @ledger.has_records_of(old @ledger)
-  claim every serial: Int {
-    if serial == introduction.smaller.serial or serial == introduction.larger.serial {
-      @waiting.row(serial) is none
-    } else {
-      identical(@waiting.row(serial), (old @waiting).row(serial))
-    }
-  }
-
-  claim every a: Firm, b: Firm {
-    @ledger.true_room(a, b)
-      == (old @ledger).true_room(a, b)
-        - if introduction.links(a, b) { introduction.grams() } else { 0 }
-  }
-
-  Introduction { smaller, larger, via } = introduction
-  (buying, selling) = if smaller.side is :buy { (smaller, larger) } else { (larger, smaller) }
-  @waiting.remove(buying.serial)
-  @waiting.remove(selling.serial)
-  buyer = Party { interest: buying, talk_number: numbers[buying.serial] }
-  seller = Party { interest: selling, talk_number: numbers[selling.serial] }
-  @ledger.open_talk(Talk { buyer, seller, via, grams: introduction.grams(), deadline })
-}
 
 fn Market.find_talk(self, firm: Firm, number: Int) -> Talk {
   claim if @has_talk(firm, number) { succeeds } else { fails Refusal.no_talk }
