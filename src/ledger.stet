@@ -5,7 +5,7 @@ part ledger_proofs, ledger_settling
 import server/store
 import ./bugs
 import ./refusal { Refusal }
-import ./talks { are_distinct, Leg, Talk }
+import ./talks { are_distinct, filter_keeps_distinct, Leg, Talk }
 import ./terms { Firm, Grams, Price, Side, Total }
 
 // How much one firm will trade with another, and how much it has dealt that isn't settled yet.
@@ -209,6 +209,11 @@ fn Ledger.reserved_by(self, firm: Firm, other: Firm) -> Total {
   @reserved.get((firm, other)) else 0
 }
 
+// A limit can't go below what's unsettled.
+pub fn Ledger.check_limit(self, firm: Firm, other: Firm, limit: Total) {
+  if limit < @line(firm, other).unsettled { fail Refusal.dealt }
+}
+
 // End the talks that wouldn't fit first.
 pub fn Ledger.set_limit(edit self, firm: Firm, other: Firm, limit: Total) {
   claim if old @is_sound()
@@ -225,8 +230,8 @@ pub fn Ledger.set_limit(edit self, firm: Firm, other: Firm, limit: Total) {
       or (limit > old @limit(firm, other) and ((a, b) == (firm, other) or (b, a) == (firm, other)))
   }
 
+  @check_limit(firm, other, limit)
   line = @line(firm, other)
-  if limit < line.unsettled { fail Refusal.dealt }
   if limit < line.unsettled + @reserved_by(firm, other) {
     bugs.found("an open talk needs that room")
   }
@@ -301,6 +306,26 @@ pub fn Ledger.talks_through(self, go_between: Firm) -> List<Talk> {
   claim if @keys_talks_by_id() { are_distinct(result) }
 
   @talks_at(@talks.all_with_key(it => it.via, go_between).keys())
+}
+
+// The talks of one dealer's that a go-between stands in.
+pub fn Ledger.talks_stood_in(self, go_between: Firm, dealer: Firm) -> List<Talk> {
+  claim @lists(result, talk => talk.via == go_between and talk.has_dealer(dealer))
+  claim if @keys_talks_by_id() { are_distinct(result) }
+  claim if @keys_talks_by_id() {
+    result.sum(talk => talk.grams) == @grams_through(go_between, dealer)
+  }
+
+  through = @talks_through(go_between)
+  talks = through.filter(talk => talk.has_dealer(dealer))
+  proof filter_keeps_distinct(through, talk => talk.has_dealer(dealer))
+  prove if @keys_talks_by_id() {
+    talks.sum(talk => talk.grams) == @grams_through(go_between, dealer)
+  } by {
+    @talks_through_add_up(go_between, dealer, talks)
+  }
+
+  talks
 }
 
 pub fn Ledger.talks_involving(self, firms: [Firm]) -> List<Talk> {

@@ -19,7 +19,7 @@ proof fn Ledger.talks_add_up(self, a: Firm, b: Firm) {
 }
 
 // A list that has each of these talks once adds up to their total.
-pub proof fn Ledger.talks_through_add_up(self, go_between: Firm, dealer: Firm, talks: [Talk]) {
+proof fn Ledger.talks_through_add_up(self, go_between: Firm, dealer: Firm, talks: [Talk]) {
   require @keys_talks_by_id(), are_distinct(talks)
   require @lists(talks, talk => talk.via == go_between and talk.has_dealer(dealer))
   claim talks.sum(talk => talk.grams) == @grams_through(go_between, dealer)

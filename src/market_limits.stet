@@ -1,31 +1,17 @@
 // Limits and holds, and the talks that a lower limit or a new hold ends.
+//
+// Either one ends all of its owner's own talks, since if only those with the other firm ended, the
+// owner would learn who they were with. It can't see the talks that it stands between, so of those,
+// only the ones with the other firm are at stake.
 part of market
 
-// The talks that end when a firm lowers its limit on another, or puts it on hold, which leaves them
-// this many grams for talks. They include all of its own, since if only those with `other` ended,
-// it would learn who they were with. It can't see the talks that it stands between, so of those,
-// only the ones with `other` end, and only if together they don't fit.
-fn Market.talks_at_stake(self, firm: Firm, other: Firm, grams_left: Int) -> List<Talk> {
-  claim if @is_valid() { @can_end(result) }
-  claim if @is_valid() {
-    do_fit = @ledger.grams_through(firm, other) <= grams_left
-    @ledger.lists(result, talk => talk.has_dealer(firm) or (not do_fit and talk.links(firm, other)))
-  }
+// ## Limits
 
-  own = @ledger.talks_of(firm)
-  through = @ledger.talks_through(firm)
-  with_other = through.filter(talk => talk.has_dealer(other))
-  prove if @is_valid() { @can_end(with_other) } by {
-    filter_keeps_distinct(through, talk => talk.has_dealer(other))
-  }
-
-  prove if @is_valid() {
-    with_other.sum(talk => talk.grams) == @ledger.grams_through(firm, other)
-  } by {
-    @ledger.talks_through_add_up(firm, other, with_other)
-  }
-
-  if with_other.sum(talk => i128(talk.grams)) <= grams_left { own } else { own + with_other }
+// A lower limit ends the talks that its owner stands in with `other` only if they don't fit it.
+spec fn Market.limit_ends(self, talk: Talk, firm: Firm, other: Firm, limit: Int) -> Bool {
+  is_too_low = limit < @ledger.least_limit_for(firm, other)
+  limit < @ledger.limit(firm, other)
+    and (talk.has_dealer(firm) or (is_too_low and talk.links(firm, other)))
 }
 
 pub fn Market.set_limit(edit self, firm: Firm, other: Firm, limit: Total) {
@@ -35,15 +21,8 @@ pub fn Market.set_limit(edit self, firm: Firm, other: Firm, limit: Total) {
     succeeds
   }
 
-  // A lower limit ends the firm's own talks. Those that it stands in with `other` end only if they
-  // don't fit.
-  spec is_lower = limit < (old @ledger).limit(firm, other)
-  spec is_too_low = limit < (old @ledger).least_limit_for(firm, other)
   claim if old @is_valid() and succeeds {
-    @has_ended(
-      old self,
-      talk => is_lower and (talk.has_dealer(firm) or (is_too_low and talk.links(firm, other))),
-    )
+    @has_ended(old self, talk => (old self).limit_ends(talk, firm, other, limit))
   }
 
   // No firm can disturb a talk between two others with a limit that it's already within.
@@ -68,13 +47,12 @@ pub fn Market.set_limit(edit self, firm: Firm, other: Firm, limit: Total) {
     }
   }
 
-  proof @ledger.talks_through_are_counted(firm, other)
+  @ledger.check_limit(firm, other, limit)  // A limit that's refused mustn't end a talk.
 
-  // The ledger refuses a limit that's below what's unsettled, so such a limit mustn't end a talk.
-  line = @ledger.line(firm, other)
+  proof @ledger.talks_through_are_counted(firm, other)
   var dealers = Set.of([firm, other])
-  if line.unsettled <= limit < line.limit {
-    dealers = @end_talks(@talks_at_stake(firm, other, limit - line.unsettled), ended_by: [firm])
+  if limit < @ledger.line(firm, other).limit {
+    dealers = @end_talks(@talks_ended_by_lowering(firm, other, limit), ended_by: [firm])
     prove if old @is_valid() { @ledger.is_within(firm, other, limit) } by {
       @ledger.only_stands_between(firm, other)
     }
@@ -84,11 +62,7 @@ pub fn Market.set_limit(edit self, firm: Firm, other: Firm, limit: Total) {
 
   // Saying this before the search makes the proof steadier.
   prove if old @is_valid() {
-    @is_valid()
-      and @has_ended(
-        old self,
-        talk => is_lower and (talk.has_dealer(firm) or (is_too_low and talk.links(firm, other))),
-      )
+    @is_valid() and @has_ended(old self, talk => (old self).limit_ends(talk, firm, other, limit))
   }
 
   prove if old @is_valid() and old @is_at_rest() { @is_at_rest_but_for(dealers) } by {
@@ -98,10 +72,29 @@ pub fn Market.set_limit(edit self, firm: Firm, other: Firm, limit: Total) {
   @introduce_waiting(dealers)
 }
 
+fn Market.talks_ended_by_lowering(self, firm: Firm, other: Firm, limit: Total) -> List<Talk> {
+  claim if @is_valid() { @can_end(result) }
+  claim if @is_valid() and limit < @ledger.limit(firm, other) {
+    @ledger.lists(result, talk => @limit_ends(talk, firm, other, limit))
+  }
+
+  own = @ledger.talks_of(firm)
+  stood_in = @ledger.talks_stood_in(firm, other)
+  grams_left = limit - @ledger.line(firm, other).unsettled
+  if stood_in.sum(talk => i128(talk.grams)) <= grams_left { own } else { own + stood_in }
+}
+
+// ## Holds
+
+// A new hold ends every talk that its owner stands in with `other`.
+spec fn Market.hold_ends(self, talk: Talk, firm: Firm, other: Firm, is_on_hold: Bool) -> Bool {
+  is_new = is_on_hold and not @ledger.has_on_hold(firm, other)
+  is_new and (talk.has_dealer(firm) or talk.links(firm, other))
+}
+
 pub fn Market.set_hold(edit self, firm: Firm, other: Firm, is_on_hold: Bool) {
   claim if old @is_valid() {
-    is_new = is_on_hold and not (old @ledger).has_on_hold(firm, other)
-    @has_ended(old self, talk => is_new and (talk.has_dealer(firm) or talk.links(firm, other)))
+    @has_ended(old self, talk => (old self).hold_ends(talk, firm, other, is_on_hold))
   }
 
   claim if is_on_hold == (old @ledger).has_on_hold(firm, other) { identical(self, old self) }
@@ -113,9 +106,8 @@ pub fn Market.set_hold(edit self, firm: Firm, other: Firm, is_on_hold: Bool) {
 
   if is_on_hold == @ledger.line(firm, other).is_on_hold { return }
 
-  proof @ledger.talks_through_are_counted(firm, other)
   dealers = if is_on_hold {
-    @end_talks(@talks_at_stake(firm, other, grams_left: 0), ended_by: [firm])
+    @end_talks(@ledger.talks_of(firm) + @ledger.talks_stood_in(firm, other), ended_by: [firm])
   } else {
     Set.of([firm, other])
   }
@@ -124,10 +116,7 @@ pub fn Market.set_hold(edit self, firm: Firm, other: Firm, is_on_hold: Bool) {
   @ledger.set_hold(firm, other, is_on_hold)
   prove if old @is_valid() {
     @is_valid()
-      and @has_ended(
-        old self,
-        talk => is_on_hold and (talk.has_dealer(firm) or talk.links(firm, other)),
-      )
+      and @has_ended(old self, talk => (old self).hold_ends(talk, firm, other, is_on_hold))
   }
 
   prove if old @is_valid() and old @is_at_rest() { @is_at_rest_but_for(dealers) } by {
