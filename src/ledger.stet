@@ -61,16 +61,26 @@ pub spec fn Ledger.saved_part(self) -> Ledger { Ledger { lines: @lines, deals: @
 // ## The rule
 
 spec fn Ledger.grams_in_talks(self, firm: Firm, other: Firm) -> Int {
-  @talks.sum(talk => if talk.links(firm, other) { talk.grams } else { 0 })
+  @grams_where(talk => talk.links(firm, other))
 }
 
-// A gram counts until both firms' figures cover it.
+// The total of the open talks that pass the test.
+spec fn Ledger.grams_where(self, test: pure fn(Talk) -> Bool) -> Int {
+  @talks.sum(talk => grams_if(talk, test))
+}
+
+spec fn grams_if(talk: Talk, test: pure fn(Talk) -> Bool) -> Int {
+  if test(talk) { talk.grams } else { 0 }
+}
+
 spec fn Ledger.grams_in_deals(self, firm: Firm, other: Firm) -> Int {
-  @deals.sum(deal => if deal.firm == firm and deal.other == other {
-    max(deal.grams - deal.mine, deal.grams - deal.theirs)
-  } else {
-    0
-  })
+  @deals.sum(deal => deal.counts_for(firm, other))
+}
+
+// How much of a firm's limit on another this record takes. A gram counts until both firms' figures
+// cover it.
+spec fn Deal.counts_for(self, firm: Firm, other: Firm) -> Int {
+  if @firm == firm and @other == other { max(@grams - @mine, @grams - @theirs) } else { 0 }
 }
 
 pub spec fn Ledger.limit(self, firm: Firm, other: Firm) -> Int {
@@ -82,11 +92,7 @@ pub spec fn Ledger.has_on_hold(self, firm: Firm, other: Firm) -> Bool {
 }
 
 pub spec fn Ledger.grams_through(self, go_between: Firm, dealer: Firm) -> Int {
-  @talks.sum(talk => if talk.via == go_between and talk.has_dealer(dealer) {
-    talk.grams
-  } else {
-    0
-  })
+  @grams_where(talk => talk.is_stood_in(go_between, dealer))
 }
 
 // The least limit on a dealer that covers a go-between's unsettled deals with it, and the talks of
@@ -310,7 +316,7 @@ pub fn Ledger.talks_through(self, go_between: Firm) -> List<Talk> {
 
 // The talks of one dealer's that a go-between stands in.
 pub fn Ledger.talks_stood_in(self, go_between: Firm, dealer: Firm) -> List<Talk> {
-  claim @lists(result, talk => talk.via == go_between and talk.has_dealer(dealer))
+  claim @lists(result, talk => talk.is_stood_in(go_between, dealer))
   claim if @keys_talks_by_id() { are_distinct(result) }
   claim if @keys_talks_by_id() {
     result.sum(talk => talk.grams) == @grams_through(go_between, dealer)
@@ -322,7 +328,7 @@ pub fn Ledger.talks_stood_in(self, go_between: Firm, dealer: Firm) -> List<Talk>
   prove if @keys_talks_by_id() {
     talks.sum(talk => talk.grams) == @grams_through(go_between, dealer)
   } by {
-    @talks_through_add_up(go_between, dealer, talks)
+    @listed_talks_add_up(talks, talk => talk.is_stood_in(go_between, dealer))
   }
 
   talks

@@ -54,6 +54,11 @@ pub spec fn Talk.involves_any(self, firms: [Firm]) -> Bool {
     or (@via is some(via) and firms.has(via))
 }
 
+// Whether it's this dealer's talk, through this go-between.
+pub spec fn Talk.is_stood_in(self, go_between: Firm, dealer: Firm) -> Bool {
+  @via == go_between and @has_dealer(dealer)
+}
+
 // Whether this dealer is in the talk, and knows it by this number.
 pub spec fn Talk.is_known_as(self, dealer: Firm, number: Int) -> Bool {
   (@buyer.interest.firm == dealer and @buyer.talk_number == number)
