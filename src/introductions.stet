@@ -1,5 +1,5 @@
-// An introduction of two interests, and what it means for a list of them to be fair. The search
-// claims that its list is, and the market holds it to that.
+// Which two interests may meet, and what it means for a list of introductions to be fair. The
+// search claims that its list is, and the market holds it to that.
 import ./terms { Firm, Grams, Interest }
 
 pub data Introduction { smaller: Interest, larger: Interest, via: Firm? }
@@ -21,6 +21,26 @@ pub spec fn Introduction.has_dealer(self, firm: Firm) -> Bool {
   @smaller.firm == firm or @larger.firm == firm
 }
 
+// ## Who may meet whom
+
+// Whether two interests may meet, if the limits allow. The shortlist and the search both ask this.
+pub fn may_meet(a: Interest, b: Interest) -> Bool {
+  claim result == (suit(a, b) or suit(b, a))
+
+  a.side != b.side
+    and sizes_agree(a, b)
+    and not a.passed_over.has(b.serial)
+    and not b.passed_over.has(a.serial)
+    and a.firm != b.firm
+}
+
+// Whether a talk for all of the smaller interest would reach both least sizes.
+pub fn sizes_agree(a: Interest, b: Interest) -> Bool {
+  min(a.grams, b.grams) >= max(a.least, b.least)
+}
+
+// This is the rule as the claims state it, and it mustn't call the code above that it checks.
+//
 // Two interests of different firms, one to buy and one to sell, that haven't passed each other
 // over. The first is the one that would be filled in full, which is enough for both least sizes.
 pub spec fn suit(a: Interest, b: Interest) -> Bool {

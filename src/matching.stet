@@ -8,7 +8,8 @@ part matching_proofs
 
 import ./bugs
 import ./introductions {
-  are_fair, can_meet, fits, has_distinct_serials, has_match, Introduction, is_taken, room_taken,
+  are_fair, can_meet, fits, has_distinct_serials, has_match, Introduction, is_taken, may_meet,
+  room_taken, sizes_agree,
 }
 import ./terms { Firm, Interest, Side }
 
@@ -112,12 +113,17 @@ fn positions_of(waiting: [Interest], side: Side) -> List<Size> {
 
 // The position of the oldest entry that could take all of `smaller`, and is in reach.
 inline fn Book.find_larger(self, smaller: Entry, is_in_reach: pure fn(Seat) -> Bool) -> Size? {
+  if not smaller.is_waiting { return none }
   others = if smaller.interest.side is :buy { @sells[..] } else { @buys[..] }
   others.first_where(at => {
     larger = @entries[at]
-    can_fill(larger.interest, smaller.interest)  // This is the cheapest test, so it goes first.
+
+    // `may_meet` tests the sizes too, but they're so cheap that they go ahead of the room.
+    smaller.interest.grams <= larger.interest.grams
+      and sizes_agree(smaller.interest, larger.interest)
       and is_in_reach(larger.seat)
-      and may_pair(larger, smaller)
+      and larger.is_waiting
+      and may_meet(smaller.interest, larger.interest)
   })
 }
 
@@ -130,21 +136,6 @@ fn Book.turns(self) -> List<Int> {
   claim every at in 0..@entries.size { result.has(at) }
 
   List.filled_by(@entries.size, at => at).sorted_by(at => -@entries[at].interest.grams)
-}
-
-// Whether a talk for all of `smaller` would fit in `larger`, and suit both least sizes.
-fn can_fill(larger: Interest, smaller: Interest) -> Bool {
-  max(smaller.least, larger.least) <= smaller.grams <= larger.grams
-}
-
-// Whether the two could meet, if their sizes and the limits allowed.
-fn may_pair(a: Entry, b: Entry) -> Bool {
-  a.is_waiting
-    and b.is_waiting
-    and a.interest.side != b.interest.side
-    and a.seat != b.seat
-    and not a.interest.passed_over.has(b.interest.serial)
-    and not b.interest.passed_over.has(a.interest.serial)
 }
 
 fn Book.introduce_all(edit self) {

@@ -1,6 +1,6 @@
 // Picks the interests that are worth searching after a change. Nobody could meet before it, so any
 // two who can meet now include one of the few dealers that it affected.
-import ./introductions { has_distinct_serials, suit }
+import ./introductions { has_distinct_serials, may_meet, suit }
 import ./terms { Firm, Interest }
 
 // Returns the dealers' own interests, and those of every firm that could meet one of them. They
@@ -88,26 +88,19 @@ fn least_talks(dealers: Set<Firm>, waiting: [Interest]) -> Map<Firm, Int> {
   for done, other in waiting {
     invariant every mine in own {
       every seen in waiting[..done] {
-        if not dealers.has(seen.firm) and may_pair(mine, seen) {
+        if not dealers.has(seen.firm) and may_meet(mine, seen) {
           least.get(seen.firm) is some(grams) and grams <= min(mine.grams, seen.grams)
         }
       }
     }
 
     if dealers.has(other.firm) { continue }
-    partner = own.first_where(it => may_pair(it, other)) else continue
+    partner = own.first_where(it => may_meet(it, other)) else continue
     grams = min(partner.grams, other.grams)
     least[other.firm] = min(grams, least.get(other.firm) else grams)
   }
 
   least
-}
-
-fn may_pair(a: Interest, b: Interest) -> Bool {
-  a.side != b.side
-    and min(a.grams, b.grams) >= max(a.least, b.least)
-    and not a.passed_over.has(b.serial)
-    and not b.passed_over.has(a.serial)
 }
 
 // The most room that any of the dealers has with this firm.
