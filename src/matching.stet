@@ -144,7 +144,7 @@ fn Book.introduce_all(edit self) {
   claim if old @is_faithful() { @is_faithful() }
 
   // Nobody is left waiting who could be introduced.
-  claim not @has_direct_match() and not @has_bridged_match()
+  claim not @has_direct_match() and not @has_go_between_match()
 
   @introduce_directly()
   @introduce_through_go_betweens()
@@ -160,7 +160,7 @@ fn Book.introduce_directly(edit self) {
   for done, turn in turns {
     invariant @is_well_formed() and identical(@given, old @given)
     invariant every k in 0..done {
-      every j in 0..@entries.size { not @is_direct_match(turns[k], j) }
+      every j in 0..@entries.size { not @is_match(turns[k], j, none) }
     }
 
     smaller = @entries[turn]
@@ -175,7 +175,7 @@ fn Book.introduce_through_go_betweens(edit self) {
   proved require @is_well_formed() and not @has_direct_match()
   claim @is_well_formed() and identical(@given, old @given)
   claim if old @is_faithful() { @is_faithful() }
-  claim not @has_direct_match() and not @has_bridged_match()
+  claim not @has_direct_match() and not @has_go_between_match()
 
   turns = @turns()
   for done, turn in turns {
@@ -183,25 +183,23 @@ fn Book.introduce_through_go_betweens(edit self) {
     invariant if old @is_faithful() { @is_faithful() }
     invariant @entries.size == old @entries.size and not @has_direct_match()
     invariant every k in 0..done {
-      every j in 0..@entries.size { not @is_bridged_match(turns[k], j) }
+      every j in 0..@entries.size { not @is_go_between_match(turns[k], j) }
     }
 
-    if @find_bridge(@entries[turn]) is some((larger, via)) { @introduce(turn, larger, via) }
+    if @find_go_between(@entries[turn]) is some((larger, via)) { @introduce(turn, larger, via) }
   }
 }
 
 // Returns the counterpart's position, and the go-between that has the most room for the two.
-fn Book.find_bridge(self, smaller: Entry) -> (Size, Seat)? {
+fn Book.find_go_between(self, smaller: Entry) -> (Size, Seat)? {
   proved require @is_well_formed() and @firms.get(smaller.seat) == smaller.interest.firm
   claim bugs.found never called
   claim never panics except [bugs.found]
   claim if result is some((larger, via)) {
-    @go_betweens.has(via)
-      and @entries.get(larger) is some(entry)
-      and @is_bridge(smaller, entry, via)
+    @go_betweens.has(via) and @entries.get(larger) is some(entry) and @can_meet(smaller, entry, via)
   } else {
     every entry in @entries {
-      every via in @go_betweens { not @is_bridge(smaller, entry, via) }
+      every via in @go_betweens { not @can_meet(smaller, entry, via) }
     }
   }
 
@@ -227,8 +225,8 @@ fn Book.introduce(edit self, smaller: Int, larger: Int, via: Seat?) {
   // It makes no new match, and uses up the smaller interest.
   claim not @entries[smaller].is_waiting
   claim every i: Int, j: Int {
-    (if @is_direct_match(i, j) { old @is_direct_match(i, j) })
-      and if @is_bridged_match(i, j) { old @is_bridged_match(i, j) }
+    (if @is_match(i, j, none) { old @is_match(i, j, none) })
+      and if @is_go_between_match(i, j) { old @is_go_between_match(i, j) }
   }
 
   spec was = self
@@ -270,20 +268,11 @@ spec fn Book.has_room(self, a: Seat, b: Seat, grams: Int) -> Bool {
     and grams <= room
 }
 
-spec fn suit(a: Entry, b: Entry) -> Bool {
-  a.is_waiting and b.is_waiting and introductions.suit(a.interest, b.interest)
-}
-
-spec fn Book.is_bridge(self, a: Entry, b: Entry, via: Seat) -> Bool {
-  suit(a, b)
-    and @has_room(a.seat, via, a.interest.grams)
-    and @has_room(via, b.seat, a.interest.grams)
-}
-
-spec fn Book.is_match(self, i: Int, j: Int, via: Seat?) -> Bool {
-  @entries.get(i) is some(a)
-    and @entries.get(j) is some(b)
-    and suit(a, b)
+// Whether the two could meet now for all of the first, directly or through this seat.
+spec fn Book.can_meet(self, a: Entry, b: Entry, via: Seat?) -> Bool {
+  a.is_waiting
+    and b.is_waiting
+    and introductions.suit(a.interest, b.interest)
     and if via is some(middle) {
       @has_room(a.seat, middle, a.interest.grams) and @has_room(middle, b.seat, a.interest.grams)
     } else {
@@ -291,26 +280,19 @@ spec fn Book.is_match(self, i: Int, j: Int, via: Seat?) -> Bool {
     }
 }
 
-spec fn Book.is_direct_match(self, i: Int, j: Int) -> Bool {
-  @entries.get(i) is some(a)
-    and @entries.get(j) is some(b)
-    and suit(a, b)
-    and @has_room(a.seat, b.seat, a.interest.grams)
+// The same, for the entries at these positions.
+spec fn Book.is_match(self, i: Int, j: Int, via: Seat?) -> Bool {
+  @entries.get(i) is some(a) and @entries.get(j) is some(b) and @can_meet(a, b, via)
 }
 
-spec fn Book.is_bridged_match(self, i: Int, j: Int) -> Bool {
-  @entries.get(i) is some(a)
-    and @entries.get(j) is some(b)
-    and suit(a, b)
-    and any via in @go_betweens {
-      @has_room(a.seat, via, a.interest.grams) and @has_room(via, b.seat, a.interest.grams)
-    }
+spec fn Book.is_go_between_match(self, i: Int, j: Int) -> Bool {
+  any via in @go_betweens { @is_match(i, j, via) }
 }
 
 spec fn Book.has_direct_match(self) -> Bool {
-  any i: Int, j: Int { @is_direct_match(i, j) }
+  any i: Int, j: Int { @is_match(i, j, none) }
 }
 
-spec fn Book.has_bridged_match(self) -> Bool {
-  any i: Int, j: Int { @is_bridged_match(i, j) }
+spec fn Book.has_go_between_match(self) -> Bool {
+  any i: Int, j: Int { @is_go_between_match(i, j) }
 }

@@ -105,7 +105,7 @@ proof fn Book.matches_agree(self, i: Int, j: Int, via: Seat?) {
 proof fn Book.misses_no_match(self) {
   require @is_faithful()
   claim if not @has_direct_match() { not @has_true_match(none) }
-  claim if not @has_bridged_match() {
+  claim if not @has_go_between_match() {
     every via in @given.go_betweens { not @has_true_match(via) }
   }
 
@@ -113,7 +113,7 @@ proof fn Book.misses_no_match(self) {
   prove every i in 0..given.waiting.size {
     every j in 0..given.waiting.size {
       if can_meet(@made, (a, b) => given.room(a, b), given.waiting[i], given.waiting[j], none) {
-        @is_direct_match(i, j)
+        @is_match(i, j, none)
       }
     }
   } by {
@@ -131,7 +131,7 @@ proof fn Book.misses_no_match(self) {
           given.waiting[j],
           given.go_betweens[k],
         ) {
-          @is_bridged_match(i, j)
+          @is_go_between_match(i, j)
         }
       }
     }
