@@ -107,7 +107,7 @@ pub fn Market.set_hold(edit self, firm: Firm, other: Firm, is_on_hold: Bool) {
   if is_on_hold == @ledger.line(firm, other).is_on_hold { return }
 
   dealers = if is_on_hold {
-    @end_talks(@ledger.talks_of(firm) + @ledger.talks_stood_in(firm, other), ended_by: [firm])
+    @end_talks(@talks_ended_by_hold(firm, other), ended_by: [firm])
   } else {
     Set.of([firm, other])
   }
@@ -124,4 +124,13 @@ pub fn Market.set_hold(edit self, firm: Firm, other: Firm, is_on_hold: Bool) {
   }
 
   @introduce_waiting(dealers)
+}
+
+fn Market.talks_ended_by_hold(self, firm: Firm, other: Firm) -> List<Talk> {
+  claim if @is_valid() { @can_end(result) }
+  claim if not @ledger.has_on_hold(firm, other) {
+    @ledger.lists(result, talk => @hold_ends(talk, firm, other, is_on_hold: true))
+  }
+
+  @ledger.talks_of(firm) + @ledger.talks_stood_in(firm, other)
 }
