@@ -9,7 +9,7 @@ const others: List<Firm> = ["b", "c", "d", "e", "f", "g"]
 const firms: List<Firm> = ["ann", "b", "c", "d", "e", "f", "g"]
 
 // No session uses this much room. A firm that runs short with one other can guess who that is
-// (README.md), so main.tests tries tight limits one talk at a time.
+// (README.md), so scenes/secrecy.tests tries tight limits one talk at a time.
 const ample = 10_000
 
 type Role = ann | seller | buyer
